@@ -1,0 +1,12 @@
+# Notes
+
+## Open questions
+- SPEC.md doesn't say what makes two recipes the same. Here a recipe is an entry of the collection, so two entries with the same name and ingredients are two recipes, and both can be suggested. Their methods may differ, and the package never sees those.
+
+## Rules that must always hold
+1. Intersecting two lists gives exactly what a plain merge gives, even if a list is empty or ends partway through a block.
+2. I'm never shown the same recipe twice.
+3. The order in which I name my leftovers never changes the ranking.
+4. A recipe that uses more of my leftovers comes first, and then one that needs less else. No better recipe is left out for a worse one.
+5. What I'm told is missing is exactly what the recipe needs and I didn't name.
+6. A few hundred searches of half a million recipes take seconds at most.
