@@ -3,20 +3,13 @@
 // Every list here is rising: sorted, with no number twice. That isn't checked, since the check
 // would cost about as much as the intersection.
 
-// Eight u32s fill one AVX2 vector.
-const block_size = 8
+import ./blocks { Block, block_size }
 
 // A long list is stepped through this many numbers at a time, when the other list is far shorter.
 const stride = 32
 
 // Measured: once one list is this many times longer, skipping through it beats comparing blocks.
 const lopsided_ratio = 64
-
-type Block = [u32; block_size]
-
-// For each mask of lanes, the positions of its set bits. One shuffle by a row of this table moves
-// the chosen lanes of a block to its front.
-const packing_orders: [Block; 256] = make_packing_orders()
 
 // Returns the numbers that are in both of two rising lists, in rising order.
 pub fn intersect(a: [u32], b: [u32]) -> List<u32> {
@@ -61,9 +54,9 @@ spec fn is_rising(numbers: [u32]) -> Bool {
 simd fn compare_blocks(a: [u32], b: [u32], edit out: [u32]) -> Size {
   var a_at: Size = 0, b_at: Size = 0, count: Size = 0
   while a_at + block_size <= a.size and b_at + block_size <= b.size {
-    a_block = load_block(a, a_at)
+    a_block = blocks.load(a, a_at)
     matched = matching_lanes(a_block, b, b_at)
-    store_lanes(a_block, matched, edit out[count..count + block_size])
+    blocks.store_lanes(a_block, matched, edit out[count..count + block_size])
     count += matched.count_ones()
 
     // The block that ends first can't match anything further on. On a tie, neither can.
@@ -75,14 +68,6 @@ simd fn compare_blocks(a: [u32], b: [u32], edit out: [u32]) -> Size {
 
   // One list now has less than a block left.
   count + look_up_each(a[a_at..], b[b_at..], edit out[count..])
-}
-
-inline fn load_block(numbers: [u32], at: Size) -> Block {
-  require at + block_size <= numbers.size
-
-  var block = [u32(0); block_size]
-  for lane in 0..block_size { block[lane] = numbers[at + lane] }
-  block
 }
 
 // Compares a block with the one at `others[at]`, all against all. Returns a mask with a bit for
@@ -98,37 +83,7 @@ inline fn matching_lanes(block: Block, others: [u32], at: Size) -> u8 {
     }
   }
 
-  var mask: u32 = 0
-  for lane in 0..block_size {
-    mask |= if hits[lane] != 0 { u32(1) << lane } else { 0 }
-  }
-
-  u8(mask)
-}
-
-// Writes the lanes that `mask` chooses to the start of `out`. The rest of `out` gets filler.
-inline fn store_lanes(block: Block, mask: u8, edit out: [u32]) {
-  require out.size == block_size
-
-  // Every position in the table is below 8. The `& 7` shows that, so that this is one shuffle.
-  var packed = [u32(0); block_size]
-  for lane in 0..block_size { packed[lane] = block[Int(packing_orders[mask][lane] & 7)] }
-  for lane in 0..block_size { out[lane] = packed[lane] }
-}
-
-fn make_packing_orders() -> [Block; 256] {
-  var orders = [[u32(0); block_size]; 256]
-  for mask in 0..256 {
-    var count = 0
-    for lane in 0..block_size {
-      if ((mask >> lane) & 1) == 1 {
-        orders[mask][count] = u32(lane)
-        count += 1
-      }
-    }
-  }
-
-  orders
+  blocks.nonzero_lanes(hits)
 }
 
 // Looks for each number of the shorter list in the one stride of the longer list that could hold
