@@ -1,0 +1,54 @@
+// Gives each ingredient a number, and remembers the ways in which recipes spell it.
+//
+// Two names mean the same ingredient if they differ only in case, in space at either end, or in how
+// an accent is encoded.
+
+import unicode
+
+// Ingredients are numbered from 0, in the order in which they were first added.
+pub type Ingredient = u32
+
+// One way to write an ingredient, such as "Egg" for "egg".
+pub type Spelling = distinct u32
+
+type Word { text: Text, ingredient: Ingredient }
+
+pub type Vocabulary {
+  words: List<Word> = [],  // One for each Spelling.
+  spellings: Map<Text, Spelling> = Map(),
+  ingredients: Map<Text, Ingredient> = Map(),  // By `unicode.name_key`.
+}
+
+pub fn Vocabulary.new() -> Vocabulary { Vocabulary {} }
+
+// Returns the name's spelling, adding it if it's new. A blank name isn't an ingredient.
+pub fn Vocabulary.add(edit self, name: Str) -> Spelling? {
+  // Nearly every name has been seen before, and then its key needn't be worked out again.
+  if @spellings.get(name) is some(known) { return known }
+
+  key = unicode.name_key(name)
+  if key.is_empty() { return none }
+  ingredient = @ingredients.get_or_insert(key, u32(@ingredients.size))
+  spelling = Spelling(u32(@words.size))
+  @words.push(Word { text: unicode.trim(name), ingredient })
+  @spellings[name] = spelling
+  spelling
+}
+
+pub fn Vocabulary.ingredient_count(self) -> Size { @ingredients.size }
+
+pub fn Vocabulary.text(self, spelling: Spelling) -> Str { @words[u32(spelling)].text }
+
+pub fn Vocabulary.ingredient(self, spelling: Spelling) -> Ingredient {
+  @words[u32(spelling)].ingredient
+}
+
+pub fn Vocabulary.find(self, name: Str) -> Ingredient? { @ingredients.get(unicode.name_key(name)) }
+
+// Returns the ingredients that these names mean, in rising order, leaving out unknown names.
+pub fn Vocabulary.find_all(self, names: [Text]) -> List<Ingredient> {
+  var found = names.filter_map(name => @find(name))
+  found.sort()
+  found.dedup()
+  found
+}
