@@ -22,7 +22,7 @@ pub type Vocabulary {
 pub fn Vocabulary.new() -> Vocabulary { Vocabulary {} }
 
 // Returns the name's spelling, adding it if it's new. A blank name isn't an ingredient.
-pub fn Vocabulary.add(edit self, name: Str) -> Spelling? {
+fn Vocabulary.add(edit self, name: Str) -> Spelling? {
   // Nearly every name has been seen before, and then its key needn't be worked out again.
   if @spellings.get(name) is some(known) { return known }
 
@@ -33,6 +33,17 @@ pub fn Vocabulary.add(edit self, name: Str) -> Spelling? {
   @words.push(Word { text: unicode.trim(name), ingredient })
   @spellings[name] = spelling
   spelling
+}
+
+// Adds the names, and returns the first spelling of each ingredient among them, in their order.
+pub fn Vocabulary.add_distinct(edit self, names: [Text]) -> List<Spelling> {
+  var distinct = List<Spelling>(), seen = Set<Ingredient>()
+  for name in names {
+    spelling = @add(name) else continue
+    if seen.add(@ingredient(spelling)) { distinct.push(spelling) }
+  }
+
+  distinct
 }
 
 pub fn Vocabulary.ingredient_count(self) -> Size { @ingredients.size }

@@ -1,0 +1,126 @@
+import random
+
+fn recipe(name: Str, ingredients: [Text]) -> Recipe { Recipe { name, ingredients } }
+
+fn kitchen() -> Cookbook {
+  Cookbook.new([
+    recipe("Okonomiyaki", ["flour", "egg", "cabbage", "dashi", "scallion"]),
+    recipe("Fried rice", ["rice", "soy sauce", "Egg", "cabbage"]),
+    recipe("Toast", ["bread"]),
+    recipe("Rice pudding", ["rice", "milk", "sugar"]),
+    recipe("Egg on rice", ["egg", "rice", "soy sauce"]),
+    recipe("Coleslaw", ["cabbage", "carrot", "mayonnaise"]),
+    recipe("Boiled egg", ["egg"]),
+  ])
+}
+
+fn names(suggestions: [Suggestion]) -> List<Text> { suggestions.map(each => each.name) }
+
+test "recipes rank by leftovers used, then by what's missing, then by position" {
+  expect names(kitchen().suggest(["cabbage", "egg", "rice"]))
+    == ["Fried rice", "Egg on rice", "Okonomiyaki", "Boiled egg", "Rice pudding", "Coleslaw"]
+}
+
+test "a suggestion says what it uses and what's missing, in the recipe's words" {
+  expect kitchen().suggest(["CABBAGE", "egg ", "rice"], limit: 1) == [
+    Suggestion {
+      position: 1,
+      name: "Fried rice",
+      uses: ["rice", "Egg", "cabbage"],
+      missing: ["soy sauce"],
+    },
+  ]
+}
+
+test "if no recipe combines two leftovers, those that use one are offered" {
+  expect names(kitchen().suggest(["milk", "bread"])) == ["Toast", "Rice pudding"]
+}
+
+test "a leftover that no recipe uses changes nothing" {
+  cookbook = kitchen()
+  expect cookbook.suggest(["durian", "egg"]) == cookbook.suggest(["egg"])
+  expect cookbook.suggest(["durian"]).is_empty()
+  expect cookbook.has_ingredient("Egg") and not cookbook.has_ingredient("durian")
+}
+
+test "no leftovers, no recipes or a limit of 0 give no suggestions" {
+  expect kitchen().suggest([]).is_empty()
+  expect Cookbook.new([]).suggest(["egg"]).is_empty()
+  expect Cookbook.new([recipe("Air", [])]).suggest([""]).is_empty()
+  expect kitchen().suggest(["egg", "rice"], limit: 0).is_empty()
+}
+
+test "the largest limit gives every match" {
+  expect kitchen().suggest(["egg", "rice"], limit: 1 << 56).size == 5
+}
+
+test "an ingredient or a leftover that's named twice counts once" {
+  cookbook = Cookbook.new([
+    recipe("Soup", ["egg", "stock", "salt"]),
+    recipe("Custard", ["egg", "milk", "Egg", "", "milk"]),
+  ])
+
+  found = cookbook.suggest(["egg", "EGG"])
+  expect names(found) == ["Custard", "Soup"]
+  expect found[0].uses == ["egg"] and found[0].missing == ["milk"]
+}
+
+test "entries that look alike are told apart by position" {
+  toast = recipe("Toast", ["bread"])
+  expect Cookbook.new([toast, toast]).suggest(["bread"]).map(each => each.position) == [0, 1]
+}
+
+// The spec's words, with no index: look at every recipe, and sort them all.
+fn plain_suggest(recipes: [Recipe], leftovers: [Text], limit: Size) -> List<Suggestion> {
+  on_hand = leftovers.map(name => name.lower_ascii())
+  var all = List<Suggestion>()
+  for position, each in recipes {
+    var seen = List<Text>(), uses = List<Text>(), missing = List<Text>()
+    for name in each.ingredients {
+      key = name.lower_ascii()
+      if seen.has(key) { continue }
+      seen.push(key)
+      if on_hand.has(key) { uses.push(name) } else { missing.push(name) }
+    }
+
+    if not uses.is_empty() {
+      all.push(Suggestion { position, name: each.name, uses, missing })
+    }
+  }
+
+  all.sort_by(each => (-each.uses.size, each.missing.size, each.position))
+  all.truncate(limit)
+  all
+}
+
+// Up to eight names out of 30, with repeats and in mixed case. Low numbers are far more common.
+fn random_names(edit rng: random.Rng) -> List<Text> {
+  List.filled_by(rng.below(9), _ => {
+    "{if rng.chance(0.2) { "Food" } else { "food" }} {rng.below(1 + rng.below(30))}"
+  })
+}
+
+fn random_recipes(edit rng: random.Rng, count: Size) -> List<Recipe> {
+  List.filled_by(count, position => recipe("dish {position}", random_names(edit rng)))
+}
+
+test "any search gives what looking at every recipe gives" (seed: u64) {
+  var rng = random.new(seed)
+  recipes = random_recipes(edit rng, rng.below(200))
+  leftovers = random_names(edit rng)
+  limit = rng.below(1 << rng.below(9))
+  expect Cookbook.new(recipes).suggest(leftovers, limit) == plain_suggest(recipes, leftovers, limit)
+}
+
+test "no recipe appears twice, and the leftovers' order doesn't matter" (seed: u64) {
+  var rng = random.new(seed)
+  cookbook = Cookbook.new(random_recipes(edit rng, rng.below(200)))
+  var leftovers = random_names(edit rng)
+  limit = rng.below(1 << rng.below(9))
+
+  found = cookbook.suggest(leftovers, limit)
+  expect Set.of(found.map(each => each.position)).size == found.size
+
+  rng.shuffle(edit leftovers)
+  expect cookbook.suggest(leftovers, limit) == found
+}
