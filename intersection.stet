@@ -27,8 +27,8 @@ pub fn intersect(a: [u32], b: [u32]) -> List<u32> {
   common
 }
 
-// The slow and obvious version, which `intersect` is tested and timed against.
-pub fn plain_merge(a: [u32], b: [u32]) -> List<u32> {
+// The slow and obvious version, which `intersect` is tested against.
+fn plain_merge(a: [u32], b: [u32]) -> List<u32> {
   var common = List<u32>(), i = 0, j = 0
   while i < a.size and j < b.size {
     if a[i] < b[j] {

@@ -1,0 +1,52 @@
+// Times searches of half a million made-up recipes. It checks every ranking against a plain
+// version, and fails if one differs.
+
+import leftovers { Cookbook }
+import random
+import ./made_up { Food }
+
+const recipe_count = 500_000
+
+// A kind of search, and how many of them to time.
+data Load { searches: Size, fewest_leftovers: Size, most_leftovers: Size, limit: Size }
+
+const loads = [
+  Load { searches: 300, fewest_leftovers: 2, most_leftovers: 8, limit: 10 },
+  Load { searches: 30, fewest_leftovers: 30, most_leftovers: 50, limit: 10 },
+  Load { searches: 30, fewest_leftovers: 2, most_leftovers: 8, limit: 1000 },
+  Load { searches: 1, fewest_leftovers: 2000, most_leftovers: 2000, limit: recipe_count },
+]
+
+data WrongRanking { leftovers: List<Food> }
+
+fn time_searches(cookbook: Cookbook, dishes: [List<Food>], load: Load, edit rng: random.Rng) {
+  fridges = List.filled_by(load.searches, _ => {
+    made_up.foods(edit rng, rng.between(load.fewest_leftovers, load.most_leftovers))
+  })
+
+  searches = fridges.map(fridge => made_up.names(fridge))
+  start = Clock.monotonic()
+  answers = searches.map(names => cookbook.suggest(names, load.limit))
+  elapsed = Clock.monotonic() - start
+
+  for at, fridge in fridges {
+    if answers[at].map(each => each.position) != made_up.plain_ranking(dishes, fridge, load.limit) {
+      fail WrongRanking { leftovers: fridge }
+    }
+  }
+
+  kind = "best {load.limit} for up to {load.most_leftovers} leftovers"
+  Console.print("{load.searches.with_noun("search", "searches")}, {kind}: {elapsed}")
+}
+
+fn main() {
+  var rng = random.new(1)
+  dishes = List.filled_by(recipe_count, _ => made_up.foods(edit rng, rng.between(3, 15)))
+  recipes = made_up.recipes(dishes)
+
+  start = Clock.monotonic()
+  cookbook = Cookbook.new(recipes)
+  Console.print("indexing {recipe_count} recipes: {Clock.monotonic() - start}")
+
+  for load in loads { time_searches(cookbook, dishes, load, edit rng) }
+}
