@@ -30,6 +30,8 @@ fn best_combinations(lists: [[u32]], limit: Size) -> List<Match> {
   while needed <= unread.size {
     start = unread.filter_map(list => list.first()).min() else break
     parts = cut_window(edit unread, start)
+    if parts.size < needed { continue }
+
     found = match_window(parts, start, needed, edit tally)
     if found.is_empty() { continue }
 
@@ -52,13 +54,13 @@ fn keep_best(edit matches: List<Match>, limit: Size) {
 }
 
 // Cuts the window that begins at `start` off the front of each list. Returns the parts that were
-// cut off, shortest first.
+// cut off and aren't empty, shortest first.
 fn cut_window(edit lists: List<[u32]>, start: u32) -> List<[u32]> {
   var parts = List<[u32]>()
   for at in 0..lists.size {
     list = lists[at]
     end = list.first_items(window_size).partition_point(recipe => recipe - start < window_size)
-    parts.push(list[..end])
+    if end > 0 { parts.push(list[..end]) }
     lists[at] = list[end..]
   }
 
@@ -75,7 +77,7 @@ fn match_window(parts: [[u32]], start: u32, needed: Size, edit tally: [u32]) -> 
   short_count = parts.size - (needed - 1)
   tally.fill(0)
   for part in parts[..short_count] { add_to_tally(edit tally, start, part) }
-  var candidates = tallied_recipes(tally, start)
+  var candidates = if short_count == 1 { copy parts[0] } else { tallied_recipes(tally, start) }
 
   // After each intersection, drop the candidates that would fall short even if they were in all the
   // parts that remain.
