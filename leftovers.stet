@@ -28,7 +28,7 @@ type Entry { position: Size, name: Text, spellings: List<Spelling> }
 
 // An index of a recipe collection, which doesn't change once it's made.
 pub type Cookbook {
-  vocabulary: Vocabulary,
+  internal vocabulary: Vocabulary,
 
   // A recipe's number is its place here. Recipes with fewer ingredients come first, so of two that
   // use as many leftovers, the one with the lower number never needs more besides. The search

@@ -58,8 +58,27 @@ pub fn Vocabulary.find(self, name: Str) -> Ingredient? { @ingredients.get(unicod
 
 // Returns the ingredients that these names mean, in rising order, leaving out unknown names.
 pub fn Vocabulary.find_all(self, names: [Text]) -> List<Ingredient> {
+  claim result.strictly_sorted((a, b) => a < b)
+  claim every ingredient in result {
+    any name in names { @find(name) == ingredient }
+  }
+
+  claim every name in names {
+    if @find(name) is some(ingredient) { result.has(ingredient) }
+  }
+
   var found = names.filter_map(name => @find(name))
   found.sort()
   found.dedup()
   found
+}
+
+// This is why the order of someone's leftovers can't matter: a search only sees `find_all` of them.
+pub proof fn same_names_find_the_same(vocabulary: Vocabulary, a: [Text], b: [Text]) {
+  require every name in a { b.has(name) }
+  require every name in b { a.has(name) }
+
+  claim vocabulary.find_all(a) == vocabulary.find_all(b)
+
+  same_members_sorted(vocabulary.find_all(a), vocabulary.find_all(b), (x, y) => x < y)
 }
