@@ -25,10 +25,14 @@ pub fn best_matches(lists: [[u32]], limit: Size) -> List<Match> {
 
 // Returns the best `limit` of the recipes that are in two lists or more, in order.
 fn best_combinations(lists: [[u32]], limit: Size) -> List<Match> {
+  last = lists.filter_map(list => list.last()).max() else return []
+
   var best = List<Match>(), needed: Size = 2
   var unread = copy lists, tally = List.filled(window_size, u32(0))
-  while needed <= unread.size {
-    start = unread.filter_map(list => list.first()).min() else break
+  for window in 0..=last / window_size {
+    if needed > lists.size { break }
+
+    start = u32(window * window_size)
     parts = cut_window(edit unread, start)
     if parts.size < needed { continue }
 
@@ -96,13 +100,12 @@ fn add_to_tally(edit tally: [u32], start: u32, recipes: [u32]) {
 
 // Returns the recipes whose tally isn't zero, in order.
 simd fn tallied_recipes(tally: [u32], start: u32) -> List<u32> {
-  require tally.size == window_size
+  require tally.size == window_size, start <= (1 << 32) - window_size
 
   var recipes = List.filled(window_size, u32(0)), count: Size = 0
   for at in 0..window_size by block_size {
-    // The last window can reach past the largest u32. Those lanes wrap, and are never tallied.
     var numbers = [u32(0); block_size]
-    for lane in 0..block_size { numbers[lane] = start +% u32(at + lane) }
+    for lane in 0..block_size { numbers[lane] = start + u32(at + lane) }
 
     tallied = blocks.nonzero_lanes(blocks.load(tally, at))
     blocks.store_lanes(numbers, tallied, edit recipes[count..count + block_size])
