@@ -10,3 +10,11 @@
 4. A recipe that uses more of my leftovers comes first, and then one that needs less else. No better recipe is left out for a worse one.
 5. What I'm told is missing is exactly what the recipe needs and I didn't name.
 6. A few hundred searches of half a million recipes take seconds at most.
+
+## Other rules
+- An ingredient that a recipe lists twice counts once, and so does a leftover that's named twice. Amounts aren't known.
+- A blank name is ignored, in a recipe or among the leftovers.
+- `uses` and `missing` keep the recipe's own order and spelling, without outer space.
+- Accents count, so "pate" isn't "pâté". How an accent is encoded doesn't.
+- No ingredient is assumed to be in the cupboard: salt is missing unless it's named, and then it counts as a leftover.
+- A recipe that uses none of the leftovers is never suggested.
