@@ -1,11 +1,11 @@
 // Makes up recipes and leftovers. A food is a number, and the low ones are far more common: food 0
-// is in about a third of the recipes, as salt would be, and the rarest is in one of 1,500.
+// is in about a third of the recipes, as salt would be, and the rarest is in one of 4,000.
 
 import leftovers { Recipe }
 import random
 import sorted
 
-pub const food_count = 2000
+pub const food_count = 5000
 
 pub type Food = Int where 0 <= it < food_count
 
@@ -23,10 +23,39 @@ pub fn foods(edit rng: random.Rng, count: Size) -> List<Food> {
   chosen
 }
 
-pub fn names(chosen: [Food]) -> List<Text> { chosen.map(food => "food {food}") }
+const styles: List<Text> = [
+  "", "red ", "dried ", "fresh ", "smoked ", "pickled ", "unsalted ", "wild ", "baby ", "ground ",
+]
 
-pub fn recipes(dishes: [List<Food>]) -> List<Recipe> {
-  List.filled_by(dishes.size, at => Recipe { name: "dish {at}", ingredients: names(dishes[at]) })
+const plants: List<Text> = [
+  "salt", "onion", "egg", "garlic", "butter", "rice", "tomato", "pepper", "lemon", "cabbage",
+  "carrot", "chicken", "potato", "almond", "cauliflower", "ginger", "pea", "mushroom", "lentil",
+  "coriander", "fig", "aubergine", "walnut", "celery", "mustard",
+]
+
+const forms: List<Text> = [
+  "", " oil", " paste", " stock", " juice", " powder", " leaves", " seeds", " sauce", " flour",
+  " jam", " zest", " chips", " vinegar", " cream", " flakes", " puree", " root", " tops", " relish",
+]
+
+// Each food has its own name, of 3 to 28 bytes.
+fn name_of(food: Food) -> Text {
+  kind = food / plants.size
+  "{styles[kind % styles.size]}{plants[food % plants.size]}{forms[kind / styles.size]}"
+}
+
+// One name in ten starts with a capital.
+pub fn names(edit rng: random.Rng, chosen: [Food]) -> List<Text> {
+  chosen.map(food => {
+    name = name_of(food)
+    if rng.below(10) == 0 { name[..1].upper_ascii() + name[1..] } else { name }
+  })
+}
+
+pub fn dish(edit rng: random.Rng) -> List<Food> { foods(edit rng, rng.between(3, 15)) }
+
+pub fn recipe(edit rng: random.Rng, position: Size, chosen: [Food]) -> Recipe {
+  Recipe { name: "Dish {position} with {name_of(chosen[0])}", ingredients: names(edit rng, chosen) }
 }
 
 // Returns the positions of the best dishes, found by looking at every one.

@@ -14,7 +14,12 @@ const loads = [
   Load { searches: 300, fewest_leftovers: 2, most_leftovers: 8, limit: 10 },
   Load { searches: 30, fewest_leftovers: 30, most_leftovers: 50, limit: 10 },
   Load { searches: 30, fewest_leftovers: 2, most_leftovers: 8, limit: 1000 },
-  Load { searches: 1, fewest_leftovers: 2000, most_leftovers: 2000, limit: recipe_count },
+  Load { searches: 30, fewest_leftovers: 1, most_leftovers: 1, limit: 10 },
+  Load { searches: 10, fewest_leftovers: 60, most_leftovers: 200, limit: 10 },
+  Load { searches: 3, fewest_leftovers: 30, most_leftovers: 50, limit: 20_000 },
+  Load { searches: 1, fewest_leftovers: 50, most_leftovers: 50, limit: recipe_count },
+  Load { searches: 1, fewest_leftovers: 5000, most_leftovers: 5000, limit: 10 },
+  Load { searches: 1, fewest_leftovers: 5000, most_leftovers: 5000, limit: recipe_count },
 ]
 
 data WrongRanking { leftovers: List<Food> }
@@ -24,7 +29,7 @@ fn time_searches(cookbook: Cookbook, dishes: [List<Food>], load: Load, edit rng:
     made_up.foods(edit rng, rng.between(load.fewest_leftovers, load.most_leftovers))
   })
 
-  searches = fridges.map(fridge => made_up.names(fridge))
+  searches = fridges.map(fridge => made_up.names(edit rng, fridge))
   start = Clock.monotonic()
   answers = searches.map(names => cookbook.suggest(names, load.limit))
   elapsed = Clock.monotonic() - start
@@ -41,8 +46,8 @@ fn time_searches(cookbook: Cookbook, dishes: [List<Food>], load: Load, edit rng:
 
 fn main() {
   var rng = random.new(1)
-  dishes = List.filled_by(recipe_count, _ => made_up.foods(edit rng, rng.between(3, 15)))
-  recipes = made_up.recipes(dishes)
+  dishes = List.filled_by(recipe_count, _ => made_up.dish(edit rng))
+  recipes = List.filled_by(recipe_count, at => made_up.recipe(edit rng, at, dishes[at]))
 
   start = Clock.monotonic()
   cookbook = Cookbook.new(recipes)
