@@ -7,6 +7,7 @@
 
 pub module
 
+import ./index { Index }
 import ./ranking
 import ./vocabulary { Ingredient, Spelling, Vocabulary }
 
@@ -35,8 +36,7 @@ pub type Cookbook {
   // relies on that, and never looks at a recipe's size.
   entries: List<Entry>,
 
-  // For each ingredient, the numbers of the recipes that use it, in rising order.
-  recipes_using: List<List<u32>>,
+  index: Index,
 }
 
 // Indexes a collection. An ingredient that a recipe lists twice counts once, and a blank one is
@@ -53,6 +53,13 @@ pub fn Cookbook.new(recipes: [Recipe]) -> Cookbook {
   // The sort is stable, so recipes of the same size stay in the collection's order.
   entries.sort_by_int(entry => entry.spellings.size)
 
+  var counts = List<Size>.filled(vocabulary.ingredient_count(), 0)
+  for entry in entries {
+    for spelling in entry.spellings { counts[vocabulary.ingredient(spelling)] += 1 }
+  }
+
+  vocabulary.number_by_count(counts)
+
   var recipes_using = List.filled(vocabulary.ingredient_count(), List<u32>())
   for number, entry in entries {
     for spelling in entry.spellings {
@@ -60,7 +67,7 @@ pub fn Cookbook.new(recipes: [Recipe]) -> Cookbook {
     }
   }
 
-  Cookbook { vocabulary, entries, recipes_using }
+  Cookbook { vocabulary, entries, index: Index.new(recipes_using, recipes.size) }
 }
 
 // Whether any recipe uses this ingredient. `suggest` can do nothing with a leftover that none does.
@@ -72,8 +79,8 @@ pub fn Cookbook.has_ingredient(self, name: Str) -> Bool { @vocabulary.find(name)
 pub fn Cookbook.suggest(self, leftovers: [Text], limit: Size = 10) -> List<Suggestion> {
   ingredients = @vocabulary.find_all(leftovers)
   on_hand = Set.of(ingredients)
-  lists = ingredients.map(ingredient => @recipes_using[ingredient][..])
-  ranking.best_matches(lists, limit).map(best => @describe(@entries[best.recipe], on_hand))
+  ranking.best_matches(@index, ingredients, limit)
+    .map(best => @describe(@entries[best.recipe], on_hand))
 }
 
 fn Cookbook.describe(self, entry: Entry, on_hand: Set<Ingredient>) -> Suggestion {

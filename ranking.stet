@@ -1,143 +1,160 @@
-// Finds the recipes that are in the most of some lists. Each list is rising, and has the numbers of
-// the recipes that use one leftover.
+// Finds the recipes that use the most of some leftovers.
 //
-// The search goes through the numbers a window at a time, and keeps the best matches so far. A
-// later recipe loses a tie, so once there are enough matches, it has to be in more lists than the
-// worst of them. The higher that bar gets, the fewer recipes are worth intersecting.
+// Ingredients are numbered from the most common, and a recipe is counted in the list of its rarest
+// leftover. So each list is searched in turn, for recipes that are also in enough of the lists
+// before it. Its marks rule out most of them, and the rest are intersected with those lists.
 
-import ./blocks { block_size }
+import masks
+import ./index { Index }
 import ./intersection { intersect }
+import ./marks { Marked, block_size, staple_count }
+import ./shortlist { Match, Shortlist }
+import ./vocabulary { Ingredient }
 
-// A window's tally takes 32 KB, so it stays in the processor's fastest cache.
-const window_size = 8192
+// A recipe that may be good enough. Both masks have a bit for each earlier leftover.
+type Candidate { recipe: u32, most_uses: u32, maybe_uses: u64 }
 
-// A recipe's number, and how many of the lists have it.
-pub data Match { recipe: u32, uses: u32 }
+// The bar is raised after each batch of candidates, which has at least this many.
+const smallest_batch = 16
 
-// Returns the best `limit` of the recipes that are in any list. Those in more lists come first, and
-// then those with lower numbers.
-pub fn best_matches(lists: [[u32]], limit: Size) -> List<Match> {
-  var best = best_combinations(lists, limit)
-  if best.size < limit { best.append(first_singles(lists, best, limit)) }
-  best.truncate(limit)
-  best
-}
+// Returns the best `limit` of the recipes that use any of the leftovers, which are in rising order.
+// Those that use more come first, and then those with lower numbers.
+pub fn best_matches(index: Index, leftovers: [Ingredient], limit: Size) -> List<Match> {
+  if limit == 0 { return [] }
 
-// Returns the best `limit` of the recipes that are in two lists or more, in order.
-fn best_combinations(lists: [[u32]], limit: Size) -> List<Match> {
-  last = lists.filter_map(list => list.last()).max() else return []
+  var best = Shortlist.new(limit, fewest_uses: 2, most_uses: leftovers.size)
+  if leftovers.size <= marks.max_rows_sifted + 1 {
+    offer_combinations(index, leftovers, edit best)
+  } else {
+    offer_by_tally(index, leftovers, edit best)
+  }
 
-  var best = List<Match>(), needed: Size = 2
-  var unread = copy lists, tally = List.filled(window_size, u32(0))
-  for window in 0..=last / window_size {
-    if needed > lists.size { break }
-
-    start = u32(window * window_size)
-    parts = cut_window(edit unread, start)
-    if parts.size < needed { continue }
-
-    found = match_window(parts, start, needed, edit tally)
-    if found.is_empty() { continue }
-
-    best.append(found)
-    if best.size >= limit {
-      keep_best(edit best, limit)
-      worst = best.last() else break
-      needed = Int(worst.uses) + 1
+  // If there's room, every recipe that uses two is in, and those that use one take what's left.
+  if not best.is_full() {
+    for leftover in leftovers {
+      best.offer(index.list(leftover).first_items(limit).map(recipe => Match { recipe, uses: 1 }))
     }
   }
 
-  keep_best(edit best, limit)
-  best
+  best.best_first()
 }
 
-// Matches arrive in order of their numbers, and the sort is stable, so that order breaks ties.
-fn keep_best(edit matches: List<Match>, limit: Size) {
-  matches.sort_by_int(each => -Int(each.uses))
-  matches.truncate(limit)
+// The staples go first, since they raise the bar with no intersections. The rarest of them can
+// raise it the most, and then the longest lists often needn't be searched at all.
+fn offer_combinations(index: Index, leftovers: [Ingredient], edit best: Shortlist) {
+  staples = max(1, leftovers.count(leftover => leftover < staple_count))
+  var search = Search {}
+  for at in reverse 1..staples { search.run(index, leftovers[at], leftovers[..at], edit best) }
+  for at in staples..leftovers.size { search.run(index, leftovers[at], leftovers[..at], edit best) }
 }
 
-// Cuts the window that begins at `start` off the front of each list. Returns the parts that were
-// cut off and aren't empty, shortest first.
-fn cut_window(edit lists: List<[u32]>, start: u32) -> List<[u32]> {
-  var parts = List<[u32]>()
-  for at in 0..lists.size {
-    list = lists[at]
-    end = list.first_items(window_size).partition_point(recipe => recipe - start < window_size)
-    if end > 0 { parts.push(list[..end]) }
-    lists[at] = list[end..]
+// The scratch space for searching one list after another.
+type Search {
+  row_starts: List<Size> = [],
+  marked: List<Marked> = [],
+  candidates: List<Candidate> = [],
+  asked: List<u32> = [],
+  found: List<Match> = [],
+}
+
+// Offers the recipes that use `leftover` and enough of the `earlier` leftovers.
+fn Search.run(
+  edit self,
+  index: Index,
+  leftover: Ingredient,
+  earlier: [Ingredient],
+  edit best: Shortlist,
+) {
+  list = index.list(leftover)
+  block_count = list.size.ceil_div(block_size)
+  batch = max(best.limit, smallest_batch)
+  @row_starts.clear()
+  for other in earlier { @row_starts.push(index.row_start(leftover, other)) }
+
+  var at: Size = 0
+  while at < block_count {
+    // The list's own leftover is one of the uses, so a recipe needs one mark fewer.
+    needed = best.bar.uses_needed(list[at * block_size]) - 1
+    if needed > earlier.size { break }
+
+    end = if needed == best.bar.uses {
+      block_count
+    } else {
+      list.partition_point(recipe => recipe < best.bar.rises_at).ceil_div(block_size)
+    }
+
+    @marked.clear()
+    at = marks.sift(index.marks, @row_starts, at, end, needed, batch, edit @marked)
+    @list_candidates(index, list, best.bar)
+    @confirm_candidates(index, earlier, best.bar)
+    best.offer(@found)
+  }
+}
+
+fn Search.list_candidates(edit self, index: Index, list: [u32], bar: shortlist.Bar) {
+  @candidates.clear()
+  for each in @marked {
+    var lanes = u64(each.lanes)
+    while lanes != 0 {
+      lane = masks.first_set_bit(lanes)
+      recipe = list[each.block * block_size + lane]
+      maybe_uses = marks.rows_marked(index.marks, @row_starts, each.block, lane)
+      most_uses = u32(1 + maybe_uses.count_ones())
+      if most_uses >= bar.uses_needed(recipe) {
+        @candidates.push(Candidate { recipe, most_uses, maybe_uses })
+      }
+
+      lanes = masks.clear_first_set_bit(lanes)
+    }
+  }
+}
+
+// Settles each mark that only says "maybe", by intersecting the candidates that have it with that
+// leftover's list. Those that still clear the bar go in `found`.
+fn Search.confirm_candidates(edit self, index: Index, earlier: [Ingredient], bar: shortlist.Bar) {
+  for bit, other in reverse earlier {
+    if other < staple_count { break }
+
+    @asked.clear()
+    for edit each in @candidates {
+      if ((each.maybe_uses >> bit) & 1) == 1 and each.most_uses >= bar.uses_needed(each.recipe) {
+        @asked.push(each.recipe)
+        each.most_uses -= 1
+      }
+    }
+
+    if @asked.is_empty() { continue }
+    var at = 0
+    for recipe in intersect(@asked, index.list(other)) {
+      while @candidates[at].recipe != recipe { at += 1 }
+      @candidates[at].most_uses += 1
+    }
   }
 
-  parts.sort_by_int(part => part.size)
-  parts
+  @found.clear()
+  for each in @candidates {
+    if each.most_uses >= bar.uses_needed(each.recipe) {
+      @found.push(Match { recipe: each.recipe, uses: each.most_uses })
+    }
+  }
 }
 
-// Returns the recipes that are in at least `needed` of a window's parts, in order of their numbers.
-// `tally` is scratch space, with a count for each recipe of the window.
-fn match_window(parts: [[u32]], start: u32, needed: Size, edit tally: [u32]) -> List<Match> {
-  require 2 <= needed <= parts.size
-
-  // The longest `needed - 1` parts aren't enough alone, so every match is in one of the others.
-  short_count = parts.size - (needed - 1)
-  tally.fill(0)
-  for part in parts[..short_count] { add_to_tally(edit tally, start, part) }
-  var candidates = if short_count == 1 { copy parts[0] } else { tallied_recipes(tally, start) }
-
-  // After each intersection, drop the candidates that would fall short even if they were in all the
-  // parts that remain.
-  for done, part in parts[short_count..] {
-    add_to_tally(edit tally, start, intersect(candidates, part))
-    keep_tallied(edit candidates, tally, start, at_least: done + 2)
-    if candidates.is_empty() { break }
+// Many leftovers have too many pairs of lists to intersect, so this counts every recipe's uses.
+fn offer_by_tally(index: Index, leftovers: [Ingredient], edit best: Shortlist) {
+  var tally = List.filled(index.recipe_count, u32(0))
+  for leftover in leftovers {
+    for recipe in index.list(leftover) { tally[recipe] += 1 }
   }
 
-  candidates.map(recipe => Match { recipe, uses: tally[recipe - start] })
-}
+  // A shortlist's work for each batch grows with the number of leftovers too.
+  batch = max(best.limit, leftovers.size)
+  var found = List<Match>()
+  for recipe, uses in tally {
+    if uses < best.bar.uses_needed(u32(recipe)) { continue }
 
-fn add_to_tally(edit tally: [u32], start: u32, recipes: [u32]) {
-  for recipe in recipes { tally[recipe - start] += 1 }
-}
-
-// Returns the recipes whose tally isn't zero, in order.
-simd fn tallied_recipes(tally: [u32], start: u32) -> List<u32> {
-  require tally.size == window_size, start <= (1 << 32) - window_size
-
-  var recipes = List.filled(window_size, u32(0)), count: Size = 0
-  for at in 0..window_size by block_size {
-    var numbers = [u32(0); block_size]
-    for lane in 0..block_size { numbers[lane] = start + u32(at + lane) }
-
-    tallied = blocks.nonzero_lanes(blocks.load(tally, at))
-    blocks.store_lanes(numbers, tallied, edit recipes[count..count + block_size])
-    count += tallied.count_ones()
+    found.push(Match { recipe: u32(recipe), uses })
+    if found.size >= batch { best.offer(found.take()) }
   }
 
-  recipes.truncate(count)
-  recipes
-}
-
-// This is `retain` without its branch, which would be mispredicted about half of the time.
-fn keep_tallied(edit recipes: List<u32>, tally: [u32], start: u32, at_least: Size) {
-  var count = 0
-  for at in 0..recipes.size {
-    recipe = recipes[at]
-    recipes[count] = recipe
-    count += Int(tally[recipe - start] >= at_least)
-  }
-
-  recipes.truncate(count)
-}
-
-// Returns the lowest-numbered recipes that are in just one list, in order: enough of them to bring
-// `combinations` up to `limit`, if there are that many. `combinations` has to have every recipe
-// that's in more than one.
-fn first_singles(lists: [[u32]], combinations: [Match], limit: Size) -> List<Match> {
-  combined = Set.of(combinations.map(each => each.recipe))
-  var singles = List<u32>()
-  for list in lists {
-    singles.append(list.first_items(limit).filter(recipe => not combined.has(recipe)))
-  }
-
-  singles.sort()
-  singles.map(recipe => Match { recipe, uses: 1 })
+  best.offer(found)
 }

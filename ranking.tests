@@ -13,13 +13,21 @@ fn plain_best_matches(lists: [List<u32>], limit: Size) -> List<Match> {
   all
 }
 
-// Returns each match as (recipe, uses), once it has agreed with the plain version.
+// Returns each match as (recipe, uses), once it has agreed with the plain version. The lists are
+// searched as staples, as rarer ingredients that share rows of marks, and as some of each.
 fn ranked(lists: [List<u32>], limit: Size) -> List<(Int, Int)> {
-  var borrowed = List<[u32]>()
-  for list in lists { borrowed.push(list[..]) }
-  matches = best_matches(borrowed, limit)
-  expect matches == plain_best_matches(lists, limit)
-  matches.map(each => (Int(each.recipe), Int(each.uses)))
+  expected = plain_best_matches(lists, limit)
+  recipe_count = 1 + Int(lists.filter_map(list => list.last()).max() else 0)
+  for first in [0, staple_count - 2, staple_count] {
+    leftovers = List.filled_by(lists.size, at => u32(first + at))
+
+    // Without a long list at the end, short lists would each get a row to themselves.
+    var all = List.filled(first, List<u32>()) + lists.list()
+    all.push(List.filled_by(min(recipe_count, 300), recipe => u32(recipe)))
+    expect best_matches(Index.new(all, recipe_count), leftovers, limit) == expected
+  }
+
+  expected.map(each => (Int(each.recipe), Int(each.uses)))
 }
 
 test "recipes in more lists come first, and then lower numbers" {
@@ -38,23 +46,25 @@ test "no lists, empty lists and a limit of 0 find nothing" {
   expect ranked([[1], [1]], 0) == []
 }
 
-test "a recipe in a later window gets in by using more, and not by a tie" {
+test "a later recipe gets in by using more, and not by a tie" {
   expect ranked([[1, 20_000], [1, 20_000], [30_000]], 1) == [(1, 2)]
   expect ranked([[1, 20_000], [1, 20_000], [20_000]], 1) == [(20_000, 3)]
 }
 
-test "a full window loses nothing at its edges" {
-  all = List.filled_by(window_size + 2, i => u32(i))
-  edges: List<u32> = [0, window_size - 1, window_size]
-  expect ranked([all, all, edges], 4) == [(0, 3), (window_size - 1, 3), (window_size, 3), (1, 2)]
+test "a full stride of blocks loses nothing at its edges" {
+  size = marks.stride * block_size
+  all = List.filled_by(size + 2, i => u32(i))
+  edges = [0, size - 1, size].map(recipe => u32(recipe))
+  expect ranked([all, all, edges], 4) == [(0, 3), (size - 1, 3), (size, 3), (1, 2)]
+  expect ranked([edges, all, all], 4) == [(0, 3), (size - 1, 3), (size, 3), (1, 2)]
 }
 
-test "the largest recipe number is found" {
-  top = u32.max_value()
+test "the last recipe is found" {
+  top: u32 = 200_000
   expect ranked([[0, top - 1, top], [top]], 2) == [(Int(top), 2), (0, 1)]
 }
 
-// The lists are drawn from 300 numbers, which are spread over one window or up to a dozen.
+// The lists are drawn from 300 numbers, which may be close together or far apart.
 test "any lists and limit match the plain version" (seed: u64) {
   var rng = random.new(seed)
   gap = 1 + rng.below(330)
@@ -65,4 +75,10 @@ test "any lists and limit match the plain version" (seed: u64) {
   })
 
   _ = ranked(lists, rng.below(1 << rng.below(10)))
+}
+
+test "any number of leftovers can be counted, by marks or by a tally" {
+  count = marks.max_rows_sifted + each(0, 1, 2, 40)
+  lists = List.filled_by(count, at => [u32(0), u32(1 + at % 3), u32(10 + at)].list())
+  expect ranked(lists, each(1, 6))[0] == (0, count)
 }

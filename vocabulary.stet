@@ -5,7 +5,7 @@
 
 import unicode
 
-// Ingredients are numbered from 0, in the order in which they were first added.
+// Ingredients are numbered from 0, at first in the order in which they were added.
 pub type Ingredient = u32
 
 // One way to write an ingredient, such as "Egg" for "egg".
@@ -44,6 +44,19 @@ pub fn Vocabulary.add_distinct(edit self, names: [Text]) -> List<Spelling> {
   }
 
   distinct
+}
+
+// Numbers the ingredients again, from the highest count to the lowest.
+pub fn Vocabulary.number_by_count(edit self, counts: [Size]) {
+  require counts.size == @ingredient_count()
+
+  var order = List.filled_by(counts.size, at => u32(at))
+  order.sort_by_int(ingredient => -counts[ingredient])
+
+  var numbers = List.filled(counts.size, u32(0))
+  for number, ingredient in order { numbers[ingredient] = u32(number) }
+  for edit word in @words { word.ingredient = numbers[word.ingredient] }
+  for at in 0..@ingredients.size { @ingredients.value_at(at) = numbers[at] }
 }
 
 pub fn Vocabulary.ingredient_count(self) -> Size { @ingredients.size }

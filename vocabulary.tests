@@ -35,3 +35,10 @@ test "names are found in rising order, once each" {
   vocabulary = vocabulary_of(["egg", "rice", "cabbage"])
   expect vocabulary.find_all(["cabbage", "truffle", "egg", "Cabbage"]) == [0, 2]
 }
+
+test "ingredients can be numbered again, from the most used" {
+  var vocabulary = vocabulary_of(["egg", "rice", "Egg", "salt"])
+  vocabulary.number_by_count([2, 1, 5])
+  expect ["salt", "egg", "EGG", "rice"].map(name => vocabulary.find(name)) == [0, 1, 1, 2]
+  expect vocabulary.ingredient(Spelling(2)) == 1
+}
