@@ -1,54 +1,60 @@
-// A block is eight numbers in a vector register, and a lane is one of them. Inside a `simd fn`,
-// each function here becomes one to three instructions.
+// A rising list of recipe numbers, stored in blocks of sixteen, at little over two bytes a number.
+//
+// The numbers in a block have the same high half, so the block only holds their low halves. One
+// that has fewer than sixteen is filled up by repeating its last.
 
-// Eight u32s fill one AVX2 vector.
-pub const block_size = 8
+import masks
 
-pub type Block = [u32; block_size]
+// Sixteen u16s fill one AVX2 vector.
+pub const block_size = 16
 
-// For each mask of lanes, the positions of its set bits. One shuffle by a row of this table moves
-// the chosen lanes of a block to its front.
-const packing_orders: [Block; 256] = make_packing_orders()
+// This many numbers have the same high half.
+pub const segment_size = 1 << 16
 
-pub inline fn load(numbers: [u32], at: Size) -> Block {
-  require at + block_size <= numbers.size
+pub type Block = [u16; block_size]
 
-  var block = [u32(0); block_size]
-  for lane in 0..block_size { block[lane] = numbers[at + lane] }
-  block
+// `lasts` has the whole of each block's last number. That gives the block's high half, and lets a
+// search skip the block without reading it.
+pub data BlockList { blocks: [Block], lasts: [u32] }
+
+pub inline fn BlockList.high_half(self, block: Size) -> u32 { @lasts[block] & 0xffff_0000 }
+
+pub inline fn BlockList.number_at(self, block: Size, lane: masks.Lane16) -> u32 {
+  @high_half(block) | u32(@blocks[block][lane])
 }
 
-// Returns a mask with a bit for each lane that isn't zero. The first lane has the lowest bit.
-pub inline fn nonzero_lanes(block: Block) -> u8 {
-  var mask: u32 = 0
-  for lane in 0..block_size {
-    mask |= if block[lane] != 0 { u32(1) << lane } else { 0 }
+// Calls `visit` with the numbers in the lanes that a mask chooses, and never with a repeat.
+pub inline fn BlockList.each_in_lanes(self, block: Size, lanes: u16, visit: fn(masks.Lane16, u32)) {
+  var left = u64(lanes)
+  while left != 0 {
+    lane = masks.first_set_bit(left)
+    number = @number_at(block, lane)
+    visit(lane, number)
+    left = if number == @lasts[block] { 0 } else { masks.clear_first_set_bit(left) }
   }
-
-  u8(mask)
 }
 
-// Writes the lanes that `mask` chooses to the start of `out`. The rest of `out` gets filler.
-pub inline fn store_lanes(block: Block, mask: u8, edit out: [u32]) {
-  require out.size == block_size
-
-  // Every position in the table is below 8. The `& 7` shows that, so that this is one shuffle.
-  var packed = [u32(0); block_size]
-  for lane in 0..block_size { packed[lane] = block[Int(packing_orders[mask][lane] & 7)] }
-  for lane in 0..block_size { out[lane] = packed[lane] }
-}
-
-fn make_packing_orders() -> [Block; 256] {
-  var orders = [[u32(0); block_size]; 256]
-  for mask in 0..256 {
-    var count = 0
+// Calls `visit` with each of the first `limit` numbers, in order.
+pub inline fn BlockList.each_of_first(self, limit: Size, visit: fn(u32)) {
+  var count: Size = 0
+  for block, last in @lasts {
     for lane in 0..block_size {
-      if ((mask >> lane) & 1) == 1 {
-        orders[mask][count] = u32(lane)
-        count += 1
-      }
+      if count == limit { return }
+
+      number = @number_at(block, lane)
+      visit(number)
+      count += 1
+      if number == last { break }
     }
   }
+}
 
-  orders
+// Returns the first block from `from` on that ends at `number` or later, or else the block count.
+pub inline fn BlockList.seek(self, from: Size, number: u32) -> Size {
+  var at = from
+  while at + 16 <= @lasts.size and @lasts[at + 15] < number { at += 16 }
+  if at + 16 > @lasts.size { return at + @lasts[at..].count(last => last < number) }
+
+  nearby = @lasts[at..at + 16]
+  at + masks.bitmask_x16(k => nearby[k] < number).count_ones()
 }

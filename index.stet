@@ -1,29 +1,39 @@
 // For each ingredient, the rising list of the recipes that use it, and that list's marks.
 
-import ./marks { block_size }
+import ./blocks { block_size }
+import ./lists { Lists }
+import ./marks
 import ./vocabulary { Ingredient }
 
 pub type Index {
   pub readonly recipe_count: Size,
-  lists: List<List<u32>>,
+  pub readonly lists: Lists,
   rows: List<u8>,
   mark_starts: List<Size>,
   pub readonly marks: List<u16>,
 }
 
-// `lists` has each ingredient's recipes. The search is fastest if the longest come first.
-pub fn Index.new(take lists: List<List<u32>>, recipe_count: Size) -> Index {
-  rows = marks.assign_rows(lists.map(list => list.size))
+// `ingredients_of` is as for `Lists.new`. The search is fastest if the most common ingredients have
+// the lowest numbers.
+pub fn Index.new(
+  recipe_count: Size,
+  ingredient_count: Size,
+  ingredients_of: pure fn(Size, edit List<Ingredient>),
+) -> Index {
+  all_lists = Lists.new(recipe_count, ingredient_count, ingredients_of)
+  rows = marks.assign_rows(List.filled_by(ingredient_count, at => all_lists.block_count(u32(at))))
 
   var signatures = List.filled(recipe_count, [u64(0); 2])
   var mark_starts = List<Size>(), all_marks = List<u16>()
-  for ingredient, list in lists {
+  for ingredient in 0..ingredient_count {
+    list = all_lists.of(u32(ingredient))
     row = rows[ingredient]
-    block_count = list.size.ceil_div(block_size)
+    block_count = list.lasts.size
     start = all_marks.size
     mark_starts.push(start)
     all_marks.grow_by((row + 1) * block_count, 0)
-    for at, recipe in list {
+    for at in 0..block_count * block_size {
+      recipe = list.number_at(at / block_size, at % block_size)
       signatures[recipe][row / 64] |= u64(1) << (row % 64)
       for half in 0..2 {
         var left = signatures[recipe][half]
@@ -37,15 +47,13 @@ pub fn Index.new(take lists: List<List<u32>>, recipe_count: Size) -> Index {
   }
 
   all_marks.grow_by(marks.stride, 0)
-  Index { recipe_count, lists, rows, mark_starts, marks: all_marks }
+  Index { recipe_count, lists: all_lists, rows, mark_starts, marks: all_marks }
 }
-
-pub fn Index.list(self, ingredient: Ingredient) -> [u32] { @lists[ingredient] }
 
 // Where in `marks` the row begins that says which of a list's recipes have a more common
 // ingredient.
 pub fn Index.row_start(self, list: Ingredient, more_common: Ingredient) -> Size {
   require more_common < list
 
-  @mark_starts[list] + @rows[more_common] * @lists[list].size.ceil_div(block_size)
+  @mark_starts[list] + @rows[more_common] * @lists.block_count(list)
 }

@@ -1,30 +1,48 @@
 // Intersects lists of numbers a block at a time, with vector instructions.
 //
 // Every list here is rising: sorted, with no number twice. That isn't checked, since the check
-// would cost about as much as the intersection.
+// would cost more than the intersection.
 
-import ./blocks { Block, block_size }
+import masks
+import ./blocks { BlockList, block_size }
 
-// A long list is stepped through this many numbers at a time, when the other list is far shorter.
-const stride = 32
+// This many of the plain list's numbers are compared with a block at once.
+const group_size = 8
 
-// Measured: once one list is this many times longer, skipping through it beats comparing blocks.
-const lopsided_ratio = 64
+// Sets `common` to the numbers that are in both lists, in rising order.
+pub simd fn intersect(a: [u32], b: BlockList, edit common: List<u32>) {
+  tested claim if is_rising(a) and is_well_formed(b) { common == plain_merge(a, numbers_in(b)) }
 
-// Returns the numbers that are in both of two rising lists, in rising order.
-pub fn intersect(a: [u32], b: [u32]) -> List<u32> {
-  tested claim if is_rising(a) and is_rising(b) { result == plain_merge(a, b) }
+  common.clear()
+  var at: Size = 0, block: Size = 0
+  while at < a.size {
+    block = b.seek(block, a[at])
+    if block == b.lasts.size { break }
 
-  // A whole block is stored even if only some of its lanes matched, so there's one to spare.
-  var common = List.filled(min(a.size, b.size) + block_size, u32(0))
-  count = if min(a.size, b.size) < max(a.size, b.size) / lopsided_ratio {
-    look_up_each(a, b, edit common)
-  } else {
-    compare_blocks(a, b, edit common)
+    // At the end of the list, the group is filled up by repeating the last number.
+    var group = [u32(0); group_size]
+    for k in 0..group_size { group[k] = a[min(at + k, a.size - 1)] }
+    b.each_in_lanes(block, matching_lanes(group, b, block), (_, number) => common.push(number))
+
+    // The numbers up to the block's last can't match anything further on.
+    last = b.lasts[block]
+    at += group.count(number => number <= last)
+  }
+}
+
+// Compares a group with a block, all against all. Returns a mask with a bit for each lane of the
+// block that's in both.
+inline fn matching_lanes(group: [u32; group_size], list: BlockList, block: Size) -> u16 {
+  (high, lows) = (list.high_half(block), list.blocks[block])
+  var numbers = [u32(0); block_size], hits = [u32(0); block_size]
+  for lane in 0..block_size { numbers[lane] = high | u32(lows[lane]) }
+  for k in 0..group_size {
+    for lane in 0..block_size {
+      hits[lane] |= if numbers[lane] == group[k] { 0xffff_ffff } else { 0 }
+    }
   }
 
-  common.truncate(count)
-  common
+  masks.bitmask_x16(lane => hits[lane] != 0)
 }
 
 // The slow and obvious version, which `intersect` is tested against.
@@ -45,77 +63,29 @@ fn plain_merge(a: [u32], b: [u32]) -> List<u32> {
   common
 }
 
+// The numbers that a list of blocks stands for, without the repeats that fill its blocks up.
+fn numbers_in(list: BlockList) -> List<u32> {
+  var numbers = List<u32>()
+  for at, block in list.blocks {
+    for low in block { numbers.push(list.lasts[at] / 65_536 * 65_536 + u32(low)) }
+  }
+
+  numbers.dedup()
+  numbers
+}
+
 spec fn is_rising(numbers: [u32]) -> Bool {
   every i in 1..numbers.size { numbers[i - 1] < numbers[i] }
 }
 
-// Merges the lists by blocks. Writes the common numbers to the start of `out`, and returns how many
-// there are. No branch in the loop depends on the numbers, so none is mispredicted.
-simd fn compare_blocks(a: [u32], b: [u32], edit out: [u32]) -> Size {
-  var a_at: Size = 0, b_at: Size = 0, count: Size = 0
-  while a_at + block_size <= a.size and b_at + block_size <= b.size {
-    a_block = blocks.load(a, a_at)
-    matched = matching_lanes(a_block, b, b_at)
-    blocks.store_lanes(a_block, matched, edit out[count..count + block_size])
-    count += matched.count_ones()
-
-    // The block that ends first can't match anything further on. On a tie, neither can.
-    a_last = a[a_at + block_size - 1]
-    b_last = b[b_at + block_size - 1]
-    a_at += block_size * Int(a_last <= b_last)
-    b_at += block_size * Int(b_last <= a_last)
+// Each block rises to its last number and stays there, and begins above the block before it.
+spec fn is_well_formed(list: BlockList) -> Bool {
+  list.blocks.size == list.lasts.size and every at in 0..list.lasts.size {
+    list.number_at(at, block_size - 1) == list.lasts[at]
+      and (at == 0 or list.lasts[at - 1] < list.number_at(at, 0))
+      and every lane in 1..block_size {
+        list.number_at(at, lane - 1) < list.number_at(at, lane)
+          or list.number_at(at, lane - 1) == list.lasts[at] == list.number_at(at, lane)
+      }
   }
-
-  // One list now has less than a block left.
-  count + look_up_each(a[a_at..], b[b_at..], edit out[count..])
-}
-
-// Compares a block with the one at `others[at]`, all against all. Returns a mask with a bit for
-// each lane of `block` that's in both.
-inline fn matching_lanes(block: Block, others: [u32], at: Size) -> u8 {
-  require at + block_size <= others.size
-
-  var hits = [u32(0); block_size]
-  for offset in 0..block_size {
-    other = others[at + offset]
-    for lane in 0..block_size {
-      hits[lane] |= if block[lane] == other { 0xffff_ffff } else { 0 }
-    }
-  }
-
-  blocks.nonzero_lanes(hits)
-}
-
-// Looks for each number of the shorter list in the one stride of the longer list that could hold
-// it. Writes the common numbers to the start of `out`, and returns how many there are.
-simd fn look_up_each(a: [u32], b: [u32], edit out: [u32]) -> Size {
-  short = if a.size <= b.size { a } else { b }
-  long = if a.size <= b.size { b } else { a }
-
-  var at: Size = 0, count: Size = 0
-  for number in short {
-    while at + stride <= long.size and long[at + stride - 1] < number { at += stride }
-    is_common = if at + stride <= long.size {
-      stride_has(long, at, number)
-    } else {
-      long[at..].has(number)
-    }
-
-    // The number is always stored, and is only kept if the count moves past it.
-    out[count] = number
-    count += Int(is_common)
-  }
-
-  count
-}
-
-inline fn stride_has(numbers: [u32], at: Size, wanted: u32) -> Bool {
-  require at + stride <= numbers.size
-
-  var hits: u32 = 0
-  for lane in 0..stride {
-    hits |= if numbers[at + lane] == wanted { 0xffff_ffff } else { 0 }
-  }
-
-  hits != 0
 }

@@ -1,23 +1,40 @@
 import random
+import ./blocks { Block }
+
+// Puts `b` in blocks, and intersects `a` with those.
+fn common_to(a: [u32], b: [u32]) -> List<u32> {
+  var b_blocks = List<Block>(), lasts = List<u32>(), common: List<u32> = [99]
+  for segment in b.chunks_by(number => number >> 16) {
+    for numbers in segment.chunks(block_size) {
+      var block = [u16(0); block_size]
+      for lane in 0..block_size { block[lane] = u16.wrap(numbers[min(lane, numbers.size - 1)]) }
+      b_blocks.push(block)
+      lasts.push(numbers[numbers.size - 1])
+    }
+  }
+
+  intersect(a, BlockList { blocks: b_blocks, lasts }, edit common)
+  common
+}
 
 fn expect_plain_result(a: [u32], b: [u32]) {
   expected = plain_merge(a, b)
-  expect intersect(a, b) == expected
-  expect intersect(b, a) == expected
+  expect common_to(a, b) == expected
+  expect common_to(b, a) == expected
 }
 
 fn multiples(step: Int, count: Size) -> List<u32> { List.filled_by(count, i => u32(i * step)) }
 
-test intersect {
+test common_to {
   [], []                                 => []
   [], [1, 2, 3, 4, 5, 6, 7, 8]           => []
   [2, 4, 9], [1, 2, 3, 4]                => [2, 4]
   [1, 2, 3, 4, 5, 6, 7, 8, 9], [0, 8, 9] => [8, 9]
 }
 
-test "lists can end anywhere in a block or a stride" {
-  for a_size in 0..=stride + block_size {
-    for b_size in 0..=stride + block_size {
+test "lists can end anywhere in a block or a group" {
+  for a_size in 0..=2 * block_size + group_size {
+    for b_size in 0..=2 * block_size + group_size {
       for (a_step, b_step) in [(1, 1), (2, 3), (1, 7)] {
         expect_plain_result(multiples(a_step, a_size), multiples(b_step, b_size))
       }
@@ -27,7 +44,9 @@ test "lists can end anywhere in a block or a stride" {
 
 test "any choice of a block's lanes can match" {
   evens = multiples(2, block_size)
-  for mask in 0..256 {
+  shift = each(0, 4, 8)
+  for byte in 0..256 {
+    mask = byte << shift
     expect_plain_result(evens, List.filled_by(block_size, i => evens[i] + u32((mask >> i) & 1)))
   }
 }
@@ -35,15 +54,15 @@ test "any choice of a block's lanes can match" {
 test "any lane can match any lane of the other block" {
   for a_lane in 0..block_size {
     for b_lane in 0..block_size {
-      a = List.filled_by(block_size, i => u32(100 + 9 * (i - a_lane)))
-      b = List.filled_by(block_size, i => u32(100 + i - b_lane))
-      expect intersect(a, b) == [100]
+      a = List.filled_by(block_size, i => u32(300 + (block_size + 1) * (i - a_lane)))
+      b = List.filled_by(block_size, i => u32(300 + i - b_lane))
+      expect common_to(a, b) == [300]
     }
   }
 }
 
 test "a lone number is found wherever it is in a far longer list" {
-  evens = multiples(2, 2 * lopsided_ratio + 5)
+  evens = multiples(2, 33 * block_size + 5)
   for number in 0..=2 * evens.size { expect_plain_result([u32(number)], evens) }
 }
 
@@ -55,14 +74,19 @@ test "numbers are compared as unsigned, and none is special" {
   }
 }
 
-// Each of the first 2,000 numbers is in the list with a chance of 1 in 2^thinness.
-fn random_list(edit rng: random.Rng, thinness: Int) -> List<u32> {
-  multiples(1, 2000).filter(_ => rng.below(1 << thinness) == 0)
+test "numbers with the same low half don't match" {
+  expect_plain_result([5, 65_536 + 7, 131_072 + 5], [7, 65_536 + 5, 131_072 + 5, 196_608 + 7])
+}
+
+// Each of the first 2,000 multiples of `step` is in the list with a chance of 1 in 2^thinness.
+fn random_list(edit rng: random.Rng, step: Int, thinness: Int) -> List<u32> {
+  multiples(step, 2000).filter(_ => rng.below(1 << thinness) == 0)
 }
 
 test "lists of any two densities match a plain merge" (seed: u64) {
   var rng = random.new(seed)
-  a = random_list(edit rng, rng.below(10))
-  b = random_list(edit rng, rng.below(10))
+  step = 1 << rng.below(17)
+  a = random_list(edit rng, step, rng.below(10))
+  b = random_list(edit rng, step, rng.below(10))
   expect_plain_result(a, b)
 }

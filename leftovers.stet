@@ -60,14 +60,11 @@ pub fn Cookbook.new(recipes: [Recipe]) -> Cookbook {
 
   vocabulary.number_by_count(counts)
 
-  var recipes_using = List.filled(vocabulary.ingredient_count(), List<u32>())
-  for number, entry in entries {
-    for spelling in entry.spellings {
-      recipes_using[vocabulary.ingredient(spelling)].push(u32(number))
-    }
-  }
+  recipe_index = Index.new(recipes.size, counts.size, (number, edit ingredients) => {
+    for spelling in entries[number].spellings { ingredients.push(vocabulary.ingredient(spelling)) }
+  })
 
-  Cookbook { vocabulary, entries, index: Index.new(recipes_using, recipes.size) }
+  Cookbook { vocabulary, entries, index: recipe_index }
 }
 
 // Whether any recipe uses this ingredient. `suggest` can do nothing with a leftover that none does.

@@ -1,6 +1,6 @@
-// Beside each list of recipes are its marks: rows of bits, with a bit for each recipe of the list,
-// that say which more common ingredients the recipe may also have. A search reads only its own
-// leftovers' rows, and so passes over nearly all of a list without intersecting it.
+// Beside each list of recipes are its marks: rows of bits that say which more common ingredients
+// each recipe may also have. A row has a u16 for each block of the list, with a bit for each lane.
+// A search reads only its own leftovers' rows, and so rules out nearly all of a list unread.
 //
 // Ingredients are numbered from the most common. Each staple has a row to itself, so its marks are
 // exact. The others share rows, so their marks only say "maybe".
@@ -9,9 +9,6 @@ import masks
 
 pub const staple_count = 32
 pub const row_count = 96
-
-// A row has a u16 for each block of a list, with a bit for each lane.
-pub const block_size = 16
 
 // `sift` takes this many blocks at once, which fill an AVX2 vector. It may read that far past the
 // end of a row.
@@ -26,14 +23,14 @@ type Stride = [u16; stride]
 // The lanes of a block that have enough marks.
 pub data Marked { block: Size, lanes: u16 }
 
-// Returns each ingredient's row, given how many recipes use it. Rows never fall as the ingredients
+// Returns each ingredient's row, given the size of its list. Rows never fall as the ingredients
 // go on, so a list needs none after its own. The shared rows get about as many marks each.
-pub fn assign_rows(recipe_counts: [Size]) -> List<u8> {
-  shared_total = recipe_counts[min(staple_count, recipe_counts.size)..].sum()
+pub fn assign_rows(list_sizes: [Size]) -> List<u8> {
+  shared_total = list_sizes[min(staple_count, list_sizes.size)..].sum()
   share = shared_total / (row_count - staple_count) + 1
 
   var rows = List<u8>(), so_far = 0
-  for ingredient, count in recipe_counts {
+  for ingredient, count in list_sizes {
     if ingredient < staple_count {
       rows.push(u8(ingredient))
     } else {

@@ -4,10 +4,10 @@
 // leftover. So each list is searched in turn, for recipes that are also in enough of the lists
 // before it. Its marks rule out most of them, and the rest are intersected with those lists.
 
-import masks
+import ./blocks { BlockList }
 import ./index { Index }
 import ./intersection { intersect }
-import ./marks { Marked, block_size, staple_count }
+import ./marks { Marked, staple_count }
 import ./shortlist { Match, Shortlist }
 import ./vocabulary { Ingredient }
 
@@ -32,7 +32,10 @@ pub fn best_matches(index: Index, leftovers: [Ingredient], limit: Size) -> List<
   // If there's room, every recipe that uses two is in, and those that use one take what's left.
   if not best.is_full() {
     for leftover in leftovers {
-      best.offer(index.list(leftover).first_items(limit).map(recipe => Match { recipe, uses: 1 }))
+      var singles = List<Match>()
+      index.lists.of(leftover)
+        .each_of_first(limit, recipe => singles.push(Match { recipe, uses: 1 }))
+      best.offer(singles)
     }
   }
 
@@ -54,6 +57,7 @@ type Search {
   marked: List<Marked> = [],
   candidates: List<Candidate> = [],
   asked: List<u32> = [],
+  common: List<u32> = [],
   found: List<Match> = [],
 }
 
@@ -65,8 +69,8 @@ fn Search.run(
   earlier: [Ingredient],
   edit best: Shortlist,
 ) {
-  list = index.list(leftover)
-  block_count = list.size.ceil_div(block_size)
+  list = index.lists.of(leftover)
+  block_count = list.lasts.size
   batch = max(best.limit, smallest_batch)
   @row_starts.clear()
   for other in earlier { @row_starts.push(index.row_start(leftover, other)) }
@@ -74,13 +78,13 @@ fn Search.run(
   var at: Size = 0
   while at < block_count {
     // The list's own leftover is one of the uses, so a recipe needs one mark fewer.
-    needed = best.bar.uses_needed(list[at * block_size]) - 1
+    needed = best.bar.uses_needed(list.number_at(at, 0)) - 1
     if needed > earlier.size { break }
 
     end = if needed == best.bar.uses {
       block_count
     } else {
-      list.partition_point(recipe => recipe < best.bar.rises_at).ceil_div(block_size)
+      min(block_count, list.seek(at, best.bar.rises_at) + 1)
     }
 
     @marked.clear()
@@ -91,21 +95,16 @@ fn Search.run(
   }
 }
 
-fn Search.list_candidates(edit self, index: Index, list: [u32], bar: shortlist.Bar) {
+fn Search.list_candidates(edit self, index: Index, list: BlockList, bar: shortlist.Bar) {
   @candidates.clear()
   for each in @marked {
-    var lanes = u64(each.lanes)
-    while lanes != 0 {
-      lane = masks.first_set_bit(lanes)
-      recipe = list[each.block * block_size + lane]
+    list.each_in_lanes(each.block, each.lanes, (lane, recipe) => {
       maybe_uses = marks.rows_marked(index.marks, @row_starts, each.block, lane)
       most_uses = u32(1 + maybe_uses.count_ones())
       if most_uses >= bar.uses_needed(recipe) {
         @candidates.push(Candidate { recipe, most_uses, maybe_uses })
       }
-
-      lanes = masks.clear_first_set_bit(lanes)
-    }
+    })
   }
 }
 
@@ -124,8 +123,9 @@ fn Search.confirm_candidates(edit self, index: Index, earlier: [Ingredient], bar
     }
 
     if @asked.is_empty() { continue }
+    intersect(@asked, index.lists.of(other), edit @common)
     var at = 0
-    for recipe in intersect(@asked, index.list(other)) {
+    for recipe in @common {
       while @candidates[at].recipe != recipe { at += 1 }
       @candidates[at].most_uses += 1
     }
@@ -143,7 +143,7 @@ fn Search.confirm_candidates(edit self, index: Index, earlier: [Ingredient], bar
 fn offer_by_tally(index: Index, leftovers: [Ingredient], edit best: Shortlist) {
   var tally = List.filled(index.recipe_count, u32(0))
   for leftover in leftovers {
-    for recipe in index.list(leftover) { tally[recipe] += 1 }
+    index.lists.of(leftover).each_of_first(index.recipe_count, recipe => { tally[recipe] += 1 })
   }
 
   // A shortlist's work for each batch grows with the number of leftovers too.

@@ -1,4 +1,16 @@
 import random
+import ./blocks { block_size }
+
+fn index_of(lists: [List<u32>], recipe_count: Size) -> Index {
+  var recipes = Map<Int, List<Ingredient>>()
+  for ingredient, list in lists {
+    for recipe in list { recipes.get_or_insert(Int(recipe), []).push(u32(ingredient)) }
+  }
+
+  Index.new(recipe_count, lists.size, (recipe, edit ingredients) => {
+    if recipes.get(recipe) is some(its) { ingredients.extend(its) }
+  })
+}
 
 // Counts every number of every list, and sorts them all.
 fn plain_best_matches(lists: [List<u32>], limit: Size) -> List<Match> {
@@ -24,7 +36,7 @@ fn ranked(lists: [List<u32>], limit: Size) -> List<(Int, Int)> {
     // Without a long list at the end, short lists would each get a row to themselves.
     var all = List.filled(first, List<u32>()) + lists.list()
     all.push(List.filled_by(min(recipe_count, 300), recipe => u32(recipe)))
-    expect best_matches(Index.new(all, recipe_count), leftovers, limit) == expected
+    expect best_matches(index_of(all, recipe_count), leftovers, limit) == expected
   }
 
   expected.map(each => (Int(each.recipe), Int(each.uses)))

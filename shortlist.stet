@@ -6,7 +6,7 @@
 pub data Match { recipe: u32, uses: u32 }
 
 // A match is worth offering if it has at least `uses`, or one more from recipe `rises_at` on.
-pub data Bar { uses: u32, rises_at: Size }
+pub data Bar { uses: u32, rises_at: u32 }
 
 pub inline fn Bar.uses_needed(self, recipe: u32) -> Int { Int(@uses) + Int(recipe >= @rises_at) }
 

@@ -1,0 +1,23 @@
+fn numbers_in(list: BlockList, limit: Size) -> List<Int> {
+  var numbers = List<Int>()
+  list.each_of_first(limit, number => numbers.push(number))
+  numbers
+}
+
+test "a list has just its own recipes, wherever it ends in a block or a segment" {
+  recipe_count = each(0, 1, 15, 16, 17, 33, segment_size, segment_size + 1, 2 * segment_size + 20)
+  steps = [7, 1, 40_000, segment_size]
+  lists = Lists.new(recipe_count, steps.size + 1, (recipe, edit ingredients) => {
+    for ingredient, step in steps {
+      if recipe % step == 0 { ingredients.push(u32(ingredient)) }
+    }
+  })
+
+  for ingredient, step in steps {
+    expected = List.filled_by(recipe_count.ceil_div(step), at => at * step)
+    expect numbers_in(lists.of(u32(ingredient)), recipe_count) == expected
+    expect numbers_in(lists.of(u32(ingredient)), 3) == expected.first_items(3)
+  }
+
+  expect lists.block_count(u32(steps.size)) == 0
+}
