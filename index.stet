@@ -1,7 +1,7 @@
 // For each ingredient, the rising list of the recipes that use it, and that list's marks.
 
-import ./blocks { block_size }
 import ./lists { Lists }
+import ./marking
 import ./marks
 import ./vocabulary { Ingredient }
 
@@ -22,31 +22,7 @@ pub fn Index.new(
 ) -> Index {
   all_lists = Lists.new(recipe_count, ingredient_count, ingredients_of)
   rows = marks.assign_rows(List.filled_by(ingredient_count, at => all_lists.block_count(u32(at))))
-
-  var signatures = List.filled(recipe_count, [u64(0); 2])
-  var mark_starts = List<Size>(), all_marks = List<u16>()
-  for ingredient in 0..ingredient_count {
-    list = all_lists.of(u32(ingredient))
-    row = rows[ingredient]
-    block_count = list.lasts.size
-    start = all_marks.size
-    mark_starts.push(start)
-    all_marks.grow_by((row + 1) * block_count, 0)
-    for at in 0..block_count * block_size {
-      recipe = list.number_at(at / block_size, at % block_size)
-      signatures[recipe][row / 64] |= u64(1) << (row % 64)
-      for half in 0..2 {
-        var left = signatures[recipe][half]
-        while left != 0 {
-          place = start + (half * 64 + left.trailing_zeros()) * block_count + at / block_size
-          all_marks[place] |= u16(1) << (at % block_size)
-          left &= left - 1
-        }
-      }
-    }
-  }
-
-  all_marks.grow_by(marks.stride, 0)
+  (mark_starts, all_marks) = marking.mark_all(all_lists, rows, recipe_count, ingredients_of)
   Index { recipe_count, lists: all_lists, rows, mark_starts, marks: all_marks }
 }
 

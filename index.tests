@@ -1,0 +1,23 @@
+import random
+
+test "a recipe is marked just if it has an ingredient of that row" (seed: u8) {
+  var rng = random.new(seed)
+  ingredient_count = 1 + rng.below(200)
+  recipes = List.filled_by(rng.below(600), _ => {
+    Set.of(List.filled_by(rng.below(8), _ => u32(rng.below(1 + rng.below(ingredient_count)))))
+      .keys()
+  })
+
+  index = Index.new(recipes.size, ingredient_count, (at, edit its) => its.extend(recipes[at]))
+  for _ in 0..min(10, ingredient_count - 1) {
+    own = u32(1 + rng.below(1 + rng.below(ingredient_count - 1)))
+    other = u32(rng.below(own))
+    list = index.lists.of(own)
+    for block in 0..list.lasts.size {
+      list.each_in_lanes(block, 0xffff, (lane, recipe) => {
+        marked = marks.rows_marked(index.marks, [index.row_start(own, other)], block, lane) == 1
+        expect marked == recipes[recipe].any(each => index.rows[each] == index.rows[other])
+      })
+    }
+  }
+}
