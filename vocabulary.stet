@@ -4,6 +4,7 @@
 // an accent is encoded.
 
 import unicode
+import ./names { Names }
 
 // Ingredients are numbered from 0, at first in the order in which they were added.
 pub type Ingredient = u32
@@ -14,8 +15,8 @@ pub type Spelling = distinct u32
 type Word { text: Text, ingredient: Ingredient }
 
 pub type Vocabulary {
-  words: List<Word> = [],  // One for each Spelling.
-  spellings: Map<Text, Spelling> = Map(),
+  spellings: Names = Names.new(),
+  words: List<Word> = [],                      // One for each Spelling.
   ingredients: Map<Text, Ingredient> = Map(),  // By `unicode.name_key`.
 }
 
@@ -24,15 +25,13 @@ pub fn Vocabulary.new() -> Vocabulary { Vocabulary {} }
 // Returns the name's spelling, adding it if it's new. A blank name isn't an ingredient.
 fn Vocabulary.add(edit self, name: Str) -> Spelling? {
   // Nearly every name has been seen before, and then its key needn't be worked out again.
-  if @spellings.get(name) is some(known) { return known }
+  if @spellings.find(name) is some(known) { return Spelling(known) }
 
   key = unicode.name_key(name)
   if key.is_empty() { return none }
   ingredient = @ingredients.get_or_insert(key, u32(@ingredients.size))
-  spelling = Spelling(u32(@words.size))
   @words.push(Word { text: unicode.trim(name), ingredient })
-  @spellings[name] = spelling
-  spelling
+  Spelling(@spellings.add(name))
 }
 
 // Adds the names, and returns the first spelling of each ingredient among them, in their order.
@@ -67,7 +66,11 @@ pub fn Vocabulary.ingredient(self, spelling: Spelling) -> Ingredient {
   @words[u32(spelling)].ingredient
 }
 
-pub fn Vocabulary.find(self, name: Str) -> Ingredient? { @ingredients.get(unicode.name_key(name)) }
+pub fn Vocabulary.find(self, name: Str) -> Ingredient? {
+  if @spellings.find(name) is some(known) { return @ingredient(Spelling(known)) }
+
+  @ingredients.get(unicode.name_key(name))
+}
 
 // Returns the ingredients that these names mean, in rising order, leaving out unknown names.
 pub fn Vocabulary.find_all(self, names: [Text]) -> List<Ingredient> {

@@ -1,0 +1,89 @@
+// Numbers names from 0, in the order in which they're first added. Every byte of a name counts.
+//
+// A map has them all. In front of it is a cache, which finds a short name with no branch on its
+// length. Names that collide there only fall back on the map, so they can't make it crawl.
+
+import hint
+
+const cache_bits = 16
+const longest_cached = 28
+
+// The bytes and size of a name that's short enough. No two names have the same key.
+type Key = [u64; 4]
+
+pub type Names {
+  numbers: Map<Text, u32> = Map(),
+  keys: List<Key> = [],    // By number.
+  cache: List<u32> = [0],  // By the hash of a key, the number that last had that hash.
+}
+
+pub fn Names.new() -> Names { Names {} }
+
+pub fn Names.count(self) -> Size { @keys.size }
+
+pub fn Names.name(self, number: Size) -> Str { @numbers.key_at(number) }
+
+pub fn Names.find(self, name: Str) -> u32? { @cached(name) else @numbers.get(name) }
+
+// Returns the name's number, adding it if it's new.
+pub inline fn Names.add(edit self, name: Str) -> u32 { @cached(name) else @add_to_cache(name) }
+
+inline fn Names.cached(self, name: Str) -> u32? {
+  if not is_cacheable(name) { return none }
+
+  key = key_of(name)
+  number = @cache[@slot(key)]
+  known = try @keys.get(number)
+  difference = (known[0] ^ key[0]) | (known[1] ^ key[1]) | (known[2] ^ key[2]) | (known[3] ^ key[3])
+  if difference == 0 { number } else { none }
+}
+
+fn Names.add_to_cache(edit self, name: Str) -> u32 {
+  hint.no_inline()
+
+  key = if is_cacheable(name) { key_of(name) } else { [u64(0); 4] }
+  number = @numbers.get_or_insert(name, u32(@keys.size))
+  if number == @keys.size { @keys.push(key) }
+
+  // A sparse cache seldom has collisions.
+  if @cache.size < min(16 * @keys.size, 1 << cache_bits) {
+    @cache = List.filled(@cache.size * 16, 0)
+    for each_number, each in reverse @keys { @cache[@slot(each)] = u32(each_number) }
+  }
+
+  @cache[@slot(key)] = number
+  number
+}
+
+inline fn Names.slot(self, key: Key) -> Int {
+  low = mix(key[0] ^ 0x9e37_79b9_7f4a_7c15, key[1] ^ 0xbf58_476d_1ce4_e5b9)
+  high = mix(key[2] ^ 0x94d0_49bb_1331_11eb, key[3] ^ 0xd6e8_feb8_6659_fd93)
+  Int((low ^ high) >> 32) & (@cache.size - 1)
+}
+
+inline fn mix(a: u64, b: u64) -> u64 { (a *% b) ^ a.mul_high(b) }
+
+inline fn is_cacheable(name: Str) -> Bool { 1 <= name.size <= longest_cached }
+
+inline fn key_of(name: [u8]) -> Key {
+  require 1 <= name.size <= longest_cached
+
+  size = u64(name.size) << 32
+  if name.size < 4 {
+    return [u64(name[0]), u64(name[name.size / 2]), u64(name[name.size - 1]), size]
+  }
+
+  [
+    word_at(name, 0) | (word_at(name, 4) << 32),
+    word_at(name, 8) | (word_at(name, 12) << 32),
+    word_at(name, 16) | (word_at(name, 20) << 32),
+    word_at(name, 24) | size,
+  ]
+}
+
+// Returns the four bytes at `at`, or the last four if there aren't that many.
+inline fn word_at(name: [u8], at: Size) -> u64 {
+  require name.size >= 4
+
+  u64(name.load_le32(min(at, name.size - 4)))
+}
