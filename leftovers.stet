@@ -7,9 +7,11 @@
 
 pub module
 
+import ./drafts
 import ./index { Index }
 import ./ranking
-import ./vocabulary { Ingredient, Spelling, Vocabulary }
+import ./records { Record, Records }
+import ./vocabulary { Ingredient, Vocabulary }
 
 // The index numbers recipes with u32s.
 pub const max_recipes = 1 << 32
@@ -24,47 +26,28 @@ pub data Suggestion {
   missing: List<Text>,
 }
 
-// A recipe as it's stored, with no ingredient twice.
-type Entry { position: Size, name: Text, spellings: List<Spelling> }
-
 // An index of a recipe collection, which doesn't change once it's made.
-pub type Cookbook {
-  internal vocabulary: Vocabulary,
-
-  // A recipe's number is its place here. Recipes with fewer ingredients come first, so of two that
-  // use as many leftovers, the one with the lower number never needs more besides. The search
-  // relies on that, and never looks at a recipe's size.
-  entries: List<Entry>,
-
-  index: Index,
-}
+pub type Cookbook { internal vocabulary: Vocabulary, records: Records, index: Index }
 
 // Indexes a collection. An ingredient that a recipe lists twice counts once, and a blank one is
 // ignored.
 pub fn Cookbook.new(recipes: [Recipe]) -> Cookbook {
   require recipes.size <= max_recipes
 
-  var vocabulary = Vocabulary.new(), entries = List<Entry>()
-  for position, recipe in recipes {
-    spellings = vocabulary.add_distinct(recipe.ingredients)
-    entries.push(Entry { position, name: recipe.name, spellings })
-  }
-
-  // The sort is stable, so recipes of the same size stay in the collection's order.
-  entries.sort_by_int(entry => entry.spellings.size)
-
-  var counts = List<Size>.filled(vocabulary.ingredient_count(), 0)
-  for entry in entries {
-    for spelling in entry.spellings { counts[vocabulary.ingredient(spelling)] += 1 }
-  }
-
-  vocabulary.number_by_count(counts)
-
-  recipe_index = Index.new(recipes.size, counts.size, (number, edit ingredients) => {
-    for spelling in entries[number].spellings { ingredients.push(vocabulary.ingredient(spelling)) }
+  (words, stored) = store(recipes)
+  recipe_index = Index.new(recipes.size, words.ingredient_count(), (number, edit ingredients) => {
+    record = stored.get(number)
+    for at in 0..record.count { ingredients.push(words.ingredient(record.spelling(at))) }
   })
 
-  Cookbook { vocabulary, entries, index: recipe_index }
+  Cookbook { vocabulary: words, records: stored, index: recipe_index }
+}
+
+// This is a function of its own so that the drafts are freed before the index is made.
+fn store(recipes: [Recipe]) -> (Vocabulary, Records) {
+  (words, all_drafts) = drafts.read_all(recipes)
+  stored = Records.new(recipes, all_drafts, words.spelling_count())
+  (words, stored)
 }
 
 // Whether any recipe uses this ingredient. `suggest` can do nothing with a leftover that none does.
@@ -77,15 +60,16 @@ pub fn Cookbook.suggest(self, leftovers: [Text], limit: Size = 10) -> List<Sugge
   ingredients = @vocabulary.find_all(leftovers)
   on_hand = Set.of(ingredients)
   ranking.best_matches(@index, ingredients, limit)
-    .map(best => @describe(@entries[best.recipe], on_hand))
+    .map(best => @describe(@records.get(best.recipe), on_hand))
 }
 
-fn Cookbook.describe(self, entry: Entry, on_hand: Set<Ingredient>) -> Suggestion {
+fn Cookbook.describe(self, record: Record, on_hand: Set<Ingredient>) -> Suggestion {
   var uses = List<Text>(), missing = List<Text>()
-  for spelling in entry.spellings {
+  for at in 0..record.count {
+    spelling = record.spelling(at)
     edit side = if on_hand.has(@vocabulary.ingredient(spelling)) { uses } else { missing }
     side.push(@vocabulary.text(spelling))
   }
 
-  Suggestion { position: entry.position, name: entry.name, uses, missing }
+  Suggestion { position: record.position, name: record.name(), uses, missing }
 }

@@ -23,7 +23,7 @@ pub type Vocabulary {
 pub fn Vocabulary.new() -> Vocabulary { Vocabulary {} }
 
 // Returns the name's spelling, adding it if it's new. A blank name isn't an ingredient.
-fn Vocabulary.add(edit self, name: Str) -> Spelling? {
+pub fn Vocabulary.add(edit self, name: Str) -> Spelling? {
   // Nearly every name has been seen before, and then its key needn't be worked out again.
   if @spellings.find(name) is some(known) { return Spelling(known) }
 
@@ -32,17 +32,6 @@ fn Vocabulary.add(edit self, name: Str) -> Spelling? {
   ingredient = @ingredients.get_or_insert(key, u32(@ingredients.size))
   @words.push(Word { text: unicode.trim(name), ingredient })
   Spelling(@spellings.add(name))
-}
-
-// Adds the names, and returns the first spelling of each ingredient among them, in their order.
-pub fn Vocabulary.add_distinct(edit self, names: [Text]) -> List<Spelling> {
-  var distinct = List<Spelling>(), seen = Set<Ingredient>()
-  for name in names {
-    spelling = @add(name) else continue
-    if seen.add(@ingredient(spelling)) { distinct.push(spelling) }
-  }
-
-  distinct
 }
 
 // Numbers the ingredients again, from the highest count to the lowest.
@@ -57,6 +46,8 @@ pub fn Vocabulary.number_by_count(edit self, counts: [Size]) {
   for edit word in @words { word.ingredient = numbers[word.ingredient] }
   for at in 0..@ingredients.size { @ingredients.value_at(at) = numbers[at] }
 }
+
+pub fn Vocabulary.spelling_count(self) -> Size { @words.size }
 
 pub fn Vocabulary.ingredient_count(self) -> Size { @ingredients.size }
 

@@ -1,0 +1,90 @@
+// Reads a collection's ingredients, on all cores, and turns their names into numbers.
+
+import parallel
+import ./leftovers { Recipe }
+import ./names { Names }
+import ./vocabulary { Spelling, Vocabulary }
+
+// Each core reads this many recipes at a time.
+pub const draft_size = 1 << 16
+
+// The spellings of a run of recipes, end to end, with no ingredient twice in a recipe.
+pub type Draft { spellings: List<u32>, ends: List<Size>, pub readonly title_sizes: List<Size> }
+
+pub inline fn Draft.spellings_of(self, recipe: Size) -> [u32] {
+  @spellings[@ends[recipe]..@ends[recipe + 1]]
+}
+
+// Returns a vocabulary whose ingredients are numbered from the most used, and a draft for each
+// `draft_size` recipes.
+pub fn read_all(recipes: [Recipe]) -> (Vocabulary, List<Draft>) {
+  // Cores can't share a vocabulary, so each numbers names by itself, and they're put right after.
+  var readings = parallel.map(recipes.chunks(draft_size).list(), run => read_run(run))
+  var words = Vocabulary.new()
+  for edit reading in readings {
+    reading.meanings =
+      List.filled_by(reading.names.count(), at => words.add(reading.names.name(at)))
+  }
+
+  readings.parallel_each((_, edit reading) => reading.translate(words))
+
+  var counts = List<Size>.filled(words.ingredient_count(), 0), drafts = List<Draft>()
+  for reading in take readings {
+    for ingredient, use in reading.uses { counts[ingredient] += use.count }
+    drafts.push(take reading.draft)
+  }
+
+  words.number_by_count(counts)
+  (words, drafts)
+}
+
+// A draft whose spellings are at first just numbers in `names`.
+type Reading {
+  draft: Draft,
+  names: Names,
+  meanings: List<Spelling?> = [],  // For each of the names. A blank one has none.
+  uses: List<Use> = [],            // For each ingredient.
+}
+
+// How many of the run's recipes use an ingredient, and the last that did, counting from 1.
+data Use { count: u32, last: u32 }
+
+fn read_run(recipes: [Recipe]) -> Reading {
+  var seen = Names.new(), count: Size = 0
+  var spellings = List.filled(recipes.sum(recipe => recipe.ingredients.size), u32(0))
+  var ends = List<Size>.filled(recipes.size + 1, 0)
+  for at, recipe in recipes {
+    for name in recipe.ingredients {
+      spellings[count] = seen.add(name)
+      count += 1
+    }
+
+    ends[at + 1] = count
+  }
+
+  title_sizes: List<Size> = recipes.map(recipe => recipe.name.size)
+  Reading { draft: Draft { spellings, ends, title_sizes }, names: seen }
+}
+
+// Changes to the vocabulary's spellings. It drops blanks, and any ingredient's second mention.
+fn Reading.translate(edit self, words: Vocabulary) {
+  meanings = @meanings.map(meaning => meaning.map(each => (each, words.ingredient(each))))
+  var uses = List.filled(words.ingredient_count(), Use { count: 0, last: 0 })
+  edit spellings = @draft.spellings[..]
+  var start: Size = 0, count: Size = 0
+  for recipe, edit end in @draft.ends {
+    for at in start..end {
+      (spelling, ingredient) = meanings[spellings[at]] else continue
+      edit use = uses[ingredient]
+      if use.last == recipe { continue }
+
+      use = Use { count: use.count + 1, last: u32(recipe) }
+      spellings[count] = u32(spelling)
+      count += 1
+    }
+
+    (start, end) = (end, count)
+  }
+
+  @uses = uses
+}
