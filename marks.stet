@@ -94,6 +94,7 @@ inline fn overflows(
   }
 
   for row_start in row_starts {
+    marks.prefetch(row_start + first + 8 * stride)
     row = marks[row_start + first..][..stride]
     var carry = [u16(0); stride]
     for k in 0..stride { carry[k] = row[k] }

@@ -46,6 +46,16 @@ pub fn best_matches(index: Index, leftovers: [Ingredient], limit: Size) -> List<
 // raise it the most, and then the longest lists often needn't be searched at all.
 fn offer_combinations(index: Index, leftovers: [Ingredient], edit best: Shortlist) {
   staples = max(1, leftovers.count(leftover => leftover < staple_count))
+  for at in 1..leftovers.size {
+    list = index.lists.of(leftovers[at])
+    list.blocks.prefetch(0)
+    for block in 0..min(list.lasts.size, 256) by 16 { list.lasts.prefetch(block) }
+    for other in leftovers[..at] {
+      start = index.row_start(leftovers[at], other)
+      for block in 0..min(list.lasts.size + 31, 128) by 32 { index.marks.prefetch(start + block) }
+    }
+  }
+
   var search = Search {}
   for at in reverse 1..staples { search.run(index, leftovers[at], leftovers[..at], edit best) }
   for at in staples..leftovers.size { search.run(index, leftovers[at], leftovers[..at], edit best) }
@@ -96,6 +106,11 @@ fn Search.run(
 }
 
 fn Search.list_candidates(edit self, index: Index, list: BlockList, bar: shortlist.Bar) {
+  for each in @marked {
+    list.blocks.prefetch(each.block)
+    list.lasts.prefetch(each.block)
+  }
+
   @candidates.clear()
   for each in @marked {
     list.each_in_lanes(each.block, each.lanes, (lane, recipe) => {

@@ -70,6 +70,15 @@ pub inline fn Records.get(self, number: Size) -> Record {
   }
 }
 
+// Starts fetching some records from memory, so that their waits overlap.
+pub fn Records.prefetch(self, numbers: [u32]) {
+  for number in numbers { @starts.prefetch(number * @start_width) }
+  for number in numbers {
+    @bytes.prefetch(@start_of(number))
+    @bytes.prefetch(@start_of(number + 1))
+  }
+}
+
 pub inline fn Record.spelling(self, at: Size) -> Spelling {
   require at < @count
 
