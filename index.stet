@@ -1,14 +1,15 @@
 // For each ingredient, the rising list of the recipes that use it, and that list's marks.
 
+import arrays
 import ./lists { Lists }
 import ./marking
-import ./marks
+import ./marks { RowStarts, Rows }
 import ./vocabulary { Ingredient }
 
 pub type Index {
   pub readonly recipe_count: Size,
   pub readonly lists: Lists,
-  rows: List<u8>,
+  rows: List<Rows>,
   mark_starts: List<Size>,
   pub readonly marks: List<u16>,
 }
@@ -26,10 +27,10 @@ pub fn Index.new(
   Index { recipe_count, lists: all_lists, rows, mark_starts, marks: all_marks }
 }
 
-// Where in `marks` the row begins that says which of a list's recipes have a more common
+// Where in `marks` the rows begin that say which of a list's recipes may have a more common
 // ingredient.
-pub fn Index.row_start(self, list: Ingredient, more_common: Ingredient) -> Size {
+pub inline fn Index.row_starts(self, list: Ingredient, more_common: Ingredient) -> RowStarts {
   require more_common < list
 
-  @mark_starts[list] + @rows[more_common] * @lists.block_count(list)
+  arrays.map(@rows[more_common], row => @mark_starts[list] + row * @lists.block_count(list))
 }

@@ -1,6 +1,8 @@
 import random
 
-test "a recipe is marked just if it has an ingredient of that row" (seed: u8) {
+test "a recipe is marked for an ingredient just if its own ingredients cover that one's rows" (
+  seed: u8,
+) {
   var rng = random.new(seed)
   ingredient_count = 1 + rng.below(200)
   recipes = List.filled_by(rng.below(600), _ => {
@@ -15,8 +17,9 @@ test "a recipe is marked just if it has an ingredient of that row" (seed: u8) {
     list = index.lists.of(own)
     for block in 0..list.lasts.size {
       list.each_in_lanes(block, 0xffff, (lane, recipe) => {
-        marked = marks.rows_marked(index.marks, [index.row_start(own, other)], block, lane) == 1
-        expect marked == recipes[recipe].any(each => index.rows[each] == index.rows[other])
+        marked = marks.marked_for(index.marks, [index.row_starts(own, other)], block, lane) == 1
+        expect marked
+          == index.rows[other].all(row => recipes[recipe].any(each => index.rows[each].has(row)))
       })
     }
   }

@@ -6,11 +6,11 @@
 import parallel
 import ./blocks { BlockList, block_size }
 import ./lists { Lists }
-import ./marks { row_count, stride }
+import ./marks { Rows, row_count, stride }
 import ./vocabulary { Ingredient }
 
 const rows_per_word = 32
-const word_count = row_count / rows_per_word
+const word_count = (row_count + rows_per_word - 1) / rows_per_word
 
 type Signature = [u32; word_count]
 
@@ -20,19 +20,19 @@ type Square = [[u32; stride]; block_size]
 // A core takes about this many blocks at a time.
 const blocks_per_job = 4096
 
-// Returns where each list's marks start, and all of the marks. `rows` has each ingredient's row.
+// Returns where each list's marks start, and all of the marks. `rows` has each ingredient's.
 pub fn mark_all(
   lists: Lists,
-  rows: [u8],
+  rows: [Rows],
   recipe_count: Size,
   ingredients_of: pure fn(Size, edit List<Ingredient>),
 ) -> (List<Size>, List<u16>) {
   signatures = sign_recipes(rows, recipe_count, ingredients_of)
 
   var starts: List<Size> = [0], first_lists = [0].list(), job_blocks = 0
-  for ingredient, row in rows {
+  for ingredient, own in rows {
     block_count = lists.block_count(u32(ingredient))
-    starts.push(starts[ingredient] + (row + 1) * block_count)
+    starts.push(starts[ingredient] + marks.rows_kept(own) * block_count)
     job_blocks += block_count
     if job_blocks >= blocks_per_job or ingredient + 1 == rows.size {
       first_lists.push(ingredient + 1)
@@ -49,7 +49,7 @@ pub fn mark_all(
       base = starts[first_lists[job]]
       for at in first_lists[job]..first_lists[job + 1] {
         edit out = part[starts[at] - base..starts[at + 1] - base]
-        mark_list(lists.of(u32(at)), signatures, rows[at] + 1, edit out)
+        mark_list(lists.of(u32(at)), signatures, marks.rows_kept(rows[at]), edit out)
       }
     },
   )
@@ -58,20 +58,31 @@ pub fn mark_all(
 }
 
 fn sign_recipes(
-  rows: [u8],
+  rows: [Rows],
   recipe_count: Size,
   ingredients_of: pure fn(Size, edit List<Ingredient>),
 ) -> List<Signature> {
+  alone = rows.map(own => {
+    var signature = [u32(0); word_count]
+    for row in own {
+      signature[row / rows_per_word] |= u32(1) << (row % rows_per_word)
+    }
+
+    signature
+  })
+
   var signatures = List.filled(recipe_count, [u32(0); word_count])
   signatures.parallel_chunks(1 << 14, (first, edit chunk) => {
     var ingredients = List<Ingredient>()
     for at in 0..chunk.size {
       ingredients.clear()
       ingredients_of(first + at, edit ingredients)
+      var signature = [u32(0); word_count]
       for ingredient in ingredients {
-        row = rows[ingredient]
-        chunk[at][row / rows_per_word] |= u32(1) << (row % rows_per_word)
+        for word in 0..word_count { signature[word] |= alone[ingredient][word] }
       }
+
+      chunk[at] = signature
     }
   })
 

@@ -3,12 +3,23 @@
 // A search reads only its own leftovers' rows, and so rules out nearly all of a list unread.
 //
 // Ingredients are numbered from the most common. Each staple has a row to itself, so its marks are
-// exact. The others share rows, so their marks only say "maybe".
+// exact. The others are divided into bands, and each marks two of its band's rows, as in a Bloom
+// filter. So their marks only say "maybe".
 
 import masks
+import random
 
-pub const staple_count = 32
-pub const row_count = 96
+pub const staple_count = 48
+const band_count = 5
+const band_size = 16
+pub const rows_each = 2
+pub const row_count = staple_count + band_count * band_size
+
+// The rows that an ingredient marks. A staple's are all the same.
+pub type Rows = [u8; rows_each]
+
+// Where an ingredient's rows begin, among some list's marks.
+pub type RowStarts = [Size; rows_each]
 
 // `sift` takes this many blocks at once, which fill an AVX2 vector. It may read that far past the
 // end of a row.
@@ -16,45 +27,57 @@ pub const stride = 16
 
 // `sift` counts in six bits.
 const count_bits = 6
-pub const max_rows_sifted = (1 << count_bits) - 1
+pub const max_sifted = (1 << count_bits) - 1
 
 type Stride = [u16; stride]
 
 // The lanes of a block that have enough marks.
 pub data Marked { block: Size, lanes: u16 }
 
-// Returns each ingredient's row, given the size of its list. Rows never fall as the ingredients
-// go on, so a list needs none after its own. The shared rows get about as many marks each.
-pub fn assign_rows(list_sizes: [Size]) -> List<u8> {
-  shared_total = list_sizes[min(staple_count, list_sizes.size)..].sum()
-  share = shared_total / (row_count - staple_count) + 1
+// Returns each ingredient's rows, given the size of its list. The bands get about as many marks
+// each.
+pub fn assign_rows(list_sizes: [Size]) -> List<Rows> {
+  staples = min(staple_count, list_sizes.size)
+  band_share = list_sizes[staples..].sum() / band_count + 1
 
-  var rows = List<u8>(), so_far = 0
-  for ingredient, count in list_sizes {
-    if ingredient < staple_count {
-      rows.push(u8(ingredient))
-    } else {
-      rows.push(u8(staple_count + so_far / share))
-      so_far += count
+  var assigned = List.filled_by(staples, staple => [u8(staple); rows_each])
+  var rng = random.new(0), so_far = 0
+  var order = [u8(0); band_size]
+  for at in 0..band_size { order[at] = u8(at) }
+  for size in list_sizes[staples..] {
+    var rows = [u8(staple_count + so_far / band_share * band_size); rows_each]
+    for at in 0..rows_each {
+      order.swap(at, at + rng.below(band_size - at))
+      rows[at] += order[at]
     }
+
+    assigned.push(rows)
+    so_far += size
   }
 
-  rows
+  assigned
 }
 
-// Adds to `found` the blocks in `from..to` that have a lane with at least `needed` marks, in the
-// rows that begin at `row_starts`. It stops once it has found `enough` lanes, and returns the first
-// block that it hasn't dealt with.
+// How many rows a list needs, to have those of every ingredient that's more common than its own.
+pub fn rows_kept(own: Rows) -> Size {
+  if own[0] < staple_count { return own[0] }
+
+  staple_count + (own[0] - staple_count + 1).round_up(band_size)
+}
+
+// Adds to `found` the blocks in `from..to` that have a lane marked for at least `needed` of some
+// ingredients, which means in all of their rows. It stops once it has found `enough` lanes, and
+// returns the first block that it hasn't dealt with.
 pub simd fn sift(
   marks: [u16],
-  row_starts: [Size],
+  row_starts: [RowStarts],
   from: Size,
   to: Size,
   needed: Size,
   enough: Size,
   edit found: List<Marked>,
 ) -> Size {
-  require 1 <= needed <= row_starts.size <= max_rows_sifted
+  require 1 <= needed <= row_starts.size <= max_sifted
 
   // Every count starts this far below overflowing, so those that overflow have enough.
   var start = [u16(0); count_bits]
@@ -84,7 +107,7 @@ pub simd fn sift(
 // the lanes whose counts overflow.
 inline fn overflows(
   marks: [u16],
-  row_starts: [Size],
+  row_starts: [RowStarts],
   first: Size,
   start: [u16; count_bits],
 ) -> Stride {
@@ -93,11 +116,14 @@ inline fn overflows(
     for k in 0..stride { counts[bit][k] = start[bit] }
   }
 
-  for row_start in row_starts {
-    marks.prefetch(row_start + first + 8 * stride)
-    row = marks[row_start + first..][..stride]
-    var carry = [u16(0); stride]
-    for k in 0..stride { carry[k] = row[k] }
+  for starts in row_starts {
+    var carry = [u16(0xffff); stride]
+    for at in 0..rows_each {
+      marks.prefetch(starts[at] + first + 8 * stride)
+      row = marks[starts[at] + first..][..stride]
+      for k in 0..stride { carry[k] &= row[k] }
+    }
+
     for bit in 0..count_bits {
       for k in 0..stride {
         (counts[bit][k], carry[k]) = (counts[bit][k] ^ carry[k], counts[bit][k] & carry[k])
@@ -110,17 +136,19 @@ inline fn overflows(
   overflowed
 }
 
-// Returns a mask with a bit for each of the rows in which a lane is marked.
-pub inline fn rows_marked(
+// Returns a mask with a bit for each of the ingredients for which a lane is marked.
+pub inline fn marked_for(
   marks: [u16],
-  row_starts: [Size],
+  row_starts: [RowStarts],
   block: Size,
   lane: masks.Lane16,
 ) -> u64 {
-  var rows: u64 = 0
-  for row_start in reverse row_starts {
-    rows = (rows <<% 1) | u64((marks[row_start + block] >> lane) & 1)
+  var ingredients: u64 = 0
+  for starts in reverse row_starts {
+    var lanes: u16 = 0xffff
+    for at in 0..rows_each { lanes &= marks[starts[at] + block] }
+    ingredients = (ingredients <<% 1) | u64((lanes >> lane) & 1)
   }
 
-  rows
+  ingredients
 }

@@ -1,23 +1,35 @@
 import random
 
-test "staples have rows to themselves, and the rest share the others in order" {
-  rows = assign_rows(List.filled_by(1000, ingredient => 100_000 / (ingredient + 3)))
-  expect rows.is_sorted() and rows.last() == row_count - 1
-  for staple in 0..staple_count { expect rows.count(row => row == staple) == 1 }
-  expect assign_rows([]) == [] and assign_rows([5, 1]) == [0, 1]
+test "staples have rows to themselves, and a list keeps the rows of all that come before it" {
+  assigned = assign_rows(List.filled_by(1000, ingredient => 100_000 / (ingredient + 3)))
+  for staple in 0..staple_count { expect assigned.count(rows => rows.has(u8(staple))) == 1 }
+
+  var highest = -1
+  for rows in assigned {
+    expect highest < rows_kept(rows) <= row_count
+    for row in rows { highest = max(highest, row) }
+  }
+
+  expect highest == row_count - 1
+  expect assign_rows([]) == [] and assign_rows([5, 1]) == [[0; rows_each], [1; rows_each]]
 }
 
 test "sifting finds just the lanes with enough marks" (seed: u64) {
   var rng = random.new(seed)
   block_count = rng.below(2 * stride + 2)
-  row_starts: List<Size> = List.filled_by(1 + rng.below(max_rows_sifted), row => row * block_count)
-  marks = List.filled_by(row_starts.size * block_count + stride, _ => u16(rng.below(1 << 16)))
+  marks = List.filled_by(row_count * block_count + stride, _ => u16(rng.below(1 << 16)))
+  row_starts = List.filled_by(1 + rng.below(max_sifted), _ => {
+    var starts: RowStarts = [rng.below(row_count) * block_count; rows_each]
+    if rng.chance(0.5) { starts[1] = rng.below(row_count) * block_count }
+    starts
+  })
+
   needed = rng.between(1, row_starts.size)
 
   var expected = List<Marked>()
   for block in 0..block_count {
     lanes =
-      masks.bitmask_x16(lane => rows_marked(marks, row_starts, block, lane).count_ones() >= needed)
+      masks.bitmask_x16(lane => marked_for(marks, row_starts, block, lane).count_ones() >= needed)
     if lanes != 0 { expected.push(Marked { block, lanes }) }
   }
 

@@ -7,7 +7,7 @@
 import ./blocks { BlockList }
 import ./index { Index }
 import ./intersection { intersect }
-import ./marks { Marked, staple_count }
+import ./marks { Marked, RowStarts, staple_count }
 import ./shortlist { Match, Shortlist }
 import ./vocabulary { Ingredient }
 
@@ -23,7 +23,7 @@ pub fn best_matches(index: Index, leftovers: [Ingredient], limit: Size) -> List<
   if limit == 0 { return [] }
 
   var best = Shortlist.new(limit, fewest_uses: 2, most_uses: leftovers.size)
-  if leftovers.size <= marks.max_rows_sifted + 1 {
+  if leftovers.size <= marks.max_sifted + 1 {
     offer_combinations(index, leftovers, edit best)
   } else {
     offer_by_tally(index, leftovers, edit best)
@@ -51,8 +51,10 @@ fn offer_combinations(index: Index, leftovers: [Ingredient], edit best: Shortlis
     list.blocks.prefetch(0)
     for block in 0..min(list.lasts.size, 256) by 16 { list.lasts.prefetch(block) }
     for other in leftovers[..at] {
-      start = index.row_start(leftovers[at], other)
-      for block in 0..min(list.lasts.size + 31, 128) by 32 { index.marks.prefetch(start + block) }
+      starts = index.row_starts(leftovers[at], other)
+      for start in starts[..if other < staple_count { 1 } else { starts.size }] {
+        for block in 0..min(list.lasts.size + 31, 128) by 32 { index.marks.prefetch(start + block) }
+      }
     }
   }
 
@@ -63,7 +65,7 @@ fn offer_combinations(index: Index, leftovers: [Ingredient], edit best: Shortlis
 
 // The scratch space for searching one list after another.
 type Search {
-  row_starts: List<Size> = [],
+  row_starts: List<RowStarts> = [],
   marked: List<Marked> = [],
   candidates: List<Candidate> = [],
   asked: List<u32> = [],
@@ -83,7 +85,7 @@ fn Search.run(
   block_count = list.lasts.size
   batch = max(best.limit, smallest_batch)
   @row_starts.clear()
-  for other in earlier { @row_starts.push(index.row_start(leftover, other)) }
+  for other in earlier { @row_starts.push(index.row_starts(leftover, other)) }
 
   var at: Size = 0
   while at < block_count {
@@ -114,7 +116,7 @@ fn Search.list_candidates(edit self, index: Index, list: BlockList, bar: shortli
   @candidates.clear()
   for each in @marked {
     list.each_in_lanes(each.block, each.lanes, (lane, recipe) => {
-      maybe_uses = marks.rows_marked(index.marks, @row_starts, each.block, lane)
+      maybe_uses = marks.marked_for(index.marks, @row_starts, each.block, lane)
       most_uses = u32(1 + maybe_uses.count_ones())
       if most_uses >= bar.uses_needed(recipe) {
         @candidates.push(Candidate { recipe, most_uses, maybe_uses })

@@ -90,7 +90,7 @@ test "any lists and limit match the plain version" (seed: u64) {
 }
 
 test "any number of leftovers can be counted, by marks or by a tally" {
-  count = marks.max_rows_sifted + each(0, 1, 2, 40)
+  count = marks.max_sifted + each(0, 1, 2, 40)
   lists = List.filled_by(count, at => [u32(0), u32(1 + at % 3), u32(10 + at)].list())
   expect ranked(lists, each(1, 6))[0] == (0, count)
 }
