@@ -10,8 +10,9 @@ pub module
 import ./drafts
 import ./index { Index }
 import ./ranking
-import ./records { Record, Records }
-import ./vocabulary { Ingredient, Vocabulary }
+import ./records { Records }
+import ./suggestions
+import ./vocabulary { Vocabulary }
 
 // The index numbers recipes with u32s.
 pub const max_recipes = 1 << 32
@@ -57,41 +58,8 @@ pub fn Cookbook.has_ingredient(self, name: Str) -> Bool { @vocabulary.find(name)
 // come first, then those with the fewest ingredients missing, and then those that came earlier in
 // the collection.
 pub fn Cookbook.suggest(self, leftovers: [Text], limit: Size = 10) -> List<Suggestion> {
+  @vocabulary.prefetch(leftovers)
   ingredients = @vocabulary.find_all(leftovers)
   best = ranking.best_matches(@index, ingredients, limit).map(each => each.recipe)
-
-  var suggestions = List<Suggestion>(), on_hand = OnHand.new(ingredients)
-  suggestions.reserve_exact(best.size)
-  for group in best.chunks(32) {
-    @records.prefetch(group)
-    for number in group { suggestions.push(@describe(@records.get(number), on_hand)) }
-  }
-
-  suggestions
-}
-
-// The leftovers, in rising order, and a filter that rules out most other ingredients at a glance.
-type OnHand { leftovers: [Ingredient], filter: [u64; 64] }
-
-fn OnHand.new(leftovers: [Ingredient]) -> OnHand {
-  var filter = [u64(0); 64]
-  for each in leftovers { filter[each / 64 % 64] |= u64(1) << (each % 64) }
-  OnHand { leftovers, filter }
-}
-
-inline fn OnHand.has(self, ingredient: Ingredient) -> Bool {
-  ((@filter[ingredient / 64 % 64] >> (ingredient % 64)) & 1) == 1 and @leftovers.has(ingredient)
-}
-
-fn Cookbook.describe(self, record: Record, on_hand: OnHand) -> Suggestion {
-  var uses = List<Text>(), missing = List<Text>()
-  uses.reserve_exact(min(record.count, on_hand.leftovers.size))
-  missing.reserve_exact(record.count - 1)
-  for at in 0..record.count {
-    spelling = record.spelling(at)
-    edit side = if on_hand.has(@vocabulary.ingredient(spelling)) { uses } else { missing }
-    side.push(@vocabulary.text(spelling))
-  }
-
-  Suggestion { position: record.position, name: record.name(), uses, missing }
+  suggestions.describe(best, ingredients, @records, @vocabulary)
 }

@@ -124,3 +124,17 @@ test "no recipe appears twice, and the leftovers' order doesn't matter" (seed: u
   rng.shuffle(edit leftovers)
   expect cookbook.suggest(leftovers, limit) == found
 }
+
+test "a leftover is used however rare it is" {
+  foods = List.filled_by(9000, at => "food {at}")
+  cookbook = Cookbook.new([recipe("Everything", foods)])
+  leftovers: List<Text> = ["food 0", "food 8191", "food 8192", "food 8999"]
+  expect cookbook.suggest(leftovers) == [
+    Suggestion {
+      position: 0,
+      name: "Everything",
+      uses: leftovers,
+      missing: foods.filter(food => not leftovers.has(food)),
+    },
+  ]
+}

@@ -25,6 +25,13 @@ pub fn Names.name(self, number: Size) -> Str { @numbers.key_at(number) }
 
 pub fn Names.find(self, name: Str) -> u32? { @cached(name) else @numbers.get(name) }
 
+// Starts fetching what `find` will need for each name, so that their waits for memory overlap.
+pub fn Names.prefetch(self, names: [Text]) {
+  for name in names { name.bytes.prefetch(0) }
+  slots = names.filter_map(name => if is_cacheable(name) { @slot(key_of(name)) } else { none })
+  for slot in slots { @keys.prefetch(@cache[slot]) }
+}
+
 // Returns the name's number, adding it if it's new.
 pub inline fn Names.add(edit self, name: Str) -> u32 { @cached(name) else @add_to_cache(name) }
 

@@ -22,7 +22,7 @@ const smallest_batch = 16
 pub fn best_matches(index: Index, leftovers: [Ingredient], limit: Size) -> List<Match> {
   if limit == 0 { return [] }
 
-  var best = Shortlist.new(limit, fewest_uses: 2, most_uses: leftovers.size)
+  var best = Shortlist.new(limit, fewest_uses: 2)
   if leftovers.size <= marks.max_sifted + 1 {
     offer_combinations(index, leftovers, edit best)
   } else {

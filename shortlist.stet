@@ -18,17 +18,15 @@ pub type Shortlist {
   // twice.
   matches: List<Match> = [],
 
-  // Scratch space.
-  merged: List<Match> = [],
-  count_by_uses: List<Size>,
+  merged: List<Match> = [],  // Scratch space.
 }
 
 // Until the shortlist is full, its bar asks for `fewest_uses`.
-pub fn Shortlist.new(limit: Size, fewest_uses: u32, most_uses: Size) -> Shortlist {
+pub fn Shortlist.new(limit: Size, fewest_uses: u32) -> Shortlist {
   require limit > 0, fewest_uses > 0
 
   bar = Bar { uses: fewest_uses - 1, rises_at: 0 }
-  Shortlist { limit, bar, count_by_uses: List.filled(most_uses + 1, 0) }
+  Shortlist { limit, bar }
 }
 
 pub fn Shortlist.is_full(self) -> Bool { @matches.size == @limit }
@@ -73,13 +71,10 @@ fn merge(a: [Match], b: [Match], edit out: [Match]) -> Size {
 
 // Keeps the best `limit`, and raises the bar to the worst of those.
 fn Shortlist.drop_the_worst(edit self) {
-  @count_by_uses.fill(0)
-  for each in @matches { @count_by_uses[each.uses] += 1 }
-
-  var uses = u32(@count_by_uses.size - 1), places = @limit
-  while @count_by_uses[uses] < places {
-    places -= @count_by_uses[uses]
-    uses -= 1
+  var uses = @bar.uses, places = @limit - count_above(@matches, @bar.uses)
+  while places <= 0 {
+    uses = fewest_above(@matches, uses)
+    places = @limit - count_above(@matches, uses)
   }
 
   // Of the matches with just that many uses, the first few take the places that are left.
@@ -95,4 +90,15 @@ fn Shortlist.drop_the_worst(edit self) {
 
   @matches.truncate(count)
   @bar = Bar { uses, rises_at: worst }
+}
+
+simd fn count_above(matches: [Match], uses: u32) -> Size { matches.count(each => each.uses > uses) }
+
+simd fn fewest_above(matches: [Match], uses: u32) -> u32 {
+  var fewest = u32.max_value()
+  for each in matches {
+    fewest = min(fewest, if each.uses > uses { each.uses } else { u32.max_value() })
+  }
+
+  fewest
 }

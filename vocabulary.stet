@@ -12,11 +12,14 @@ pub type Ingredient = u32
 // One way to write an ingredient, such as "Egg" for "egg".
 pub type Spelling = distinct u32
 
-type Word { text: Text, ingredient: Ingredient }
-
 pub type Vocabulary {
   spellings: Names = Names.new(),
-  words: List<Word> = [],                      // One for each Spelling.
+
+  // By spelling. These are small and close together, so that they stay in the processor's cache.
+  meanings: List<Ingredient> = [],
+  texts: Text = "",
+  text_starts: List<Size> = [0],
+
   ingredients: Map<Text, Ingredient> = Map(),  // By `unicode.name_key`.
 }
 
@@ -29,8 +32,9 @@ pub fn Vocabulary.add(edit self, name: Str) -> Spelling? {
 
   key = unicode.name_key(name)
   if key.is_empty() { return none }
-  ingredient = @ingredients.get_or_insert(key, u32(@ingredients.size))
-  @words.push(Word { text: unicode.trim(name), ingredient })
+  @meanings.push(@ingredients.get_or_insert(key, u32(@ingredients.size)))
+  @texts.add(unicode.trim(name))
+  @text_starts.push(@texts.size)
   Spelling(@spellings.add(name))
 }
 
@@ -43,19 +47,22 @@ pub fn Vocabulary.number_by_count(edit self, counts: [Size]) {
 
   var numbers = List.filled(counts.size, u32(0))
   for number, ingredient in order { numbers[ingredient] = u32(number) }
-  for edit word in @words { word.ingredient = numbers[word.ingredient] }
+  for edit meaning in @meanings { meaning = numbers[meaning] }
   for at in 0..@ingredients.size { @ingredients.value_at(at) = numbers[at] }
 }
 
-pub fn Vocabulary.spelling_count(self) -> Size { @words.size }
+pub fn Vocabulary.spelling_count(self) -> Size { @meanings.size }
 
 pub fn Vocabulary.ingredient_count(self) -> Size { @ingredients.size }
 
-pub fn Vocabulary.text(self, spelling: Spelling) -> Str { @words[u32(spelling)].text }
-
-pub fn Vocabulary.ingredient(self, spelling: Spelling) -> Ingredient {
-  @words[u32(spelling)].ingredient
+pub inline fn Vocabulary.text(self, spelling: Spelling) -> Str {
+  @texts[@text_starts[u32(spelling)]..@text_starts[u32(spelling) + 1]]
 }
+
+pub fn Vocabulary.ingredient(self, spelling: Spelling) -> Ingredient { @meanings[u32(spelling)] }
+
+// Starts fetching what `find` will need for each name.
+pub fn Vocabulary.prefetch(self, names: [Text]) { @spellings.prefetch(names) }
 
 pub fn Vocabulary.find(self, name: Str) -> Ingredient? {
   if @spellings.find(name) is some(known) { return @ingredient(Spelling(known)) }
@@ -88,4 +95,13 @@ pub proof fn same_names_find_the_same(vocabulary: Vocabulary, a: [Text], b: [Tex
   claim vocabulary.find_all(a) == vocabulary.find_all(b)
 
   same_members_sorted(vocabulary.find_all(a), vocabulary.find_all(b), (x, y) => x < y)
+}
+
+pub inline fn Vocabulary.prefetch_meaning(self, spelling: Spelling) {
+  @meanings.prefetch(u32(spelling))
+  @text_starts.prefetch(u32(spelling))
+}
+
+pub inline fn Vocabulary.prefetch_text(self, spelling: Spelling) {
+  @texts.bytes.prefetch(@text_starts[u32(spelling)])
 }
