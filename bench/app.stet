@@ -48,6 +48,8 @@ fn main() {
     }
   }
 
-  Log.line("indexing: {indexed - start}, searching: {Clock.monotonic() - indexed}")
+  // Naming `recipes` here keeps the time that it takes to free them out of the figures.
+  searched = Clock.monotonic()
+  Log.line("indexing {recipes.size} recipes: {indexed - start}, searching: {searched - indexed}")
   Console.print(checksum.hex(16))
 }
