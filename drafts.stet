@@ -15,6 +15,13 @@ pub inline fn Draft.spellings_of(self, recipe: Size) -> [u32] {
   @spellings[@ends[recipe]..@ends[recipe + 1]]
 }
 
+pub inline fn Draft.prefetch_place(self, recipe: Size) { @ends.prefetch(recipe) }
+
+pub inline fn Draft.prefetch_spellings(self, recipe: Size) {
+  @spellings.prefetch(@ends[recipe])
+  @spellings.prefetch(@ends[recipe + 1])
+}
+
 // Returns a vocabulary whose ingredients are numbered from the most used, and a draft for each
 // `draft_size` recipes.
 pub fn read_all(recipes: [Recipe]) -> (Vocabulary, List<Draft>) {
@@ -54,6 +61,11 @@ fn read_run(recipes: [Recipe]) -> Reading {
   var spellings = List.filled(recipes.sum(recipe => recipe.ingredients.size), u32(0))
   var ends = List<Size>.filled(recipes.size + 1, 0)
   for at, recipe in recipes {
+    if recipes.get(at + 8) is some(later) { prefetch_all(later.ingredients) }
+    if recipes.get(at + 4) is some(soon) {
+      for name in soon.ingredients { name.bytes.prefetch(0) }
+    }
+
     for name in recipe.ingredients {
       spellings[count] = seen.add(name)
       count += 1
@@ -64,6 +76,10 @@ fn read_run(recipes: [Recipe]) -> Reading {
 
   title_sizes: List<Size> = recipes.map(recipe => recipe.name.size)
   Reading { draft: Draft { spellings, ends, title_sizes }, names: seen }
+}
+
+inline fn prefetch_all(names: [Text]) {
+  for at in 0..16 by 2 { names.prefetch(at) }
 }
 
 // Changes to the vocabulary's spellings. It drops blanks, and any ingredient's second mention.

@@ -23,7 +23,7 @@ pub fn Index.new(
 ) -> Index {
   all_lists = Lists.new(recipe_count, ingredient_count, ingredients_of)
   rows = marks.assign_rows(List.filled_by(ingredient_count, at => all_lists.block_count(u32(at))))
-  (mark_starts, all_marks) = marking.mark_all(all_lists, rows, recipe_count, ingredients_of)
+  (mark_starts, all_marks) = marking.mark_all(all_lists, rows, recipe_count)
   Index { recipe_count, lists: all_lists, rows, mark_starts, marks: all_marks }
 }
 

@@ -1,34 +1,24 @@
 // Makes the marks that marks.stet describes.
 //
-// A recipe's signature has a bit for each row that any of its ingredients has. A list's marks are
-// then its recipes' signatures, turned on their side.
+// They're made a word of 32 rows at a time. A recipe's signature has a bit for each of those rows
+// that any of its ingredients marks. A list's marks are then its recipes' signatures, turned on
+// their side.
 
 import parallel
-import ./blocks { BlockList, block_size }
+import ./blocks { BlockList, block_size, segment_size }
 import ./lists { Lists }
-import ./marks { Rows, row_count, stride }
-import ./vocabulary { Ingredient }
+import ./marks { Rows, stride }
 
 const rows_per_word = 32
-const word_count = (row_count + rows_per_word - 1) / rows_per_word
 
-type Signature = [u32; word_count]
-
-// One word of the signature of each recipe in a stride, by lane and then by block.
+// The signatures of a stride of blocks, by lane and then by block.
 type Square = [[u32; stride]; block_size]
 
 // A core takes about this many blocks at a time.
 const blocks_per_job = 4096
 
 // Returns where each list's marks start, and all of the marks. `rows` has each ingredient's.
-pub fn mark_all(
-  lists: Lists,
-  rows: [Rows],
-  recipe_count: Size,
-  ingredients_of: pure fn(Size, edit List<Ingredient>),
-) -> (List<Size>, List<u16>) {
-  signatures = sign_recipes(rows, recipe_count, ingredients_of)
-
+pub fn mark_all(lists: Lists, rows: [Rows], recipe_count: Size) -> (List<Size>, List<u16>) {
   var starts: List<Size> = [0], first_lists = [0].list(), job_blocks = 0
   for ingredient, own in rows {
     block_count = lists.block_count(u32(ingredient))
@@ -41,74 +31,68 @@ pub fn mark_all(
   }
 
   total = starts[rows.size]
-  var all = List.filled(total + stride, u16(0))
-  parallel.parts(
-    edit all[..total],
-    first_lists.map(first => Int(starts[first])),
-    (job, edit part) => {
-      base = starts[first_lists[job]]
+  bounds = first_lists.map(first => Int(starts[first]))
+  most_rows = rows.last().map(own => marks.rows_kept(own)) else 0
+  var all = List.filled(total + stride, u16(0)), signatures = List.filled(recipe_count, u32(0))
+  for first_row in 0..most_rows by rows_per_word {
+    sign_recipes(lists, rows, first_row, edit signatures)
+    parallel.parts(edit all[..total], bounds, (job, edit part) => {
       for at in first_lists[job]..first_lists[job + 1] {
-        edit out = part[starts[at] - base..starts[at + 1] - base]
-        mark_list(lists.of(u32(at)), signatures, marks.rows_kept(rows[at]), edit out)
+        row_count = min(rows_per_word, marks.rows_kept(rows[at]) - first_row)
+        if row_count <= 0 { continue }
+
+        list = lists.of(u32(at))
+        start = starts[at] - bounds[job] + first_row * list.lasts.size
+        mark_list(
+          list,
+          signatures,
+          row_count,
+          edit part[start..start + row_count * list.lasts.size],
+        )
       }
-    },
-  )
+    })
+  }
 
   (starts, all)
 }
 
-fn sign_recipes(
-  rows: [Rows],
-  recipe_count: Size,
-  ingredients_of: pure fn(Size, edit List<Ingredient>),
-) -> List<Signature> {
-  alone = rows.map(own => {
-    var signature = [u32(0); word_count]
-    for row in own {
-      signature[row / rows_per_word] |= u32(1) << (row % rows_per_word)
-    }
-
-    signature
-  })
-
-  var signatures = List.filled(recipe_count, [u32(0); word_count])
-  signatures.parallel_chunks(1 << 14, (first, edit chunk) => {
-    var ingredients = List<Ingredient>()
-    for at in 0..chunk.size {
-      ingredients.clear()
-      ingredients_of(first + at, edit ingredients)
-      var signature = [u32(0); word_count]
-      for ingredient in ingredients {
-        for word in 0..word_count { signature[word] |= alone[ingredient][word] }
+// Sets each recipe's signature, for the word of rows that begins at `first_row`.
+fn sign_recipes(lists: Lists, rows: [Rows], first_row: Size, edit signatures: [u32]) {
+  signatures.parallel_chunks(segment_size, (first, edit segment) => {
+    segment.fill(0)
+    for ingredient, own in rows {
+      var bits: u32 = 0
+      for row in own {
+        if 0 <= row - first_row < rows_per_word { bits |= u32(1) << (row - first_row) }
       }
 
-      chunk[at] = signature
+      if bits == 0 { continue }
+
+      list = lists.of(u32(ingredient))
+      for block in list.seek(0, u32(first))..list.lasts.size {
+        if list.high_half(block) != first { break }
+        for low in list.blocks[block] { segment[low] |= bits }
+      }
     }
   })
-
-  signatures
 }
 
-// Writes a list's first `rows` rows of marks to `out`, one after another.
-simd fn mark_list(list: BlockList, signatures: [Signature], rows: Size, edit out: [u16]) {
-  require rows <= row_count, out.size == rows * list.lasts.size
+// Writes a list's marks for the first `rows` bits of the signatures, one row after another.
+simd fn mark_list(list: BlockList, signatures: [u32], rows: Size, edit out: [u16]) {
+  require rows <= rows_per_word, out.size == rows * list.lasts.size
 
   block_count = list.lasts.size
-  var squares = [[[u32(0); stride]; block_size]; word_count]
+  var square = [[u32(0); stride]; block_size]
   for first in 0..block_count by stride {
     width = min(stride, block_count - first)
     for k in 0..width {
-      (high, lows) = (list.high_half(first + k), list.blocks[first + k])
-      for lane in 0..block_size {
-        signature = signatures[high | u32(lows[lane])]
-        for word in 0..word_count { squares[word][lane][k] = signature[word] }
-      }
+      segment = signatures[list.high_half(first + k)..]
+      for lane in 0..block_size { square[lane][k] = segment[list.blocks[first + k][lane]] }
     }
 
-    for word in 0..rows.ceil_div(rows_per_word) { transpose(edit squares[word]) }
+    transpose(edit square)
     for row in 0..rows {
-      pair = squares[row / rows_per_word][row % block_size]
-      shift = row & block_size
+      (pair, shift) = (square[row % block_size], row & block_size)
       var bits = [u16(0); stride]
       for k in 0..stride { bits[k] = u16.wrap(pair[k] >> shift) }
 

@@ -140,7 +140,18 @@ fn write_records(
   edit out: [u8],
 ) {
   var at: Size = 0
-  for position in positions {
+  for done, position in positions {
+    // Recipes of one size lie far apart, so each is fetched ahead, in two steps.
+    if positions.get(done + 16) is some(later) {
+      recipes.prefetch(later)
+      all_drafts[later / draft_size].prefetch_place(later % draft_size)
+    }
+
+    if positions.get(done + 8) is some(soon) {
+      recipes[soon].name.bytes.prefetch(0)
+      all_drafts[soon / draft_size].prefetch_spellings(soon % draft_size)
+    }
+
     spellings = all_drafts[position / draft_size].spellings_of(position % draft_size)
     store(edit out, edit at, layout.position, position)
     store(edit out, edit at, layout.spelling, u32(spellings.size))
