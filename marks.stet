@@ -65,37 +65,39 @@ pub fn rows_kept(own: Rows) -> Size {
   staple_count + (own[0] - staple_count + 1).round_up(band_size)
 }
 
-// Adds to `found` the blocks in `from..to` that have a lane marked for at least `needed` of some
-// ingredients, which means in all of their rows. It stops once it has found `enough` lanes, and
-// returns the first block that it hasn't dealt with.
+// What a lane needs: to be marked for this many ingredients, which means in all of their rows. In
+// the blocks before `lenient_until`, one fewer will do.
+pub data Mesh { needed: Size, lenient_until: Size }
+
+// Adds to `found` the blocks in `from..to` that have a lane that passes. It takes those lanes off
+// `room`, stops once there's none left, and returns the first block that it hasn't dealt with.
 pub simd fn sift(
   marks: [u16],
   row_starts: [RowStarts],
   from: Size,
   to: Size,
-  needed: Size,
-  enough: Size,
+  mesh: Mesh,
+  edit room: Int,
   edit found: List<Marked>,
 ) -> Size {
-  require 1 <= needed <= row_starts.size <= max_sifted
+  require row_starts.size <= max_sifted, 1 <= mesh.needed <= max_sifted + 1
 
   // Every count starts this far below overflowing, so those that overflow have enough.
   var start = [u16(0); count_bits]
   for bit in 0..count_bits {
-    start[bit] = if ((((1 << count_bits) - needed) >> bit) & 1) == 1 { 0xffff } else { 0 }
+    start[bit] = if ((((1 << count_bits) - mesh.needed) >> bit) & 1) == 1 { 0xffff } else { 0 }
   }
 
-  var lane_count: Size = 0
   for first in from..to by stride {
-    passed = overflows(marks, row_starts, first, start)
-    var blocks = u64(masks.bitmask_x16(k => passed[k] != 0))
+    lenient = u16((mesh.lenient_until - first).clamp(0, stride))
+    passed = passing_lanes(marks, row_starts, first, start, lenient)
+    in_range = (u64(1) << min(to - first, stride)) - 1
+    var blocks = u64(masks.bitmask_x16(k => passed[k] != 0)) & in_range
     while blocks != 0 {
       k = masks.first_set_bit(blocks)
-      if first + k >= to { break }
-
       found.push(Marked { block: first + k, lanes: passed[k] })
-      lane_count += passed[k].count_ones()
-      if lane_count >= enough { return first + k + 1 }
+      room -= passed[k].count_ones()
+      if room <= 0 { return first + k + 1 }
       blocks = masks.clear_first_set_bit(blocks)
     }
   }
@@ -103,13 +105,14 @@ pub simd fn sift(
   to
 }
 
-// Counts the marks of 256 recipes at once, with a vector for each bit of their counts, and returns
-// the lanes whose counts overflow.
-inline fn overflows(
+// Counts the marks of 256 recipes at once, with a vector for each bit of their counts. Returns the
+// lanes whose counts overflow, and in the first `lenient` blocks, those that are one short.
+inline fn passing_lanes(
   marks: [u16],
   row_starts: [RowStarts],
   first: Size,
   start: [u16; count_bits],
+  lenient: u16,
 ) -> Stride {
   var counts = [[u16(0); stride]; count_bits], overflowed = [u16(0); stride]
   for bit in 0..count_bits {
@@ -133,6 +136,16 @@ inline fn overflows(
     for k in 0..stride { overflowed[k] |= carry[k] }
   }
 
+  var one_short = [u16(0); stride]
+  for k in 0..stride {
+    one_short[k] = if u16(k) < lenient { 0xffff } else { 0 }
+  }
+
+  for bit in 0..count_bits {
+    for k in 0..stride { one_short[k] &= counts[bit][k] }
+  }
+
+  for k in 0..stride { overflowed[k] |= one_short[k] }
   overflowed
 }
 

@@ -24,10 +24,14 @@ test "sifting finds just the lanes with enough marks" (seed: u64) {
     starts
   })
 
-  needed = rng.between(1, row_starts.size)
+  mesh = Mesh {
+    needed: rng.between(1, row_starts.size + 1),
+    lenient_until: rng.below(block_count + 2),
+  }
 
   var expected = List<Marked>()
   for block in 0..block_count {
+    needed = mesh.needed - Int(block < mesh.lenient_until)
     lanes =
       masks.bitmask_x16(lane => marked_for(marks, row_starts, block, lane).count_ones() >= needed)
     if lanes != 0 { expected.push(Marked { block, lanes }) }
@@ -35,7 +39,8 @@ test "sifting finds just the lanes with enough marks" (seed: u64) {
 
   var found = List<Marked>(), at: Size = 0
   while at < block_count {
-    at = sift(marks, row_starts, at, block_count, needed, enough: 1 + rng.below(300), edit found)
+    var room = 1 + rng.below(300)
+    at = sift(marks, row_starts, at, block_count, mesh, edit room, edit found)
   }
 
   expect found == expected

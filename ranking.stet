@@ -15,7 +15,7 @@ import ./vocabulary { Ingredient }
 type Candidate { recipe: u32, most_uses: u32, maybe_uses: u64 }
 
 // The bar is raised after each batch of candidates, which has at least this many.
-const smallest_batch = 16
+const smallest_batch = 24
 
 // Returns the best `limit` of the recipes that use any of the leftovers, which are in rising order.
 // Those that use more come first, and then those with lower numbers.
@@ -45,113 +45,179 @@ pub fn best_matches(index: Index, leftovers: [Ingredient], limit: Size) -> List<
 // The staples go first, since they raise the bar with no intersections. The rarest of them can
 // raise it the most, and then the longest lists often needn't be searched at all.
 fn offer_combinations(index: Index, leftovers: [Ingredient], edit best: Shortlist) {
+  if leftovers.size < 2 { return }
+
+  var search = Search.new(index, leftovers, max(best.limit, smallest_batch))
   staples = max(1, leftovers.count(leftover => leftover < staple_count))
-  for at in 1..leftovers.size {
-    list = index.lists.of(leftovers[at])
-    list.blocks.prefetch(0)
-    for block in 0..min(list.lasts.size, 256) by 16 { list.lasts.prefetch(block) }
-    for other in leftovers[..at] {
-      starts = index.row_starts(leftovers[at], other)
-      for start in starts[..if other < staple_count { 1 } else { starts.size }] {
-        for block in 0..min(list.lasts.size + 31, 128) by 32 { index.marks.prefetch(start + block) }
-      }
-    }
+  for at in reverse 1..staples {
+    search.sift(index, at, edit best)
+    search.settle(index, edit best)
   }
 
-  var search = Search {}
-  for at in reverse 1..staples { search.run(index, leftovers[at], leftovers[..at], edit best) }
-  for at in staples..leftovers.size { search.run(index, leftovers[at], leftovers[..at], edit best) }
+  for at in staples..leftovers.size { search.sift(index, at, edit best) }
+  search.settle(index, edit best)
 }
 
-// The scratch space for searching one list after another.
+// Where one leftover's share of a batch ends. A leftover goes by its place among the leftovers.
+data Share { leftover: Size, end: Size }
+
+// Candidates are gathered from one list after another, and settled a batch at a time. Each stage
+// prefetches for the next, so that a whole batch waits for memory together.
 type Search {
-  row_starts: List<RowStarts> = [],
+  leftovers: [Ingredient],
+  row_starts: List<RowStarts>,  // For each leftover's list, those of each earlier leftover.
+
+  batch_size: Size,
+  room: Int,
   marked: List<Marked> = [],
+  shares: List<Share> = [],
+
+  // Scratch space.
   candidates: List<Candidate> = [],
   asked: List<u32> = [],
   common: List<u32> = [],
   found: List<Match> = [],
 }
 
-// Offers the recipes that use `leftover` and enough of the `earlier` leftovers.
-fn Search.run(
-  edit self,
-  index: Index,
-  leftover: Ingredient,
-  earlier: [Ingredient],
-  edit best: Shortlist,
-) {
-  list = index.lists.of(leftover)
-  block_count = list.lasts.size
-  batch = max(best.limit, smallest_batch)
-  @row_starts.clear()
-  for other in earlier { @row_starts.push(index.row_starts(leftover, other)) }
+fn Search.new(index: Index, leftovers: [Ingredient], batch_size: Size) -> Search {
+  var row_starts = List<RowStarts>()
+  row_starts.reserve(pairs_among(leftovers.size))
+  for at, leftover in leftovers {
+    list = index.lists.of(leftover)
+    for block in 0..min(list.lasts.size, 256) by 16 { list.lasts.prefetch(block) }
+    for other in leftovers[..at] {
+      starts = index.row_starts(leftover, other)
+      row_starts.push(starts)
+      for block in 0..min(list.lasts.size + 31, 128) by 32 {
+        for start in starts { index.marks.prefetch(start + block) }
+      }
+    }
+  }
 
-  var at: Size = 0
-  while at < block_count {
-    // The list's own leftover is one of the uses, so a recipe needs one mark fewer.
-    needed = best.bar.uses_needed(list.number_at(at, 0)) - 1
-    if needed > earlier.size { break }
+  var search = Search { leftovers, row_starts, batch_size, room: batch_size }
+  search.marked.reserve(64)
+  search.candidates.reserve(64)
+  search.asked.reserve(64)
+  search.found.reserve(64)
+  search
+}
 
-    end = if needed == best.bar.uses {
-      block_count
-    } else {
-      min(block_count, list.seek(at, best.bar.rises_at) + 1)
+inline fn pairs_among(count: Size) -> Size { count * (count - 1) / 2 }
+
+inline fn rows_before(row_starts: [RowStarts], at: Size) -> [RowStarts] {
+  row_starts[pairs_among(at)..pairs_among(at + 1)]
+}
+
+// Gathers the recipes of one leftover's list that are marked for enough of the earlier leftovers.
+fn Search.sift(edit self, index: Index, at: Size, edit best: Shortlist) {
+  list = index.lists.of(@leftovers[at])
+  var block: Size = 0
+
+  // The list's own leftover is one of a recipe's uses, and its marks are the rest.
+  while best.bar.uses <= at + 1 {
+    bar = best.bar
+    lenient_until = if bar.rises_at == 0 { 0 } else { list.seek(0, bar.rises_at) + 1 }
+    end = if bar.uses <= at { list.lasts.size } else { min(list.lasts.size, lenient_until) }
+    if block >= end { return }
+
+    first = @marked.size
+    mesh = marks.Mesh { needed: bar.uses, lenient_until }
+    block = marks.sift(
+      index.marks,
+      rows_before(@row_starts, at),
+      block,
+      end,
+      mesh,
+      edit @room,
+      edit @marked,
+    )
+    for each in @marked[first..] {
+      list.blocks.prefetch(each.block)
+      list.lasts.prefetch(each.block)
     }
 
-    @marked.clear()
-    at = marks.sift(index.marks, @row_starts, at, end, needed, batch, edit @marked)
-    @list_candidates(index, list, best.bar)
-    @confirm_candidates(index, earlier, best.bar)
-    best.offer(@found)
+    if @marked.size > first { @shares.push(Share { leftover: at, end: @marked.size }) }
+    if @room > 0 { return }
+    @settle(index, edit best)
   }
 }
 
-fn Search.list_candidates(edit self, index: Index, list: BlockList, bar: shortlist.Bar) {
-  for each in @marked {
-    list.blocks.prefetch(each.block)
-    list.lasts.prefetch(each.block)
+// Offers those of the batch that clear the bar, and starts a new batch.
+fn Search.settle(edit self, index: Index, edit best: Shortlist) {
+  @candidates.clear()
+  var start: Size = 0
+  for edit share in @shares {
+    list = index.lists.of(@leftovers[share.leftover])
+    row_starts = rows_before(@row_starts, share.leftover)
+    for each in @marked[start..share.end] {
+      list.each_in_lanes(each.block, each.lanes, (lane, recipe) => {
+        maybe_uses = marks.marked_for(index.marks, row_starts, each.block, lane)
+        most_uses = u32(1 + maybe_uses.count_ones())
+        if most_uses >= best.bar.uses_needed(recipe) {
+          @candidates.push(Candidate { recipe, most_uses, maybe_uses })
+        }
+      })
+    }
+
+    (start, share.end) = (share.end, @candidates.size)
   }
 
-  @candidates.clear()
-  for each in @marked {
-    list.each_in_lanes(each.block, each.lanes, (lane, recipe) => {
-      maybe_uses = marks.marked_for(index.marks, @row_starts, each.block, lane)
-      most_uses = u32(1 + maybe_uses.count_ones())
-      if most_uses >= bar.uses_needed(recipe) {
-        @candidates.push(Candidate { recipe, most_uses, maybe_uses })
+  start = 0
+  for share in @shares {
+    edit candidates = @candidates[start..share.end]
+    confirm(
+      index,
+      @leftovers[..share.leftover],
+      best.bar,
+      edit candidates,
+      edit @asked,
+      edit @common,
+    )
+    @found.clear()
+    for each in candidates {
+      if each.most_uses >= best.bar.uses_needed(each.recipe) {
+        @found.push(Match { recipe: each.recipe, uses: each.most_uses })
       }
-    })
+    }
+
+    best.offer(@found)
+    start = share.end
   }
+
+  @shares.clear()
+  @marked.clear()
+  @room = @batch_size
 }
 
 // Settles each mark that only says "maybe", by intersecting the candidates that have it with that
-// leftover's list. Those that still clear the bar go in `found`.
-fn Search.confirm_candidates(edit self, index: Index, earlier: [Ingredient], bar: shortlist.Bar) {
+// leftover's list. A candidate that falls below the bar isn't looked into any further.
+fn confirm(
+  index: Index,
+  earlier: [Ingredient],
+  bar: shortlist.Bar,
+  edit candidates: [Candidate],
+  edit asked: List<u32>,
+  edit common: List<u32>,
+) {
   for bit, other in reverse earlier {
     if other < staple_count { break }
 
-    @asked.clear()
-    for edit each in @candidates {
-      if ((each.maybe_uses >> bit) & 1) == 1 and each.most_uses >= bar.uses_needed(each.recipe) {
-        @asked.push(each.recipe)
-        each.most_uses -= 1
-      }
+    asked.grow_to(candidates.size, 0)
+    var count: Size = 0
+    for edit each in candidates {
+      is_asked =
+        u32((each.maybe_uses >> bit) & 1) & u32(each.most_uses >= bar.uses_needed(each.recipe))
+      asked[count] = each.recipe
+      count += is_asked
+      each.most_uses -= is_asked
     }
 
-    if @asked.is_empty() { continue }
-    intersect(@asked, index.lists.of(other), edit @common)
+    if count == 0 { continue }
+    intersect(asked[..count], index.lists.of(other), edit common)
     var at = 0
-    for recipe in @common {
-      while @candidates[at].recipe != recipe { at += 1 }
-      @candidates[at].most_uses += 1
-    }
-  }
-
-  @found.clear()
-  for each in @candidates {
-    if each.most_uses >= bar.uses_needed(each.recipe) {
-      @found.push(Match { recipe: each.recipe, uses: each.most_uses })
+    for recipe in common {
+      while candidates[at].recipe != recipe { at += 1 }
+      candidates[at].most_uses += 1
     }
   }
 }
