@@ -10,7 +10,7 @@ import masks
 import random
 
 pub const staple_count = 48
-const band_count = 5
+const band_count = 7
 const band_size = 16
 pub const rows_each = 2
 pub const row_count = staple_count + band_count * band_size
@@ -21,9 +21,9 @@ pub type Rows = [u8; rows_each]
 // Where an ingredient's rows begin, among some list's marks.
 pub type RowStarts = [Size; rows_each]
 
-// `sift` takes this many blocks at once, which fill an AVX2 vector. It may read that far past the
-// end of a row.
-pub const stride = 16
+// `sift` takes this many blocks at once, which fill two AVX2 vectors or one of AVX-512. It may read
+// that far past the end of a row.
+pub const stride = 32
 
 // `sift` counts in six bits.
 const count_bits = 6
@@ -92,7 +92,7 @@ pub simd fn sift(
     lenient = u16((mesh.lenient_until - first).clamp(0, stride))
     passed = passing_lanes(marks, row_starts, first, start, lenient)
     in_range = (u64(1) << min(to - first, stride)) - 1
-    var blocks = u64(masks.bitmask_x16(k => passed[k] != 0)) & in_range
+    var blocks = u64(masks.bitmask_x32(k => passed[k] != 0)) & in_range
     while blocks != 0 {
       k = masks.first_set_bit(blocks)
       found.push(Marked { block: first + k, lanes: passed[k] })
@@ -105,7 +105,7 @@ pub simd fn sift(
   to
 }
 
-// Counts the marks of 256 recipes at once, with a vector for each bit of their counts. Returns the
+// Counts the marks of 512 recipes at once, with a vector for each bit of their counts. Returns the
 // lanes whose counts overflow, and in the first `lenient` blocks, those that are one short.
 inline fn passing_lanes(
   marks: [u16],
@@ -122,7 +122,7 @@ inline fn passing_lanes(
   for starts in row_starts {
     var carry = [u16(0xffff); stride]
     for at in 0..rows_each {
-      marks.prefetch(starts[at] + first + 8 * stride)
+      marks.prefetch(starts[at] + first + 4 * stride)
       row = marks[starts[at] + first..][..stride]
       for k in 0..stride { carry[k] &= row[k] }
     }
