@@ -9,17 +9,22 @@ import ./vocabulary { Spelling, Vocabulary }
 pub const draft_size = 1 << 16
 
 // The spellings of a run of recipes, end to end, with no ingredient twice in a recipe.
-pub type Draft { spellings: List<u32>, ends: List<Size>, pub readonly title_sizes: List<Size> }
+pub type Draft { spellings: List<u32>, pub readonly outlines: List<Outline> }
+
+// Where a recipe's spellings are in its draft, and the size of its title.
+pub data Outline { start: Size, count: Size, title_size: Size }
 
 pub inline fn Draft.spellings_of(self, recipe: Size) -> [u32] {
-  @spellings[@ends[recipe]..@ends[recipe + 1]]
+  outline = @outlines[recipe]
+  @spellings[outline.start..outline.start + outline.count]
 }
 
-pub inline fn Draft.prefetch_place(self, recipe: Size) { @ends.prefetch(recipe) }
+pub inline fn Draft.prefetch_outline(self, recipe: Size) { @outlines.prefetch(recipe) }
 
 pub inline fn Draft.prefetch_spellings(self, recipe: Size) {
-  @spellings.prefetch(@ends[recipe])
-  @spellings.prefetch(@ends[recipe + 1])
+  outline = @outlines[recipe]
+  @spellings.prefetch(outline.start)
+  @spellings.prefetch(outline.start + outline.count)
 }
 
 // Returns a vocabulary whose ingredients are numbered from the most used, and a draft for each
@@ -57,9 +62,14 @@ type Reading {
 data Use { count: u32, last: u32 }
 
 fn read_run(recipes: [Recipe]) -> Reading {
-  var seen = Names.new(), count: Size = 0
-  var spellings = List.filled(recipes.sum(recipe => recipe.ingredients.size), u32(0))
-  var ends = List<Size>.filled(recipes.size + 1, 0)
+  var total: Size = 0
+  outlines = recipes.map(recipe => {
+    start = total
+    total += recipe.ingredients.size
+    Outline { start, count: recipe.ingredients.size, title_size: recipe.name.size }
+  })
+
+  var seen = Names.new(), spellings = List.filled(total, u32(0)), count: Size = 0
   for at, recipe in recipes {
     if recipes.get(at + 8) is some(later) { prefetch_all(later.ingredients) }
     if recipes.get(at + 4) is some(soon) {
@@ -70,12 +80,9 @@ fn read_run(recipes: [Recipe]) -> Reading {
       spellings[count] = seen.add(name)
       count += 1
     }
-
-    ends[at + 1] = count
   }
 
-  title_sizes: List<Size> = recipes.map(recipe => recipe.name.size)
-  Reading { draft: Draft { spellings, ends, title_sizes }, names: seen }
+  Reading { draft: Draft { spellings, outlines }, names: seen }
 }
 
 inline fn prefetch_all(names: [Text]) {
@@ -86,20 +93,20 @@ inline fn prefetch_all(names: [Text]) {
 fn Reading.translate(edit self, words: Vocabulary) {
   meanings = @meanings.map(meaning => meaning.map(each => (each, words.ingredient(each))))
   var uses = List.filled(words.ingredient_count(), Use { count: 0, last: 0 })
-  edit spellings = @draft.spellings[..]
-  var start: Size = 0, count: Size = 0
-  for recipe, edit end in @draft.ends {
-    for at in start..end {
+  for recipe, edit outline in @draft.outlines {
+    edit spellings = @draft.spellings[outline.start..outline.start + outline.count]
+    var count: Size = 0
+    for at in 0..spellings.size {
       (spelling, ingredient) = meanings[spellings[at]] else continue
       edit use = uses[ingredient]
-      if use.last == recipe { continue }
+      if use.last == recipe + 1 { continue }
 
-      use = Use { count: use.count + 1, last: u32(recipe) }
+      use = Use { count: use.count + 1, last: u32(recipe + 1) }
       spellings[count] = u32(spelling)
       count += 1
     }
 
-    (start, end) = (end, count)
+    outline.count = count
   }
 
   @uses = uses

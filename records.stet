@@ -5,7 +5,7 @@
 // on that, and never looks at a recipe's size. Recipes of one size keep the collection's order.
 
 import parallel
-import ./drafts { Draft, draft_size }
+import ./drafts { Draft, Outline, draft_size }
 import ./leftovers { Recipe }
 import ./vocabulary { Spelling }
 
@@ -95,6 +95,10 @@ inline fn Layout.size_before_title(self, count: Size) -> Size {
   @position + (1 + count) * @spelling
 }
 
+inline fn Layout.size_of(self, outline: Outline) -> Size {
+  @size_before_title(outline.count) + outline.title_size
+}
+
 // Where the next recipe of some size goes.
 data Cursor { number: Size, byte: Size }
 
@@ -102,11 +106,11 @@ data Cursor { number: Size, byte: Size }
 fn arrange(all_drafts: [Draft], layout: Layout) -> (List<u32>, List<Size>) {
   var cursors = List<Cursor>()
   for draft in all_drafts {
-    for at, title_size in draft.title_sizes {
-      count = draft.spellings_of(at).size
+    for outline in draft.outlines {
+      count = outline.count
       if count >= cursors.size { cursors.grow_to(count + 1, Cursor { number: 0, byte: 0 }) }
       cursors[count].number += 1
-      cursors[count].byte += layout.size_before_title(count) + title_size
+      cursors[count].byte += layout.size_of(outline)
     }
   }
 
@@ -118,13 +122,12 @@ fn arrange(all_drafts: [Draft], layout: Layout) -> (List<u32>, List<Size>) {
 
   var positions = List.filled(end.number, u32(0)), starts = List<Size>.filled(end.number + 1, 0)
   for run, draft in all_drafts {
-    for at, title_size in draft.title_sizes {
-      count = draft.spellings_of(at).size
-      edit cursor = cursors[count]
+    for at, outline in draft.outlines {
+      edit cursor = cursors[outline.count]
       positions[cursor.number] = u32(run * draft_size + at)
       starts[cursor.number] = cursor.byte
       cursor.number += 1
-      cursor.byte += layout.size_before_title(count) + title_size
+      cursor.byte += layout.size_of(outline)
     }
   }
 
@@ -144,7 +147,7 @@ fn write_records(
     // Recipes of one size lie far apart, so each is fetched ahead, in two steps.
     if positions.get(done + 16) is some(later) {
       recipes.prefetch(later)
-      all_drafts[later / draft_size].prefetch_place(later % draft_size)
+      all_drafts[later / draft_size].prefetch_outline(later % draft_size)
     }
 
     if positions.get(done + 8) is some(soon) {
