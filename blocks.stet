@@ -11,6 +11,9 @@ pub const block_size = 16
 // This many numbers have the same high half.
 pub const segment_size = 1 << 16
 
+// Past this many blocks, a binary search is quicker than stepping through them.
+const far = 2048
+
 pub type Block = [u16; block_size]
 
 // `lasts` has the whole of each block's last number. That gives the block's high half, and lets a
@@ -51,6 +54,10 @@ pub inline fn BlockList.each_of_first(self, limit: Size, visit: fn(u32)) {
 
 // Returns the first block from `from` on that ends at `number` or later, or else the block count.
 pub inline fn BlockList.seek(self, from: Size, number: u32) -> Size {
+  if from + far < @lasts.size and @lasts[from + far] < number {
+    return @lasts.partition_point(last => last < number)
+  }
+
   var at = from
   while at + 16 <= @lasts.size and @lasts[at + 15] < number { at += 16 }
   if at + 16 > @lasts.size { return at + @lasts[at..].count(last => last < number) }

@@ -138,3 +138,18 @@ test "a leftover is used however rare it is" {
     },
   ]
 }
+
+// Up to `most` names out of 400, so that most aren't staples and have to be intersected.
+fn varied_names(edit rng: random.Rng, most: Size) -> List<Text> {
+  List.filled_by(rng.below(most + 1), _ => {
+    "{if rng.chance(0.2) { "Food" } else { "food" }} {rng.below(1 + rng.below(400))}"
+  })
+}
+
+test "a search among many ingredients gives what looking at every recipe gives" (seed: u64) {
+  var rng = random.new(seed)
+  recipes = List.filled_by(rng.below(300), at => recipe("dish {at}", varied_names(edit rng, 15)))
+  leftovers = varied_names(edit rng, 1 << rng.below(8))
+  limit = rng.below(1 << rng.below(9))
+  expect Cookbook.new(recipes).suggest(leftovers, limit) == plain_suggest(recipes, leftovers, limit)
+}

@@ -17,16 +17,19 @@ type Candidate { recipe: u32, most_uses: u32, maybe_uses: u64 }
 // The bar is raised after each batch of candidates, which has at least this many.
 const smallest_batch = 24
 
+// With fewer leftovers than this, apart from staples, intersecting always beats a tally.
+const fewest_tallied = 24
+
 // Returns the best `limit` of the recipes that use any of the leftovers, which are in rising order.
 // Those that use more come first, and then those with lower numbers.
 pub fn best_matches(index: Index, leftovers: [Ingredient], limit: Size) -> List<Match> {
   if limit == 0 { return [] }
 
   var best = Shortlist.new(limit, fewest_uses: 2)
-  if leftovers.size <= marks.max_sifted + 1 {
-    offer_combinations(index, leftovers, edit best)
-  } else {
+  if has_too_many_pairs(index, leftovers) {
     offer_by_tally(index, leftovers, edit best)
+  } else {
+    offer_combinations(index, leftovers, edit best)
   }
 
   // If there's room, every recipe that uses two is in, and those that use one take what's left.
@@ -222,22 +225,36 @@ fn confirm(
   }
 }
 
-// Many leftovers have too many pairs of lists to intersect, so this counts every recipe's uses.
+// The work of intersecting grows with the pairs of leftovers that aren't staples, and that of a
+// tally with the collection and the lists. Both are reckoned in blocks, with measured weights.
+fn has_too_many_pairs(index: Index, leftovers: [Ingredient]) -> Bool {
+  if leftovers.size > marks.max_sifted + 1 { return true }
+
+  rare = leftovers[leftovers.count(leftover => leftover < staple_count)..]
+  if rare.size < fewest_tallied { return false }
+
+  var pair_work = 0
+  for earlier, leftover in rare { pair_work += earlier * index.lists.block_count(leftover) }
+  block_count = leftovers.sum(leftover => index.lists.block_count(leftover))
+  pair_work > index.recipe_count / 64 + 4 * block_count
+}
+
+// Counts every recipe's uses, and offers those that clear the bar.
 fn offer_by_tally(index: Index, leftovers: [Ingredient], edit best: Shortlist) {
   var tally = List.filled(index.recipe_count, u32(0))
   for leftover in leftovers {
     index.lists.of(leftover).each_of_first(index.recipe_count, recipe => { tally[recipe] += 1 })
   }
 
-  // A shortlist's work for each batch grows with the number of leftovers too.
-  batch = max(best.limit, leftovers.size)
-  var found = List<Match>()
-  for recipe, uses in tally {
-    if uses < best.bar.uses_needed(u32(recipe)) { continue }
-
-    found.push(Match { recipe: u32(recipe), uses })
-    if found.size >= batch { best.offer(found.take()) }
+  // Recipes come in rising order, so none gets in by a tie.
+  var found = List<Match>(), at: Size = 0
+  while first_above(tally[at..], best.bar.uses) is some(gap) {
+    found.push(Match { recipe: u32(at + gap), uses: tally[at + gap] })
+    if found.size >= max(best.limit, smallest_batch) { best.offer(found.take()) }
+    at += gap + 1
   }
 
   best.offer(found)
 }
+
+simd fn first_above(tally: [u32], uses: u32) -> Int? { tally.find_where(each => each > uses) }

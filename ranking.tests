@@ -94,3 +94,12 @@ test "any number of leftovers can be counted, by marks or by a tally" {
   lists = List.filled_by(count, at => [u32(0), u32(1 + at % 3), u32(10 + at)].list())
   expect ranked(lists, each(1, 6))[0] == (0, count)
 }
+
+test "many leftovers that aren't staples are ranked the same way" (seed: u64) {
+  var rng = random.new(seed)
+  lists = List.filled_by(rng.between(fewest_tallied - 4, fewest_tallied + 4), _ => {
+    List.filled_by(100, i => u32(i)).filter(_ => rng.below(8) == 0)
+  })
+
+  _ = ranked(lists, rng.below(40))
+}

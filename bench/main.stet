@@ -12,6 +12,8 @@ data Load { searches: Size, fewest_leftovers: Size, most_leftovers: Size, limit:
 
 const loads = [
   Load { searches: 300, fewest_leftovers: 2, most_leftovers: 8, limit: 10 },
+  Load { searches: 100, fewest_leftovers: 15, most_leftovers: 40, limit: 10 },
+  Load { searches: 100, fewest_leftovers: 2, most_leftovers: 8, limit: 200 },
   Load { searches: 30, fewest_leftovers: 30, most_leftovers: 50, limit: 10 },
   Load { searches: 30, fewest_leftovers: 2, most_leftovers: 8, limit: 1000 },
   Load { searches: 30, fewest_leftovers: 1, most_leftovers: 1, limit: 10 },
