@@ -11,6 +11,8 @@ const group_size = 8
 
 // Sets `common` to the numbers that are in both lists, in rising order.
 pub simd fn intersect(a: [u32], b: BlockList, edit common: List<u32>) {
+  require b.blocks.size == b.lasts.size
+
   tested claim if is_rising(a) and is_well_formed(b) { common == plain_merge(a, numbers_in(b)) }
 
   common.clear()

@@ -90,3 +90,8 @@ test "lists of any two densities match a plain merge" (seed: u64) {
   b = random_list(edit rng, step, rng.below(10))
   expect_plain_result(a, b)
 }
+
+test "numbers are found thousands of blocks apart" {
+  long = multiples(3, 5000 * block_size)
+  expect_plain_result([3, 4, long[2500 * block_size], long[long.size - 1], 1 << 30], long)
+}

@@ -61,6 +61,15 @@ pub inline fn Vocabulary.text(self, spelling: Spelling) -> Str {
 
 pub fn Vocabulary.ingredient(self, spelling: Spelling) -> Ingredient { @meanings[u32(spelling)] }
 
+pub inline fn Vocabulary.prefetch_meaning(self, spelling: Spelling) {
+  @meanings.prefetch(u32(spelling))
+  @text_starts.prefetch(u32(spelling))
+}
+
+pub inline fn Vocabulary.prefetch_text(self, spelling: Spelling) {
+  @texts.bytes.prefetch(@text_starts[u32(spelling)])
+}
+
 // Starts fetching what `find` will need for each name.
 pub fn Vocabulary.prefetch(self, names: [Text]) { @spellings.prefetch(names) }
 
@@ -92,16 +101,11 @@ pub proof fn same_names_find_the_same(vocabulary: Vocabulary, a: [Text], b: [Tex
   require every name in a { b.has(name) }
   require every name in b { a.has(name) }
 
-  claim vocabulary.find_all(a) == vocabulary.find_all(b)
+  claim if vocabulary.find_all(a) returns from_a and vocabulary.find_all(b) returns from_b {
+    from_a == from_b
+  }
 
-  same_members_sorted(vocabulary.find_all(a), vocabulary.find_all(b), (x, y) => x < y)
-}
-
-pub inline fn Vocabulary.prefetch_meaning(self, spelling: Spelling) {
-  @meanings.prefetch(u32(spelling))
-  @text_starts.prefetch(u32(spelling))
-}
-
-pub inline fn Vocabulary.prefetch_text(self, spelling: Spelling) {
-  @texts.bytes.prefetch(@text_starts[u32(spelling)])
+  if vocabulary.find_all(a) returns from_a and vocabulary.find_all(b) returns from_b {
+    same_members_sorted(from_a, from_b, (x, y) => x < y)
+  }
 }
