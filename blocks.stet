@@ -65,3 +65,8 @@ pub inline fn BlockList.seek(self, from: Size, number: u32) -> Size {
   nearby = @lasts[at..at + 16]
   at + masks.bitmask_x16(k => nearby[k] < number).count_ones()
 }
+
+// Starts fetching what `seek` reads first: up to sixteen cache lines, of sixteen numbers each.
+pub inline fn BlockList.prefetch_lasts(self) {
+  for block in 0..min(@lasts.size, 16 * 16) by 16 { @lasts.prefetch(block) }
+}

@@ -1,6 +1,5 @@
 // For each ingredient, the rising list of the recipes that use it, and that list's marks.
 
-import arrays
 import ./lists { Lists }
 import ./marking
 import ./marks { RowStarts, Rows }
@@ -32,5 +31,7 @@ pub fn Index.new(
 pub inline fn Index.row_starts(self, list: Ingredient, more_common: Ingredient) -> RowStarts {
   require more_common < list
 
-  arrays.map(@rows[more_common], row => @mark_starts[list] + row * @lists.block_count(list))
+  var starts: RowStarts = [@mark_starts[list]; marks.rows_each]
+  for at, row in @rows[more_common] { starts[at] += row * @lists.block_count(list) }
+  starts
 }

@@ -25,6 +25,9 @@ pub type RowStarts = [Size; rows_each]
 // that far past the end of a row.
 pub const stride = 32
 
+// A row is fetched this many blocks before it's read. A stride of it is one cache line.
+const lookahead = 4 * stride
+
 // `sift` counts in six bits.
 const count_bits = 6
 pub const max_sifted = (1 << count_bits) - 1
@@ -63,6 +66,13 @@ pub fn rows_kept(own: Rows) -> Size {
   if own[0] < staple_count { return own[0] }
 
   staple_count + (own[0] - staple_count + 1).round_up(band_size)
+}
+
+// Starts fetching the fronts of an ingredient's rows. `sift` fetches the rest as it goes.
+pub inline fn prefetch_fronts(marks: [u16], starts: RowStarts, block_count: Size) {
+  for block in 0..min(block_count + stride - 1, lookahead) by stride {
+    for start in starts { marks.prefetch(start + block) }
+  }
 }
 
 // What a lane needs: to be marked for this many ingredients, which means in all of their rows. In
@@ -122,7 +132,7 @@ inline fn passing_lanes(
   for starts in row_starts {
     var carry = [u16(0xffff); stride]
     for at in 0..rows_each {
-      marks.prefetch(starts[at] + first + 4 * stride)
+      marks.prefetch(starts[at] + first + lookahead)
       row = marks[starts[at] + first..][..stride]
       for k in 0..stride { carry[k] &= row[k] }
     }

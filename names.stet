@@ -3,8 +3,6 @@
 // A map has them all. In front of it is a cache, which finds a short name with no branch on its
 // length. Names that collide there only fall back on the map, so they can't make it crawl.
 
-import hint
-
 const cache_bits = 16
 const longest_cached = 28
 
@@ -46,8 +44,6 @@ inline fn Names.cached(self, name: Str) -> u32? {
 }
 
 fn Names.add_to_cache(edit self, name: Str) -> u32 {
-  hint.no_inline()
-
   key = if is_cacheable(name) { key_of(name) } else { [u64(0); 4] }
   number = @numbers.get_or_insert(name, u32(@keys.size))
   if number == @keys.size { @keys.push(key) }

@@ -4,17 +4,17 @@
 // leftover. So each list is searched in turn, for recipes that are also in enough of the lists
 // before it. Its marks rule out most of them, and the rest are intersected with those lists.
 
-import ./blocks { BlockList }
 import ./index { Index }
 import ./intersection { intersect }
 import ./marks { Marked, RowStarts, staple_count }
 import ./shortlist { Match, Shortlist }
 import ./vocabulary { Ingredient }
 
-// A recipe that may be good enough. Both masks have a bit for each earlier leftover.
+// A recipe that may be good enough. `maybe_uses` has a bit for each earlier leftover that it's
+// marked for, and `most_uses` falls as those are ruled out.
 type Candidate { recipe: u32, most_uses: u32, maybe_uses: u64 }
 
-// The bar is raised after each batch of candidates, which has at least this many.
+// The bar is raised after each batch of candidates, which holds at least this many.
 const smallest_batch = 24
 
 // With fewer leftovers than this, apart from staples, intersecting always beats a tally.
@@ -24,13 +24,10 @@ const fewest_tallied = 24
 // Those that use more come first, and then those with lower numbers.
 pub fn best_matches(index: Index, leftovers: [Ingredient], limit: Size) -> List<Match> {
   if limit == 0 { return [] }
+  if has_too_many_pairs(index, leftovers) { return best_by_tally(index, leftovers, limit) }
 
   var best = Shortlist.new(limit, fewest_uses: 2)
-  if has_too_many_pairs(index, leftovers) {
-    offer_by_tally(index, leftovers, edit best)
-  } else {
-    offer_combinations(index, leftovers, edit best)
-  }
+  offer_combinations(index, leftovers, edit best)
 
   // If there's room, every recipe that uses two is in, and those that use one take what's left.
   if not best.is_full() {
@@ -61,7 +58,8 @@ fn offer_combinations(index: Index, leftovers: [Ingredient], edit best: Shortlis
   search.settle(index, edit best)
 }
 
-// Where one leftover's share of a batch ends. A leftover goes by its place among the leftovers.
+// Where one leftover's share of a batch ends, first in `marked` and then in `candidates`. A
+// leftover goes by its place among the leftovers.
 data Share { leftover: Size, end: Size }
 
 // Candidates are gathered from one list after another, and settled a batch at a time. Each stage
@@ -71,7 +69,7 @@ type Search {
   row_starts: List<RowStarts>,  // For each leftover's list, those of each earlier leftover.
 
   batch_size: Size,
-  room: Int,
+  room: Int,  // How many more candidates the batch can take.
   marked: List<Marked> = [],
   shares: List<Share> = [],
 
@@ -87,21 +85,19 @@ fn Search.new(index: Index, leftovers: [Ingredient], batch_size: Size) -> Search
   row_starts.reserve(pairs_among(leftovers.size))
   for at, leftover in leftovers {
     list = index.lists.of(leftover)
-    for block in 0..min(list.lasts.size, 256) by 16 { list.lasts.prefetch(block) }
+    list.prefetch_lasts()
     for other in leftovers[..at] {
       starts = index.row_starts(leftover, other)
       row_starts.push(starts)
-      for block in 0..min(list.lasts.size + 31, 128) by 32 {
-        for start in starts { index.marks.prefetch(start + block) }
-      }
+      marks.prefetch_fronts(index.marks, starts, list.lasts.size)
     }
   }
 
   var search = Search { leftovers, row_starts, batch_size, room: batch_size }
-  search.marked.reserve(64)
-  search.candidates.reserve(64)
-  search.asked.reserve(64)
-  search.found.reserve(64)
+  search.marked.reserve(2 * smallest_batch)
+  search.candidates.reserve(2 * smallest_batch)
+  search.asked.reserve(2 * smallest_batch)
+  search.found.reserve(2 * smallest_batch)
   search
 }
 
@@ -239,22 +235,23 @@ fn has_too_many_pairs(index: Index, leftovers: [Ingredient]) -> Bool {
   pair_work > index.recipe_count / 64 + 4 * block_count
 }
 
-// Counts every recipe's uses, and offers those that clear the bar.
-fn offer_by_tally(index: Index, leftovers: [Ingredient], edit best: Shortlist) {
+// Does what `best_matches` does by counting every recipe's uses.
+fn best_by_tally(index: Index, leftovers: [Ingredient], limit: Size) -> List<Match> {
   var tally = List.filled(index.recipe_count, u32(0))
   for leftover in leftovers {
     index.lists.of(leftover).each_of_first(index.recipe_count, recipe => { tally[recipe] += 1 })
   }
 
   // Recipes come in rising order, so none gets in by a tie.
-  var found = List<Match>(), at: Size = 0
+  var best = Shortlist.new(limit, fewest_uses: 1), found = List<Match>(), at: Size = 0
   while first_above(tally[at..], best.bar.uses) is some(gap) {
     found.push(Match { recipe: u32(at + gap), uses: tally[at + gap] })
-    if found.size >= max(best.limit, smallest_batch) { best.offer(found.take()) }
+    if found.size >= max(limit, smallest_batch) { best.offer(found.take()) }
     at += gap + 1
   }
 
   best.offer(found)
+  best.best_first()
 }
 
 simd fn first_above(tally: [u32], uses: u32) -> Int? { tally.find_where(each => each > uses) }
