@@ -76,9 +76,10 @@ fn plain_suggest(recipes: [Recipe], leftovers: [Text], limit: Size) -> List<Sugg
   var all = List<Suggestion>()
   for position, each in recipes {
     var seen = List<Text>(), uses = List<Text>(), missing = List<Text>()
-    for name in each.ingredients {
+    for written in each.ingredients {
+      name = written.trim()
       key = name.lower_ascii()
-      if seen.has(key) { continue }
+      if name.is_empty() or seen.has(key) { continue }
       seen.push(key)
       if on_hand.has(key) { uses.push(name) } else { missing.push(name) }
     }
@@ -152,4 +153,29 @@ test "a search among many ingredients gives what looking at every recipe gives" 
   leftovers = varied_names(edit rng, 1 << rng.below(8))
   limit = rng.below(1 << rng.below(9))
   expect Cookbook.new(recipes).suggest(leftovers, limit) == plain_suggest(recipes, leftovers, limit)
+}
+
+// Each core numbers the names in its own share of the recipes. So the second share here meets them
+// in another order and other spellings, and has some that the first never saw.
+test "past one core's share of recipes, each suggestion says what's used and missing" {
+  set_time_limit(120s)
+  var rng = random.new(1)
+  recipes = List.filled_by(drafts.draft_size + 300, at => {
+    if 300 <= at < drafts.draft_size - 100 { return recipe("filler", ["food {at % 60}"]) }
+
+    var ingredients = varied_names(edit rng, 12)
+    if at >= drafts.draft_size {
+      ingredients.extend([" FOOD {at % 7} ", "", "food {at % 7}", "novelty {at % 5}"])
+    }
+
+    recipe("dish {at}", ingredients)
+  })
+
+  cookbook = Cookbook.new(recipes)
+  for count in [8, 40, 100] {
+    leftovers = List.filled_by(count, at => "food {3 * at}") + ["novelty 1"]
+    found = cookbook.suggest(leftovers, limit: 400)
+    expect found == plain_suggest(recipes, leftovers, 400)
+    expect found.any(each => each.position >= drafts.draft_size)
+  }
 }

@@ -1,7 +1,7 @@
 // Makes up recipes and leftovers. A food is a number, and the low ones are far more common: food 0
 // is in about a third of the recipes, as salt would be, and the rarest is in one of 4,000.
 
-import leftovers { Recipe }
+import leftovers { Recipe, Suggestion }
 import random
 import sorted
 
@@ -58,8 +58,13 @@ pub fn recipe(edit rng: random.Rng, position: Size, chosen: [Food]) -> Recipe {
   Recipe { name: "Dish {position} with {name_of(chosen[0])}", ingredients: names(edit rng, chosen) }
 }
 
-// Returns the positions of the best dishes, found by looking at every one.
-pub fn plain_ranking(dishes: [List<Food>], on_hand: [Food], limit: Size) -> List<Int> {
+// Returns the best suggestions, found by looking at every dish. Each recipe names its dish's foods.
+pub fn plain_suggest(
+  recipes: [Recipe],
+  dishes: [List<Food>],
+  on_hand: [Food],
+  limit: Size,
+) -> List<Suggestion> {
   var is_on_hand = [false; food_count]
   for food in on_hand { is_on_hand[food] = true }
 
@@ -69,5 +74,12 @@ pub fn plain_ranking(dishes: [List<Food>], on_hand: [Food], limit: Size) -> List
     if uses > 0 { keys.push((-uses, dish.size - uses, position)) }
   }
 
-  sorted.smallest(keys, limit, (a, b) => a < b).map(key => key.2)
+  sorted.smallest(keys, limit, (a, b) => a < b).map(((_, _, position)) => {
+    var uses = List<Text>(), missing = List<Text>()
+    for at, name in recipes[position].ingredients {
+      if is_on_hand[dishes[position][at]] { uses.push(name) } else { missing.push(name) }
+    }
+
+    Suggestion { position, name: recipes[position].name, uses, missing }
+  })
 }

@@ -1,11 +1,14 @@
-// Times searches of half a million made-up recipes. It checks every ranking against a plain
-// version, and fails if one differs.
+// Times searches of half a million made-up recipes. It checks every suggestion against a plain
+// version, and fails if one differs or if the searches are too slow.
 
-import leftovers { Cookbook }
+import leftovers { Cookbook, Recipe }
 import random
 import ./made_up { Food }
 
 const recipe_count = 500_000
+
+// SPEC.md allows seconds for a few hundred searches. Each load takes a small part of this.
+const time_allowed = 5s
 
 // A kind of search, and how many of them to time.
 data Load { searches: Size, fewest_leftovers: Size, most_leftovers: Size, limit: Size }
@@ -24,9 +27,16 @@ const loads = [
   Load { searches: 1, fewest_leftovers: 5000, most_leftovers: 5000, limit: recipe_count },
 ]
 
-data WrongRanking { leftovers: List<Food> }
+data WrongAnswer { leftovers: List<Food> }
+data TooSlow { load: Load }
 
-fn time_searches(cookbook: Cookbook, dishes: [List<Food>], load: Load, edit rng: random.Rng) {
+fn time_searches(
+  cookbook: Cookbook,
+  recipes: [Recipe],
+  dishes: [List<Food>],
+  load: Load,
+  edit rng: random.Rng,
+) {
   fridges = List.filled_by(load.searches, _ => {
     made_up.foods(edit rng, rng.between(load.fewest_leftovers, load.most_leftovers))
   })
@@ -37,13 +47,14 @@ fn time_searches(cookbook: Cookbook, dishes: [List<Food>], load: Load, edit rng:
   elapsed = Clock.monotonic() - start
 
   for at, fridge in fridges {
-    if answers[at].map(each => each.position) != made_up.plain_ranking(dishes, fridge, load.limit) {
-      fail WrongRanking { leftovers: fridge }
+    if answers[at] != made_up.plain_suggest(recipes, dishes, fridge, load.limit) {
+      fail WrongAnswer { leftovers: fridge }
     }
   }
 
   kind = "best {load.limit} for up to {load.most_leftovers} leftovers"
   Console.print("{load.searches.with_noun("search", "searches")}, {kind}: {elapsed}")
+  if elapsed > time_allowed { fail TooSlow { load } }
 }
 
 fn main() {
@@ -55,5 +66,5 @@ fn main() {
   cookbook = Cookbook.new(recipes)
   Console.print("indexing {recipe_count} recipes: {Clock.monotonic() - start}")
 
-  for load in loads { time_searches(cookbook, dishes, load, edit rng) }
+  for load in loads { time_searches(cookbook, recipes, dishes, load, edit rng) }
 }
