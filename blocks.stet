@@ -18,11 +18,55 @@ pub type Block = [u16; block_size]
 
 // `lasts` has the whole of each block's last number. That gives the block's high half, and lets a
 // search skip the block without reading it.
-pub data BlockList { blocks: [Block], lasts: [u32] }
+pub data BlockList { blocks: [Block], lasts: [u32] } where blocks.size == lasts.size
 
-pub inline fn BlockList.high_half(self, block: Size) -> u32 { @lasts[block] & 0xffff_0000 }
+// The number that a lane stands for.
+pub spec fn BlockList.number(self, block: Int, lane: Int) -> Int {
+  require 0 <= block < @lasts.size, 0 <= lane < block_size
+
+  @lasts[block] / segment_size * segment_size + @blocks[block][lane]
+}
+
+pub spec fn BlockList.has(self, number: Int) -> Bool {
+  any block in 0..@lasts.size {
+    any lane in 0..block_size { @number(block, lane) == number }
+  }
+}
+
+// A block rises to its last number, and stays there.
+pub spec fn rises_to_its_last(block: Block) -> Bool {
+  every j in 0..block_size {
+    every i in 0..j {
+      block[i] < block[j] or block[i] == block[j] == block[block_size - 1]
+    }
+  }
+}
+
+// Each block rises to what `lasts` has for it, and begins above the blocks before it.
+pub spec fn BlockList.is_well_formed(self) -> Bool {
+  every block in 0..@lasts.size {
+    rises_to_its_last(@blocks[block])
+      and @number(block, block_size - 1) == @lasts[block]
+      and every earlier in 0..block { @lasts[earlier] < @number(block, 0) }
+  }
+}
+
+// Sorted, with no number twice.
+pub spec fn is_rising(numbers: [u32]) -> Bool {
+  every j in 0..numbers.size {
+    every i in 0..j { numbers[i] < numbers[j] }
+  }
+}
+
+pub inline fn BlockList.high_half(self, block: Size) -> u32 {
+  claim block < @lasts.size and result == @lasts[block] / segment_size * segment_size
+
+  @lasts[block] & 0xffff_0000
+}
 
 pub inline fn BlockList.number_at(self, block: Size, lane: masks.Lane16) -> u32 {
+  claim block < @lasts.size and result == @number(block, lane)
+
   @high_half(block) | u32(@blocks[block][lane])
 }
 

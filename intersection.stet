@@ -4,16 +4,14 @@
 // would cost more than the intersection.
 
 import masks
-import ./blocks { BlockList, block_size }
+import ./blocks { BlockList, block_size, is_rising }
 
 // This many of the plain list's numbers are compared with a block at once.
 const group_size = 8
 
 // Sets `common` to the numbers that are in both lists, in rising order.
 pub simd fn intersect(a: [u32], b: BlockList, edit common: List<u32>) {
-  require b.blocks.size == b.lasts.size
-
-  tested claim if is_rising(a) and is_well_formed(b) { common == plain_merge(a, numbers_in(b)) }
+  tested claim if is_rising(a) and b.is_well_formed() { common == plain_merge(a, numbers_in(b)) }
 
   common.clear()
   var at: Size = 0, block: Size = 0
@@ -74,20 +72,4 @@ fn numbers_in(list: BlockList) -> List<u32> {
 
   numbers.dedup()
   numbers
-}
-
-spec fn is_rising(numbers: [u32]) -> Bool {
-  every i in 1..numbers.size { numbers[i - 1] < numbers[i] }
-}
-
-// Each block rises to its last number and stays there, and begins above the block before it.
-spec fn is_well_formed(list: BlockList) -> Bool {
-  list.blocks.size == list.lasts.size and every at in 0..list.lasts.size {
-    list.number_at(at, block_size - 1) == list.lasts[at]
-      and (at == 0 or list.lasts[at - 1] < list.number_at(at, 0))
-      and every lane in 1..block_size {
-        list.number_at(at, lane - 1) < list.number_at(at, lane)
-          or list.number_at(at, lane - 1) == list.lasts[at] == list.number_at(at, lane)
-      }
-  }
 }

@@ -21,3 +21,9 @@ test "a list has just its own recipes, wherever it ends in a block or a segment"
 
   expect lists.block_count(u32(steps.size)) == 0
 }
+
+test "an ingredient that a recipe gives twice counts once, even at a block's edge" {
+  lists = Lists.new(block_size + 2, 1, (_, edit ingredients) => ingredients.extend([0, 0]))
+  expect numbers_in(lists.of(0), 99) == List.filled_by(block_size + 2, recipe => recipe)
+  expect lists.block_count(0) == 2
+}
