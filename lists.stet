@@ -1,12 +1,45 @@
 // Makes and holds each ingredient's list of the recipes that use it.
 
+part proofs/lists
+
 import parallel
 import ./blocks { Block, BlockList, block_size, segment_size }
-import ./segments { Segment }
+import ./segments { Segment, is_listed }
 import ./vocabulary { Ingredient }
 
 // The lists lie end to end, and an ingredient's blocks run from its start to the next one's.
-pub type Lists { starts: List<Size>, blocks: List<Block>, lasts: List<u32> }
+pub type Lists {
+  pub readonly recipe_count: Size where it <= 1 << 32,
+  pub readonly ingredient_count: Size where it < 1 << 32,
+  starts: List<Size>,
+  blocks: List<Block>,
+  lasts: List<u32>,
+} where starts.size == ingredient_count + 1 and blocks.size == lasts.size
+  claim are_bounds(@starts, @blocks.size)
+  // Every list rises, and has only numbers that belong to recipes.
+  claim every ingredient in 0..@ingredient_count {
+    is_list(@blocks, @lasts, @starts[ingredient], @starts[ingredient + 1], @recipe_count)
+  }
+
+spec fn are_bounds(starts: [Size], total: Int) -> Bool {
+  every j in 0..starts.size {
+    starts[j] <= total and every i in 0..j { starts[i] <= starts[j] }
+  }
+}
+
+spec fn is_list(all: [Block], lasts: [u32], start: Int, end: Int, recipe_count: Int) -> Bool {
+  opaque
+
+  0 <= start <= end <= all.size == lasts.size
+    and BlockList { blocks: all[start..end], lasts: lasts[start..end] }.is_well_formed()
+    and every block in start..end { lasts[block] < recipe_count }
+}
+
+pub spec fn Lists.has(self, ingredient: Int, recipe: Int) -> Bool {
+  opaque
+
+  0 <= ingredient < @ingredient_count and @of(u32(ingredient)).has(recipe)
+}
 
 // Where a block is, among the segments.
 data Source { segment: u32, block: u32 }
@@ -18,57 +51,185 @@ pub fn Lists.new(
   ingredient_count: Size,
   ingredients_of: pure fn(Size, edit List<Ingredient>),
 ) -> Lists {
-  require recipe_count <= 1 << 32
+  require recipe_count <= 1 << 32, ingredient_count < 1 << 32
+  claim result.recipe_count == recipe_count and result.ingredient_count == ingredient_count
+
+  // An ingredient's list has every recipe that uses it, and no other.
+  claim every ingredient in 0..ingredient_count {
+    every recipe in 0..recipe_count {
+      result.has(ingredient, recipe) == is_listed(ingredients_of, ingredient, recipe)
+    }
+  }
 
   parts = parallel.filled_by(recipe_count.ceil_div(segment_size), number => {
     first = number * segment_size
     Segment.new(first, min(segment_size, recipe_count - first), ingredient_count, ingredients_of)
   })
 
-  (starts, sources) = sort_by_owner(parts, ingredient_count)
-  var all_blocks = List.filled(sources.size, [u16(0); block_size])
-  var lasts = List.filled(sources.size, u32(0))
-  chunk_size = 1 << 14
-  parallel.each_index(sources.size.ceil_div(chunk_size), chunk => {
-    edit chunk_blocks = all_blocks.chunk_up_to(chunk, chunk_size)
-    edit chunk_lasts = lasts.chunk_up_to(chunk, chunk_size)
-    for at, source in sources.chunk_up_to(chunk, chunk_size) {
-      block = parts[source.segment].blocks[source.block]
-      chunk_blocks[at] = block
-      chunk_lasts[at] = (source.segment << 16) | u32(block[block_size - 1])
-    }
-  })
-
-  Lists { starts, blocks: all_blocks, lasts }
+  join(parts, recipe_count, ingredient_count)
 }
 
 pub inline fn Lists.block_count(self, ingredient: Ingredient) -> Size {
+  require ingredient < @ingredient_count
+  claim result == @of(ingredient).lasts.size
+
   @starts[ingredient + 1] - @starts[ingredient]
 }
 
 pub inline fn Lists.of(self, ingredient: Ingredient) -> BlockList {
+  require ingredient < @ingredient_count
+  claim never panics
+  claim result.is_well_formed() and every last in result.lasts { last < @recipe_count }
+
   (start, end) = (@starts[ingredient], @starts[ingredient + 1])
   BlockList { blocks: @blocks[start..end], lasts: @lasts[start..end] }
+}
+
+fn join(parts: [Segment], recipe_count: Size, ingredient_count: Size) -> Lists {
+  require recipe_count <= 1 << 32, ingredient_count < 1 << 32
+  require parts.size == recipe_count.ceil_div(segment_size)
+  proved require are_segments(parts, ingredient_count)
+  proved require every number, part in parts {
+    every block in part.blocks { number * segment_size + block[block_size - 1] < recipe_count }
+  }
+
+  claim result.recipe_count == recipe_count and result.ingredient_count == ingredient_count
+  claim every ingredient in 0..ingredient_count {
+    every recipe in 0..recipe_count {
+      result.has(ingredient, recipe)
+        == parts[recipe / segment_size].has(ingredient, recipe % segment_size)
+    }
+  }
+
+  (starts, sources) = sort_by_owner(parts, ingredient_count)
+  (all_blocks, lasts) = copy_blocks(parts, sources)
+  prove every owner in 0..ingredient_count {
+    is_list(all_blocks, lasts, starts[owner], starts[owner + 1], recipe_count)
+      and every recipe in 0..recipe_count {
+        BlockList {
+          blocks: all_blocks[starts[owner]..starts[owner + 1]],
+          lasts: lasts[starts[owner]..starts[owner + 1]],
+        }.has(recipe) == parts[recipe / segment_size].has(owner, recipe % segment_size)
+      }
+  } by {
+    spec start = starts[owner]
+    spec end = starts[owner + 1]
+    spec list = BlockList { blocks: all_blocks[start..end], lasts: lasts[start..end] }
+    copies_make_a_list(parts, owner, sources[start..end], list)
+  }
+
+  Lists { recipe_count, ingredient_count, starts, blocks: all_blocks, lasts }
+}
+
+// Returns the blocks that the sources name, and the whole of each one's last number.
+fn copy_blocks(parts: [Segment], sources: [Source]) -> (List<Block>, List<u32>) {
+  proved require every source in sources { source.is_in(parts) }
+  claim result.0.size == result.1.size == sources.size
+  claim every at, source in sources { is_copy(parts, source, result.0[at], result.1[at]) }
+
+  var copies = List.filled(sources.size, [u16(0); block_size])
+  var lasts = List.filled(sources.size, u32(0))
+  chunk_size = 1 << 14
+  parallel.each_index(sources.size.ceil_div(chunk_size), chunk => {
+    invariant every at in 0..min(chunk * chunk_size, sources.size) {
+      is_copy(parts, sources[at], copies[at], lasts[at])
+    }
+
+    edit chunk_blocks = copies.chunk_up_to(chunk, chunk_size)
+    edit chunk_lasts = lasts.chunk_up_to(chunk, chunk_size)
+    copy_chunk(parts, sources.chunk_up_to(chunk, chunk_size), edit chunk_blocks, edit chunk_lasts)
+  })
+
+  (copies, lasts)
+}
+
+fn copy_chunk(parts: [Segment], sources: [Source], edit copies: [Block], edit lasts: [u32]) {
+  require copies.size == lasts.size == sources.size
+  proved require every source in sources { source.is_in(parts) }
+  claim every at, source in sources { is_copy(parts, source, copies[at], lasts[at]) }
+
+  for at, source in sources {
+    invariant every done in 0..at { is_copy(parts, sources[done], copies[done], lasts[done]) }
+
+    block = parts[source.segment].blocks[source.block]
+    copies[at] = block
+    lasts[at] = source.segment * segment_size + u32(block[block_size - 1])
+  }
+}
+
+// Returns where each ingredient's blocks start, and then where they all end.
+fn starts_by_owner(parts: [Segment], ingredient_count: Size) -> List<Size> {
+  require ingredient_count < 1 << 32
+  proved require are_segments(parts, ingredient_count)
+  claim result.size == ingredient_count + 1 and result[0] == 0
+  claim are_bounds(result, result[ingredient_count])
+  claim every owner in 0..ingredient_count {
+    result[owner + 1] == result[owner] + owned_in(parts, owner)
+  }
+
+  var starts = List<Size>.filled(ingredient_count + 1, 0)
+  for number, part in parts {
+    invariant starts[0] == 0
+    invariant every at in 1..starts.size { starts[at] == owned_in(parts[..number], at - 1) }
+
+    for block, owner in part.owners {
+      invariant starts[0] == 0
+      invariant every at in 1..starts.size {
+        starts[at] == owned_in(parts[..number], at - 1) + owned_among(part.owners[..block], at - 1)
+      }
+
+      starts[owner + 1] += 1
+    }
+  }
+
+  for at in 1..starts.size {
+    invariant starts[0] == 0 and are_bounds(starts[..at], starts[at - 1])
+    invariant every i in 1..at { starts[i] == starts[i - 1] + owned_in(parts, i - 1) }
+    invariant every i in at..starts.size { starts[i] == owned_in(parts, i - 1) }
+
+    starts[at] += starts[at - 1]
+  }
+
+  starts
 }
 
 // Returns where each ingredient's blocks start, and where to get each block. This counting sort is
 // stable, so every list comes out rising.
 fn sort_by_owner(parts: [Segment], ingredient_count: Size) -> (List<Size>, List<Source>) {
-  var starts = List<Size>.filled(ingredient_count + 1, 0)
-  for segment in parts {
-    for owner in segment.owners { starts[owner + 1] += 1 }
+  require ingredient_count < 1 << 32
+  proved require are_segments(parts, ingredient_count)
+  claim result.0.size == ingredient_count + 1 and are_bounds(result.0, result.1.size)
+  claim every source in result.1 { source.is_in(parts) }
+  claim every owner in 0..ingredient_count {
+    are_sources_of(parts, owner, result.1[result.0[owner]..result.0[owner + 1]])
   }
 
-  for at in 1..starts.size { starts[at] += starts[at - 1] }
-
+  starts = starts_by_owner(parts, ingredient_count)
   var next = copy starts
   var sources = List.filled(starts[ingredient_count], Source { segment: 0, block: 0 })
-  for number, segment in parts {
-    for block, owner in segment.owners {
+  for number, part in parts {
+    invariant every owner in 0..ingredient_count {
+      next[owner] == starts[owner] + owned_in(parts[..number], owner)
+    }
+
+    invariant is_sorted_until(parts, number, 0, starts, next, sources)
+
+    for block, owner in part.owners {
+      invariant every each in 0..ingredient_count {
+        next[each]
+          == starts[each]
+            + owned_in(parts[..number], each)
+            + owned_among(part.owners[..block], each)
+      }
+
+      invariant is_sorted_until(parts, number, block, starts, next, sources)
+
+      proof leaves_room(parts, number, block)
       sources[next[owner]] = Source { segment: u32(number), block: u32(block) }
       next[owner] += 1
     }
   }
 
+  prove every at in 0..sources.size { sources[at].is_in(parts) } by { lies_in_a_range(starts, at) }
   (starts, sources)
 }

@@ -1,5 +1,7 @@
 // Sorts one segment's recipes into blocks, by ingredient. lists.stet joins the segments up.
 
+part proofs/segments
+
 import ./blocks { Block, block_size, rises_to_its_last, segment_size }
 import ./vocabulary { Ingredient }
 
@@ -56,6 +58,7 @@ pub inline fn Segment.new(
   require recipe_count <= segment_size, first + recipe_count <= 1 << 32
   claim result.is_well_formed()
   claim every owner in result.owners { owner < ingredient_count }
+  claim every block in result.blocks { block[block_size - 1] < recipe_count }
   claim every ingredient in 0..ingredient_count {
     every recipe in 0..segment_size {
       result.has(ingredient, recipe)
@@ -79,49 +82,14 @@ pub inline fn Segment.new(
     filler.add_all(u16(recipe), ingredients)
   }
 
-  filler.finish()
+  segment = filler.finish()
+  prove every at, block in segment.blocks { segment.has(segment.owners[at], block[block_size - 1]) }
+  segment
 }
 
 // A segment that's being made. `next` has where each ingredient's next number goes, counting in
 // lanes. At a block's edge it needs a new one.
 type Filler { blocks: List<Block> = [], owners: List<Ingredient> = [], next: List<Size> }
-
-spec fn Filler.is_written(self, block: Int, lane: Int) -> Bool {
-  0 <= block < @owners.size
-    and @owners[block] < @next.size
-    and block * block_size + lane < @next[@owners[block]]
-}
-
-spec fn Filler.has(self, ingredient: Int, recipe: Int) -> Bool {
-  any block in 0..min(@blocks.size, @owners.size) {
-    @owners[block] == ingredient
-      and any lane in 0..block_size { @is_written(block, lane) and @blocks[block][lane] == recipe }
-  }
-}
-
-// Each ingredient's numbers rise, and none is above `latest`.
-spec fn Filler.is_in_order(self, latest: Int) -> Bool {
-  @blocks.size == @owners.size
-    and (every block in 0..@blocks.size { @is_written(block, 0) })
-    and (every ingredient, at in @next {
-      at == 0 or (at <= @owners.size * block_size and @owners[(at - 1) / block_size] == ingredient)
-    })
-    and (every block in 0..@blocks.size {
-      every lane in 0..block_size {
-        if @is_written(block, lane) {
-          @blocks[block][lane] <= latest
-            and every i in 0..lane { @blocks[block][i] < @blocks[block][lane] }
-        }
-      }
-    })
-    and every block in 0..@blocks.size {
-      every earlier in 0..block {
-        if @owners[earlier] == @owners[block] {
-          @blocks[earlier][block_size - 1] < @blocks[block][0]
-        }
-      }
-    }
-}
 
 inline fn Filler.add_all(edit self, recipe: u16, ingredients: [Ingredient]) {
   proved require @is_in_order(recipe)
