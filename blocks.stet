@@ -70,15 +70,31 @@ pub inline fn BlockList.number_at(self, block: Size, lane: masks.Lane16) -> u32 
   @high_half(block) | u32(@blocks[block][lane])
 }
 
-// Calls `visit` with the numbers in the lanes that a mask chooses, and never with a repeat.
-pub inline fn BlockList.each_in_lanes(self, block: Size, lanes: u16, visit: fn(masks.Lane16, u32)) {
-  var left = u64(lanes)
-  while left != 0 {
-    lane = masks.first_set_bit(left)
-    number = @number_at(block, lane)
-    visit(lane, number)
-    left = if number == @lasts[block] { 0 } else { masks.clear_first_set_bit(left) }
+// Takes the first lane off a mask of a block's lanes, along with any that repeat its number.
+pub inline fn BlockList.take_lane(self, block: Size, edit lanes: u16) -> masks.Lane16 {
+  require block < @lasts.size, lanes != 0
+  claim has_bit(old lanes, result) and lanes < old lanes
+  claim if @is_well_formed() {
+    every lane in 0..block_size {
+      if has_bit(old lanes, lane) {
+        @number(block, lane) >= @number(block, result)
+          and (has_bit(lanes, lane) or @number(block, lane) == @number(block, result))
+      } else {
+        not has_bit(lanes, lane)
+      }
+    }
   }
+
+  claim if @is_well_formed() {
+    every lane in 0..block_size {
+      if has_bit(lanes, lane) { @number(block, lane) > @number(block, result) }
+    }
+  }
+
+  lane = masks.first_set_bit(lanes)
+  is_last = @number_at(block, lane) == @lasts[block]
+  lanes = if is_last { 0 } else { u16(masks.clear_first_set_bit(lanes)) }
+  lane
 }
 
 // Calls `visit` with each of the first `limit` numbers, in order.
@@ -98,12 +114,24 @@ pub inline fn BlockList.each_of_first(self, limit: Size, visit: fn(u32)) {
 
 // Returns the first block from `from` on that ends at `number` or later, or else the block count.
 pub inline fn BlockList.seek(self, from: Size, number: u32) -> Size {
+  require from <= @lasts.size
+  claim from <= result <= @lasts.size
+  claim if @is_well_formed() {
+    every block in from..@lasts.size { (block < result) == (@lasts[block] < number) }
+  }
+
+  prove if @is_well_formed() { is_rising(@lasts) }
   if from + far < @lasts.size and @lasts[from + far] < number {
-    return @lasts.partition_point(last => last < number)
+    return from + @lasts[from..].partition_point(last => last < number)
   }
 
   var at = from
-  while at + 16 <= @lasts.size and @lasts[at + 15] < number { at += 16 }
+  while at + 16 <= @lasts.size and @lasts[at + 15] < number {
+    invariant at == from or from < at <= @lasts.size and @lasts[at - 1] < number
+
+    at += 16
+  }
+
   if at + 16 > @lasts.size { return at + @lasts[at..].count(last => last < number) }
 
   nearby = @lasts[at..at + 16]

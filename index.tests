@@ -1,4 +1,5 @@
 import random
+import ./blocks { block_size }
 
 test "a recipe is marked for an ingredient just if its own ingredients cover that one's rows" (
   seed: u8,
@@ -16,11 +17,12 @@ test "a recipe is marked for an ingredient just if its own ingredients cover tha
     other = u32(rng.below(own))
     list = index.lists.of(own)
     for block in 0..list.lasts.size {
-      list.each_in_lanes(block, 0xffff, (lane, recipe) => {
+      for lane in 0..block_size {
+        recipe = list.number_at(block, lane)
         marked = marks.marked_for(index.marks, [index.row_starts(own, other)], block, lane) == 1
         expect marked
           == index.rows[other].all(row => recipes[recipe].any(each => index.rows[each].has(row)))
-      })
+      }
     }
   }
 }

@@ -3,6 +3,8 @@
 // Every list here is rising: sorted, with no number twice. That isn't checked, since the check
 // would cost more than the intersection.
 
+part proofs/intersection
+
 import masks
 import ./blocks { BlockList, block_size, is_rising }
 
@@ -11,28 +13,60 @@ const group_size = 8
 
 // Sets `common` to the numbers that are in both lists, in rising order.
 pub simd fn intersect(a: [u32], b: BlockList, edit common: List<u32>) {
-  tested claim if is_rising(a) and b.is_well_formed() { common == plain_merge(a, numbers_in(b)) }
+  spec are_valid = is_rising(a) and b.is_well_formed()
+
+  claim if are_valid { common == plain_merge(a, numbers_in(b)) }
+  claim if are_valid { is_intersection(common, a, b) }
 
   common.clear()
   var at: Size = 0, block: Size = 0
   while at < a.size {
+    invariant block <= b.lasts.size
+    invariant if are_valid { is_intersection(common, a[..min(at, a.size)], b) }
+    invariant if are_valid and at < a.size {
+      every earlier in 0..block { b.lasts[earlier] < a[at] }
+    }
+
     block = b.seek(block, a[at])
     if block == b.lasts.size { break }
 
     // At the end of the list, the group is filled up by repeating the last number.
     var group = [u32(0); group_size]
     for k in 0..group_size { group[k] = a[min(at + k, a.size - 1)] }
-    b.each_in_lanes(block, matching_lanes(group, b, block), (_, number) => common.push(number))
+    prove every k in 0..group_size { group[k] == a[min(at + k, a.size - 1)] }
+    spec before = common
+    push_lanes(b, block, matching_lanes(group, b, block), edit common)
 
     // The numbers up to the block's last can't match anything further on.
     last = b.lasts[block]
-    at += group.count(number => number <= last)
+    passed = count_up_to(group, last)
+    proof if are_valid {
+      one_block_at_a_time(a, b, at, block, group, passed, before, common)
+    }
+
+    at += passed
   }
+
+  proof if are_valid { equals_plain_merge(common, a, b) }
+}
+
+inline fn count_up_to(group: [u32; group_size], last: u32) -> Size {
+  claim result <= group_size
+  claim if every k in 1..group_size { group[k - 1] <= group[k] } {
+    every k in 0..group_size { (k < result) == (group[k] <= last) }
+  }
+
+  group.count(number => number <= last)
 }
 
 // Compares a group with a block, all against all. Returns a mask with a bit for each lane of the
 // block that's in both.
 inline fn matching_lanes(group: [u32; group_size], list: BlockList, block: Size) -> u16 {
+  require block < list.lasts.size
+  claim every lane in 0..block_size {
+    has_bit(result, lane) == any k in 0..group_size { group[k] == list.number(block, lane) }
+  }
+
   (high, lows) = (list.high_half(block), list.blocks[block])
   var numbers = [u32(0); block_size], hits = [u32(0); block_size]
   for lane in 0..block_size { numbers[lane] = high | u32(lows[lane]) }
@@ -45,10 +79,59 @@ inline fn matching_lanes(group: [u32; group_size], list: BlockList, block: Size)
   masks.bitmask_x16(lane => hits[lane] != 0)
 }
 
-// The slow and obvious version, which `intersect` is tested against.
+// Adds the numbers in the lanes that a mask chooses, each once.
+inline fn push_lanes(list: BlockList, block: Size, lanes: u16, edit out: List<u32>) {
+  require block < list.lasts.size
+  claim (old out).is_prefix_of(out)
+  claim if list.is_well_formed() { are_lanes(out[old out.size..], list, block, lanes, 0) }
+
+  spec start = out.size
+  var left = lanes
+  while left != 0 {
+    invariant (old out).is_prefix_of(out)
+    invariant if list.is_well_formed() { are_lanes(out[start..], list, block, lanes, left) }
+    decreases left
+
+    out.push(list.number_at(block, list.take_lane(block, edit left)))
+  }
+}
+
+// The numbers rise, are in both lists, and leave out none that is.
+pub spec fn is_intersection(common: [u32], a: [u32], b: BlockList) -> Bool {
+  is_rising(common)
+    and (every number in common { a.has(number) and b.has(number) })
+    and every number in a {
+      if b.has(number) { common.has(number) }
+    }
+}
+
+// The slow and obvious version, which `intersect` is proved to match.
 fn plain_merge(a: [u32], b: [u32]) -> List<u32> {
+  spec are_rising = is_rising(a) and is_rising(b)
+
+  claim if are_rising { is_rising(result) }
+  claim if are_rising {
+    every number in result { a.has(number) and b.has(number) }
+  }
+
+  claim if are_rising {
+    every number in a {
+      if b.has(number) { result.has(number) }
+    }
+  }
+
   var common = List<u32>(), i = 0, j = 0
   while i < a.size and j < b.size {
+    invariant 0 <= i <= a.size and 0 <= j <= b.size
+    invariant every number in common { a[..i].has(number) and b.has(number) }
+    invariant if are_rising {
+      is_rising(common)
+        and (every number in a[..i] {
+          if b.has(number) { common.has(number) }
+        })
+        and (i == a.size or every earlier in 0..j { b[earlier] < a[i] })
+    }
+
     if a[i] < b[j] {
       i += 1
     } else if a[i] > b[j] {
@@ -65,11 +148,26 @@ fn plain_merge(a: [u32], b: [u32]) -> List<u32> {
 
 // The numbers that a list of blocks stands for, without the repeats that fill its blocks up.
 fn numbers_in(list: BlockList) -> List<u32> {
-  var numbers = List<u32>()
-  for at, block in list.blocks {
-    for low in block { numbers.push(list.lasts[at] / 65_536 * 65_536 + u32(low)) }
+  claim if list.is_well_formed() { is_rising(result) }
+  claim every number in result { list.has(number) }
+  claim every block in 0..list.lasts.size {
+    every lane in 0..block_size {
+      any number in result { number == list.number(block, lane) }
+    }
   }
 
+  var numbers = List<u32>()
+  for at, block in list.blocks {
+    invariant reads_until(numbers, list, at, 0)
+
+    for lane, low in block {
+      invariant reads_until(numbers, list, at, lane)
+
+      numbers.push(list.lasts[at] / 65_536 * 65_536 + u32(low))
+    }
+  }
+
+  prove if list.is_well_formed() { numbers.sorted((x, y) => x < y) }
   numbers.dedup()
   numbers
 }

@@ -149,13 +149,16 @@ fn Search.settle(edit self, index: Index, edit best: Shortlist) {
     list = index.lists.of(@leftovers[share.leftover])
     row_starts = rows_before(@row_starts, share.leftover)
     for each in @marked[start..share.end] {
-      list.each_in_lanes(each.block, each.lanes, (lane, recipe) => {
+      var lanes = each.lanes
+      while lanes != 0 {
+        lane = list.take_lane(each.block, edit lanes)
+        recipe = list.number_at(each.block, lane)
         maybe_uses = marks.marked_for(index.marks, row_starts, each.block, lane)
         most_uses = u32(1 + maybe_uses.count_ones())
         if most_uses >= best.bar.uses_needed(recipe) {
           @candidates.push(Candidate { recipe, most_uses, maybe_uses })
         }
-      })
+      }
     }
 
     (start, share.end) = (share.end, @candidates.size)
