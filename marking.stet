@@ -6,8 +6,9 @@
 
 import parallel
 import ./blocks { BlockList, block_size, segment_size }
+import ./counters { stride }
 import ./lists { Lists }
-import ./marks { Rows, stride }
+import ./marks { Rows }
 
 const rows_per_word = 32
 

@@ -8,6 +8,7 @@
 
 import masks
 import random
+import ./counters { Planes, Stride, bit_of, count_at, stride, value_in }
 
 pub const staple_count = 48
 const band_count = 7
@@ -21,21 +22,25 @@ pub type Rows = [u8; rows_each]
 // Where an ingredient's rows begin, among some list's marks.
 pub type RowStarts = [Size; rows_each]
 
-// `sift` takes this many blocks at once, which fill two AVX2 vectors or one of AVX-512. It may read
-// that far past the end of a row.
-pub const stride = 32
-
 // A row is fetched this many blocks before it's read. A stride of it is one cache line.
 const lookahead = 4 * stride
 
-// `sift` counts in six bits.
-const count_bits = 6
-pub const max_sifted = (1 << count_bits) - 1
-
-type Stride = [u16; stride]
+// `sift` can count the marks for this many ingredients.
+pub const max_sifted = counters.max_count
 
 // The lanes of a block that have enough marks.
 pub data Marked { block: Size, lanes: u16 }
+
+// A lane is marked for an ingredient if its bit is set in all of that ingredient's rows.
+pub spec fn is_marked(marks: [u16], starts: RowStarts, block: Int, lane: Int) -> Bool {
+  every at in 0..rows_each {
+    0 <= starts[at] + block < marks.size and has_bit(marks[starts[at] + block], lane)
+  }
+}
+
+pub spec fn mark_count(marks: [u16], row_starts: [RowStarts], block: Int, lane: Int) -> Int {
+  row_starts.count(starts => is_marked(marks, starts, block, lane))
+}
 
 // Returns each ingredient's rows, given the size of its list. The bands get about as many marks
 // each.
@@ -79,8 +84,42 @@ pub inline fn prefetch_fronts(marks: [u16], starts: RowStarts, block_count: Size
 // the blocks before `lenient_until`, one fewer will do.
 pub data Mesh { needed: Size, lenient_until: Size }
 
+pub spec fn passes(
+  marks: [u16],
+  row_starts: [RowStarts],
+  mesh: Mesh,
+  block: Int,
+  lane: Int,
+) -> Bool {
+  opaque
+
+  mark_count(marks, row_starts, block, lane) >= mesh.needed - Int(block < mesh.lenient_until)
+}
+
+// `found` has the blocks of `from..to` in rising order, and leaves out no lane that passes.
+pub spec fn is_sifted(
+  found: [Marked],
+  marks: [u16],
+  row_starts: [RowStarts],
+  mesh: Mesh,
+  from: Int,
+  to: Int,
+) -> Bool {
+  (every at, each in found {
+    from <= each.block < to and every earlier in 0..at { found[earlier].block < each.block }
+  })
+    and every block in from..to {
+      every lane in 0..16 {
+        if passes(marks, row_starts, mesh, block, lane) {
+          any each in found { each.block == block and has_bit(each.lanes, lane) }
+        }
+      }
+    }
+}
+
 // Adds to `found` the blocks in `from..to` that have a lane that passes. It takes those lanes off
-// `room`, stops once there's none left, and returns the first block that it hasn't dealt with.
+// `room`, stops once there's none left, and returns the first block that it hasn't dealt with. It
+// may read a stride past the end of a row.
 pub simd fn sift(
   marks: [u16],
   row_starts: [RowStarts],
@@ -90,73 +129,116 @@ pub simd fn sift(
   edit room: Int,
   edit found: List<Marked>,
 ) -> Size {
-  require row_starts.size <= max_sifted, 1 <= mesh.needed <= max_sifted + 1
+  require row_starts.size <= max_sifted, 1 <= mesh.needed <= max_sifted + 1, from < to
+  claim from < result <= to and (room <= 0 or result == to)
+  claim (old found).is_prefix_of(found)
+  claim is_sifted(found[old found.size..], marks, row_starts, mesh, from, result)
 
   // Every count starts this far below overflowing, so those that overflow have enough.
-  var start = [u16(0); count_bits]
-  for bit in 0..count_bits {
-    start[bit] = if ((((1 << count_bits) - mesh.needed) >> bit) & 1) == 1 { 0xffff } else { 0 }
-  }
-
+  start = counters.planes_of(max_sifted + 1 - mesh.needed)
   for first in from..to by stride {
+    invariant (old found).is_prefix_of(found)
+    invariant is_sifted(found[old found.size..], marks, row_starts, mesh, from, min(first, to))
+
     lenient = u16((mesh.lenient_until - first).clamp(0, stride))
     passed = passing_lanes(marks, row_starts, first, start, lenient)
-    in_range = (u64(1) << min(to - first, stride)) - 1
-    var blocks = u64(masks.bitmask_x32(k => passed[k] != 0)) & in_range
+    prove every block in first..first + stride {
+      every lane in 0..16 {
+        passes(marks, row_starts, mesh, block, lane) == has_bit(passed[block - first], lane)
+      }
+    }
+
+    var blocks = blocks_with_lanes(passed, to - first)
+    spec var next = first
     while blocks != 0 {
+      invariant first <= next <= min(first + stride, to) and (old found).is_prefix_of(found)
+      invariant is_sifted(found[old found.size..], marks, row_starts, mesh, from, next)
+      invariant every k in 0..64 {
+        has_bit(blocks, k) == (next <= first + k < min(first + stride, to) and passed[k] != 0)
+      }
+
       k = masks.first_set_bit(blocks)
+      prove every block in next..first + k { passed[block - first] == 0 }
+      spec before = found[old found.size..]
       found.push(Marked { block: first + k, lanes: passed[k] })
+      prove found[old found.size..] == before + [Marked { block: first + k, lanes: passed[k] }]
+      spec next = first + k + 1
+      prove is_sifted(found[old found.size..], marks, row_starts, mesh, from, next)
       room -= passed[k].count_ones()
       if room <= 0 { return first + k + 1 }
       blocks = masks.clear_first_set_bit(blocks)
     }
+
+    prove every block in next..min(first + stride, to) { passed[block - first] == 0 }
   }
 
   to
 }
 
-// Counts the marks of 512 recipes at once, with a vector for each bit of their counts. Returns the
-// lanes whose counts overflow, and in the first `lenient` blocks, those that are one short.
+// Returns a mask with a bit for each of the first `count` blocks that has any lane.
+inline fn blocks_with_lanes(lanes: Stride, count: Size) -> u64 {
+  claim every k in 0..64 {
+    has_bit(result, k) == (k < min(count, stride) and lanes[k] != 0)
+  }
+
+  u64(masks.bitmask_x32(k => lanes[k] != 0)) & ((u64(1) << min(count, stride)) - 1)
+}
+
+// Counts the marks of a stride of blocks. Returns the lanes whose counts overflow, and in the first
+// `lenient` blocks, those that are one short.
 inline fn passing_lanes(
   marks: [u16],
   row_starts: [RowStarts],
   first: Size,
-  start: [u16; count_bits],
+  start: Planes,
   lenient: u16,
 ) -> Stride {
-  var counts = [[u16(0); stride]; count_bits], overflowed = [u16(0); stride]
-  for bit in 0..count_bits {
-    for k in 0..stride { counts[bit][k] = start[bit] }
+  claim every k in 0..stride {
+    every lane in 0..16 {
+      has_bit(result[k], lane)
+        == (value_in(start, lane)
+            + mark_count(marks, row_starts, first + k, lane)
+            + Int(k < lenient)
+          > max_sifted)
+    }
   }
 
-  for starts in row_starts {
-    var carry = [u16(0xffff); stride]
-    for at in 0..rows_each {
-      marks.prefetch(starts[at] + first + lookahead)
-      row = marks[starts[at] + first..][..stride]
-      for k in 0..stride { carry[k] &= row[k] }
-    }
-
-    for bit in 0..count_bits {
-      for k in 0..stride {
-        (counts[bit][k], carry[k]) = (counts[bit][k] ^ carry[k], counts[bit][k] & carry[k])
+  var counts = counters.starting_counts(start), overflowed = [u16(0); stride]
+  for done, starts in row_starts {
+    invariant every k in 0..stride {
+      every lane in 0..16 {
+        spec total = value_in(start, lane) + mark_count(marks, row_starts[..done], first + k, lane)
+        if has_bit(overflowed[k], lane) {
+          total > max_sifted
+        } else {
+          total == count_at(counts, k, lane)
+        }
       }
     }
 
-    for k in 0..stride { overflowed[k] |= carry[k] }
+    var carry = marked_lanes(marks, starts, first)
+    counters.add_one(edit counts, edit carry)
+    counters.include(edit overflowed, carry)
   }
 
-  var one_short = [u16(0); stride]
-  for k in 0..stride {
-    one_short[k] = if u16(k) < lenient { 0xffff } else { 0 }
-  }
-
-  for bit in 0..count_bits {
-    for k in 0..stride { one_short[k] &= counts[bit][k] }
-  }
-
-  for k in 0..stride { overflowed[k] |= one_short[k] }
+  counters.include(edit overflowed, counters.one_short(counts, lenient))
   overflowed
+}
+
+inline fn marked_lanes(marks: [u16], starts: RowStarts, first: Size) -> Stride {
+  claim every k in 0..stride {
+    every lane in 0..16 {
+      has_bit(result[k], lane) == is_marked(marks, starts, first + k, lane)
+    }
+  }
+
+  var lanes = [u16(0xffff); stride]
+  for at in 0..rows_each {
+    marks.prefetch(starts[at] + first + lookahead)
+    counters.keep_common(edit lanes, marks[starts[at] + first..][..stride])
+  }
+
+  lanes
 }
 
 // Returns a mask with a bit for each of the ingredients for which a lane is marked.
@@ -166,12 +248,40 @@ pub inline fn marked_for(
   block: Size,
   lane: masks.Lane16,
 ) -> u64 {
+  require row_starts.size <= max_sifted
+  claim every at, starts in row_starts {
+    has_bit(result, at) == is_marked(marks, starts, block, lane)
+  }
+
+  claim result.count_ones() == mark_count(marks, row_starts, block, lane)
+
   var ingredients: u64 = 0
-  for starts in reverse row_starts {
+  for left, starts in reverse row_starts {
+    invariant every k in 0..64 {
+      has_bit(ingredients, k)
+        == (left + k < row_starts.size and is_marked(marks, row_starts[left + k], block, lane))
+    }
+
+    invariant ingredients.count_ones() == mark_count(marks, row_starts[left..], block, lane)
+
     var lanes: u16 = 0xffff
     for at in 0..rows_each { lanes &= marks[starts[at] + block] }
-    ingredients = (ingredients <<% 1) | u64((lanes >> lane) & 1)
+    prove has_bit(lanes, lane) == is_marked(marks, starts, block, lane)
+    ingredients = shift_in(ingredients, lanes, lane)
   }
 
   ingredients
+}
+
+// Moves a mask's bits up a place, and puts a lane's bit below them.
+inline fn shift_in(mask: u64, lanes: u16, lane: masks.Lane16) -> u64 {
+  claim every k in 0..64 {
+    has_bit(result, k) == if k == 0 { has_bit(lanes, lane) } else { has_bit(mask, k - 1) }
+  }
+
+  claim if not has_bit(mask, 63) {
+    result.count_ones() == mask.count_ones() + bit_of(lanes, lane)
+  }
+
+  (mask <<% 1) | u64((lanes >> lane) & 1)
 }

@@ -1,5 +1,6 @@
 import random
 import ./blocks { block_size }
+import ./counters { stride }
 
 fn index_of(lists: [List<u32>], recipe_count: Size) -> Index {
   var recipes = Map<Int, List<Ingredient>>()
@@ -64,7 +65,7 @@ test "a later recipe gets in by using more, and not by a tie" {
 }
 
 test "a full stride of blocks loses nothing at its edges" {
-  size = marks.stride * block_size
+  size = stride * block_size
   all = List.filled_by(size + 2, i => u32(i))
   edges = [0, size - 1, size].map(recipe => u32(recipe))
   expect ranked([all, all, edges], 4) == [(0, 3), (size - 1, 3), (size, 3), (1, 2)]
