@@ -21,7 +21,8 @@ pub type Lists {
     is_list(@blocks, @lasts, @starts[ingredient], @starts[ingredient + 1], @recipe_count)
   }
 
-spec fn are_bounds(starts: [Size], total: Int) -> Bool {
+// The starts never fall, and none is past the total.
+pub spec fn are_bounds(starts: [Size], total: Int) -> Bool {
   every j in 0..starts.size {
     starts[j] <= total and every i in 0..j { starts[i] <= starts[j] }
   }

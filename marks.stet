@@ -31,6 +31,20 @@ pub const max_sifted = counters.max_count
 // The lanes of a block that have enough marks.
 pub data Marked { block: Size, lanes: u16 }
 
+pub spec fn is_among(rows: Rows, row: Int) -> Bool {
+  any at in 0..rows_each { rows[at] == row }
+}
+
+// A staple has a row to itself, and every list keeps the rows of the ingredients before it.
+pub spec fn are_assigned(all: [Rows]) -> Bool {
+  every ingredient, rows in all {
+    every at in 0..rows_each {
+      (if ingredient < staple_count { rows[at] == ingredient } else { rows[at] >= staple_count })
+        and every later in ingredient + 1..all.size { rows[at] < rows_kept(all[later]) }
+    }
+  }
+}
+
 // A lane is marked for an ingredient if its bit is set in all of that ingredient's rows.
 pub spec fn is_marked(marks: [u16], starts: RowStarts, block: Int, lane: Int) -> Bool {
   every at in 0..rows_each {
@@ -45,6 +59,8 @@ pub spec fn mark_count(marks: [u16], row_starts: [RowStarts], block: Int, lane: 
 // Returns each ingredient's rows, given the size of its list. The bands get about as many marks
 // each.
 pub fn assign_rows(list_sizes: [Size]) -> List<Rows> {
+  claim result.size == list_sizes.size and are_assigned(result)
+
   staples = min(staple_count, list_sizes.size)
   band_share = list_sizes[staples..].sum() / band_count + 1
 
@@ -52,18 +68,39 @@ pub fn assign_rows(list_sizes: [Size]) -> List<Rows> {
   var rng = random.new(0), so_far = 0
   var order = [u8(0); band_size]
   for at in 0..band_size { order[at] = u8(at) }
-  for size in list_sizes[staples..] {
-    var rows = [u8(staple_count + so_far / band_share * band_size); rows_each]
-    for at in 0..rows_each {
-      order.swap(at, at + rng.below(band_size - at))
-      rows[at] += order[at]
+  for done, size in list_sizes[staples..] {
+    invariant so_far >= 0 and every each in order { each < band_size }
+    invariant assigned.size == staples + done and are_assigned(assigned)
+    invariant every rows in assigned {
+      every at in 0..rows_each {
+        rows[at] < staple_count + (so_far / band_share + 1) * band_size
+      }
     }
 
+    band = so_far / band_share
+    rows = draw_rows(u8(staple_count + band * band_size), edit order, edit rng)
+    prove rows_kept(rows) == staple_count + (band + 1) * band_size
     assigned.push(rows)
     so_far += size
+    prove so_far / band_share >= band
   }
 
   assigned
+}
+
+// Returns different rows of the band that begins at `first`, by shuffling the front of `order`.
+inline fn draw_rows(first: u8, edit order: [u8; band_size], edit rng: random.Rng) -> Rows {
+  proved require every each in order { each < band_size }
+  claim every each in order { each < band_size }
+  claim every at in 0..rows_each { first <= result[at] < first + band_size }
+
+  var rows = [first; rows_each]
+  for at in 0..rows_each {
+    order.swap(at, at + rng.below(band_size - at))
+    rows[at] += order[at]
+  }
+
+  rows
 }
 
 // How many rows a list needs, to have those of every ingredient that's more common than its own.

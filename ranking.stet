@@ -235,14 +235,15 @@ fn has_too_many_pairs(index: Index, leftovers: [Ingredient]) -> Bool {
   var pair_work = 0
   for earlier, leftover in rare { pair_work += earlier * index.lists.block_count(leftover) }
   block_count = leftovers.sum(leftover => index.lists.block_count(leftover))
-  pair_work > index.recipe_count / 64 + 4 * block_count
+  pair_work > index.lists.recipe_count / 64 + 4 * block_count
 }
 
 // Does what `best_matches` does by counting every recipe's uses.
 fn best_by_tally(index: Index, leftovers: [Ingredient], limit: Size) -> List<Match> {
-  var tally = List.filled(index.recipe_count, u32(0))
+  var tally = List.filled(index.lists.recipe_count, u32(0))
   for leftover in leftovers {
-    index.lists.of(leftover).each_of_first(index.recipe_count, recipe => { tally[recipe] += 1 })
+    index.lists.of(leftover)
+      .each_of_first(index.lists.recipe_count, recipe => { tally[recipe] += 1 })
   }
 
   // Recipes come in rising order, so none gets in by a tie.
