@@ -97,17 +97,58 @@ pub inline fn BlockList.take_lane(self, block: Size, edit lanes: u16) -> masks.L
   lane
 }
 
-// Calls `visit` with each of the first `limit` numbers, in order.
-pub inline fn BlockList.each_of_first(self, limit: Size, visit: fn(u32)) {
-  var count: Size = 0
-  for block, last in @lasts {
-    for lane in 0..block_size {
-      if count == limit { return }
+// The number that's read next from a place in the list, which counts in lanes.
+pub spec fn BlockList.next_from(self, place: Int) -> Int {
+  opaque
 
-      number = @number_at(block, lane)
-      visit(number)
-      count += 1
-      if number == last { break }
+  if 0 <= place < @lane_count() { @number(place / block_size, place % block_size) } else { 1 << 32 }
+}
+
+pub inline fn BlockList.lane_count(self) -> Size { @lasts.size * block_size }
+
+// Returns the number at a place, and moves on to the next number's. Reading starts from 0.
+pub inline fn BlockList.read_next(self, edit place: Size) -> u32 {
+  require place < @lane_count()
+  proved require @is_well_formed()
+  claim place > old place
+  claim result == @next_from(old place) < @next_from(place) and @has(result)
+  claim every skipped in result + 1..@next_from(place) { not @has(skipped) }
+
+  (block, lane) = (place / block_size, place % block_size)
+  number = @number_at(block, lane)
+  place = if number == @lasts[block] { (block + 1) * block_size } else { place + 1 }
+  prove if number < @lasts[block] {
+    lane < block_size - 1 and @next_from(place) == @number(block, lane + 1)
+  }
+
+  prove if number == @lasts[block] and block + 1 < @lasts.size {
+    @next_from(place) == @number(block + 1, 0)
+  }
+
+  prove every other in 0..@lasts.size {
+    every each in 0..block_size {
+      @number(other, each) <= number or @number(other, each) >= @next_from(place)
+    }
+  } by {
+    prove @number(other, 0) <= @number(other, each) <= @lasts[other]
+  }
+
+  number
+}
+
+// Reading from 0 skips nothing, and every number is at most some block's last.
+pub proof fn BlockList.bounds_its_numbers(self) {
+  require @is_well_formed()
+  claim every number in 0..@next_from(0) { not @has(number) }
+  claim every number: Int {
+    if @has(number) {
+      number >= 0 and any last in @lasts { number <= last }
+    }
+  }
+
+  prove every block in 0..@lasts.size {
+    every lane in 0..block_size {
+      @number(0, 0) <= @number(block, 0) <= @number(block, lane) <= @lasts[block]
     }
   }
 }

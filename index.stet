@@ -17,15 +17,15 @@ pub type Index {
 } where rows.size == lists.ingredient_count and mark_starts.size == rows.size + 1
   claim is_fully_marked(@lists, @rows, @mark_starts, @marks)
 
-spec fn is_fully_marked(of: Lists, rows: [Rows], starts: [Size], all: [u16]) -> Bool {
+spec fn is_fully_marked(lists: Lists, rows: [Rows], starts: [Size], all: [u16]) -> Bool {
   opaque
 
   marks.are_assigned(rows)
-    and marking.are_starts(of, rows, starts)
+    and marking.are_starts(lists, rows, starts)
     and all.size == starts[rows.size] + stride
     and every ingredient in 0..rows.size {
       every at in starts[ingredient]..starts[ingredient + 1] {
-        is_mark(of, rows, of.of(u32(ingredient)), at - starts[ingredient], all[at])
+        is_mark(lists, rows, lists.of(u32(ingredient)), at - starts[ingredient], all[at])
       }
     }
 }

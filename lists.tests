@@ -1,6 +1,10 @@
 fn numbers_in(list: BlockList, limit: Size) -> List<Int> {
   var numbers = List<Int>()
-  list.each_of_first(limit, number => numbers.push(number))
+  var place: Size = 0
+  while place < list.lane_count() and numbers.size < limit {
+    numbers.push(list.read_next(edit place))
+  }
+
   numbers
 }
 

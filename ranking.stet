@@ -4,18 +4,19 @@
 // leftover. So each list is searched in turn, for recipes that are also in enough of the lists
 // before it. Its marks rule out most of them, and the rest are intersected with those lists.
 
+import ./blocks { BlockList }
 import ./index { Index }
 import ./intersection { intersect }
+import ./lists { Lists }
 import ./marks { Marked, RowStarts, staple_count }
-import ./shortlist { Match, Shortlist }
+import ./shortlist { Match, Shortlist, are_in_order, count_beating, smallest_batch }
+import ./tally
+import ./uses { are_leftovers, are_true, covers_as_much, is_complete, uses_of }
 import ./vocabulary { Ingredient }
 
 // A recipe that may be good enough. `maybe_uses` has a bit for each earlier leftover that it's
 // marked for, and `most_uses` falls as those are ruled out.
 type Candidate { recipe: u32, most_uses: u32, maybe_uses: u64 }
-
-// The bar is raised after each batch of candidates, which holds at least this many.
-const smallest_batch = 24
 
 // With fewer leftovers than this, apart from staples, intersecting always beats a tally.
 const fewest_tallied = 24
@@ -24,22 +25,81 @@ const fewest_tallied = 24
 // Those that use more come first, and then those with lower numbers.
 pub fn best_matches(index: Index, leftovers: [Ingredient], limit: Size) -> List<Match> {
   if limit == 0 { return [] }
-  if has_too_many_pairs(index, leftovers) { return best_by_tally(index, leftovers, limit) }
+  if has_too_many_pairs(index, leftovers) {
+    return tally.best_matches(index.lists, leftovers, limit)
+  }
 
   var best = Shortlist.new(limit, fewest_uses: 2)
   offer_combinations(index, leftovers, edit best)
 
   // If there's room, every recipe that uses two is in, and those that use one take what's left.
-  if not best.is_full() {
-    for leftover in leftovers {
-      var singles = List<Match>()
-      index.lists.of(leftover)
-        .each_of_first(limit, recipe => singles.push(Match { recipe, uses: 1 }))
-      best.offer(singles)
+  if not best.is_full() { offer_singles(index.lists, leftovers, edit best) }
+  best.best_first()
+}
+
+// Offers the first few recipes of each list, since no later one that uses just one can get in.
+fn offer_singles(lists: Lists, leftovers: [Ingredient], edit best: Shortlist) {
+  proved require are_leftovers(lists, leftovers) and are_true(lists, leftovers, best.matches)
+  proved require best.fewest_uses == 2
+  claim never panics
+  claim terminates
+  claim are_true(lists, leftovers, best.matches) and covers_as_much(best, old best)
+  claim every recipe in 0..lists.recipe_count {
+    uses_of(lists, leftovers, recipe) == 0 or best.covers(recipe, 1)
+  }
+
+  for at, leftover in leftovers {
+    invariant are_true(lists, leftovers, best.matches) and covers_as_much(best, old best)
+    invariant every recipe in 0..lists.recipe_count {
+      uses_of(lists, leftovers[..at], recipe) == 0 or best.covers(recipe, 1)
+    }
+
+    singles = first_singles(lists.of(leftover), best.limit)
+    proof lists.of(leftover).bounds_its_numbers()
+    prove every each in singles {
+      lists.has(leftover, each.recipe) and each.recipe < lists.recipe_count
+    }
+
+    prove are_true(lists, leftovers, singles)
+    best.offer(singles)
+    prove every recipe in 0..lists.recipe_count {
+      if lists.has(leftover, recipe) { best.covers(recipe, 1) }
+    }
+  }
+}
+
+// Returns the first `limit` of a list's recipes, each with one use.
+fn first_singles(list: BlockList, limit: Size) -> List<Match> {
+  proved require list.is_well_formed()
+  claim are_in_order(result) and every each in result { each.uses == 1 and list.has(each.recipe) }
+  claim every recipe in 0..1 << 32 {
+    if list.has(recipe) {
+      (any each in result { each.recipe == recipe }) or count_beating(result, recipe, 1) >= limit
     }
   }
 
-  best.best_first()
+  proof list.bounds_its_numbers()
+  var singles = List<Match>(), place: Size = 0
+  while place < list.lane_count() and singles.size < limit {
+    invariant are_in_order(singles)
+    invariant every each in singles {
+      each.uses == 1 and list.has(each.recipe) and each.recipe < list.next_from(place)
+    }
+
+    invariant every recipe in 0..list.next_from(place) {
+      if list.has(recipe) {
+        any each in singles { each.recipe == recipe }
+      }
+    }
+
+    singles.push(Match { recipe: list.read_next(edit place), uses: 1 })
+  }
+
+  prove every recipe in list.next_from(place)..1 << 32 {
+    count_beating(singles, recipe, 1) == singles.size
+  }
+
+  singles
 }
 
 // The staples go first, since they raise the bar with no intersections. The rarest of them can
@@ -237,25 +297,3 @@ fn has_too_many_pairs(index: Index, leftovers: [Ingredient]) -> Bool {
   block_count = leftovers.sum(leftover => index.lists.block_count(leftover))
   pair_work > index.lists.recipe_count / 64 + 4 * block_count
 }
-
-// Does what `best_matches` does by counting every recipe's uses.
-fn best_by_tally(index: Index, leftovers: [Ingredient], limit: Size) -> List<Match> {
-  var tally = List.filled(index.lists.recipe_count, u32(0))
-  for leftover in leftovers {
-    index.lists.of(leftover)
-      .each_of_first(index.lists.recipe_count, recipe => { tally[recipe] += 1 })
-  }
-
-  // Recipes come in rising order, so none gets in by a tie.
-  var best = Shortlist.new(limit, fewest_uses: 1), found = List<Match>(), at: Size = 0
-  while first_above(tally[at..], best.bar.uses) is some(gap) {
-    found.push(Match { recipe: u32(at + gap), uses: tally[at + gap] })
-    if found.size >= max(limit, smallest_batch) { best.offer(found.take()) }
-    at += gap + 1
-  }
-
-  best.offer(found)
-  best.best_first()
-}
-
-simd fn first_above(tally: [u32], uses: u32) -> Int? { tally.find_where(each => each > uses) }

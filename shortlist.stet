@@ -4,6 +4,9 @@
 
 part proofs/shortlist
 
+// The bar is raised after each batch of matches, which is worth filling with at least this many.
+pub const smallest_batch = 24
+
 // A recipe's number, and how many leftovers it's known to use.
 pub data Match { recipe: u32, uses: u32 }
 
@@ -19,6 +22,16 @@ pub spec fn count_beating(matches: [Match], recipe: Int, uses: Int) -> Int {
 pub spec fn are_in_order(matches: [Match]) -> Bool {
   every j in 0..matches.size {
     every i in 0..j { matches[i].recipe < matches[j].recipe }
+  }
+}
+
+// Each beats all that follow it, and no recipe is there twice.
+pub spec fn are_ranked(matches: [Match]) -> Bool {
+  every j in 0..matches.size {
+    every i in 0..j {
+      matches[i].beats(matches[j].recipe, matches[j].uses)
+        and matches[i].recipe != matches[j].recipe
+    }
   }
 }
 
@@ -131,12 +144,7 @@ pub fn Shortlist.offer(edit self, found: [Match]) {
 }
 
 pub fn Shortlist.best_first(take self) -> List<Match> {
-  claim is_permutation(result, old @matches)
-  claim every j in 0..result.size {
-    every i in 0..j {
-      result[i].beats(result[j].recipe, result[j].uses) and result[i].recipe != result[j].recipe
-    }
-  }
+  claim is_permutation(result, old @matches) and are_ranked(result)
 
   var best = take @matches
   best.sort_by_int(each => -Int(each.uses))  // This is stable, so the numbers break ties.

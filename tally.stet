@@ -1,0 +1,107 @@
+// Ranks recipes by counting every recipe's uses, for searches with too many lists to intersect.
+
+import ./blocks { BlockList }
+import ./lists { Lists }
+import ./shortlist { Match, Shortlist, are_in_order, smallest_batch }
+import ./uses { are_leftovers, are_the_best, are_true, uses_of }
+import ./vocabulary { Ingredient }
+
+pub fn best_matches(lists: Lists, leftovers: [Ingredient], limit: Size) -> List<Match> {
+  require limit > 0
+  proved require are_leftovers(lists, leftovers)
+  claim never panics
+  claim terminates
+  claim are_the_best(lists, leftovers, limit, result)
+
+  counts = count_uses(lists, leftovers)
+
+  // Recipes come in rising order, so none gets in by a tie.
+  var best = Shortlist.new(limit, fewest_uses: 1), found = List<Match>(), at: Size = 0
+  while first_above(counts, at, best.bar.uses) is some(recipe) {
+    invariant at <= counts.size and best.limit == limit and best.fewest_uses == 1
+    invariant are_true(lists, leftovers, best.matches) and are_true(lists, leftovers, found)
+    invariant are_in_order(found) and every each in found { each.recipe < at }
+    invariant every each in best.matches { each.recipe < at }
+    invariant every done in 0..at { is_counted(best, found, done, counts[done]) }
+    decreases counts.size - at
+
+    proof skips_only_the_worse(best, counts, at, recipe)
+    found.push(Match { recipe: u32(recipe), uses: counts[recipe] })
+    at = recipe + 1
+    prove every done in 0..at { is_counted(best, found, done, counts[done]) }
+    if found.size >= max(limit, smallest_batch) {
+      best.offer(found)
+      found.clear()
+    }
+  }
+
+  proof skips_only_the_worse(best, counts, at, counts.size)
+  best.offer(found)
+  spec complete = best
+  ranked = best.best_first()
+  proof uses.sorting_gives_the_best(lists, leftovers, complete, ranked)
+  ranked
+}
+
+spec fn is_counted(best: Shortlist, found: [Match], recipe: Int, count: Int) -> Bool {
+  count == 0
+    or best.covers(recipe, count)
+    or any each in found { each.recipe == recipe and each.uses == count }
+}
+
+proof fn skips_only_the_worse(best: Shortlist, counts: [u32], from: Int, to: Int) {
+  require 0 <= from <= to <= counts.size <= 1 << 32, best.fewest_uses == 1
+  require every each in best.matches { each.recipe < from }
+  require every recipe in from..to { counts[recipe] <= best.bar.uses }
+  claim every recipe in from..to { counts[recipe] == 0 or best.covers(recipe, counts[recipe]) }
+
+  prove every recipe in from..to {
+    if counts[recipe] > 0 { best.covers(recipe, counts[recipe]) }
+  } by {
+    shortlist.covers_all_below_the_bar(best, recipe, counts[recipe])
+  }
+}
+
+fn count_uses(lists: Lists, leftovers: [Ingredient]) -> List<u32> {
+  proved require are_leftovers(lists, leftovers)
+  claim never panics
+  claim result.size == lists.recipe_count
+  claim every recipe, count in result { count == uses_of(lists, leftovers, recipe) }
+
+  proof uses.are_few_enough(lists, leftovers)
+  var counts = List.filled(lists.recipe_count, u32(0))
+  for at, leftover in leftovers {
+    invariant every recipe, count in counts { count == uses_of(lists, leftovers[..at], recipe) }
+
+    count_list(lists.of(leftover), edit counts)
+  }
+
+  counts
+}
+
+inline fn count_list(list: BlockList, edit counts: [u32]) {
+  proved require list.is_well_formed() and every last in list.lasts { last < counts.size }
+  proved require counts.size <= 1 << 32 and every count in counts { count < u32.max_value() }
+  claim never panics
+  claim every recipe, count in counts { count == (old counts)[recipe] + Int(list.has(recipe)) }
+
+  proof list.bounds_its_numbers()
+  var place: Size = 0
+  while place < list.lane_count() {
+    invariant every recipe, count in counts {
+      count == (old counts)[recipe] + Int(list.has(recipe) and recipe < list.next_from(place))
+    }
+
+    decreases list.lane_count() - place
+
+    counts[list.read_next(edit place)] += 1
+  }
+}
+
+simd fn first_above(counts: [u32], from: Size, count: u32) -> Size? {
+  require from <= counts.size
+  claim if result is some(at) { from <= at < counts.size and counts[at] > count }
+  claim every at in from..(result else counts.size) { counts[at] <= count }
+
+  from + try counts[from..].find_where(each => each > count)
+}

@@ -1,0 +1,86 @@
+// Says what a search has to find, and what each way of searching has to keep true to find it.
+
+import ./blocks { is_rising }
+import ./lists { Lists }
+import ./shortlist { Match, Shortlist }
+import ./vocabulary { Ingredient }
+
+// Each is an ingredient that has a list, and none is there twice.
+pub spec fn are_leftovers(lists: Lists, leftovers: [Ingredient]) -> Bool {
+  is_rising(leftovers) and every leftover in leftovers { leftover < lists.ingredient_count }
+}
+
+pub spec fn uses_of(lists: Lists, leftovers: [Ingredient], recipe: Int) -> Int {
+  leftovers.count(leftover => lists.has(leftover, recipe))
+}
+
+// The best `limit` of the recipes that use any of the leftovers, from the best down.
+pub spec fn are_the_best(lists: Lists, leftovers: [Ingredient], limit: Int, best: [Match]) -> Bool {
+  best.size <= limit
+    and (every each in best {
+      each.recipe < lists.recipe_count and 0 < each.uses == uses_of(lists, leftovers, each.recipe)
+    })
+    and shortlist.are_ranked(best)
+    and every recipe in 0..lists.recipe_count {
+      spec uses = uses_of(lists, leftovers, recipe)
+      uses == 0
+        or (any each in best { each.recipe == recipe })
+        or best.size == limit and every each in best { each.beats(recipe, uses) }
+    }
+}
+
+// No match claims more uses than its recipe has.
+pub spec fn are_true(lists: Lists, leftovers: [Ingredient], matches: [Match]) -> Bool {
+  every each in matches {
+    each.recipe < lists.recipe_count and 0 < each.uses <= uses_of(lists, leftovers, each.recipe)
+  }
+}
+
+// The shortlist has taken account of every recipe that uses at least `fewest` of the leftovers.
+pub spec fn is_complete(
+  lists: Lists,
+  leftovers: [Ingredient],
+  fewest: Int,
+  best: Shortlist,
+) -> Bool {
+  every recipe in 0..lists.recipe_count {
+    spec uses = uses_of(lists, leftovers, recipe)
+    uses < fewest or best.covers(recipe, uses)
+  }
+}
+
+// A shortlist has forgotten nothing that it had taken account of.
+pub spec fn covers_as_much(now: Shortlist, before: Shortlist) -> Bool {
+  now.limit == before.limit and now.fewest_uses == before.fewest_uses and every recipe: Int {
+    every uses: Int {
+      if before.covers(recipe, uses) { now.covers(recipe, uses) }
+    }
+  }
+}
+
+// Rising leftovers can't outnumber the ingredients.
+pub proof fn are_few_enough(lists: Lists, leftovers: [Ingredient]) {
+  require are_leftovers(lists, leftovers)
+  claim leftovers.size <= lists.ingredient_count
+
+  prove every at in 0..leftovers.size { leftovers[at] >= at }
+}
+
+// A complete shortlist has each recipe's full count, so putting it in order gives the answer.
+pub proof fn sorting_gives_the_best(
+  lists: Lists,
+  leftovers: [Ingredient],
+  best: Shortlist,
+  sorted: [Match],
+) {
+  require are_true(lists, leftovers, best.matches), is_complete(lists, leftovers, 1, best)
+  require is_permutation(sorted, best.matches), shortlist.are_ranked(sorted)
+  claim are_the_best(lists, leftovers, best.limit, sorted)
+
+  prove every each in best.matches { each.uses == uses_of(lists, leftovers, each.recipe) } by {
+    prove best.covers(each.recipe, uses_of(lists, leftovers, each.recipe))
+  }
+
+  prove every each in sorted { best.matches.has(each) }
+  prove every each in best.matches { sorted.has(each) }
+}
