@@ -1,7 +1,7 @@
 // Intersects lists of numbers a block at a time, with vector instructions.
 //
-// Every list here is rising: sorted, with no number twice. That isn't checked, since the check
-// would cost more than the intersection.
+// Every list here is rising: sorted, with no number twice. Each caller has to prove that, since a
+// check would cost more than the intersection.
 
 part proofs/intersection
 
@@ -13,19 +13,19 @@ const group_size = 8
 
 // Sets `common` to the numbers that are in both lists, in rising order.
 pub simd fn intersect(a: [u32], b: BlockList, edit common: List<u32>) {
-  spec are_valid = is_rising(a) and b.is_well_formed()
-
-  claim if are_valid { common == plain_merge(a, numbers_in(b)) }
-  claim if are_valid { is_intersection(common, a, b) }
+  proved require is_rising(a) and b.is_well_formed()
+  claim never panics
+  claim terminates
+  claim common == plain_merge(a, numbers_in(b))
+  claim is_intersection(common, a, b)
 
   common.clear()
   var at: Size = 0, block: Size = 0
   while at < a.size {
     invariant block <= b.lasts.size
-    invariant if are_valid { is_intersection(common, a[..min(at, a.size)], b) }
-    invariant if are_valid and at < a.size {
-      every earlier in 0..block { b.lasts[earlier] < a[at] }
-    }
+    invariant is_intersection(common, a[..min(at, a.size)], b)
+    invariant at >= a.size or every earlier in 0..block { b.lasts[earlier] < a[at] }
+    decreases a.size + group_size - at
 
     block = b.seek(block, a[at])
     if block == b.lasts.size { break }
@@ -40,14 +40,11 @@ pub simd fn intersect(a: [u32], b: BlockList, edit common: List<u32>) {
     // The numbers up to the block's last can't match anything further on.
     last = b.lasts[block]
     passed = count_up_to(group, last)
-    proof if are_valid {
-      one_block_at_a_time(a, b, at, block, group, passed, before, common)
-    }
-
+    proof one_block_at_a_time(a, b, at, block, group, passed, before, common)
     at += passed
   }
 
-  proof if are_valid { equals_plain_merge(common, a, b) }
+  proof equals_plain_merge(common, a, b)
 }
 
 inline fn count_up_to(group: [u32; group_size], last: u32) -> Size {

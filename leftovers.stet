@@ -28,7 +28,8 @@ pub data Suggestion {
 }
 
 // An index of a recipe collection, which doesn't change once it's made.
-pub type Cookbook { internal vocabulary: Vocabulary, records: Records, index: Index }
+pub type Cookbook { internal readonly vocabulary: Vocabulary, records: Records, index: Index }
+  claim @index.lists.ingredient_count == @vocabulary.ingredient_count()
 
 // Indexes a collection. An ingredient that a recipe lists twice counts once, and a blank one is
 // ignored.

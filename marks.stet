@@ -52,6 +52,13 @@ pub spec fn is_marked(marks: [u16], starts: RowStarts, block: Int, lane: Int) ->
   }
 }
 
+// Each of the rows can be read for this many blocks.
+pub spec fn have_room(marks: [u16], row_starts: [RowStarts], block_count: Int) -> Bool {
+  every starts in row_starts {
+    every at in 0..rows_each { starts[at] + block_count <= marks.size }
+  }
+}
+
 pub spec fn mark_count(marks: [u16], row_starts: [RowStarts], block: Int, lane: Int) -> Int {
   row_starts.count(starts => is_marked(marks, starts, block, lane))
 }
@@ -167,6 +174,9 @@ pub simd fn sift(
   edit found: List<Marked>,
 ) -> Size {
   require row_starts.size <= max_sifted, 1 <= mesh.needed <= max_sifted + 1, from < to
+  proved require room > 0 and have_room(marks, row_starts, to + stride)
+  claim never panics
+  claim terminates
   claim from < result <= to and (room <= 0 or result == to)
   claim (old found).is_prefix_of(found)
   claim is_sifted(found[old found.size..], marks, row_starts, mesh, from, result)
@@ -174,7 +184,7 @@ pub simd fn sift(
   // Every count starts this far below overflowing, so those that overflow have enough.
   start = counters.planes_of(max_sifted + 1 - mesh.needed)
   for first in from..to by stride {
-    invariant (old found).is_prefix_of(found)
+    invariant room > 0 and (old found).is_prefix_of(found)
     invariant is_sifted(found[old found.size..], marks, row_starts, mesh, from, min(first, to))
 
     lenient = u16((mesh.lenient_until - first).clamp(0, stride))
@@ -188,7 +198,9 @@ pub simd fn sift(
     var blocks = blocks_with_lanes(passed, to - first)
     spec var next = first
     while blocks != 0 {
-      invariant first <= next <= min(first + stride, to) and (old found).is_prefix_of(found)
+      invariant room > 0
+        and first <= next <= min(first + stride, to)
+        and (old found).is_prefix_of(found)
       invariant is_sifted(found[old found.size..], marks, row_starts, mesh, from, next)
       invariant every k in 0..64 {
         has_bit(blocks, k) == (next <= first + k < min(first + stride, to) and passed[k] != 0)
@@ -230,6 +242,8 @@ inline fn passing_lanes(
   start: Planes,
   lenient: u16,
 ) -> Stride {
+  proved require have_room(marks, row_starts, first + stride)
+  claim never panics
   claim every k in 0..stride {
     every lane in 0..16 {
       has_bit(result[k], lane)
@@ -286,6 +300,8 @@ pub inline fn marked_for(
   lane: masks.Lane16,
 ) -> u64 {
   require row_starts.size <= max_sifted
+  proved require have_room(marks, row_starts, block + 1)
+  claim never panics
   claim every at, starts in row_starts {
     has_bit(result, at) == is_marked(marks, starts, block, lane)
   }

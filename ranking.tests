@@ -53,6 +53,11 @@ test "with no combination, the lowest numbers are offered alone" {
   expect ranked([[5, 6]], 1) == [(5, 1)]
 }
 
+// Recipe 3 is found in three lists, with a higher count each time, and then again as a filler.
+test "a recipe that's found in several lists and as a filler takes one place" {
+  expect ranked([[3, 5], [3], [3, 6], [3]], each(3, 4, 99)) == [(3, 4), (5, 1), (6, 1)]
+}
+
 test "no lists, empty lists and a limit of 0 find nothing" {
   expect ranked([], 5) == []
   expect ranked([[], []], 5) == []
@@ -91,7 +96,7 @@ test "any lists and limit match the plain version" (seed: u64) {
 }
 
 test "any number of leftovers can be counted, by marks or by a tally" {
-  count = marks.max_sifted + each(0, 1, 2, 40)
+  count = combinations.max_leftovers + each(-1, 0, 1, 39)
   lists = List.filled_by(count, at => [u32(0), u32(1 + at % 3), u32(10 + at)].list())
   expect ranked(lists, each(1, 6))[0] == (0, count)
 }

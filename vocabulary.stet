@@ -22,6 +22,8 @@ pub type Vocabulary {
 
   ingredients: Map<Text, Ingredient> = Map(),  // By `unicode.name_key`.
 }
+  claim every meaning in @meanings { meaning < @ingredients.size }
+  claim every _, ingredient in @ingredients { ingredient < @ingredients.size }
 
 pub fn Vocabulary.new() -> Vocabulary { Vocabulary {} }
 
@@ -41,6 +43,7 @@ pub fn Vocabulary.add(edit self, name: Str) -> Spelling? {
 // Numbers the ingredients again, from the highest count to the lowest.
 pub fn Vocabulary.number_by_count(edit self, counts: [Size]) {
   require counts.size == @ingredient_count()
+  claim @ingredient_count() == (old self).ingredient_count()
 
   var order = List.filled_by(counts.size, at => u32(at))
   order.sort_by_int(ingredient => -counts[ingredient])
@@ -74,6 +77,8 @@ pub inline fn Vocabulary.prefetch_text(self, spelling: Spelling) {
 pub fn Vocabulary.prefetch(self, names: [Text]) { @spellings.prefetch(names) }
 
 pub fn Vocabulary.find(self, name: Str) -> Ingredient? {
+  claim if result is some(ingredient) { ingredient < @ingredient_count() }
+
   if @spellings.find(name) is some(known) { return @ingredient(Spelling(known)) }
 
   @ingredients.get(unicode.name_key(name))
@@ -82,6 +87,7 @@ pub fn Vocabulary.find(self, name: Str) -> Ingredient? {
 // Returns the ingredients that these names mean, in rising order, leaving out unknown names.
 pub fn Vocabulary.find_all(self, names: [Text]) -> List<Ingredient> {
   claim result.strictly_sorted((a, b) => a < b)
+  claim every ingredient in result { ingredient < @ingredient_count() }
   claim every ingredient in result {
     any name in names { @find(name) == ingredient }
   }
