@@ -3,6 +3,8 @@
 // A map has them all. In front of it is a cache, which finds a short name with no branch on its
 // length. Names that collide there only fall back on the map, so they can't make it crawl.
 
+part proofs/names
+
 const cache_bits = 16
 const longest_cached = 28
 
@@ -13,37 +15,78 @@ pub type Names {
   numbers: Map<Text, u32> = Map(),
   keys: List<Key> = [],    // By number.
   cache: List<u32> = [0],  // By the hash of a key, the number that last had that hash.
+} where keys.size == numbers.size and cache.size > 0
+  claim every at, entry in @numbers.entry_list() {
+    entry.value == at and is_key_of(@keys[at], entry.key)
+  }
+
+pub spec fn Names.has(self, number: Int, name: Str) -> Bool {
+  0 <= number < @count() and @name(number) == name
 }
 
-pub fn Names.new() -> Names { Names {} }
+// These have all of the names that there were before, by the same numbers.
+pub spec fn Names.extends(self, before: Names) -> Bool {
+  every number in 0..before.count() { @has(number, before.name(number)) }
+}
+
+pub fn Names.new() -> Names {
+  claim result.count() == 0
+
+  Names {}
+}
 
 pub fn Names.count(self) -> Size { @keys.size }
 
-pub fn Names.name(self, number: Size) -> Str { @numbers.key_at(number) }
+pub fn Names.name(self, number: Size) -> Str {
+  require number < @count()
 
-pub fn Names.find(self, name: Str) -> u32? { @cached(name) else @numbers.get(name) }
+  @numbers.key_at(number)
+}
+
+pub fn Names.find(self, name: Str) -> u32? {
+  claim never panics
+  claim every number in 0..@count() { @has(number, name) == (result == number) }
+  claim if result is some(number) { number < @count() }
+
+  @cached(name) else @numbers.get(name)
+}
 
 // Starts fetching what `find` will need for each name, so that their waits for memory overlap.
 pub fn Names.prefetch(self, names: [Text]) {
+  claim never panics
+
   for name in names { name.bytes.prefetch(0) }
   slots = names.filter_map(name => if is_cacheable(name) { @slot(key_of(name)) } else { none })
   for slot in slots { @keys.prefetch(@cache[slot]) }
 }
 
 // Returns the name's number, adding it if it's new.
-pub inline fn Names.add(edit self, name: Str) -> u32 { @cached(name) else @add_to_cache(name) }
+pub inline fn Names.add(edit self, name: Str) -> u32 {
+  claim @has(result, name) and @extends(old self)
+  claim @count() == max((old self).count(), result + 1) and result <= (old self).count()
+
+  @cached(name) else @add_to_cache(name)
+}
 
 inline fn Names.cached(self, name: Str) -> u32? {
+  claim never panics
+  claim if result is some(number) { @has(number, name) }
+
   if not is_cacheable(name) { return none }
 
   key = key_of(name)
   number = @cache[@slot(key)]
   known = try @keys.get(number)
   difference = (known[0] ^ key[0]) | (known[1] ^ key[1]) | (known[2] ^ key[2]) | (known[3] ^ key[3])
+  prove if difference == 0 { known == key }
+  proof if difference == 0 { keys_are_unique(key, name, @name(number)) }
   if difference == 0 { number } else { none }
 }
 
 fn Names.add_to_cache(edit self, name: Str) -> u32 {
+  claim @has(result, name) and @extends(old self)
+  claim @count() == max((old self).count(), result + 1) and result <= (old self).count()
+
   key = if is_cacheable(name) { key_of(name) } else { [u64(0); 4] }
   number = @numbers.get_or_insert(name, u32(@keys.size))
   if number == @keys.size { @keys.push(key) }
