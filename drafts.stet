@@ -22,6 +22,15 @@ pub spec fn Draft.has(self, words: Vocabulary, at: Int, recipe: Recipe) -> Bool 
   0 <= at < @outlines.size and is_drafted(words, @spellings, @outlines[at], recipe)
 }
 
+pub spec fn Draft.listed(self, at: Int) -> [u32] {
+  outline = @outlines.get(at) else return []
+  if outline.start + outline.count <= @spellings.size {
+    @spellings[outline.start..outline.start + outline.count]
+  } else {
+    []
+  }
+}
+
 spec fn is_drafted(words: Vocabulary, spellings: [u32], outline: Outline, recipe: Recipe) -> Bool {
   outline.start + outline.count <= spellings.size
     and outline.title_size == recipe.name.size

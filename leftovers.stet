@@ -48,7 +48,7 @@ pub fn Cookbook.new(recipes: [Recipe]) -> Cookbook {
 // This is a function of its own so that the drafts are freed before the index is made.
 fn store(recipes: [Recipe]) -> (Vocabulary, Records) {
   (words, all_drafts) = drafts.read_all(recipes)
-  stored = Records.new(recipes, all_drafts, words.spelling_count())
+  stored = Records.new(recipes, all_drafts, words)
   (words, stored)
 }
 

@@ -4,6 +4,7 @@ part proofs/lists
 
 import parallel
 import ./blocks { Block, BlockList, block_size, segment_size }
+import ./bounds { are_bounds, lies_in_a_range }
 import ./segments { Segment, is_listed }
 import ./vocabulary { Ingredient }
 
@@ -20,13 +21,6 @@ pub type Lists {
   claim every ingredient in 0..@ingredient_count {
     is_list(@blocks, @lasts, @starts[ingredient], @starts[ingredient + 1], @recipe_count)
   }
-
-// The starts never fall, and none is past the total.
-pub spec fn are_bounds(starts: [Size], total: Int) -> Bool {
-  every j in 0..starts.size {
-    starts[j] <= total and every i in 0..j { starts[i] <= starts[j] }
-  }
-}
 
 spec fn is_list(all: [Block], lasts: [u32], start: Int, end: Int, recipe_count: Int) -> Bool {
   opaque

@@ -8,8 +8,9 @@ part proofs/marking
 
 import parallel
 import ./blocks { Block, BlockList, block_size, segment_size }
+import ./bounds { are_bounds }
 import ./counters { stride }
-import ./lists { Lists, are_bounds }
+import ./lists { Lists }
 import ./marks { Rows, is_among }
 import ./transposing { is_turned, mark_list, rows_per_word }
 import ./vocabulary { Ingredient }

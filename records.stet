@@ -2,21 +2,37 @@
 //
 // A recipe's number is its place here. Recipes with fewer ingredients come first, so of two that
 // use as many leftovers, the one with the lower number never needs more besides. The search relies
-// on that, and never looks at a recipe's size. Recipes of one size keep the collection's order.
+// on that, and never looks at a recipe's size.
+
+part proofs/records
 
 import parallel
-import ./drafts { Draft, Outline, draft_size }
+import ./arranging { comes_first, size_at }
+import ./bounds { are_bounds }
+import ./drafts { Draft, are_drafts, draft_size }
 import ./leftovers { Recipe }
-import ./vocabulary { Spelling }
-
-// How many bytes each number of some kind takes, which is as few as the largest needs.
-type Width = Int where 1 <= it <= 8
+import ./packing { Width, fits, holds, load, padding, store, width_for }
+import ./vocabulary { Spelling, Vocabulary, key_of }
+import ./wording { are_spelled, needs }
 
 // A record has the recipe's position in the collection, its count of spellings, those, and its
 // title. The count is as wide as a spelling.
-type Layout { position: Width, spelling: Width }
+data Layout { position: Width, spelling: Width }
 
-pub type Records { layout: Layout, bytes: List<u8>, start_width: Width, starts: List<u8> }
+// What a record says.
+pub spec data Entry { position: Int, spellings: List<u32>, title: List<u8> }
+
+pub type Records {
+  pub readonly count: Size,
+  layout: Layout,
+  bytes: List<u8>,
+  start_width: Width,
+  starts: List<u8>,
+  pub readonly entries: ProofOnly<List<Entry>>,
+  plain_starts: ProofOnly<List<Size>>,
+}
+  claim @count == @entries.size and are_packed(@starts, @start_width, @plain_starts)
+  claim are_written(@layout, @bytes, @plain_starts, @entries)
 
 // A record's parts, which it borrows.
 pub type Record {
@@ -25,48 +41,106 @@ pub type Record {
   width: Width,
   spellings_on: [u8],
   title: [u8],
+  pub readonly entry: ProofOnly<Entry>,
+}
+  claim @position == @entry.position and @count == @entry.spellings.size
+  claim @title == @entry.title and is_utf8(@title)
+  claim are_spellings(@spellings_on, @width, @entry.spellings)
+  claim @count * @width + padding <= @spellings_on.size
+
+// Each recipe has one entry, which says what it needs. Those that need less come first, and then
+// those that come earlier in the collection.
+pub spec fn are_entries(words: Vocabulary, entries: [Entry], recipes: [Recipe]) -> Bool {
+  entries.size == recipes.size
+    and (every number, entry in entries {
+      entry.is_for(words, recipes) and every lower in 0..number { entries[lower].is_before(entry) }
+    })
+    and every position in 0..recipes.size {
+      any entry in entries { entry.position == position }
+    }
 }
 
-// `load` always reads eight bytes, so each list of numbers ends with this many to spare.
-const padding = 8
+pub spec fn Entry.is_for(self, words: Vocabulary, recipes: [Recipe]) -> Bool {
+  0 <= @position < recipes.size
+    and @title == recipes[@position].name.bytes
+    and are_spelled(words, @spellings, needs(recipes[@position].ingredients))
+}
+
+pub spec fn Entry.is_before(self, other: Entry) -> Bool {
+  @spellings.size < other.spellings.size
+    or @spellings.size == other.spellings.size and @position < other.position
+}
 
 // A core writes this many records at a time.
 const records_per_job = 1 << 13
 
-pub fn Records.new(recipes: [Recipe], all_drafts: [Draft], spelling_count: Size) -> Records {
-  layout = Layout { position: width_for(recipes.size), spelling: width_for(spelling_count) }
-  (positions, starts) = arrange(all_drafts, layout)
-  total = starts[recipes.size]
+// All that the records are written from.
+data Source { recipes: [Recipe], all_drafts: [Draft], words: read Vocabulary, layout: Layout }
 
-  job_count = recipes.size.ceil_div(records_per_job)
-  bounds =
-    List.filled_by(job_count + 1, job => Int(starts[min(job * records_per_job, recipes.size)]))
+pub fn Records.new(recipes: [Recipe], all_drafts: [Draft], words: Vocabulary) -> Records {
+  require recipes.size <= 1 << 32
+  proved require are_drafts(words, all_drafts, recipes)
+  claim are_entries(words, result.entries, recipes)
+
+  layout = Layout { position: width_for(recipes.size), spelling: width_for(words.spelling_count()) }
+  source = Source { recipes, all_drafts, words, layout }
+  positions = arranging.positions_by_size(all_drafts, recipes.size)
+  starts = source.lay_out(positions)
+  total = starts[recipes.size]
   var bytes = List.filled(total + padding, u8(0))
-  parallel.parts(edit bytes[..total], bounds, (job, edit part) => {
-    write_records(
-      recipes,
-      all_drafts,
-      layout,
-      positions.chunk_up_to(job, records_per_job),
-      edit part,
-    )
-  })
+  source.write_all(positions, starts, edit bytes[..total])
+
+  spec entries = positions.map(position => source.entry_at(position))
+  prove every number, entry in entries {
+    entry.position == positions[number]
+      and entry.is_for(words, recipes)
+      and entry.spellings.size == size_at(all_drafts, positions[number])
+  } by {
+    entry_is_right(source, positions[number])
+  }
+
+  prove every position in 0..recipes.size {
+    any entry in entries { entry.position == position }
+  } by {
+    spec number = positions.find_where(each => each == position) else 0
+    prove entries[number].position == position
+  }
+
+  prove every number, entry in entries {
+    lies_at(layout, bytes, starts[number], starts[number + 1], entry)
+  } by {
+    prove lies_at(layout, bytes[..total], starts[number], starts[number + 1], entry)
+  }
 
   start_width = width_for(total)
-  var packed = List.filled(starts.size * start_width + padding, u8(0))
-  for number, start in starts { packed.store_le64(number * start_width, u64(start)) }
-  Records { layout, bytes, start_width, starts: packed }
+  Records {
+    count: recipes.size,
+    layout,
+    bytes,
+    start_width,
+    starts: pack(starts, start_width),
+    entries: proof_only(entries),
+    plain_starts: proof_only(starts),
+  }
 }
 
 pub inline fn Records.get(self, number: Size) -> Record {
+  require number < @count
+  claim never panics
+  claim identical(result.entry, @entries[number])
+
+  spec entry = @entries[number]
   (start, end) = (@start_of(number), @start_of(number + 1))
-  count = load(@bytes, start + @layout.position, @layout.spelling)
+  proof reads_back(@layout, @bytes, start, end, entry)
+  count = Int(load(@bytes, start + @layout.position, @layout.spelling))
+  prove count == entry.spellings.size
   Record {
-    position: load(@bytes, start, @layout.position),
+    position: Int(load(@bytes, start, @layout.position)),
     count,
     width: @layout.spelling,
     spellings_on: @bytes[start + @layout.size_before_title(0)..],
     title: @bytes[start + @layout.size_before_title(count)..end],
+    entry: proof_only(entry),
   }
 }
 
@@ -75,110 +149,198 @@ pub fn Records.prefetch(self, numbers: [u32]) {
   for number in numbers { @starts.prefetch(number * @start_width) }
   for number in numbers {
     @bytes.prefetch(@start_of(number))
-    @bytes.prefetch(@start_of(number + 1))
+    @bytes.prefetch(@start_of(Int(number) + 1))
   }
 }
 
 pub inline fn Record.spelling(self, at: Size) -> Spelling {
   require at < @count
+  claim never panics
+  claim u32(result) == @entry.spellings[at]
 
+  prove holds(@spellings_on, at * @width, @width, @entry.spellings[at])
   Spelling(u32(load(@spellings_on, at * @width, @width)))
 }
 
-pub fn Record.name(self) -> Str { @title.utf8() else panic("a title was copied from text") }
+pub fn Record.name(self) -> Str {
+  claim never panics
+  claim result.bytes == @entry.title
+
+  @title.utf8() else never
+}
 
 inline fn Records.start_of(self, number: Size) -> Size {
-  load(@starts, number * @start_width, @start_width)
+  require number <= @count
+  claim never panics
+  claim result == @plain_starts[number]
+
+  prove holds(@starts, number * @start_width, @start_width, @plain_starts[number])
+  Int(load(@starts, number * @start_width, @start_width))
 }
 
 inline fn Layout.size_before_title(self, count: Size) -> Size {
   @position + (1 + count) * @spelling
 }
 
-inline fn Layout.size_of(self, outline: Outline) -> Size {
-  @size_before_title(outline.count) + outline.title_size
+fn pack(numbers: [Size], width: Width) -> List<u8> {
+  proved require every number in numbers { fits(number, width) }
+  claim are_packed(result, width, numbers)
+
+  var bytes = List.filled(numbers.size * width + padding, u8(0))
+  for at, number in numbers {
+    invariant every done in 0..at {
+      done * width + width <= at * width and holds(bytes, done * width, width, numbers[done])
+    }
+
+    store(edit bytes, at * width, width, u64(number))
+  }
+
+  bytes
 }
 
-// Where the next recipe of some size goes.
-data Cursor { number: Size, byte: Size }
+// Returns where each record starts, and then where they all end.
+fn Source.lay_out(self, positions: [u32]) -> List<Size> {
+  proved require @is_valid() and every position in positions { position < @recipes.size }
+  claim @are_starts(positions, result) and result[0] == 0
 
-// Sorts the recipes by size. Returns each number's position, and where its record starts.
-fn arrange(all_drafts: [Draft], layout: Layout) -> (List<u32>, List<Size>) {
-  var cursors = List<Cursor>()
-  for draft in all_drafts {
-    for outline in draft.outlines {
-      count = outline.count
-      if count >= cursors.size { cursors.grow_to(count + 1, Cursor { number: 0, byte: 0 }) }
-      cursors[count].number += 1
-      cursors[count].byte += layout.size_of(outline)
+  var starts: List<Size> = [0]
+  starts.reserve_exact(positions.size + 1)
+  for number, position in positions {
+    invariant @are_starts(positions[..number], starts) and starts[0] == 0
+
+    if positions.get(number + 16) is some(later) {
+      @all_drafts[later / draft_size].prefetch_outline(later % draft_size)
     }
+
+    outline = @all_drafts[position / draft_size].outlines[position % draft_size]
+    proof entry_is_right(self, position)
+    prove @all_drafts[position / draft_size].has(@words, position % draft_size, @recipes[position])
+    prove outline.count == @entry_at(position).spellings.size
+      and outline.title_size == @entry_at(position).title.size
+    starts.push(starts[number] + @layout.size_before_title(outline.count) + outline.title_size)
   }
 
-  var end = Cursor { number: 0, byte: 0 }
-  for edit cursor in cursors {
-    (cursor, end) =
-      (end, Cursor { number: end.number + cursor.number, byte: end.byte + cursor.byte })
-  }
-
-  var positions = List.filled(end.number, u32(0)), starts = List<Size>.filled(end.number + 1, 0)
-  for run, draft in all_drafts {
-    for at, outline in draft.outlines {
-      edit cursor = cursors[outline.count]
-      positions[cursor.number] = u32(run * draft_size + at)
-      starts[cursor.number] = cursor.byte
-      cursor.number += 1
-      cursor.byte += layout.size_of(outline)
-    }
-  }
-
-  starts[end.number] = end.byte
-  (positions, starts)
+  starts
 }
 
-fn write_records(
-  recipes: [Recipe],
-  all_drafts: [Draft],
+// Writes every record, on all cores.
+fn Source.write_all(self, positions: [u32], starts: [Size], edit out: [u8]) {
+  proved require @is_valid()
+    and @are_starts(positions, starts)
+    and starts[positions.size] == out.size
+  claim every number, position in positions {
+    lies_at(@layout, out, starts[number], starts[number + 1], @entry_at(position))
+  }
+
+  job_count = positions.size.ceil_div(records_per_job)
+  firsts = List.filled_by(job_count + 1, job => Size(min(job * records_per_job, positions.size)))
+  edges = firsts.map(first => Int(starts[first]))
+  prove every job in 0..firsts.size { edges[job] == starts[firsts[job]] }
+  parallel.parts(edit out, edges, (job, edit part) => {
+    invariant every number in 0..firsts[job] {
+      lies_at(@layout, out, starts[number], starts[number + 1], @entry_at(positions[number]))
+    }
+
+    @write_some(positions, starts, firsts[job], firsts[job + 1], edit part)
+  })
+}
+
+// Writes the records in `from..to`, which are all of `out`.
+fn Source.write_some(self, positions: [u32], starts: [Size], from: Size, to: Size, edit out: [u8]) {
+  proved require @is_valid() and @are_starts(positions, starts) and from <= to <= positions.size
+  claim every number in from..to {
+    lies_at(
+      @layout,
+      out,
+      starts[number] - starts[from],
+      starts[number + 1] - starts[from],
+      @entry_at(positions[number]),
+    )
+  }
+
+  for next in from..to {
+    invariant every number in from..next {
+      lies_at(
+        @layout,
+        out,
+        starts[number] - starts[from],
+        starts[number + 1] - starts[from],
+        @entry_at(positions[number]),
+      )
+    }
+
+    @prefetch_after(positions, next)
+    position = positions[next]
+    proof entry_is_right(self, position)
+    spellings = @all_drafts[position / draft_size].spellings_of(position % draft_size)
+    prove identical(@entry_at(position), Entry {
+      position,
+      spellings,
+      title: @recipes[position].name.bytes,
+    })
+
+    write_record(
+      @layout,
+      position,
+      spellings,
+      @recipes[position].name,
+      edit out[starts[next] - starts[from]..],
+    )
+  }
+}
+
+// Recipes of one size lie far apart, so each is fetched ahead, in two steps.
+inline fn Source.prefetch_after(self, positions: [u32], number: Size) {
+  if positions.get(number + 16) is some(later) {
+    @recipes.prefetch(later)
+    @all_drafts[later / draft_size].prefetch_outline(later % draft_size)
+  }
+
+  if positions.get(number + 8) is some(soon) {
+    @recipes[soon].name.bytes.prefetch(0)
+    @all_drafts[soon / draft_size].prefetch_spellings(soon % draft_size)
+  }
+}
+
+// Writes a record at the start of `out`. It may write zeros after it.
+inline fn write_record(
   layout: Layout,
-  positions: [u32],
+  position: u32,
+  spellings: [u32],
+  title: Str,
   edit out: [u8],
 ) {
-  var at: Size = 0
-  for done, position in positions {
-    // Recipes of one size lie far apart, so each is fetched ahead, in two steps.
-    if positions.get(done + 16) is some(later) {
-      recipes.prefetch(later)
-      all_drafts[later / draft_size].prefetch_outline(later % draft_size)
-    }
+  spec entry = Entry { position, spellings, title: title.bytes }
 
-    if positions.get(done + 8) is some(soon) {
-      recipes[soon].name.bytes.prefetch(0)
-      all_drafts[soon / draft_size].prefetch_spellings(soon % draft_size)
-    }
+  proved require fits(position, layout.position) and fits(spellings.size, layout.spelling)
+  proved require every spelling in spellings { fits(spelling, layout.spelling) }
+  claim lies_at(layout, out, 0, size_of(layout, entry), entry)
 
-    spellings = all_drafts[position / draft_size].spellings_of(position % draft_size)
-    store(edit out, edit at, layout.position, position)
-    store(edit out, edit at, layout.spelling, u32(spellings.size))
-    for spelling in spellings { store(edit out, edit at, layout.spelling, spelling) }
-
-    title = recipes[position].name
-    out[at..at + title.size].copy_from(title)
-    at += title.size
+  width = layout.spelling
+  store(edit out, 0, layout.position, position)
+  store(edit out, layout.position, width, u64(spellings.size))
+  first = layout.size_before_title(0)
+  write_spellings(spellings, width, edit out[first..])
+  spec before = out
+  end = layout.size_before_title(spellings.size)
+  out[end..end + title.size].copy_from(title)
+  prove every at, spelling in spellings {
+    holds(out[..end + title.size][first..], at * width, width, spelling)
+  } by {
+    prove holds(before[first..], at * width, width, spelling)
+    prove at * width + width <= spellings.size * width
   }
 }
 
-fn width_for(largest: Size) -> Width { max(1, u64(largest).bit_width().ceil_div(8)) }
+inline fn write_spellings(spellings: [u32], width: Width, edit out: [u8]) {
+  proved require every spelling in spellings { fits(spelling, width) }
+  claim are_spellings(out, width, spellings)
 
-inline fn load(bytes: [u8], at: Size, width: Width) -> Size {
-  Int(bytes.load_le64(at) & (u64.max_value() >> (64 - 8 * width)))
-}
+  for at, spelling in spellings {
+    invariant every done in 0..at {
+      done * width + width <= at * width and holds(out, done * width, width, spellings[done])
+    }
 
-// Writes a number, and moves past it. It may write zeros after it, where the next thing will go.
-inline fn store(edit out: [u8], edit at: Size, width: Width, number: u32) {
-  if at + 8 <= out.size {
-    out.store_le64(at, u64(number))
-  } else {
-    out[at..at + width].copy_from(u64(number).le_bytes()[..width])
+    store(edit out, at * width, width, spelling)
   }
-
-  at += width
 }

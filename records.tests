@@ -1,7 +1,7 @@
 // Stores the recipes, and expects to get each one back, from the smallest to the largest.
 fn expect_kept(recipes: [Recipe]) {
   (words, all_drafts) = drafts.read_all(recipes)
-  records = Records.new(recipes, all_drafts, words.spelling_count())
+  records = Records.new(recipes, all_drafts, words)
   order = recipes.sorted_indexes((a, b) => a.ingredients.size < b.ingredients.size)
   for number, position in order {
     record = records.get(number)

@@ -96,8 +96,3 @@ proof fn leaves_room(parts: [Segment], number: Int, block: Int) {
   claim owned_in(parts[..number], owners[block]) + owned_among(owners[..block], owners[block])
     < owned_in(parts, owners[block])
 }
-
-proof fn lies_in_a_range(starts: [Size], at: Int) {
-  require starts.size > 0, starts[0] <= at < starts[starts.size - 1]
-  claim any owner in 0..starts.size - 1 { starts[owner] <= at < starts[owner + 1] }
-}
