@@ -5,8 +5,8 @@ part proofs/drafts
 import parallel
 import ./leftovers { Recipe }
 import ./names { Names }
-import ./wording { are_spelled, is_named, needs }
-import ./vocabulary { Ingredient, Spelling, Vocabulary, key_of }
+import ./rules { is_named, needs }
+import ./vocabulary { Ingredient, Spelling, Vocabulary, are_spelled, key_of }
 
 // Each core reads this many recipes at a time.
 pub const draft_size = 1 << 16

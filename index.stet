@@ -5,7 +5,7 @@ import ./counters { stride }
 import ./lists { Lists }
 import ./marking { is_mark, is_signed }
 import ./marks { RowStarts, Rows, is_marked, staple_count }
-import ./segments { is_listed }
+import ./segments { has_answered, is_listed }
 import ./transposing
 import ./vocabulary { Ingredient }
 
@@ -40,6 +40,7 @@ pub fn Index.new(
   require recipe_count <= 1 << 32, ingredient_count < 1 << 32
   claim result.lists.recipe_count == recipe_count
   claim result.lists.ingredient_count == ingredient_count
+  claim every recipe in 0..recipe_count { has_answered(ingredients_of, recipe) }
   claim every ingredient in 0..ingredient_count {
     every recipe in 0..recipe_count {
       result.lists.has(ingredient, recipe) == is_listed(ingredients_of, ingredient, recipe)

@@ -7,12 +7,19 @@
 
 pub module
 
+part proofs/leftovers
+
+import ./blocks { is_rising }
 import ./drafts
 import ./index { Index }
+import ./lists { Lists }
 import ./ranking
-import ./records { Records }
-import ./suggestions
-import ./vocabulary { Vocabulary }
+import ./records { Entry, Records, are_entries }
+import ./rules { is_better, is_named, is_true_of, missing_from, needs, used_by }
+import ./shortlist { Match }
+import ./suggestions { are_known, is_on_hand, is_written_from, side_of }
+import ./uses { are_leftovers, are_the_best, uses_of }
+import ./vocabulary { Ingredient, Spelling, Vocabulary, are_spelled }
 
 // The index numbers recipes with u32s.
 pub const max_recipes = 1 << 32
@@ -28,39 +35,109 @@ pub data Suggestion {
 }
 
 // An index of a recipe collection, which doesn't change once it's made.
-pub type Cookbook { internal readonly vocabulary: Vocabulary, records: Records, index: Index }
-  claim @index.lists.ingredient_count == @vocabulary.ingredient_count()
+pub type Cookbook {
+  pub readonly recipes: ProofOnly<List<Recipe>>,  // This is for claims, and takes no memory.
+  internal readonly vocabulary: Vocabulary,
+  records: Records,
+  index: Index,
+}
+  claim are_entries(@vocabulary, @records.entries, @recipes)
+  claim are_lists_of(@vocabulary, @records.entries, @index.lists)
 
 // Indexes a collection. An ingredient that a recipe lists twice counts once, and a blank one is
 // ignored.
 pub fn Cookbook.new(recipes: [Recipe]) -> Cookbook {
   require recipes.size <= max_recipes
+  claim result.recipes == recipes
 
   (words, stored) = store(recipes)
-  recipe_index = Index.new(recipes.size, words.ingredient_count(), (number, edit ingredients) => {
-    record = stored.get(number)
-    for at in 0..record.count { ingredients.push(words.ingredient(record.spelling(at))) }
-  })
-
-  Cookbook { vocabulary: words, records: stored, index: recipe_index }
+  recipe_index = index_of(stored, words)
+  Cookbook { recipes: proof_only(recipes), vocabulary: words, records: stored, index: recipe_index }
 }
 
 // This is a function of its own so that the drafts are freed before the index is made.
 fn store(recipes: [Recipe]) -> (Vocabulary, Records) {
+  require recipes.size <= max_recipes
+  claim are_entries(result.0, result.1.entries, recipes)
+
   (words, all_drafts) = drafts.read_all(recipes)
   stored = Records.new(recipes, all_drafts, words)
   (words, stored)
 }
 
+fn index_of(stored: Records, words: Vocabulary) -> Index {
+  claim are_lists_of(words, stored.entries, result.lists)
+
+  Index.new(stored.count, words.ingredient_count(), (number, edit ingredients) => {
+    add_ingredients(stored, words, number, edit ingredients)
+  })
+}
+
+inline fn add_ingredients(
+  stored: Records,
+  words: Vocabulary,
+  number: Size,
+  edit out: List<Ingredient>,
+) {
+  claim number < stored.count and out == old out + meanings(words, stored.entries[number].spellings)
+
+  record = stored.get(number)
+  for at in 0..record.count {
+    invariant out == old out + meanings(words, record.entry.spellings[..at])
+
+    out.push(words.ingredient(record.spelling(at)))
+  }
+}
+
 // Whether any recipe uses this ingredient. `suggest` can do nothing with a leftover that none does.
-pub fn Cookbook.has_ingredient(self, name: Str) -> Bool { @vocabulary.find(name) is not none }
+pub fn Cookbook.has_ingredient(self, name: Str) -> Bool {
+  claim never panics
+  claim terminates
+
+  @vocabulary.find(name) is not none
+}
 
 // Returns the best `limit` of the recipes that use any of the leftovers. Those that use the most
 // come first, then those with the fewest ingredients missing, and then those that came earlier in
 // the collection.
 pub fn Cookbook.suggest(self, leftovers: [Text], limit: Size = 10) -> List<Suggestion> {
+  claim never panics
+  claim terminates
+  claim result.size <= limit
+
+  // Each suggestion says just what its recipe uses and is missing.
+  claim every each in result { is_true_of(@recipes, leftovers, each) }
+
+  // No recipe appears twice.
+  claim every j in 0..result.size {
+    every i in 0..j { result[i].position != result[j].position }
+  }
+
+  // Better recipes come first.
+  claim every j in 0..result.size {
+    every i in 0..j {
+      is_better(@recipes, leftovers, result[i].position, result[j].position)
+    }
+  }
+
+  // A recipe that uses a leftover is only left out if better ones take all of the places.
+  claim every position, recipe in @recipes {
+    used_by(recipe, leftovers).is_empty()
+      or (any each in result { each.position == position })
+      or result.size == limit
+        and every each in result { is_better(@recipes, leftovers, each.position, position) }
+  }
+
   @vocabulary.prefetch(leftovers)
   ingredients = @vocabulary.find_all(leftovers)
-  best = ranking.best_matches(@index, ingredients, limit).map(each => each.recipe)
-  suggestions.describe(best, ingredients, @records, @vocabulary)
+  prove are_meanings(@vocabulary, ingredients, leftovers)
+  best = ranking.best_matches(@index, ingredients, limit)
+  numbers = best.map(each => each.recipe)
+  prove every number in numbers { are_known(@vocabulary, @records.entries[number].spellings) } by {
+    entry_is_known(self, number)
+  }
+
+  found = suggestions.describe(numbers, ingredients, @records, @vocabulary)
+  proof keeps_the_rules(self, leftovers, ingredients, limit, best, found)
+  found
 }

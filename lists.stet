@@ -5,7 +5,7 @@ part proofs/lists
 import parallel
 import ./blocks { Block, BlockList, block_size, segment_size }
 import ./bounds { are_bounds, lies_in_a_range }
-import ./segments { Segment, is_listed }
+import ./segments { Segment, has_answered, is_listed }
 import ./vocabulary { Ingredient }
 
 // The lists lie end to end, and an ingredient's blocks run from its start to the next one's.
@@ -48,6 +48,7 @@ pub fn Lists.new(
 ) -> Lists {
   require recipe_count <= 1 << 32, ingredient_count < 1 << 32
   claim result.recipe_count == recipe_count and result.ingredient_count == ingredient_count
+  claim every recipe in 0..recipe_count { has_answered(ingredients_of, recipe) }
 
   // An ingredient's list has every recipe that uses it, and no other.
   claim every ingredient in 0..ingredient_count {
@@ -60,6 +61,10 @@ pub fn Lists.new(
     first = number * segment_size
     Segment.new(first, min(segment_size, recipe_count - first), ingredient_count, ingredients_of)
   })
+
+  prove every recipe in 0..recipe_count { has_answered(ingredients_of, recipe) } by {
+    prove parts[recipe / segment_size].is_well_formed()
+  }
 
   join(parts, recipe_count, ingredient_count)
 }

@@ -8,6 +8,8 @@ pub fn order_never_matters(cookbook: Cookbook, a: [Text], b: [Text], limit: Size
   require every name in a { b.has(name) }
   require every name in b { a.has(name) }
 
+  claim never panics
+  claim terminates
   claim result
 
   proof vocabulary.same_names_find_the_same(cookbook.vocabulary, a, b)

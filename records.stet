@@ -12,8 +12,8 @@ import ./bounds { are_bounds }
 import ./drafts { Draft, are_drafts, draft_size }
 import ./leftovers { Recipe }
 import ./packing { Width, fits, holds, load, padding, store, width_for }
-import ./vocabulary { Spelling, Vocabulary, key_of }
-import ./wording { are_spelled, needs }
+import ./rules { needs }
+import ./vocabulary { Spelling, Vocabulary, are_spelled }
 
 // A record has the recipe's position in the collection, its count of spellings, those, and its
 // title. The count is as wide as a spelling.

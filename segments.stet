@@ -36,6 +36,15 @@ fn listed(ingredients_of: pure fn(Size, edit List<Ingredient>), recipe: Size) ->
   ingredients
 }
 
+pub spec fn has_answered(
+  ingredients_of: pure fn(Size, edit List<Ingredient>),
+  recipe: Int,
+) -> Bool {
+  opaque
+
+  0 <= recipe <= 1 << 32 and listed(ingredients_of, recipe) is not none
+}
+
 pub spec fn is_listed(
   ingredients_of: pure fn(Size, edit List<Ingredient>),
   ingredient: Int,
@@ -57,6 +66,7 @@ pub inline fn Segment.new(
 ) -> Segment {
   require recipe_count <= segment_size, first + recipe_count <= 1 << 32
   claim result.is_well_formed()
+  claim every recipe in first..first + recipe_count { has_answered(ingredients_of, recipe) }
   claim every owner in result.owners { owner < ingredient_count }
   claim every block in result.blocks { block[block_size - 1] < recipe_count }
   claim every ingredient in 0..ingredient_count {
@@ -68,6 +78,7 @@ pub inline fn Segment.new(
 
   var filler = Filler { next: List.filled(ingredient_count, 0) }, ingredients = List<Ingredient>()
   for recipe in 0..recipe_count {
+    invariant every done in first..first + recipe { has_answered(ingredients_of, done) }
     invariant filler.is_in_order(recipe) and filler.next.size == ingredient_count
     invariant every ingredient in 0..ingredient_count {
       every other in 0..segment_size {

@@ -54,6 +54,11 @@ pub spec fn Vocabulary.keeps_spellings(self, before: Vocabulary) -> Bool {
   @spellings.extends(before.spellings)
 }
 
+// The spellings are those of the names, one for one.
+pub spec fn are_spelled(words: Vocabulary, spellings: [u32], names: [Text]) -> Bool {
+  spellings.size == names.size and every at, name in names { words.spells(spellings[at], name) }
+}
+
 pub spec fn Vocabulary.meaning_of(self, name: Str) -> Ingredient? { look_up(@ingredients, name) }
 
 // A spelling stands for its name's ingredient, and only names with the same key share one.
