@@ -2,7 +2,7 @@
 // collection's order.
 
 import ./bounds { are_bounds, lies_in_a_range }
-import ./drafts { Draft, draft_size }
+import ./drafts { Draft, draft_size, have_outlines }
 
 // How many ingredients the recipe at a position has.
 pub spec fn size_at(all: [Draft], position: Int) -> Int {
@@ -26,6 +26,7 @@ pub spec fn comes_first(all: [Draft], a: Int, b: Int) -> Bool {
 // Returns each number's position in the collection.
 pub fn positions_by_size(all: [Draft], recipe_count: Size) -> List<u32> {
   require recipe_count <= 1 << 32
+  proved require have_outlines(all, recipe_count)
   claim result.size == recipe_count
   claim every number, position in result {
     position < recipe_count
@@ -77,6 +78,8 @@ pub fn positions_by_size(all: [Draft], recipe_count: Size) -> List<u32> {
 }
 
 inline fn size_of(all: [Draft], position: Size) -> Size {
+  proved require all.get(position / draft_size) is some(draft)
+    and position % draft_size < draft.outlines.size
   claim result == size_at(all, position)
 
   all[position / draft_size].outlines[position % draft_size].count
@@ -126,6 +129,7 @@ proof fn counts_add_up(all: [Draft], until: Int, size: Int) {
 
 // Returns the first number of each size of recipe, and then the count of recipes.
 fn starts_by_size(all: [Draft], recipe_count: Size) -> List<Size> {
+  proved require have_outlines(all, recipe_count)
   claim result.size > 0 and result[0] == 0 and result[result.size - 1] == recipe_count
   claim are_bounds(result, recipe_count)
   claim every position in 0..recipe_count { size_at(all, position) < result.size - 1 }

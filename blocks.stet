@@ -59,13 +59,15 @@ pub spec fn is_rising(numbers: [u32]) -> Bool {
 }
 
 pub inline fn BlockList.high_half(self, block: Size) -> u32 {
-  claim block < @lasts.size and result == @lasts[block] / segment_size * segment_size
+  require block < @lasts.size
+  claim result == @lasts[block] / segment_size * segment_size
 
   @lasts[block] & 0xffff_0000
 }
 
 pub inline fn BlockList.number_at(self, block: Size, lane: masks.Lane16) -> u32 {
-  claim block < @lasts.size and result == @number(block, lane)
+  require block < @lasts.size
+  claim result == @number(block, lane)
 
   @high_half(block) | u32(@blocks[block][lane])
 }

@@ -1,4 +1,11 @@
-// Terms for a list of starts, which cuts another list into ranges that lie end to end.
+// Helps with a list of starts, which cuts another list into ranges that lie end to end.
+
+// A total of things that are in memory, or are about to be. No machine has room for 2^56.
+pub inline fn in_memory(total: Int) -> Size {
+  claim result == total
+
+  Size.of(total) else panic("the collection fits in memory")
+}
 
 // The starts never fall, and none is past the total.
 pub spec fn are_bounds(starts: [Size], total: Int) -> Bool {

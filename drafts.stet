@@ -3,6 +3,7 @@
 part proofs/drafts
 
 import parallel
+import ./bounds { in_memory }
 import ./leftovers { Recipe }
 import ./names { Names }
 import ./rules { is_named, needs }
@@ -20,6 +21,10 @@ pub data Outline { start: Size, count: Size, title_size: Size }
 // Whether a draft has what one of its recipes needs.
 pub spec fn Draft.has(self, words: Vocabulary, at: Int, recipe: Recipe) -> Bool {
   0 <= at < @outlines.size and is_drafted(words, @spellings, @outlines[at], recipe)
+}
+
+pub spec fn Draft.can_list(self, at: Int) -> Bool {
+  @outlines.get(at) is some(outline) and outline.start + outline.count <= @spellings.size
 }
 
 pub spec fn Draft.listed(self, at: Int) -> [u32] {
@@ -41,18 +46,23 @@ spec fn is_drafted(words: Vocabulary, spellings: [u32], outline: Outline, recipe
     )
 }
 
+// The drafts have an outline for each of this many recipes.
+pub spec fn have_outlines(all: [Draft], recipe_count: Int) -> Bool {
+  all.size == recipe_count.ceil_div(draft_size) and every run, draft in all {
+    draft.outlines.size == min(draft_size, recipe_count - run * draft_size)
+  }
+}
+
 // There's a draft for each `draft_size` recipes.
 pub spec fn are_drafts(words: Vocabulary, all: [Draft], recipes: [Recipe]) -> Bool {
-  all.size == recipes.size.ceil_div(draft_size)
-    and (every run, draft in all {
-      draft.outlines.size == min(draft_size, recipes.size - run * draft_size)
-    })
-    and every position, recipe in recipes {
-      all[position / draft_size].has(words, position % draft_size, recipe)
-    }
+  have_outlines(all, recipes.size) and every position, recipe in recipes {
+    all[position / draft_size].has(words, position % draft_size, recipe)
+  }
 }
 
 pub inline fn Draft.spellings_of(self, recipe: Size) -> [u32] {
+  proved require @can_list(recipe)
+
   outline = @outlines[recipe]
   @spellings[outline.start..outline.start + outline.count]
 }
@@ -60,6 +70,8 @@ pub inline fn Draft.spellings_of(self, recipe: Size) -> [u32] {
 pub inline fn Draft.prefetch_outline(self, recipe: Size) { @outlines.prefetch(recipe) }
 
 pub inline fn Draft.prefetch_spellings(self, recipe: Size) {
+  require recipe < @outlines.size
+
   outline = @outlines[recipe]
   @spellings.prefetch(outline.start)
   @spellings.prefetch(outline.start + outline.count)
@@ -88,6 +100,7 @@ pub fn read_all(recipes: [Recipe]) -> (Vocabulary, List<Draft>) {
     invariant every later in run..readings.size { identical(readings[later], untranslated[later]) }
     invariant every done in 0..run {
       is_translated(words, readings[done].draft, run_of(recipes, done))
+        and readings[done].uses.size == words.ingredient_count()
     }
 
     reading.translate(words, run_of(recipes, run))
@@ -99,7 +112,10 @@ pub fn read_all(recipes: [Recipe]) -> (Vocabulary, List<Draft>) {
     invariant drafts.size == run
       and every done in 0..run { identical(drafts[done], translated[done].draft) }
 
-    for ingredient, use in reading.uses { counts[ingredient] += use.count }
+    for ingredient, use in reading.uses {
+      counts[ingredient] = in_memory(counts[ingredient] + use.count)
+    }
+
     drafts.push(take reading.draft)
   }
 
@@ -170,7 +186,7 @@ inline fn outline_all(recipes: [Recipe]) -> (List<Outline>, Size) {
       title_size: recipe.name.size,
     })
 
-    total += recipe.ingredients.size
+    total = in_memory(total + recipe.ingredients.size)
   }
 
   (outlines, total)
@@ -215,51 +231,45 @@ data Sense { spelling: Spelling, ingredient: Ingredient }
 
 // Changes to the vocabulary's spellings. It drops blanks, and any ingredient's second mention.
 fn Reading.translate(edit self, words: Vocabulary, _recipes: [Recipe]) {
-  spec is_ready =
-    is_read(old @draft, old @names, _recipes) and are_meanings(words, old @names, old @meanings)
-
-  claim if is_ready { is_translated(words, @draft, _recipes) }
+  proved require is_read(@draft, @names, _recipes) and are_meanings(words, @names, @meanings)
+  proved require _recipes.size <= draft_size
+  claim is_translated(words, @draft, _recipes) and @uses.size == words.ingredient_count()
 
   senses = @meanings.map(meaning => meaning.map(spelling => Sense {
     spelling,
     ingredient: words.ingredient(spelling),
   }))
 
-  prove if is_ready { are_senses(words, @names, senses) }
+  prove are_senses(words, @names, senses)
   spec before = @draft
   var uses = List.filled(words.ingredient_count(), Use { count: 0, last: 0 })
   for recipe, edit outline in @draft.outlines {
-    invariant every use in uses { use.last <= recipe }
+    invariant every use in uses { use.count <= use.last <= recipe }
     invariant @draft.spellings.size == before.spellings.size
     invariant every later in recipe..before.outlines.size {
       @draft.outlines[later] == before.outlines[later]
     }
 
-    invariant if is_ready {
-      every later in recipe..before.outlines.size {
-        are_numbers(
-          @names,
-          @draft.spellings,
-          before.outlines[later].start,
-          _recipes[later].ingredients,
-        )
-      }
+    invariant every later in recipe..before.outlines.size {
+      are_numbers(
+        @names,
+        @draft.spellings,
+        before.outlines[later].start,
+        _recipes[later].ingredients,
+      )
     }
 
-    invariant if is_ready {
-      every done in 0..recipe {
-        @draft.outlines[done].start == before.outlines[done].start
-          and @draft.outlines[done].count <= before.outlines[done].count
-          and is_drafted(words, @draft.spellings, @draft.outlines[done], _recipes[done])
-      }
+    invariant every done in 0..recipe {
+      @draft.outlines[done].start == before.outlines[done].start
+        and @draft.outlines[done].count <= before.outlines[done].count
+        and is_drafted(words, @draft.spellings, @draft.outlines[done], _recipes[done])
     }
 
     edit spellings = @draft.spellings[outline.start..outline.start + outline.count]
     spec numbers = spellings
+    prove every at, number in numbers { @names.has(number, _recipes[recipe].ingredients[at]) }
     outline.count = keep_first_mentions(senses, u32(recipe + 1), edit spellings, edit uses)
-    proof if is_ready {
-      first_mentions_are_needs(words, @names, senses, numbers, _recipes[recipe].ingredients)
-    }
+    proof first_mentions_are_needs(words, @names, senses, numbers, _recipes[recipe].ingredients)
   }
 
   @uses = uses
@@ -273,8 +283,13 @@ inline fn keep_first_mentions(
   edit numbers: [u32],
   edit uses: [Use],
 ) -> Size {
-  proved require every use in uses { use.last < recipe }
-  claim every use in uses { use.last <= recipe }
+  proved require every use in uses { use.count <= use.last < recipe }
+  proved require every number in numbers { number < senses.size }
+  proved require every each in senses {
+    if each is some(sense) { sense.ingredient < uses.size }
+  }
+
+  claim every use in uses { use.count <= use.last <= recipe }
   claim result <= numbers.size and result == first_mentions(senses, old numbers).size
   claim every at, sense in first_mentions(senses, old numbers) {
     numbers[at] == u32(sense.spelling)
@@ -288,7 +303,7 @@ inline fn keep_first_mentions(
     invariant every later in at..numbers.size { numbers[later] == (old numbers)[later] }
     invariant every done, sense in kept { numbers[done] == u32(sense.spelling) }
     invariant every ingredient, use in uses {
-      use.last <= recipe
+      use.count <= use.last <= recipe
         and (use.last == recipe) == any sense in kept { sense.ingredient == ingredient }
     }
 

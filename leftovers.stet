@@ -7,6 +7,8 @@
 
 pub module
 
+must only panic explicitly
+
 part proofs/leftovers
 
 import ./blocks { is_rising }
@@ -66,6 +68,7 @@ fn store(recipes: [Recipe]) -> (Vocabulary, Records) {
 }
 
 fn index_of(stored: Records, words: Vocabulary) -> Index {
+  require stored.count <= max_recipes
   claim are_lists_of(words, stored.entries, result.lists)
 
   Index.new(stored.count, words.ingredient_count(), (number, edit ingredients) => {
@@ -81,11 +84,15 @@ inline fn add_ingredients(
 ) {
   claim number < stored.count and out == old out + meanings(words, stored.entries[number].spellings)
 
+  if number >= stored.count { panic("the index only asks about recipes that are stored") }
+
   record = stored.get(number)
   for at in 0..record.count {
     invariant out == old out + meanings(words, record.entry.spellings[..at])
 
-    out.push(words.ingredient(record.spelling(at)))
+    spelling = record.spelling(at)
+    if u32(spelling) >= words.spelling_count() { panic("records are written with this vocabulary") }
+    out.push(words.ingredient(spelling))
   }
 }
 

@@ -4,7 +4,7 @@ part proofs/lists
 
 import parallel
 import ./blocks { Block, BlockList, block_size, segment_size }
-import ./bounds { are_bounds, lies_in_a_range }
+import ./bounds { are_bounds, in_memory, lies_in_a_range }
 import ./segments { Segment, has_answered, is_listed }
 import ./vocabulary { Ingredient }
 
@@ -37,7 +37,7 @@ pub spec fn Lists.has(self, ingredient: Int, recipe: Int) -> Bool {
 }
 
 // Where a block is, among the segments.
-data Source { segment: u32, block: u32 }
+data Source { segment: u16, block: Size }
 
 // `ingredients_of` is given an empty list, and adds a recipe's ingredients. One that it adds twice
 // counts once.
@@ -153,7 +153,7 @@ fn copy_chunk(parts: [Segment], sources: [Source], edit copies: [Block], edit la
 
     block = parts[source.segment].blocks[source.block]
     copies[at] = block
-    lasts[at] = source.segment * segment_size + u32(block[block_size - 1])
+    lasts[at] = u32(source.segment) * segment_size + u32(block[block_size - 1])
   }
 }
 
@@ -178,7 +178,7 @@ fn starts_by_owner(parts: [Segment], ingredient_count: Size) -> List<Size> {
         starts[at] == owned_in(parts[..number], at - 1) + owned_among(part.owners[..block], at - 1)
       }
 
-      starts[owner + 1] += 1
+      starts[owner + 1] = in_memory(starts[owner + 1] + 1)
     }
   }
 
@@ -187,7 +187,7 @@ fn starts_by_owner(parts: [Segment], ingredient_count: Size) -> List<Size> {
     invariant every i in 1..at { starts[i] == starts[i - 1] + owned_in(parts, i - 1) }
     invariant every i in at..starts.size { starts[i] == owned_in(parts, i - 1) }
 
-    starts[at] += starts[at - 1]
+    starts[at] = in_memory(starts[at] + starts[at - 1])
   }
 
   starts
@@ -225,7 +225,7 @@ fn sort_by_owner(parts: [Segment], ingredient_count: Size) -> (List<Size>, List<
       invariant is_sorted_until(parts, number, block, starts, next, sources)
 
       proof leaves_room(parts, number, block)
-      sources[next[owner]] = Source { segment: u32(number), block: u32(block) }
+      sources[next[owner]] = Source { segment: u16(number), block }
       next[owner] += 1
     }
   }

@@ -8,7 +8,7 @@ part proofs/marking
 
 import parallel
 import ./blocks { Block, BlockList, block_size, segment_size }
-import ./bounds { are_bounds }
+import ./bounds { are_bounds, in_memory }
 import ./counters { stride }
 import ./lists { Lists }
 import ./marks { Rows, is_among }
@@ -102,7 +102,8 @@ fn lay_out(lists: Lists, rows: [Rows]) -> List<Size> {
       starts[at + 1] == starts[at] + marks.rows_kept(rows[at]) * lists.block_count(u32(at))
     }
 
-    starts.push(starts[ingredient] + marks.rows_kept(own) * lists.block_count(u32(ingredient)))
+    own_size = marks.rows_kept(own) * lists.of(u32(ingredient)).lasts.size
+    starts.push(in_memory(starts[ingredient] + own_size))
   }
 
   starts
@@ -145,10 +146,17 @@ fn Word.mark_jobs(self, starts: [Size], first_lists: [Size], edit all: [u16]) {
     }
   }
 
-  bounds = first_lists.map(first => Int(starts[first]))
-  prove every job in 0..first_lists.size { bounds[job] == starts[first_lists[job]] }
-  parallel.parts(edit all, bounds, (job, edit part) => {
-    invariant every at in bounds[job]..all.size { all[at] == (old all)[at] }
+  var edges = List<Int>()
+  for job, first in first_lists {
+    invariant edges.size == job
+      and every done in 0..job { edges[done] == starts[first_lists[done]] }
+
+    edges.push(starts[first])
+  }
+
+  prove every job in 0..first_lists.size { edges[job] == starts[first_lists[job]] }
+  parallel.parts(edit all, edges, (job, edit part) => {
+    invariant every at in edges[job]..all.size { all[at] == (old all)[at] }
     invariant every ingredient in 0..first_lists[job] {
       every at in starts[ingredient]..starts[ingredient + 1] {
         @advances(ingredient, at - starts[ingredient], (old all)[at], all[at])
@@ -266,6 +274,8 @@ inline fn sign_list(list: BlockList, first: u32, bits: u32, edit segment: [u32])
   proved require list.is_well_formed()
     and first % segment_size == 0
     and segment.size <= segment_size
+  proved require segment.size == segment_size
+    or every last in list.lasts { last < first + segment.size }
   claim every at in 0..segment.size {
     segment[at] == if list.has(first + at) { (old segment)[at] | bits } else { (old segment)[at] }
   }
@@ -285,6 +295,7 @@ inline fn sign_list(list: BlockList, first: u32, bits: u32, edit segment: [u32])
 }
 
 inline fn sign_block(block: Block, bits: u32, edit segment: [u32]) {
+  proved require every low in block { low < segment.size }
   claim every at in 0..segment.size {
     spec is_in = any lane in 0..block_size { block[lane] == at }
     segment[at] == if is_in { (old segment)[at] | bits } else { (old segment)[at] }

@@ -8,6 +8,7 @@
 
 import masks
 import random
+import ./bounds { in_memory }
 import ./counters { Planes, Stride, bit_of, count_at, stride, value_in }
 
 pub const staple_count = 48
@@ -69,14 +70,15 @@ pub fn assign_rows(list_sizes: [Size]) -> List<Rows> {
   claim result.size == list_sizes.size and are_assigned(result)
 
   staples = min(staple_count, list_sizes.size)
-  band_share = list_sizes[staples..].sum() / band_count + 1
+  band_share = total_of(list_sizes[staples..]) / band_count + 1
 
   var assigned = List.filled_by(staples, staple => [u8(staple); rows_each])
   var rng = random.new(0), so_far = 0
   var order = [u8(0); band_size]
   for at in 0..band_size { order[at] = u8(at) }
   for done, size in list_sizes[staples..] {
-    invariant so_far >= 0 and every each in order { each < band_size }
+    invariant so_far == list_sizes[staples..][..done].sum()
+      and every each in order { each < band_size }
     invariant assigned.size == staples + done and are_assigned(assigned)
     invariant every rows in assigned {
       every at in 0..rows_each {
@@ -85,6 +87,7 @@ pub fn assign_rows(list_sizes: [Size]) -> List<Rows> {
     }
 
     band = so_far / band_share
+    prove 0 <= band < band_count
     rows = draw_rows(u8(staple_count + band * band_size), edit order, edit rng)
     prove rows_kept(rows) == staple_count + (band + 1) * band_size
     assigned.push(rows)
@@ -93,6 +96,14 @@ pub fn assign_rows(list_sizes: [Size]) -> List<Rows> {
   }
 
   assigned
+}
+
+fn total_of(sizes: [Size]) -> Size {
+  claim result == sizes.sum()
+
+  var total: Size = 0
+  for size in sizes { total = in_memory(total + size) }
+  total
 }
 
 // Returns different rows of the band that begins at `first`, by shuffling the front of `order`.
@@ -112,6 +123,8 @@ inline fn draw_rows(first: u8, edit order: [u8; band_size], edit rng: random.Rng
 
 // How many rows a list needs, to have those of every ingredient that's more common than its own.
 pub fn rows_kept(own: Rows) -> Size {
+  claim result <= 256 + band_size
+
   if own[0] < staple_count { return own[0] }
 
   staple_count + (own[0] - staple_count + 1).round_up(band_size)

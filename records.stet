@@ -8,7 +8,7 @@ part proofs/records
 
 import parallel
 import ./arranging { comes_first, size_at }
-import ./bounds { are_bounds }
+import ./bounds { are_bounds, in_memory }
 import ./drafts { Draft, are_drafts, draft_size }
 import ./leftovers { Recipe }
 import ./packing { Width, fits, holds, load, padding, store, width_for }
@@ -146,6 +146,8 @@ pub inline fn Records.get(self, number: Size) -> Record {
 
 // Starts fetching some records from memory, so that their waits overlap.
 pub fn Records.prefetch(self, numbers: [u32]) {
+  proved require every number in numbers { number < @count }
+
   for number in numbers { @starts.prefetch(number * @start_width) }
   for number in numbers {
     @bytes.prefetch(@start_of(number))
@@ -217,7 +219,8 @@ fn Source.lay_out(self, positions: [u32]) -> List<Size> {
     prove @all_drafts[position / draft_size].has(@words, position % draft_size, @recipes[position])
     prove outline.count == @entry_at(position).spellings.size
       and outline.title_size == @entry_at(position).title.size
-    starts.push(starts[number] + @layout.size_before_title(outline.count) + outline.title_size)
+    size = @layout.size_before_title(outline.count) + outline.title_size
+    starts.push(in_memory(starts[number] + size))
   }
 
   starts
@@ -248,6 +251,7 @@ fn Source.write_all(self, positions: [u32], starts: [Size], edit out: [u8]) {
 // Writes the records in `from..to`, which are all of `out`.
 fn Source.write_some(self, positions: [u32], starts: [Size], from: Size, to: Size, edit out: [u8]) {
   proved require @is_valid() and @are_starts(positions, starts) and from <= to <= positions.size
+  proved require out.size == starts[to] - starts[from]
   claim every number in from..to {
     lies_at(
       @layout,
@@ -291,6 +295,8 @@ fn Source.write_some(self, positions: [u32], starts: [Size], from: Size, to: Siz
 
 // Recipes of one size lie far apart, so each is fetched ahead, in two steps.
 inline fn Source.prefetch_after(self, positions: [u32], number: Size) {
+  proved require @is_valid() and every position in positions { position < @recipes.size }
+
   if positions.get(number + 16) is some(later) {
     @recipes.prefetch(later)
     @all_drafts[later / draft_size].prefetch_outline(later % draft_size)
@@ -312,6 +318,7 @@ inline fn write_record(
 ) {
   spec entry = Entry { position, spellings, title: title.bytes }
 
+  proved require size_of(layout, entry) <= out.size
   proved require fits(position, layout.position) and fits(spellings.size, layout.spelling)
   proved require every spelling in spellings { fits(spelling, layout.spelling) }
   claim lies_at(layout, out, 0, size_of(layout, entry), entry)
@@ -333,6 +340,7 @@ inline fn write_record(
 }
 
 inline fn write_spellings(spellings: [u32], width: Width, edit out: [u8]) {
+  proved require spellings.size * width <= out.size
   proved require every spelling in spellings { fits(spelling, width) }
   claim are_spellings(out, width, spellings)
 

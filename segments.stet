@@ -140,7 +140,7 @@ inline fn Filler.add(edit self, recipe: u16, ingredient: Ingredient) {
     }
   }
 
-  var at = @next[ingredient]
+  var at = @next.get(ingredient) else panic("every ingredient has been counted")
   if at > 0 and @blocks[(at - 1) / block_size][(at - 1) % block_size] == recipe { return }
 
   if at % block_size == 0 {

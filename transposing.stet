@@ -26,9 +26,16 @@ pub spec fn is_turned(list: BlockList, signatures: [u32], at: Int, word: u16) ->
     and is_row_of(list, signatures, at / list.lasts.size, at % list.lasts.size, word)
 }
 
+pub spec fn are_all_signed(list: BlockList, signatures: [u32]) -> Bool {
+  every block in 0..list.lasts.size {
+    every lane in 0..block_size { list.number(block, lane) < signatures.size }
+  }
+}
+
 // Writes a list's marks for the first `rows` bits of the signatures, one row after another.
 pub simd fn mark_list(list: BlockList, signatures: [u32], rows: Size, edit out: [u16]) {
   require rows <= rows_per_word, out.size == rows * list.lasts.size
+  proved require are_all_signed(list, signatures)
   claim every at in 0..out.size { is_turned(list, signatures, at, out[at]) }
 
   block_count = list.lasts.size
@@ -76,6 +83,7 @@ inline fn gather(
   edit square: Square,
 ) {
   require width <= stride, first + width <= list.lasts.size
+  proved require are_all_signed(list, signatures)
   claim every k in 0..width {
     every lane in 0..block_size {
       signatures.get(list.number(first + k, lane)) == square[lane][k]
@@ -90,6 +98,7 @@ inline fn gather(
     }
 
     spec before = square
+    prove list.number(first + k, 0) < signatures.size
     segment = signatures[list.high_half(first + k)..]
     for lane in 0..block_size {
       invariant every each in 0..block_size {
@@ -100,6 +109,7 @@ inline fn gather(
         signatures.get(list.number(first + k, done)) == square[done][k]
       }
 
+      prove list.number(first + k, lane) < signatures.size
       square[lane][k] = segment[list.blocks[first + k][lane]]
     }
   }

@@ -35,14 +35,14 @@ pub type Vocabulary {
 pub spec fn key_of(name: Str) -> [u8] {
   opaque
 
-  if known_key(name) is some(key) { key.bytes } else { [] }
+  if name.size <= Size.max_items() and known_key(name) is some(key) { key.bytes } else { [] }
 }
 
 // A name without its outer space.
 pub spec fn trimmed(name: Str) -> [u8] {
   opaque
 
-  if known_trim(name) is some(text) { text.bytes } else { [] }
+  if name.size <= Size.max_items() and known_trim(name) is some(text) { text.bytes } else { [] }
 }
 
 // Whether a spelling is the one for a name, exactly as it's written.
@@ -132,6 +132,7 @@ pub fn Vocabulary.number_by_count(edit self, counts: [Size]) {
 
 // Returns each count's place, from the highest count to the lowest.
 fn ranks_of(counts: [Size]) -> List<u32> {
+  require counts.size <= 1 << 32
   claim result.size == counts.size and are_shuffled(result)
 
   var order = List.filled_by(counts.size, at => u32(at))
@@ -202,6 +203,8 @@ pub inline fn Vocabulary.prefetch_meaning(self, spelling: Spelling) {
 }
 
 pub inline fn Vocabulary.prefetch_text(self, spelling: Spelling) {
+  require u32(spelling) < @spelling_count()
+
   @texts.bytes.prefetch(@text_starts[u32(spelling)])
 }
 

@@ -75,6 +75,7 @@ proof fn one_block_at_a_time(
 
 proof fn equals_plain_merge(common: [u32], a: [u32], b: BlockList) {
   require is_rising(a), b.is_well_formed(), is_intersection(common, a, b)
+  require a.size <= Size.max_items()
   claim if numbers_in(b) returns numbers and plain_merge(a, numbers) returns plain {
     common == plain
   }

@@ -8,7 +8,11 @@ fn known_key(name: Str) -> Text? { unicode.name_key(name) }
 fn known_trim(name: Str) -> Str? { unicode.trim(name) }
 
 spec fn look_up(ingredients: Map<Text, Ingredient>, name: Str) -> Ingredient? {
-  if known_key(name) is some(key) { ingredients.get(key) } else { none }
+  if name.size <= Size.max_items() and known_key(name) is some(key) {
+    ingredients.get(key)
+  } else {
+    none
+  }
 }
 
 spec fn are_meanings(
