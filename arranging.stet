@@ -1,7 +1,7 @@
 // Numbers the recipes, from the fewest ingredients to the most. Recipes of one size keep the
 // collection's order.
 
-import ./bounds { are_bounds, lies_in_a_range }
+import ./bounds { are_bounds, in_memory, lies_in_a_range }
 import ./drafts { Draft, draft_size, have_outlines }
 
 // How many ingredients the recipe at a position has.
@@ -147,7 +147,7 @@ fn starts_by_size(all: [Draft], recipe_count: Size) -> List<Size> {
 
     size = size_of(all, position)
     if size + 1 >= starts.size { starts.grow_to(size + 2, 0) }
-    starts[size + 1] += 1
+    starts[size + 1] = in_memory(starts[size + 1] + 1)
   }
 
   proof counts_add_up(all, recipe_count, starts.size - 1)

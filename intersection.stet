@@ -41,6 +41,7 @@ pub simd fn intersect(a: [u32], b: BlockList, edit common: List<u32>) {
     last = b.lasts[block]
     passed = count_up_to(group, last)
     proof one_block_at_a_time(a, b, at, block, group, passed, before, common)
+    if passed == 0 { never }  // This shows `stet add`, which reads no claims, that the loop ends.
     at += passed
   }
 

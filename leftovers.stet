@@ -7,6 +7,7 @@
 
 pub module
 
+// Every index, sum and range has to be proved safe, in all of the package.
 must only panic explicitly
 
 part proofs/leftovers

@@ -271,7 +271,7 @@ inline fn last_places(matches: [Match], limit: Size, least: u32) -> (u32, Int) {
     prove any each in matches { each.uses > uses }
     next = fewest_above(matches, uses)
     prove count_beating(matches, 0, next - 1) == count_beating(matches, 0, uses)
-    if next <= uses { never }
+    if next <= uses { never }  // This shows `stet add`, which reads no claims, that the loop ends.
     uses = next
     places = limit - count_above(matches, uses)
   }
