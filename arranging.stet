@@ -24,7 +24,7 @@ pub spec fn comes_first(all: [Draft], a: Int, b: Int) -> Bool {
 }
 
 // Returns each number's position in the collection.
-pub fn positions_by_size(all: [Draft], recipe_count: Size) -> List<u32> {
+internal fn positions_by_size(all: [Draft], recipe_count: Size) -> List<u32> {
   require recipe_count <= 1 << 32
   proved require have_outlines(all, recipe_count)
   claim result.size == recipe_count

@@ -109,7 +109,7 @@ pub spec fn BlockList.next_from(self, place: Int) -> Int {
 pub inline fn BlockList.lane_count(self) -> Size { @lasts.size * block_size }
 
 // Returns the number at a place, and moves on to the next number's. Reading starts from 0.
-pub inline fn BlockList.read_next(self, edit place: Size) -> u32 {
+internal inline fn BlockList.read_next(self, edit place: Size) -> u32 {
   require place < @lane_count()
   proved require @is_well_formed()
   claim place > old place

@@ -62,7 +62,7 @@ pub fn Judge.new(room: Size) -> Judge {
 
 // Sets `found` to the marked recipes that clear the bar, with their uses up to this turn's
 // leftover.
-pub inline fn Judge.weigh(edit self, index: Index, turn: Turn, marked: [Marked], bar: Bar) {
+internal inline fn Judge.weigh(edit self, index: Index, turn: Turn, marked: [Marked], bar: Bar) {
   proved require turn.is_valid(index) and are_blocks_of(index.lists.of(turn.own), marked)
   claim never panics
   claim terminates

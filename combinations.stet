@@ -20,7 +20,7 @@ pub const max_leftovers = marks.max_sifted + 1
 
 // The staples go first, since they raise the bar with no intersections. The rarest of them can
 // raise it the most, and then the longest lists often needn't be searched at all.
-pub fn offer_all(index: Index, leftovers: [Ingredient], edit best: Shortlist) {
+internal fn offer_all(index: Index, leftovers: [Ingredient], edit best: Shortlist) {
   proved require can_search(index, leftovers, best)
   claim never panics
   claim terminates

@@ -60,7 +60,7 @@ pub spec fn are_drafts(words: Vocabulary, all: [Draft], recipes: [Recipe]) -> Bo
   }
 }
 
-pub inline fn Draft.spellings_of(self, recipe: Size) -> [u32] {
+internal inline fn Draft.spellings_of(self, recipe: Size) -> [u32] {
   proved require @can_list(recipe)
 
   outline = @outlines[recipe]

@@ -12,7 +12,7 @@ import ./blocks { BlockList, block_size, is_rising }
 const group_size = 8
 
 // Sets `common` to the numbers that are in both lists, in rising order.
-pub simd fn intersect(a: [u32], b: BlockList, edit common: List<u32>) {
+internal simd fn intersect(a: [u32], b: BlockList, edit common: List<u32>) {
   proved require is_rising(a) and b.is_well_formed()
   claim never panics
   claim terminates

@@ -177,7 +177,7 @@ pub spec fn is_sifted(
 // Adds to `found` the blocks in `from..to` that have a lane that passes. It takes those lanes off
 // `room`, stops once there's none left, and returns the first block that it hasn't dealt with. It
 // may read a stride past the end of a row.
-pub simd fn sift(
+internal simd fn sift(
   marks: [u16],
   row_starts: [RowStarts],
   from: Size,
@@ -306,7 +306,7 @@ inline fn marked_lanes(marks: [u16], starts: RowStarts, first: Size) -> Stride {
 }
 
 // Returns a mask with a bit for each of the ingredients for which a lane is marked.
-pub inline fn marked_for(
+internal inline fn marked_for(
   marks: [u16],
   row_starts: [RowStarts],
   block: Size,

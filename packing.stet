@@ -40,7 +40,7 @@ pub inline fn load(bytes: [u8], at: Size, width: Width) -> u64 {
 }
 
 // Writes a number. It may write zeros after it, where the next thing will go.
-pub inline fn store(edit out: [u8], at: Size, width: Width, number: u64) {
+internal inline fn store(edit out: [u8], at: Size, width: Width, number: u64) {
   require at + width <= out.size
   proved require fits(number, width)
   claim holds(out, at, width, number) and out[..at] == (old out)[..at]

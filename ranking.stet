@@ -15,7 +15,7 @@ const fewest_tallied = 24
 
 // Returns the best `limit` of the recipes that use any of the leftovers, which are in rising order.
 // Those that use more come first, and then those with lower numbers.
-pub fn best_matches(index: Index, leftovers: [Ingredient], limit: Size) -> List<Match> {
+internal fn best_matches(index: Index, leftovers: [Ingredient], limit: Size) -> List<Match> {
   proved require are_leftovers(index.lists, leftovers)
   claim never panics
   claim terminates

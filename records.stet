@@ -77,7 +77,7 @@ const records_per_job = 1 << 13
 // All that the records are written from.
 data Source { recipes: [Recipe], all_drafts: [Draft], words: read Vocabulary, layout: Layout }
 
-pub fn Records.new(recipes: [Recipe], all_drafts: [Draft], words: Vocabulary) -> Records {
+internal fn Records.new(recipes: [Recipe], all_drafts: [Draft], words: Vocabulary) -> Records {
   require recipes.size <= 1 << 32
   proved require are_drafts(words, all_drafts, recipes)
   claim are_entries(words, result.entries, recipes)
@@ -145,7 +145,7 @@ pub inline fn Records.get(self, number: Size) -> Record {
 }
 
 // Starts fetching some records from memory, so that their waits overlap.
-pub fn Records.prefetch(self, numbers: [u32]) {
+internal fn Records.prefetch(self, numbers: [u32]) {
   proved require every number in numbers { number < @count }
 
   for number in numbers { @starts.prefetch(number * @start_width) }

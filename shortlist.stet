@@ -95,7 +95,7 @@ pub fn Shortlist.is_full(self) -> Bool { @matches.size == @limit }
 
 // Adds matches that are in rising order of recipe, and then keeps the best. A recipe that's here
 // already keeps the higher of its two counts.
-pub fn Shortlist.offer(edit self, found: [Match]) {
+internal fn Shortlist.offer(edit self, found: [Match]) {
   proved require are_in_order(found) and every each in found { each.uses >= @fewest_uses - 1 }
   claim never panics
   claim terminates

@@ -48,7 +48,7 @@ pub spec fn is_written_from(
     and are_texts(words, written.missing, side_of(words, leftovers, entry.spellings, false))
 }
 
-pub fn describe(
+internal fn describe(
   recipes: [u32],
   leftovers: [Ingredient],
   records: Records,

@@ -6,7 +6,7 @@ import ./shortlist { Match, Shortlist, are_in_order, smallest_batch }
 import ./uses { are_leftovers, are_the_best, are_true, uses_of }
 import ./vocabulary { Ingredient }
 
-pub fn best_matches(lists: Lists, leftovers: [Ingredient], limit: Size) -> List<Match> {
+internal fn best_matches(lists: Lists, leftovers: [Ingredient], limit: Size) -> List<Match> {
   require limit > 0
   proved require are_leftovers(lists, leftovers)
   claim never panics

@@ -33,7 +33,7 @@ pub spec fn are_all_signed(list: BlockList, signatures: [u32]) -> Bool {
 }
 
 // Writes a list's marks for the first `rows` bits of the signatures, one row after another.
-pub simd fn mark_list(list: BlockList, signatures: [u32], rows: Size, edit out: [u16]) {
+internal simd fn mark_list(list: BlockList, signatures: [u32], rows: Size, edit out: [u16]) {
   require rows <= rows_per_word, out.size == rows * list.lasts.size
   proved require are_all_signed(list, signatures)
   claim every at in 0..out.size { is_turned(list, signatures, at, out[at]) }

@@ -1,7 +1,7 @@
 #!/bin/sh
-# Adds the package to a new program, as README.md says, and proves that program. A user's `stet add`
-# and `stet prove` check the package's proofs again, and can refuse one that passes here. Run it
-# from the package's folder. It takes a few minutes.
+# Adds the package to a new program, as README.md says, and proves it there. That checks the
+# package's proofs again, and can refuse one that passes here. Run it from the package's folder. It
+# takes a few minutes.
 set -e
 package=$(pwd)
 program=$(mktemp -d)
@@ -17,5 +17,10 @@ stet add "$package" kitchen/leftovers > added.txt 2>&1 || { cat added.txt; exit 
 cat added.txt
 if grep -E 'error|unproved guard|may not terminate' added.txt; then exit 1; fi
 
-stet prove --thorough
+# A program has to prove each `proved require` of a `pub` function, and with it most of the package.
+# So those functions are `internal`, and this program should have nothing to prove.
+stet prove > proved.txt 2>&1 || { cat proved.txt; exit 1; }
+if grep '^Proved' proved.txt; then exit 1; fi
+
+stet prove deps
 stet run src/main.stet | diff expected.txt -
