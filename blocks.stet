@@ -119,6 +119,26 @@ internal inline fn BlockList.read_next(self, edit place: Size) -> u32 {
   (block, lane) = (place / block_size, place % block_size)
   number = @number_at(block, lane)
   place = if number == @lasts[block] { (block + 1) * block_size } else { place + 1 }
+  proof @skips_none(block, lane, place)
+  number
+}
+
+// The number after a lane's is in the next lane, or after a block's last, in the next block.
+pub proof fn BlockList.skips_none(self, block: Int, lane: Int, place: Int) {
+  require @is_well_formed(), 0 <= block < @lasts.size, 0 <= lane < block_size
+
+  spec number = @number(block, lane)
+
+  require place
+    == if number == @lasts[block] {
+      (block + 1) * block_size
+    } else {
+      block * block_size + lane + 1
+    }
+
+  claim number == @next_from(block * block_size + lane) < @next_from(place) and @has(number)
+  claim every skipped in number + 1..@next_from(place) { not @has(skipped) }
+
   prove if number < @lasts[block] {
     lane < block_size - 1 and @next_from(place) == @number(block, lane + 1)
   }
@@ -134,8 +154,6 @@ internal inline fn BlockList.read_next(self, edit place: Size) -> u32 {
   } by {
     prove @number(other, 0) <= @number(other, each) <= @lasts[other]
   }
-
-  number
 }
 
 // Reading from 0 skips nothing, and every number is at most some block's last.

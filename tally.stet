@@ -1,6 +1,6 @@
 // Ranks recipes by counting every recipe's uses, for searches with too many lists to intersect.
 
-import ./blocks { BlockList }
+import ./blocks { BlockList, block_size }
 import ./lists { Lists }
 import ./shortlist { Match, Shortlist, are_in_order, smallest_batch }
 import ./uses { are_leftovers, are_the_best, are_true, uses_of }
@@ -86,15 +86,26 @@ inline fn count_list(list: BlockList, edit counts: [u32]) {
   claim every recipe, count in counts { count == (old counts)[recipe] + Int(list.has(recipe)) }
 
   proof list.bounds_its_numbers()
-  var place: Size = 0
-  while place < list.lane_count() {
-    invariant every recipe, count in counts {
-      count == (old counts)[recipe] + Int(list.has(recipe) and recipe < list.next_from(place))
+  spec var place = 0
+  for block, last in list.lasts {
+    invariant place == block * block_size and is_counted_until(list, old counts, counts, place)
+
+    for lane in 0..block_size {
+      invariant lane < block_size and place == block * block_size + lane
+      invariant is_counted_until(list, old counts, counts, place)
+
+      number = list.number_at(block, lane)
+      spec place = if number == last { (block + 1) * block_size } else { place + 1 }
+      proof list.skips_none(block, lane, place)
+      counts[number] += 1
+      if number == last { break }
     }
+  }
+}
 
-    decreases list.lane_count() - place
-
-    counts[list.read_next(edit place)] += 1
+spec fn is_counted_until(list: BlockList, before: [u32], counts: [u32], place: Int) -> Bool {
+  counts.size == before.size and every recipe, count in counts {
+    count == before[recipe] + Int(list.has(recipe) and recipe < list.next_from(place))
   }
 }
 
