@@ -101,7 +101,9 @@ inline fn add_ingredients(
 pub fn Cookbook.has_ingredient(self, name: Str) -> Bool {
   claim never panics
   claim terminates
+  claim result or every recipe in @recipes { not is_named(needs(recipe.ingredients), name) }
 
+  proof knows_what_is_needed(self, name)
   @vocabulary.find(name) is not none
 }
 

@@ -1,4 +1,5 @@
 import random
+import unicode
 
 fn recipe(name: Str, ingredients: [Text]) -> Recipe { Recipe { name, ingredients } }
 
@@ -124,6 +125,21 @@ test "no recipe appears twice, and the leftovers' order doesn't matter" (seed: u
 
   rng.shuffle(edit leftovers)
   expect cookbook.suggest(leftovers, limit) == found
+}
+
+test "any text can be indexed, and just the names that a recipe lists are known" (
+  recipes: List<Recipe>,
+  others: List<Text>,
+) {
+  cookbook = Cookbook.new(recipes)
+  listed = recipes.flat_map(each => each.ingredients)
+  keys = Set.of(listed.map(name => unicode.name_key(name)))
+  for name in listed + others {
+    key = unicode.name_key(name)
+    is_used = not key.is_empty() and keys.has(key)
+    expect cookbook.has_ingredient(name) == is_used
+    expect cookbook.suggest([name], limit: 1).size == Int(is_used)
+  }
 }
 
 test "a leftover is used however rare it is" {

@@ -47,6 +47,22 @@ proof fn entry_is_known(book: Cookbook, number: Int) {
   }
 }
 
+proof fn knows_what_is_needed(book: Cookbook, name: Str) {
+  claim book.vocabulary.meaning_of(name) is not none
+    or every recipe in book.recipes { not is_named(needs(recipe.ingredients), name) }
+
+  if book.recipes.find_where(recipe => is_named(needs(recipe.ingredients), name))
+      is some(position) {
+    spec entries = book.records.entries
+    spec number = entries.find_where(entry => entry.position == position) else 0
+    prove entries[number].position == position
+    prove entries[number].is_for(book.vocabulary, book.recipes)
+    spec names = needs(book.recipes[position].ingredients)
+    spec at = names.find_where(each => vocabulary.key_of(each) == vocabulary.key_of(name)) else 0
+    book.vocabulary.knows(entries[number].spellings[at], names[at], name)
+  }
+}
+
 proof fn on_hand_is_named(
   words: Vocabulary,
   ingredients: [Ingredient],
