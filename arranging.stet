@@ -60,7 +60,6 @@ internal fn positions_by_size(all: [Draft], recipe_count: Size) -> List<u32> {
 
     size = size_of(all, position)
     proof counts_grow(all, position + 1, recipe_count, size)
-    prove next[size] < starts[size + 1]
     positions[next[size]] = u32(position)
     next[size] += 1
   }
@@ -114,19 +113,6 @@ proof fn counts_grow(all: [Draft], from: Int, to: Int, size: Int) {
   if from < to { counts_grow(all, from, to - 1, size) }
 }
 
-proof fn counts_add_up(all: [Draft], until: Int, size: Int) {
-  require until >= 0
-  decreases until
-  claim count_smaller(all, until, size + 1)
-    == count_smaller(all, until, size) + count_of_size(all, until, size)
-  claim count_smaller(all, until, 0) == 0
-  claim if every at in 0..until { size_at(all, at) < size } {
-    count_smaller(all, until, size) == until
-  }
-
-  if until > 0 { counts_add_up(all, until - 1, size) }
-}
-
 // Returns the first number of each size of recipe, and then the count of recipes.
 fn starts_by_size(all: [Draft], recipe_count: Size) -> List<Size> {
   proved require have_outlines(all, recipe_count)
@@ -139,7 +125,6 @@ fn starts_by_size(all: [Draft], recipe_count: Size) -> List<Size> {
 
   var starts: List<Size> = [0]
   for position in 0..recipe_count {
-    invariant starts.size > 0 and starts[0] == 0
     invariant every done in 0..position { size_at(all, done) < starts.size - 1 }
     invariant every size: Size {
       (starts.get(size + 1) else 0) == count_of_size(all, position, size)
@@ -150,7 +135,6 @@ fn starts_by_size(all: [Draft], recipe_count: Size) -> List<Size> {
     starts[size + 1] = in_memory(starts[size + 1] + 1)
   }
 
-  proof counts_add_up(all, recipe_count, starts.size - 1)
   for at in 1..starts.size {
     invariant starts[0] == 0 and starts[at - 1] == count_smaller(all, recipe_count, at - 1)
     invariant are_bounds(starts[..at], starts[at - 1])
@@ -158,11 +142,6 @@ fn starts_by_size(all: [Draft], recipe_count: Size) -> List<Size> {
       starts[size + 1] == starts[size] + count_of_size(all, recipe_count, size)
     }
 
-    invariant every size in at - 1..starts.size - 1 {
-      starts[size + 1] == count_of_size(all, recipe_count, size)
-    }
-
-    proof counts_add_up(all, recipe_count, at - 1)
     starts[at] += starts[at - 1]
   }
 

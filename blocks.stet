@@ -119,7 +119,6 @@ internal inline fn BlockList.read_next(self, edit place: Size) -> u32 {
   (block, lane) = (place / block_size, place % block_size)
   number = @number_at(block, lane)
   place = if number == @lasts[block] { (block + 1) * block_size } else { place + 1 }
-  proof @skips_none(block, lane, place)
   number
 }
 
@@ -138,39 +137,6 @@ pub proof fn BlockList.skips_none(self, block: Int, lane: Int, place: Int) {
 
   claim number == @next_from(block * block_size + lane) < @next_from(place) and @has(number)
   claim every skipped in number + 1..@next_from(place) { not @has(skipped) }
-
-  prove if number < @lasts[block] {
-    lane < block_size - 1 and @next_from(place) == @number(block, lane + 1)
-  }
-
-  prove if number == @lasts[block] and block + 1 < @lasts.size {
-    @next_from(place) == @number(block + 1, 0)
-  }
-
-  prove every other in 0..@lasts.size {
-    every each in 0..block_size {
-      @number(other, each) <= number or @number(other, each) >= @next_from(place)
-    }
-  } by {
-    prove @number(other, 0) <= @number(other, each) <= @lasts[other]
-  }
-}
-
-// Reading from 0 skips nothing, and every number is at most some block's last.
-pub proof fn BlockList.bounds_its_numbers(self) {
-  require @is_well_formed()
-  claim every number in 0..@next_from(0) { not @has(number) }
-  claim every number: Int {
-    if @has(number) {
-      number >= 0 and any last in @lasts { number <= last }
-    }
-  }
-
-  prove every block in 0..@lasts.size {
-    every lane in 0..block_size {
-      @number(0, 0) <= @number(block, 0) <= @number(block, lane) <= @lasts[block]
-    }
-  }
 }
 
 // Returns the first block from `from` on that ends at `number` or later, or else the block count.

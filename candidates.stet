@@ -81,15 +81,8 @@ internal inline fn Judge.weigh(edit self, index: Index, turn: Turn, marked: [Mar
   }
 
   gather(index, turn, marked, bar, edit @candidates)
-  spec gathered = @candidates
   confirm(index.lists, turn.earlier, bar, edit @candidates, edit @asked, edit @common)
   keep_those_that_clear(@candidates, bar, edit @found)
-  prove every at, each in gathered {
-    (any kept in @found { kept.recipe == each.recipe })
-      or falls_short(index.lists, turn.earlier, bar, each.recipe)
-  } by {
-    prove @candidates[at].recipe == each.recipe
-  }
 }
 
 pub spec fn falls_short(lists: Lists, earlier: [Ingredient], bar: Bar, recipe: Int) -> Bool {
@@ -111,11 +104,6 @@ inline fn gather(index: Index, turn: Turn, marked: [Marked], bar: Bar, edit out:
   out.clear()
   list = index.lists.of(turn.own)
   for at, each in marked {
-    invariant are_gathered(index, turn, bar, out)
-    invariant every candidate in out {
-      at > 0 and candidate.recipe <= list.lasts[marked[at - 1].block]
-    }
-
     invariant every recipe in 0..1 << 32 {
       if is_chosen(list, marked[..at], recipe) {
         is_weighed(index.lists, turn.earlier, bar, out, recipe)
@@ -149,7 +137,6 @@ inline fn gather(index: Index, turn: Turn, marked: [Marked], bar: Bar, edit out:
       lane = list.take_lane(each.block, edit lanes)
       candidate = Candidate.at(index, turn, list, each.block, lane, bar)
       if candidate.most_uses >= bar.uses_needed(candidate.recipe) { out.push(candidate) }
-      prove is_weighed(index.lists, turn.earlier, bar, out, list.number(each.block, lane))
     }
   }
 }
@@ -232,17 +219,7 @@ fn confirm(
       }
     }
 
-    prove every at in 0..all.size { all[at].is_counted(lists, earlier, bar, bit) } by {
-      one_mark_is_settled(lists, earlier, bar, bit, before[at], all[at])
-    }
-
     spec open = bit
-  }
-
-  prove every each in all {
-    false_marks(lists, earlier, each.recipe, each.maybe_uses, open) == 0
-  } by {
-    staples_are_exact(lists, earlier, each.recipe, each.maybe_uses, open)
   }
 }
 
@@ -260,21 +237,11 @@ inline fn ask(bit: Size, bar: Bar, edit all: [Candidate], edit asked: [u32]) -> 
   }
 
   var count: Size = 0
-  for done, edit candidate in all {
-    invariant count <= done and are_asked(asked[..count], (old all)[..done], bit, bar)
-    invariant every at, each in old all {
-      all[at].recipe == each.recipe
-        and all[at].maybe_uses == each.maybe_uses
-        and all[at].most_uses == each.most_uses - Int(at < done and each.is_asked(bit, bar))
-    }
-
+  for edit candidate in all {
     is_asked = u32((candidate.maybe_uses >> bit) & 1)
       & u32(candidate.most_uses >= bar.uses_needed(candidate.recipe))
-    prove is_asked == Int((old all)[done].is_asked(bit, bar))
-    spec before = asked[..count]
     asked[count] = candidate.recipe
     count += is_asked
-    prove asked[..count] == if is_asked == 1 { before + [candidate.recipe] } else { before }
     candidate.most_uses -= is_asked
   }
 
@@ -309,9 +276,7 @@ inline fn credit(confirmed: [u32], edit all: [Candidate]) {
         and all[at].most_uses == each.most_uses + Int(confirmed[..done].has(each.recipe))
     }
 
-    prove any each in old all { each.recipe == recipe }
     spec target = (old all).find_where(each => each.recipe == recipe) else 0
-    prove next <= target < all.size and all[target].recipe == recipe
     while all[next].recipe != recipe {
       invariant next <= target
       decreases target - next
@@ -319,8 +284,6 @@ inline fn credit(confirmed: [u32], edit all: [Candidate]) {
       next += 1
     }
 
-    prove not confirmed[..done].has(recipe)
-      and confirmed[..done + 1] == confirmed[..done] + [recipe]
     all[next].most_uses += 1
   }
 }
@@ -330,9 +293,7 @@ inline fn keep_those_that_clear(all: [Candidate], bar: Bar, edit found: List<Mat
   claim are_in_order(found) and are_kept(found, all, bar)
 
   found.clear()
-  for at, each in all {
-    invariant are_in_order(found) and are_kept(found, all[..at], bar)
-
+  for each in all {
     if each.most_uses >= bar.uses_needed(each.recipe) {
       found.push(Match { recipe: each.recipe, uses: each.most_uses })
     }

@@ -32,9 +32,6 @@ internal fn offer_all(index: Index, leftovers: [Ingredient], edit best: Shortlis
   var search = Search.new(index, leftovers, max(best.limit, smallest_batch))
   staples = max(1, leftovers.count(leftover => leftover < staple_count))
   for at in reverse 1..staples {
-    invariant search.is_valid(index, leftovers)
-      and can_search(index, leftovers, best)
-      and best.limit == old best.limit
     invariant every done in at..staples {
       has_seen(index.lists, leftovers, search.batch, best, done)
     }
@@ -47,7 +44,6 @@ internal fn offer_all(index: Index, leftovers: [Ingredient], edit best: Shortlis
     invariant search.is_valid(index, leftovers)
       and can_search(index, leftovers, best)
       and best.limit == old best.limit
-    invariant every done in 1..at { has_seen(index.lists, leftovers, search.batch, best, done) }
 
     search.sift(index, leftovers, at, edit best)
   }
@@ -109,8 +105,6 @@ fn Search.new(index: Index, leftovers: [Ingredient], batch_size: Size) -> Search
       row_starts.push(starts)
       marks.prefetch_fronts(index.marks, starts, list.lasts.size)
     }
-
-    prove pairs_among(at + 1) == pairs_among(at) + at
   }
 
   var search = Search {
@@ -144,7 +138,6 @@ inline fn turn_of(
     and result.own == leftovers[at]
     and result.earlier == leftovers[..at]
 
-  prove has_turn(_index, leftovers, row_starts, at)
   Turn {
     own: leftovers[at],
     earlier: leftovers[..at],
@@ -166,10 +159,6 @@ fn Search.sift(edit self, index: Index, leftovers: [Ingredient], at: Size, edit 
   list = index.lists.of(leftovers[at])
   var block: Size = 0
   loop {
-    invariant @is_valid(index, leftovers)
-      and can_search(index, leftovers, best)
-      and block <= list.lasts.size
-    invariant loses_none(index.lists, leftovers, old @batch, old best, @batch, best)
     invariant are_seen(index.lists, leftovers, @batch, best, at, 0, block)
     decreases list.lasts.size - block
 
@@ -188,7 +177,6 @@ fn Search.sift(edit self, index: Index, leftovers: [Ingredient], at: Size, edit 
       index, leftovers, turn, before, @batch, best, at, mesh, from, block,
     )
     proof adding_loses_none(index.lists, leftovers, before, @batch, best)
-    prove are_seen(index.lists, leftovers, @batch, best, at, 0, block)
     if @room <= 0 { @settle(index, leftovers, edit best) }
   }
 }
@@ -207,11 +195,6 @@ inline fn mesh_for(list: BlockList, bar: Bar, most_marks: Size) -> (Mesh, Size) 
   }
 
   lenient_until = if bar.rises_at == 0 { 0 } else { list.seek(0, bar.rises_at) + 1 }
-  prove every block in lenient_until..list.lasts.size {
-    every lane in 0..block_size { list.number(block, lane) >= bar.rises_at }
-  } by {
-    prove list.number(block, 0) <= list.number(block, lane)
-  }
 
   end = if bar.uses <= most_marks { list.lasts.size } else { min(list.lasts.size, lenient_until) }
   (Mesh { needed: bar.uses, lenient_until }, end)
@@ -248,21 +231,12 @@ inline fn Batch.add(
     result,
   )
 
-  prove every other in 0..turn.earlier.size {
-    index.are_rows_for(turn.own, turn.earlier[other], turn.row_starts[other])
-  }
-
   start = @marked.size
   next = marks.sift(index.marks, turn.row_starts, from, to, mesh, edit room, edit @marked)
   list = index.lists.of(turn.own)
   for each in @marked[start..] {
     list.blocks.prefetch(each.block)
     list.lasts.prefetch(each.block)
-  }
-
-  prove every share in @shares { share.is_valid(index.lists, _leftovers, @marked) } by {
-    prove share.is_valid(index.lists, _leftovers, old @marked)
-    prove @marked[share.start..share.end] == (old @marked)[share.start..share.end]
   }
 
   if @marked.size > start {
@@ -294,7 +268,6 @@ fn Search.settle(edit self, index: Index, leftovers: [Ingredient], edit best: Sh
       }
     }
 
-    prove share.is_valid(index.lists, leftovers, @batch.marked)
     turn = turn_of(index, leftovers, @row_starts, share.leftover)
     offer_share(
       index,
@@ -340,18 +313,14 @@ inline fn offer_share(
     if candidates.falls_short(index.lists, turn.earlier, best.bar, recipe) {
       is_done(index.lists, _leftovers, best, at, recipe)
     }
-  } by {
-    short_is_done(index.lists, _leftovers, best, at, recipe)
   }
 
   prove every each in judge.found {
     each.recipe < index.lists.recipe_count
       and each.uses <= uses_of(index.lists, _leftovers, each.recipe)
   } by {
-    index.lists.of(turn.own).bounds_its_numbers()
     prove uses_of(index.lists, _leftovers[..at + 1], each.recipe) == each.uses
   }
 
-  prove every each in judge.found { each.uses >= 2 }
   best.offer(judge.found)
 }

@@ -150,7 +150,5 @@ proof fn one_plane_changes(before: Counts, after: Counts, bit: Int, k: Int) {
   claim every lane in 0..16 {
     count_at(after, k, lane) + (if has_bit(before[bit][k], lane) { 1 << bit } else { 0 })
       == count_at(before, k, lane) + (if has_bit(after[bit][k], lane) { 1 << bit } else { 0 })
-  } by {
-    cases bit
   }
 }

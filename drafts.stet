@@ -87,7 +87,6 @@ pub fn read_all(recipes: [Recipe]) -> (Vocabulary, List<Draft>) {
     parallel.filled_by(recipes.size.ceil_div(draft_size), run => read_run(run_of(recipes, run)))
   var words = Vocabulary.new()
   for done, edit reading in readings {
-    invariant every run, each in readings { is_read(each.draft, each.names, run_of(recipes, run)) }
     invariant every run in 0..done {
       are_meanings(words, readings[run].names, readings[run].meanings)
     }
@@ -95,9 +94,7 @@ pub fn read_all(recipes: [Recipe]) -> (Vocabulary, List<Draft>) {
     reading.meanings = add_names(reading.names, edit words)
   }
 
-  spec untranslated = readings
   readings.parallel_each((run, edit reading) => {
-    invariant every later in run..readings.size { identical(readings[later], untranslated[later]) }
     invariant every done in 0..run {
       is_translated(words, readings[done].draft, run_of(recipes, done))
         and readings[done].uses.size == words.ingredient_count()
@@ -126,8 +123,6 @@ pub fn read_all(recipes: [Recipe]) -> (Vocabulary, List<Draft>) {
   } by {
     spec run = position / draft_size
     prove is_translated(before, drafts[run], run_of(recipes, run))
-    prove identical(run_of(recipes, run)[position % draft_size], recipe)
-    prove drafts[run].has(before, position % draft_size, recipe)
   }
 
   (words, drafts)
@@ -177,9 +172,7 @@ inline fn outline_all(recipes: [Recipe]) -> (List<Outline>, Size) {
 
   var outlines = List<Outline>(), total: Size = 0
   outlines.reserve_exact(recipes.size)
-  for at, recipe in recipes {
-    invariant are_outlines(outlines, recipes[..at], total)
-
+  for recipe in recipes {
     outlines.push(Outline {
       start: total,
       count: recipe.ingredients.size,
@@ -198,12 +191,7 @@ inline fn number_names(written: [Text], edit seen: Names, start: Size, edit numb
   claim seen.extends(old seen) and are_numbers(seen, numbers, start, written)
   claim every at in 0..start { numbers[at] == (old numbers)[at] }
 
-  for at, name in written {
-    invariant seen.extends(old seen) and are_numbers(seen, numbers, start, written[..at])
-    invariant every earlier in 0..start { numbers[earlier] == (old numbers)[earlier] }
-
-    numbers[start + at] = seen.add(name)
-  }
+  for at, name in written { numbers[start + at] = seen.add(name) }
 }
 
 inline fn prefetch_all(names: [Text]) {
@@ -218,7 +206,6 @@ fn add_names(seen: Names, edit words: Vocabulary) -> List<Spelling?> {
   meanings.reserve_exact(seen.count())
   for at in 0..seen.count() {
     invariant words.keeps_spellings(old words) and meanings.size == at
-    invariant every done, meaning in meanings { is_meaning(words, seen.name(done), meaning) }
 
     meanings.push(words.add(seen.name(at)))
   }
@@ -240,16 +227,9 @@ fn Reading.translate(edit self, words: Vocabulary, _recipes: [Recipe]) {
     ingredient: words.ingredient(spelling),
   }))
 
-  prove are_senses(words, @names, senses)
   spec before = @draft
   var uses = List.filled(words.ingredient_count(), Use { count: 0, last: 0 })
   for recipe, edit outline in @draft.outlines {
-    invariant every use in uses { use.count <= use.last <= recipe }
-    invariant @draft.spellings.size == before.spellings.size
-    invariant every later in recipe..before.outlines.size {
-      @draft.outlines[later] == before.outlines[later]
-    }
-
     invariant every later in recipe..before.outlines.size {
       are_numbers(
         @names,
@@ -267,7 +247,6 @@ fn Reading.translate(edit self, words: Vocabulary, _recipes: [Recipe]) {
 
     edit spellings = @draft.spellings[outline.start..outline.start + outline.count]
     spec numbers = spellings
-    prove every at, number in numbers { @names.has(number, _recipes[recipe].ingredients[at]) }
     outline.count = keep_first_mentions(senses, u32(recipe + 1), edit spellings, edit uses)
     proof first_mentions_are_needs(words, @names, senses, numbers, _recipes[recipe].ingredients)
   }
@@ -301,18 +280,15 @@ inline fn keep_first_mentions(
 
     invariant count <= at and count == kept.size
     invariant every later in at..numbers.size { numbers[later] == (old numbers)[later] }
-    invariant every done, sense in kept { numbers[done] == u32(sense.spelling) }
     invariant every ingredient, use in uses {
       use.count <= use.last <= recipe
         and (use.last == recipe) == any sense in kept { sense.ingredient == ingredient }
     }
 
-    prove (old numbers)[..at + 1][..at] == (old numbers)[..at]
     sense = senses[numbers[at]] else continue
     edit use = uses[sense.ingredient]
     if use.last == recipe { continue }
 
-    prove first_mentions(senses, (old numbers)[..at + 1]) == kept + [sense]
     use = Use { count: use.count + 1, last: recipe }
     numbers[count] = u32(sense.spelling)
     count += 1

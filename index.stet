@@ -82,14 +82,10 @@ pub inline fn Index.row_starts(self, list: Ingredient, more_common: Ingredient) 
   require more_common < list < @lists.ingredient_count
   claim @are_rows_for(list, more_common, result)
 
-  spec size = @lists.block_count(list)
   proof row_is_signed(self, list, more_common, 0)
   proof row_is_signed(self, list, more_common, 1)
   var starts: RowStarts = [@mark_starts[list]; marks.rows_each]
   for at, row in @rows[more_common] { starts[at] += row * @lists.block_count(list) }
-  prove every at in 0..marks.rows_each {
-    starts[at] == @mark_starts[list] + @rows[more_common][at] * size
-  }
 
   starts
 }
@@ -112,8 +108,6 @@ proof fn row_is_signed(index: Index, list: Ingredient, other: Ingredient, at: In
     }
   }
 
-  prove row < marks.rows_kept(index.rows[list])
-  prove (row + 1) * own.lasts.size <= marks.rows_kept(index.rows[list]) * own.lasts.size
   prove start + own.lasts.size <= index.mark_starts[list + 1]
   prove every block in 0..own.lasts.size {
     every lane in 0..block_size {
@@ -128,6 +122,5 @@ proof fn row_is_signed(index: Index, list: Ingredient, other: Ingredient, at: In
       row * own.lasts.size + block,
       index.marks[start + block],
     )
-    transposing.row_and_block(own.lasts.size, row, block)
   }
 }

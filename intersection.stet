@@ -22,7 +22,6 @@ internal simd fn intersect(a: [u32], b: BlockList, edit common: List<u32>) {
   common.clear()
   var at: Size = 0, block: Size = 0
   while at < a.size {
-    invariant block <= b.lasts.size
     invariant is_intersection(common, a[..min(at, a.size)], b)
     invariant at >= a.size or every earlier in 0..block { b.lasts[earlier] < a[at] }
     decreases a.size + group_size - at
@@ -86,6 +85,7 @@ inline fn push_lanes(list: BlockList, block: Size, lanes: u16, edit out: List<u3
   spec start = out.size
   var left = lanes
   while left != 0 {
+    // What's been added is the chosen lanes that aren't left.
     invariant (old out).is_prefix_of(out)
     invariant if list.is_well_formed() { are_lanes(out[start..], list, block, lanes, left) }
     decreases left
@@ -120,16 +120,6 @@ fn plain_merge(a: [u32], b: [u32]) -> List<u32> {
 
   var common = List<u32>(), i = 0, j = 0
   while i < a.size and j < b.size {
-    invariant 0 <= i <= a.size and 0 <= j <= b.size
-    invariant every number in common { a[..i].has(number) and b.has(number) }
-    invariant if are_rising {
-      is_rising(common)
-        and (every number in a[..i] {
-          if b.has(number) { common.has(number) }
-        })
-        and (i == a.size or every earlier in 0..j { b[earlier] < a[i] })
-    }
-
     if a[i] < b[j] {
       i += 1
     } else if a[i] > b[j] {
@@ -158,11 +148,7 @@ fn numbers_in(list: BlockList) -> List<u32> {
   for at, block in list.blocks {
     invariant reads_until(numbers, list, at, 0)
 
-    for lane, low in block {
-      invariant reads_until(numbers, list, at, lane)
-
-      numbers.push(list.lasts[at] / 65_536 * 65_536 + u32(low))
-    }
+    for low in block { numbers.push(list.lasts[at] / 65_536 * 65_536 + u32(low)) }
   }
 
   prove if list.is_well_formed() { numbers.sorted((x, y) => x < y) }

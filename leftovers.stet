@@ -143,9 +143,6 @@ pub fn Cookbook.suggest(self, leftovers: [Text], limit: Size = 10) -> List<Sugge
   prove are_meanings(@vocabulary, ingredients, leftovers)
   best = ranking.best_matches(@index, ingredients, limit)
   numbers = best.map(each => each.recipe)
-  prove every number in numbers { are_known(@vocabulary, @records.entries[number].spellings) } by {
-    entry_is_known(self, number)
-  }
 
   found = suggestions.describe(numbers, ingredients, @records, @vocabulary)
   proof keeps_the_rules(self, leftovers, ingredients, limit, best, found)

@@ -62,10 +62,6 @@ pub fn Lists.new(
     Segment.new(first, min(segment_size, recipe_count - first), ingredient_count, ingredients_of)
   })
 
-  prove every recipe in 0..recipe_count { has_answered(ingredients_of, recipe) } by {
-    prove parts[recipe / segment_size].is_well_formed()
-  }
-
   join(parts, recipe_count, ingredient_count)
 }
 
@@ -131,10 +127,6 @@ fn copy_blocks(parts: [Segment], sources: [Source]) -> (List<Block>, List<u32>) 
   var lasts = List.filled(sources.size, u32(0))
   chunk_size = 1 << 14
   parallel.each_index(sources.size.ceil_div(chunk_size), chunk => {
-    invariant every at in 0..min(chunk * chunk_size, sources.size) {
-      is_copy(parts, sources[at], copies[at], lasts[at])
-    }
-
     edit chunk_blocks = copies.chunk_up_to(chunk, chunk_size)
     edit chunk_lasts = lasts.chunk_up_to(chunk, chunk_size)
     copy_chunk(parts, sources.chunk_up_to(chunk, chunk_size), edit chunk_blocks, edit chunk_lasts)
@@ -149,8 +141,6 @@ fn copy_chunk(parts: [Segment], sources: [Source], edit copies: [Block], edit la
   claim every at, source in sources { is_copy(parts, source, copies[at], lasts[at]) }
 
   for at, source in sources {
-    invariant every done in 0..at { is_copy(parts, sources[done], copies[done], lasts[done]) }
-
     block = parts[source.segment].blocks[source.block]
     copies[at] = block
     lasts[at] = u32(source.segment) * segment_size + u32(block[block_size - 1])
@@ -169,11 +159,7 @@ fn starts_by_owner(parts: [Segment], ingredient_count: Size) -> List<Size> {
 
   var starts = List<Size>.filled(ingredient_count + 1, 0)
   for number, part in parts {
-    invariant starts[0] == 0
-    invariant every at in 1..starts.size { starts[at] == owned_in(parts[..number], at - 1) }
-
     for block, owner in part.owners {
-      invariant starts[0] == 0
       invariant every at in 1..starts.size {
         starts[at] == owned_in(parts[..number], at - 1) + owned_among(part.owners[..block], at - 1)
       }
@@ -185,7 +171,6 @@ fn starts_by_owner(parts: [Segment], ingredient_count: Size) -> List<Size> {
   for at in 1..starts.size {
     invariant starts[0] == 0 and are_bounds(starts[..at], starts[at - 1])
     invariant every i in 1..at { starts[i] == starts[i - 1] + owned_in(parts, i - 1) }
-    invariant every i in at..starts.size { starts[i] == owned_in(parts, i - 1) }
 
     starts[at] = in_memory(starts[at] + starts[at - 1])
   }
@@ -208,12 +193,6 @@ fn sort_by_owner(parts: [Segment], ingredient_count: Size) -> (List<Size>, List<
   var next = copy starts
   var sources = List.filled(starts[ingredient_count], Source { segment: 0, block: 0 })
   for number, part in parts {
-    invariant every owner in 0..ingredient_count {
-      next[owner] == starts[owner] + owned_in(parts[..number], owner)
-    }
-
-    invariant is_sorted_until(parts, number, 0, starts, next, sources)
-
     for block, owner in part.owners {
       invariant every each in 0..ingredient_count {
         next[each]

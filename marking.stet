@@ -75,10 +75,6 @@ pub fn mark_all(lists: Lists, rows: [Rows]) -> (List<Size>, List<u16>) {
     first_row += rows_per_word
   }
 
-  prove every ingredient in 0..rows.size {
-    starts[ingredient + 1] - starts[ingredient] <= first_row * lists.block_count(u32(ingredient))
-  }
-
   (starts, all)
 }
 
@@ -97,11 +93,6 @@ fn lay_out(lists: Lists, rows: [Rows]) -> List<Size> {
 
   var starts: List<Size> = [0]
   for ingredient, own in rows {
-    invariant starts.size == ingredient + 1 and are_bounds(starts, starts[ingredient])
-    invariant every at in 0..ingredient {
-      starts[at + 1] == starts[at] + marks.rows_kept(rows[at]) * lists.block_count(u32(at))
-    }
-
     own_size = marks.rows_kept(own) * lists.of(u32(ingredient)).lasts.size
     starts.push(in_memory(starts[ingredient] + own_size))
   }
@@ -179,11 +170,6 @@ fn Word.mark_lists(self, starts: [Size], from: Size, to: Size, edit part: [u16])
 
   for next in from..to {
     invariant every at in starts[next] - starts[from]..part.size { part[at] == (old part)[at] }
-    invariant every ingredient in from..next {
-      every at in starts[ingredient] - starts[from]..starts[ingredient + 1] - starts[from] {
-        @advances(ingredient, at + starts[from] - starts[ingredient], (old part)[at], part[at])
-      }
-    }
 
     @mark_one(u32(next), edit part[starts[next] - starts[from]..starts[next + 1] - starts[from]])
   }
@@ -196,19 +182,13 @@ inline fn Word.mark_one(self, ingredient: Ingredient, edit own: [u16]) {
   claim every at in 0..own.size { @advances(ingredient, at, (old own)[at], own[at]) }
 
   row_count = min(rows_per_word, marks.rows_kept(@rows[ingredient]) - @first_row)
-  if row_count <= 0 {
-    prove own.size <= @first_row * @lists.block_count(ingredient)
-    return
-  }
+  if row_count <= 0 { return }
 
   list = @lists.of(ingredient)
   start = @first_row * list.lasts.size
   end = start + row_count * list.lasts.size
-  prove end == own.size or end == (@first_row + rows_per_word) * list.lasts.size
-  prove end <= own.size
   mark_list(list, @signatures, row_count, edit own[start..end])
   prove every at in start..end { is_mark(@lists, @rows, list, at, own[at]) } by {
-    prove is_turned(list, @signatures, at - start, own[start..end][at - start])
     turned_is_mark(self, list, at - start, own[at])
   }
 }
@@ -239,16 +219,9 @@ fn sign_segment(lists: Lists, rows: [Rows], first_row: Size, first: u32, edit se
       is_signature(lists, rows[..ingredient], first_row, first + at, segment[at])
     }
 
-    spec before = segment
     bits = bits_of(own, first_row)
     if bits != 0 {
       sign_list(lists.of(u32(ingredient)), first, bits, edit segment)
-    }
-
-    prove every at in 0..segment.size {
-      is_signature(lists, rows[..ingredient + 1], first_row, first + at, segment[at])
-    } by {
-      one_more_signs(lists, rows, ingredient, first_row, first + at, bits, before[at], segment[at])
     }
   }
 }
@@ -258,11 +231,7 @@ inline fn bits_of(own: Rows, first_row: Size) -> u32 {
   claim every bit in 0..rows_per_word { has_bit(result, bit) == is_among(own, first_row + bit) }
 
   var bits: u32 = 0
-  for at, row in own {
-    invariant every bit in 0..rows_per_word {
-      has_bit(bits, bit) == any done in 0..at { own[done] == first_row + bit }
-    }
-
+  for row in own {
     if 0 <= row - first_row < rows_per_word { bits |= u32(1) << (row - first_row) }
   }
 
@@ -301,12 +270,5 @@ inline fn sign_block(block: Block, bits: u32, edit segment: [u32]) {
     segment[at] == if is_in { (old segment)[at] | bits } else { (old segment)[at] }
   }
 
-  for lane, low in block {
-    invariant every at in 0..segment.size {
-      spec is_in = any done in 0..lane { block[done] == at }
-      segment[at] == if is_in { (old segment)[at] | bits } else { (old segment)[at] }
-    }
-
-    segment[low] |= bits
-  }
+  for low in block { segment[low] |= bits }
 }

@@ -87,12 +87,10 @@ pub fn assign_rows(list_sizes: [Size]) -> List<Rows> {
     }
 
     band = so_far / band_share
-    prove 0 <= band < band_count
     rows = draw_rows(u8(staple_count + band * band_size), edit order, edit rng)
     prove rows_kept(rows) == staple_count + (band + 1) * band_size
     assigned.push(rows)
     so_far += size
-    prove so_far / band_share >= band
   }
 
   assigned
@@ -197,9 +195,6 @@ internal simd fn sift(
   // Every count starts this far below overflowing, so those that overflow have enough.
   start = counters.planes_of(max_sifted + 1 - mesh.needed)
   for first in from..to by stride {
-    invariant room > 0 and (old found).is_prefix_of(found)
-    invariant is_sifted(found[old found.size..], marks, row_starts, mesh, from, min(first, to))
-
     lenient = u16((mesh.lenient_until - first).clamp(0, stride))
     passed = passing_lanes(marks, row_starts, first, start, lenient)
     prove every block in first..first + stride {
@@ -221,9 +216,7 @@ internal simd fn sift(
 
       k = masks.first_set_bit(blocks)
       prove every block in next..first + k { passed[block - first] == 0 }
-      spec before = found[old found.size..]
       found.push(Marked { block: first + k, lanes: passed[k] })
-      prove found[old found.size..] == before + [Marked { block: first + k, lanes: passed[k] }]
       spec next = first + k + 1
       prove is_sifted(found[old found.size..], marks, row_starts, mesh, from, next)
       room -= passed[k].count_ones()

@@ -24,7 +24,6 @@ pub fn width_for(largest: Size) -> Width {
 
   var width: Width = 1
   while width < 8 and largest >> (8 * width) != 0 { width += 1 }
-  prove fits(largest, width) by { cases width }
   width
 }
 
@@ -34,7 +33,6 @@ pub inline fn load(bytes: [u8], at: Size, width: Width) -> u64 {
     if holds(bytes, at, width, number) { result == number }
   }
 
-  proof loads_64(bytes, at)
   proof low_bytes(bytes[at..at + 8], width, bytes.load_le64(at))
   bytes.load_le64(at) & (u64.max_value() >> (64 - 8 * width))
 }
@@ -45,17 +43,10 @@ internal inline fn store(edit out: [u8], at: Size, width: Width, number: u64) {
   proved require fits(number, width)
   claim holds(out, at, width, number) and out[..at] == (old out)[..at]
 
-  prove number & (u64.max_value() >> (64 - 8 * width)) == number by { cases width }
   if at + 8 <= out.size {
     out.store_le64(at, number)
-    prove out.load_le64(at) == number
-    proof loads_64(out, at)
-    proof low_bytes(out[at..at + 8], width, number)
   } else {
     bytes = number.le_bytes()
-    prove bytes.load_le64(0) == number
-    proof loads_64(bytes, 0)
-    proof low_bytes(bytes, width, number)
     out[at..at + width].copy_from(bytes[..width])
   }
 }
@@ -65,8 +56,7 @@ proof fn low_bytes(bytes: [u8], width: Width, word: u64) {
   claim little_endian(bytes[..width]) == word & (u64.max_value() >> (64 - 8 * width))
 
   splits(bytes, width)
-  prove word & (u64.max_value() >> (64 - 8 * width)) == word % pow256(width) by { cases width }
-  prove little_endian(bytes[..width]) == word % pow256(width) by { cases width }
+  prove word & (u64.max_value() >> (64 - 8 * width)) == word % pow256(width)
 }
 
 proof fn splits(bytes: [u8], at: Int) {

@@ -31,7 +31,6 @@ internal fn best_matches(index: Index, leftovers: [Ingredient], limit: Size) -> 
 
   // If there's room, every recipe that uses two is in, and those that use one take what's left.
   if not best.is_full() { offer_singles(index.lists, leftovers, edit best) }
-  prove is_complete(index.lists, leftovers, 1, best)
   spec complete = best
   ranked = best.best_first()
   proof uses.sorting_gives_the_best(index.lists, leftovers, complete, ranked)
@@ -49,19 +48,12 @@ fn offer_singles(lists: Lists, leftovers: [Ingredient], edit best: Shortlist) {
     uses_of(lists, leftovers, recipe) == 0 or best.covers(recipe, 1)
   }
 
-  for at, leftover in leftovers {
-    invariant are_true(lists, leftovers, best.matches) and covers_as_much(best, old best)
-    invariant every recipe in 0..lists.recipe_count {
-      uses_of(lists, leftovers[..at], recipe) == 0 or best.covers(recipe, 1)
-    }
-
+  for leftover in leftovers {
     singles = first_singles(lists.of(leftover), best.limit)
-    proof lists.of(leftover).bounds_its_numbers()
     prove every each in singles {
       lists.has(leftover, each.recipe) and each.recipe < lists.recipe_count
     }
 
-    prove are_true(lists, leftovers, singles)
     best.offer(singles)
     prove every recipe in 0..lists.recipe_count {
       if lists.has(leftover, recipe) { best.covers(recipe, 1) }
@@ -79,10 +71,8 @@ fn first_singles(list: BlockList, limit: Size) -> List<Match> {
     }
   }
 
-  proof list.bounds_its_numbers()
   var singles = List<Match>(), place: Size = 0
   while place < list.lane_count() and singles.size < limit {
-    invariant are_in_order(singles)
     invariant every each in singles {
       each.uses == 1 and list.has(each.recipe) and each.recipe < list.next_from(place)
     }
@@ -94,10 +84,6 @@ fn first_singles(list: BlockList, limit: Size) -> List<Match> {
     }
 
     singles.push(Match { recipe: list.read_next(edit place), uses: 1 })
-  }
-
-  prove every recipe in list.next_from(place)..1 << 32 {
-    count_beating(singles, recipe, 1) == singles.size
   }
 
   singles

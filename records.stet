@@ -101,15 +101,6 @@ internal fn Records.new(recipes: [Recipe], all_drafts: [Draft], words: Vocabular
 
   prove every position in 0..recipes.size {
     any entry in entries { entry.position == position }
-  } by {
-    spec number = positions.find_where(each => each == position) else 0
-    prove entries[number].position == position
-  }
-
-  prove every number, entry in entries {
-    lies_at(layout, bytes, starts[number], starts[number + 1], entry)
-  } by {
-    prove lies_at(layout, bytes[..total], starts[number], starts[number + 1], entry)
   }
 
   start_width = width_for(total)
@@ -133,7 +124,6 @@ pub inline fn Records.get(self, number: Size) -> Record {
   (start, end) = (@start_of(number), @start_of(number + 1))
   proof reads_back(@layout, @bytes, start, end, entry)
   count = Int(load(@bytes, start + @layout.position, @layout.spelling))
-  prove count == entry.spellings.size
   Record {
     position: Int(load(@bytes, start, @layout.position)),
     count,
@@ -160,7 +150,6 @@ pub inline fn Record.spelling(self, at: Size) -> Spelling {
   claim never panics
   claim u32(result) == @entry.spellings[at]
 
-  prove holds(@spellings_on, at * @width, @width, @entry.spellings[at])
   Spelling(u32(load(@spellings_on, at * @width, @width)))
 }
 
@@ -189,13 +178,7 @@ fn pack(numbers: [Size], width: Width) -> List<u8> {
   claim are_packed(result, width, numbers)
 
   var bytes = List.filled(numbers.size * width + padding, u8(0))
-  for at, number in numbers {
-    invariant every done in 0..at {
-      done * width + width <= at * width and holds(bytes, done * width, width, numbers[done])
-    }
-
-    store(edit bytes, at * width, width, u64(number))
-  }
+  for at, number in numbers { store(edit bytes, at * width, width, u64(number)) }
 
   bytes
 }
@@ -216,9 +199,6 @@ fn Source.lay_out(self, positions: [u32]) -> List<Size> {
 
     outline = @all_drafts[position / draft_size].outlines[position % draft_size]
     proof entry_is_right(self, position)
-    prove @all_drafts[position / draft_size].has(@words, position % draft_size, @recipes[position])
-    prove outline.count == @entry_at(position).spellings.size
-      and outline.title_size == @entry_at(position).title.size
     size = @layout.size_before_title(outline.count) + outline.title_size
     starts.push(in_memory(starts[number] + size))
   }
@@ -263,25 +243,10 @@ fn Source.write_some(self, positions: [u32], starts: [Size], from: Size, to: Siz
   }
 
   for next in from..to {
-    invariant every number in from..next {
-      lies_at(
-        @layout,
-        out,
-        starts[number] - starts[from],
-        starts[number + 1] - starts[from],
-        @entry_at(positions[number]),
-      )
-    }
-
     @prefetch_after(positions, next)
     position = positions[next]
     proof entry_is_right(self, position)
     spellings = @all_drafts[position / draft_size].spellings_of(position % draft_size)
-    prove identical(@entry_at(position), Entry {
-      position,
-      spellings,
-      title: @recipes[position].name.bytes,
-    })
 
     write_record(
       @layout,
@@ -328,15 +293,8 @@ inline fn write_record(
   store(edit out, layout.position, width, u64(spellings.size))
   first = layout.size_before_title(0)
   write_spellings(spellings, width, edit out[first..])
-  spec before = out
   end = layout.size_before_title(spellings.size)
   out[end..end + title.size].copy_from(title)
-  prove every at, spelling in spellings {
-    holds(out[..end + title.size][first..], at * width, width, spelling)
-  } by {
-    prove holds(before[first..], at * width, width, spelling)
-    prove at * width + width <= spellings.size * width
-  }
 }
 
 inline fn write_spellings(spellings: [u32], width: Width, edit out: [u8]) {
@@ -344,11 +302,5 @@ inline fn write_spellings(spellings: [u32], width: Width, edit out: [u8]) {
   proved require every spelling in spellings { fits(spelling, width) }
   claim are_spellings(out, width, spellings)
 
-  for at, spelling in spellings {
-    invariant every done in 0..at {
-      done * width + width <= at * width and holds(out, done * width, width, spellings[done])
-    }
-
-    store(edit out, at * width, width, spelling)
-  }
+  for at, spelling in spellings { store(edit out, at * width, width, spelling) }
 }

@@ -78,8 +78,6 @@ pub inline fn Segment.new(
 
   var filler = Filler { next: List.filled(ingredient_count, 0) }, ingredients = List<Ingredient>()
   for recipe in 0..recipe_count {
-    invariant every done in first..first + recipe { has_answered(ingredients_of, done) }
-    invariant filler.is_in_order(recipe) and filler.next.size == ingredient_count
     invariant every ingredient in 0..ingredient_count {
       every other in 0..segment_size {
         filler.has(ingredient, other)
@@ -89,7 +87,6 @@ pub inline fn Segment.new(
 
     ingredients.clear()
     ingredients_of(first + recipe, edit ingredients)
-    prove listed(ingredients_of, first + recipe) == ingredients
     filler.add_all(u16(recipe), ingredients)
   }
 
@@ -113,18 +110,7 @@ inline fn Filler.add_all(edit self, recipe: u16, ingredients: [Ingredient]) {
     }
   }
 
-  for done, each in ingredients {
-    invariant @is_in_order(recipe) and @next.size == old @next.size
-    invariant every ingredient in 0..@next.size {
-      every other in 0..segment_size {
-        @has(ingredient, other)
-          == ((old self).has(ingredient, other)
-            or other == recipe and any at in 0..done { ingredients[at] == ingredient })
-      }
-    }
-
-    @add(recipe, each)
-  }
+  for each in ingredients { @add(recipe, each) }
 }
 
 // Adds a recipe to an ingredient's blocks, unless it's there already.
@@ -165,7 +151,6 @@ fn Filler.finish(take self) -> Segment {
 
   spec before = self
   for ingredient, at in @next {
-    invariant @blocks.size == before.blocks.size
     invariant every block in 0..@blocks.size {
       every lane in 0..block_size {
         @blocks[block][lane]

@@ -117,13 +117,7 @@ internal fn Shortlist.offer(edit self, found: [Match]) {
   @merged.truncate(merge(@matches, found, edit @merged))
   swap(edit @matches, edit @merged)
   spec all = @matches
-  prove is_merged(all, before, found)
-  prove count_beating(before, 0, @bar.uses - 1) == before.size
-  prove before.size <= count_beating(all, 0, @bar.uses - 1)
-  if @matches.size >= @limit {
-    prove before.size == @limit or count_beating(all, 0, @bar.uses - 1) == all.size
-    @bar = drop_the_worst(edit @matches, @limit, @bar.uses)
-  }
+  if @matches.size >= @limit { @bar = drop_the_worst(edit @matches, @limit, @bar.uses) }
 
   prove every recipe: Int {
     every uses: Int {
@@ -159,7 +153,6 @@ fn merge(a: [Match], b: [Match], edit out: [Match]) -> Size {
 
   var a_at: Size = 0, b_at: Size = 0, count: Size = 0
   while a_at < a.size and b_at < b.size {
-    invariant a_at <= a.size and b_at <= b.size and count <= a_at + b_at
     invariant is_merged(out[..count], a[..a_at], b[..b_at])
     invariant every each in out[..count] {
       (a_at == a.size or each.recipe < a[a_at].recipe)
@@ -168,12 +161,10 @@ fn merge(a: [Match], b: [Match], edit out: [Match]) -> Size {
 
     decreases a.size + b.size - a_at - b_at
 
-    spec before = out[..count]
     (x, y) = (a[a_at], b[b_at])
     (from_a, from_b) = (u32(x.recipe <= y.recipe), u32(y.recipe <= x.recipe))
     next = Match { recipe: min(x.recipe, y.recipe), uses: max(x.uses * from_a, y.uses * from_b) }
     out[count] = next
-    prove out[..count + 1] == before + [next]
     prove is_merged([next], a[a_at..a_at + from_a], b[b_at..b_at + from_b]) by {
       heads_merge(next, x, y, a[a_at..a_at + from_a], b[b_at..b_at + from_b])
     }
@@ -188,7 +179,6 @@ fn merge(a: [Match], b: [Match], edit out: [Match]) -> Size {
   rest = if a_at < a.size { a[a_at..] } else { b[b_at..] }
   out[count..count + rest.size].copy_from(rest)
   prove out[..count + rest.size] == before + rest
-  prove is_merged(rest, a[a_at..], b[b_at..])
   proof merges_join(out[..count + rest.size], a, b, count, a_at, b_at)
   count + rest.size
 }
@@ -219,7 +209,6 @@ fn drop_the_worst(edit matches: List<Match>, limit: Size, least: u32) -> Bar {
   for at in 0..matches.size {
     invariant matches.size == all.size and count <= at and 0 <= places <= spare
     invariant every i in at..all.size { matches[i] == all[i] }
-    invariant places <= count_with(all[at..], uses)
     invariant count + places == spare + count_beating(all[..at], 0, uses)
     invariant are_in_order(matches[..count])
     invariant every each in matches[..count] { all[..at].has(each) and each.beats(worst + 1, uses) }
@@ -238,17 +227,13 @@ fn drop_the_worst(edit matches: List<Match>, limit: Size, least: u32) -> Bar {
     invariant count_tied_before(all[..at], uses, worst) <= max(spare - places - 1, 0)
     invariant places == 0 or count_with(all[..at], uses) == spare - places
 
-    spec kept = matches[..count]
     each = matches[at]
-    prove all[..at + 1] == all[..at] + [each] and all[at..] == [each] + all[at + 1..]
     prove worst <= each.recipe and (places == spare or worst < each.recipe)
-    prove count_tied_before(all[..at], uses, each.recipe) <= count_with(all[..at], uses)
     takes_a_place = (each.uses == uses) & (places > 0)
     worst = max(worst, each.recipe * u32(takes_a_place))
     places -= Int(takes_a_place)
     matches[count] = each
     count += Int(takes_a_place | (each.uses > uses))
-    prove matches[..count] == if takes_a_place or each.uses > uses { kept + [each] } else { kept }
   }
 
   matches.truncate(count)
@@ -268,16 +253,12 @@ inline fn last_places(matches: [Match], limit: Size, least: u32) -> (u32, Int) {
     invariant places == limit - count_beating(matches, 0, uses)
     decreases u32.max_value() - uses
 
-    prove any each in matches { each.uses > uses }
     next = fewest_above(matches, uses)
-    prove count_beating(matches, 0, next - 1) == count_beating(matches, 0, uses)
     if next <= uses { never }  // This shows `stet add`, which reads no claims, that the loop ends.
     uses = next
     places = limit - count_above(matches, uses)
   }
 
-  prove count_beating(matches, 0, uses - 1)
-    == count_beating(matches, 0, uses) + count_with(matches, uses)
   (uses, places)
 }
 

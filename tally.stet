@@ -18,17 +18,14 @@ internal fn best_matches(lists: Lists, leftovers: [Ingredient], limit: Size) -> 
   // Recipes come in rising order, so none gets in by a tie.
   var best = Shortlist.new(limit, fewest_uses: 1), found = List<Match>(), at: Size = 0
   while first_above(counts, at, best.bar.uses) is some(recipe) {
-    invariant at <= counts.size and best.limit == limit and best.fewest_uses == 1
     invariant are_true(lists, leftovers, best.matches) and are_true(lists, leftovers, found)
     invariant are_in_order(found) and every each in found { each.recipe < at }
     invariant every each in best.matches { each.recipe < at }
     invariant every done in 0..at { is_counted(best, found, done, counts[done]) }
     decreases counts.size - at
 
-    proof skips_only_the_worse(best, counts, at, recipe)
     found.push(Match { recipe: u32(recipe), uses: counts[recipe] })
     at = recipe + 1
-    prove every done in 0..at { is_counted(best, found, done, counts[done]) }
     if found.size >= max(limit, smallest_batch) {
       best.offer(found)
       found.clear()
@@ -54,12 +51,6 @@ proof fn skips_only_the_worse(best: Shortlist, counts: [u32], from: Int, to: Int
   require every each in best.matches { each.recipe < from }
   require every recipe in from..to { counts[recipe] <= best.bar.uses }
   claim every recipe in from..to { counts[recipe] == 0 or best.covers(recipe, counts[recipe]) }
-
-  prove every recipe in from..to {
-    if counts[recipe] > 0 { best.covers(recipe, counts[recipe]) }
-  } by {
-    shortlist.covers_all_below_the_bar(best, recipe, counts[recipe])
-  }
 }
 
 fn count_uses(lists: Lists, leftovers: [Ingredient]) -> List<u32> {
@@ -85,7 +76,6 @@ inline fn count_list(list: BlockList, edit counts: [u32]) {
   claim never panics
   claim every recipe, count in counts { count == (old counts)[recipe] + Int(list.has(recipe)) }
 
-  proof list.bounds_its_numbers()
   spec var place = 0
   for block, last in list.lasts {
     invariant place == block * block_size and is_counted_until(list, old counts, counts, place)

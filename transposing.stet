@@ -70,8 +70,6 @@ internal simd fn mark_list(list: BlockList, signatures: [u32], rows: Size, edit 
 
     prove every at in 0..out.size { row_at(at, block_count) < rows }
   }
-
-  prove every at in 0..out.size { block_at(at, block_count) < block_count }
 }
 
 // Fetches the signatures of `width` blocks.
@@ -91,27 +89,8 @@ inline fn gather(
   }
 
   for k in 0..width {
-    invariant every done in 0..k {
-      every lane in 0..block_size {
-        signatures.get(list.number(first + done, lane)) == square[lane][done]
-      }
-    }
-
-    spec before = square
-    prove list.number(first + k, 0) < signatures.size
     segment = signatures[list.high_half(first + k)..]
-    for lane in 0..block_size {
-      invariant every each in 0..block_size {
-        every done in 0..k { square[each][done] == before[each][done] }
-      }
-
-      invariant every done in 0..lane {
-        signatures.get(list.number(first + k, done)) == square[done][k]
-      }
-
-      prove list.number(first + k, lane) < signatures.size
-      square[lane][k] = segment[list.blocks[first + k][lane]]
-    }
+    for lane in 0..block_size { square[lane][k] = segment[list.blocks[first + k][lane]] }
   }
 }
 

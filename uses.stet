@@ -76,11 +76,4 @@ pub proof fn sorting_gives_the_best(
   require are_true(lists, leftovers, best.matches), is_complete(lists, leftovers, 1, best)
   require is_permutation(sorted, best.matches), shortlist.are_ranked(sorted)
   claim are_the_best(lists, leftovers, best.limit, sorted)
-
-  prove every each in best.matches { each.uses == uses_of(lists, leftovers, each.recipe) } by {
-    prove best.covers(each.recipe, uses_of(lists, leftovers, each.recipe))
-  }
-
-  prove every each in sorted { best.matches.has(each) }
-  prove every each in best.matches { sorted.has(each) }
 }

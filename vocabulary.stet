@@ -91,7 +91,6 @@ pub fn Vocabulary.add(edit self, name: Str) -> Spelling? {
   meaning = number_for(edit @ingredients, key)
   @meanings.push(meaning)
   text = unicode.trim(name)
-  prove known_trim(name) == text
   @texts.add(text)
   @text_starts.push(@texts.size)
   spelling = @spellings.add(name)
@@ -99,8 +98,6 @@ pub fn Vocabulary.add(edit self, name: Str) -> Spelling? {
   prove is_text(@texts, before.texts.size, @texts.size, name)
   prove every at in 0..before.meanings.size {
     is_text(@texts, @text_starts[at], @text_starts[at + 1], before.spellings.name(at))
-  } by {
-    prove is_text(before.texts, @text_starts[at], @text_starts[at + 1], before.spellings.name(at))
   }
 
   Spelling(spelling)
@@ -123,10 +120,7 @@ pub fn Vocabulary.number_by_count(edit self, counts: [Size]) {
   claim @keeps_spellings(old self) and @spelling_count() == (old self).spelling_count()
 
   numbers = ranks_of(counts)
-  spec before = self
-  prove every meaning in @meanings { meaning < numbers.size }
   for edit meaning in @meanings { meaning = numbers[meaning] }
-  prove every at in 0..@meanings.size { @meanings[at] == numbers[before.meanings[at]] }
   renumber(edit @ingredients, numbers)
 }
 
@@ -136,22 +130,10 @@ fn ranks_of(counts: [Size]) -> List<u32> {
   claim result.size == counts.size and are_shuffled(result)
 
   var order = List.filled_by(counts.size, at => u32(at))
-  spec unsorted = order
   order.sort_by_int(ingredient => -counts[ingredient])
-  prove every at in 0..counts.size { order.has(unsorted[at]) }
 
   var ranks = List.filled(counts.size, u32(0))
-  for rank, ingredient in order {
-    invariant every done in 0..rank {
-      ranks[order[done]] < rank and order[ranks[order[done]]] == order[done]
-    }
-
-    ranks[ingredient] = u32(rank)
-  }
-
-  prove every at in 0..counts.size { ranks[at] < counts.size and order[ranks[at]] == at } by {
-    prove order.has(unsorted[at])
-  }
+  for rank, ingredient in order { ranks[ingredient] = u32(rank) }
 
   ranks
 }

@@ -114,7 +114,6 @@ proof fn marks_count_uses(
 
   if count > 0 {
     marks_count_uses(index, turn, block, lane, maybe_uses, count - 1)
-    prove index.are_rows_for(turn.own, turn.earlier[count - 1], turn.row_starts[count - 1])
   }
 }
 
@@ -126,39 +125,5 @@ pub proof fn marks_miss_no_use(index: Index, turn: Turn, block: Int, lane: Int, 
   claim marks.mark_count(index.marks, turn.row_starts[..count], block, lane)
     >= uses_of(index.lists, turn.earlier[..count], index.lists.of(turn.own).number(block, lane))
 
-  if count > 0 {
-    marks_miss_no_use(index, turn, block, lane, count - 1)
-    prove index.are_rows_for(turn.own, turn.earlier[count - 1], turn.row_starts[count - 1])
-  }
-}
-
-proof fn one_mark_is_settled(
-  lists: Lists,
-  earlier: [Ingredient],
-  bar: Bar,
-  bit: Int,
-  before: Candidate,
-  after: Candidate,
-) {
-  require 0 <= bit < earlier.size, before.is_counted(lists, earlier, bar, bit + 1)
-  require after.recipe == before.recipe, after.maybe_uses == before.maybe_uses
-  require after.most_uses
-    == before.most_uses
-      - Int(before.is_asked(bit, bar) and not lists.has(earlier[bit], before.recipe))
-  claim after.is_counted(lists, earlier, bar, bit)
-}
-
-proof fn staples_are_exact(
-  lists: Lists,
-  earlier: [Ingredient],
-  recipe: Int,
-  maybe_uses: u64,
-  count: Int,
-) {
-  require 0 <= count <= earlier.size
-  require every at in 0..count {
-    if has_bit(maybe_uses, at) { lists.has(earlier[at], recipe) }
-  }
-
-  claim false_marks(lists, earlier, recipe, maybe_uses, count) == 0
+  if count > 0 { marks_miss_no_use(index, turn, block, lane, count - 1) }
 }

@@ -187,14 +187,6 @@ proof fn the_rest_fall_short(
   require end >= 0, ends_fairly(list, best.bar, at, end)
 
   claim are_seen(lists, leftovers, batch, best, at, end, list.lasts.size)
-
-  prove every block in end..list.lasts.size {
-    every lane in 0..block_size {
-      is_seen(lists, leftovers, batch, best, at, list.number(block, lane))
-    }
-  } by {
-    short_is_done(lists, leftovers, best, at, list.number(block, lane))
-  }
 }
 
 proof fn sifted_blocks_are_seen(
@@ -228,6 +220,8 @@ proof fn sifted_blocks_are_seen(
     }
   } by {
     spec recipe = list.number(block, lane)
+
+    // A lane that passes waits in the batch. Any other has too few marks, and so too few uses.
     if marks.passes(index.marks, turn.row_starts, mesh, block, lane) {
       prove is_chosen(list, added, recipe)
       prove any share in after.shares {
@@ -249,16 +243,6 @@ proof fn adding_loses_none(
 ) {
   require before.marked.is_prefix_of(after.marked), before.shares.is_prefix_of(after.shares)
   claim loses_none(lists, leftovers, before, best, after, best)
-
-  prove every share in before.shares {
-    every recipe in 0..1 << 32 {
-      if share.holds(lists, leftovers, before.marked, recipe) {
-        share.holds(lists, leftovers, after.marked, recipe)
-      }
-    }
-  } by {
-    prove after.marked[share.start..share.end] == before.marked[share.start..share.end]
-  }
 }
 
 proof fn whole_list_is_seen(
@@ -289,9 +273,5 @@ proof fn found_in_its_rarest_list(
 
   if count > 1 {
     found_in_its_rarest_list(lists, leftovers, batch, best, recipe, count - 1)
-    prove has_seen(lists, leftovers, batch, best, count - 1)
-    prove uses_of(lists, leftovers[..count], recipe)
-      == uses_of(lists, leftovers[..count - 1], recipe)
-        + Int(lists.has(leftovers[count - 1], recipe))
   }
 }

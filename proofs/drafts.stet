@@ -94,17 +94,12 @@ proof fn first_mentions_are_needs(
     first_mentions_are_needs(words, seen, senses, numbers[..last], written[..last])
     spec before = first_mentions(senses, numbers[..last])
     spec needed = needs(written[..last])
-    prove seen.has(numbers[last], written[last])
     if senses[numbers[last]] is some(sense) {
-      words.knows(u32(sense.spelling), written[last], written[last])
       prove every at, each in before {
         (each.ingredient == sense.ingredient) == (key_of(needed[at]) == key_of(written[last]))
       } by {
         words.knows(u32(each.spelling), needed[at], written[last])
       }
-
-      prove (any each in before { each.ingredient == sense.ingredient })
-        == is_named(needed, written[last])
     }
   }
 }

@@ -61,8 +61,12 @@ proof fn one_block_at_a_time(
   claim is_intersection(after, a[..min(at + passed, a.size)], b)
 
   spec end = min(at + passed, a.size)
+
+  // What's added is in both lists.
   prove every number in added { number <= b.lasts[block] and b.has(number) }
   prove every number in added { a[at..end].has(number) }
+
+  // No match is passed over, since no other block could have it.
   prove every i in at..end {
     if b.has(a[i]) { added.has(a[i]) }
   } by {

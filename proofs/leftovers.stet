@@ -39,12 +39,6 @@ proof fn entry_is_known(book: Cookbook, number: Int) {
 
   spec entry = book.records.entries[number]
   claim are_known(book.vocabulary, entry.spellings)
-
-  prove entry.is_for(book.vocabulary, book.recipes)
-  spec names = needs(book.recipes[entry.position].ingredients)
-  prove every at, spelling in entry.spellings { spelling < book.vocabulary.spelling_count() } by {
-    book.vocabulary.knows(spelling, names[at], names[at])
-  }
 }
 
 proof fn knows_what_is_needed(book: Cookbook, name: Str) {
@@ -55,11 +49,7 @@ proof fn knows_what_is_needed(book: Cookbook, name: Str) {
       is some(position) {
     spec entries = book.records.entries
     spec number = entries.find_where(entry => entry.position == position) else 0
-    prove entries[number].position == position
     prove entries[number].is_for(book.vocabulary, book.recipes)
-    spec names = needs(book.recipes[position].ingredients)
-    spec at = names.find_where(each => vocabulary.key_of(each) == vocabulary.key_of(name)) else 0
-    book.vocabulary.knows(entries[number].spellings[at], names[at], name)
   }
 }
 
@@ -72,14 +62,6 @@ proof fn on_hand_is_named(
 ) {
   require are_meanings(words, ingredients, leftovers), words.spells(spelling, name)
   claim is_on_hand(words, ingredients, spelling) == is_named(leftovers, name)
-
-  words.knows(spelling, name, name)
-  prove every other in leftovers {
-    (words.meaning_of(name) == words.meaning_of(other))
-      == (vocabulary.key_of(name) == vocabulary.key_of(other))
-  } by {
-    words.knows(spelling, name, other)
-  }
 }
 
 // Sharing out a recipe's spellings shares out its names.
@@ -107,8 +89,6 @@ proof fn sides_agree(
     spec last = names.size - 1
     sides_agree(words, ingredients, leftovers, spellings[..last], names[..last])
     on_hand_is_named(words, ingredients, leftovers, spellings[last], names[last])
-    prove spellings == spellings[..last] + [spellings[last]]
-      and names == names[..last] + [names[last]]
   }
 }
 
@@ -120,14 +100,6 @@ spec fn has_no_repeats(numbers: [u32]) -> Bool {
 
 spec fn count_shared(these: [u32], those: [u32]) -> Int { these.count(each => those.has(each)) }
 
-proof fn counted_once(these: [u32], those: [u32], one: u32) {
-  require has_no_repeats(these), not those.has(one)
-  decreases these.size
-  claim count_shared(these, those + [one]) == count_shared(these, those) + Int(these.has(one))
-
-  if these.size > 0 { counted_once(these[..these.size - 1], those, one) }
-}
-
 // What two lists share can be counted from either side.
 proof fn shared_either_way(these: [u32], those: [u32]) {
   require has_no_repeats(these), has_no_repeats(those)
@@ -137,8 +109,6 @@ proof fn shared_either_way(these: [u32], those: [u32]) {
   if those.size > 0 {
     spec last = those.size - 1
     shared_either_way(these, those[..last])
-    counted_once(these, those[..last], those[last])
-    prove those == those[..last] + [those[last]]
   }
 }
 
@@ -191,6 +161,8 @@ proof fn beating_is_better(
 
   counts_agree(book, leftovers, ingredients, this.recipe)
   counts_agree(book, leftovers, ingredients, that)
+
+  // The search breaks a tie by number, and a lower number has fewer ingredients or came earlier.
   prove if this.recipe < that { entries[this.recipe].is_before(entries[that]) }
 }
 
@@ -213,7 +185,6 @@ proof fn written_is_true(
 
   spec words = book.vocabulary
   counts_agree(book, leftovers, ingredients, number)
-  prove entry.is_for(words, book.recipes)
   spec recipe = book.recipes[entry.position]
   sides_agree(words, ingredients, leftovers, entry.spellings, needs(recipe.ingredients))
   texts_are_trimmed(
@@ -222,6 +193,8 @@ proof fn written_is_true(
     side_of(words, ingredients, entry.spellings, true),
     used_by(recipe, leftovers),
   )
+
+  // What's missing goes the same way as what's used.
   texts_are_trimmed(
     words,
     written.missing,
@@ -289,6 +262,8 @@ proof fn keeps_the_rules(
     prove entries[number].position == position
     counts_agree(book, leftovers, ingredients, number)
     spec count = uses_of(book.index.lists, ingredients, number)
+
+    // The recipe's entry is among the best, or has no uses, or is beaten by all of the best.
     if best.find_where(each => each.recipe == number) is some(at) {
       prove found[at].position == position
     } else if count > 0 {

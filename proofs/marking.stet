@@ -42,10 +42,6 @@ proof fn turned_is_mark(word: Word, list: BlockList, at: Int, value: u16) {
     is_turned(list, word.signatures, at, value)
 
   claim is_mark(word.lists, word.rows, list, word.first_row * size + at, value)
-
-  prove 0 <= at / size < rows_per_word
-  transposing.row_and_block(size, word.first_row + at / size, at % size)
-  prove (word.first_row + at / size) * size + at % size == word.first_row * size + at
 }
 
 // The signatures are those of the recipes from `first` on.
@@ -70,29 +66,5 @@ spec fn is_signature(
 
   every bit in 0..rows_per_word {
     has_bit(signature, bit) == is_signed(lists, rows, first_row + bit, recipe)
-  }
-}
-
-proof fn one_more_signs(
-  lists: Lists,
-  rows: [Rows],
-  ingredient: Int,
-  first_row: Int,
-  recipe: Int,
-  bits: u32,
-  before: u32,
-  after: u32,
-) {
-  require 0 <= ingredient < rows.size
-  require every bit in 0..rows_per_word {
-    has_bit(bits, bit) == is_among(rows[ingredient], first_row + bit)
-  }
-
-  require is_signature(lists, rows[..ingredient], first_row, recipe, before)
-  require after == if lists.has(ingredient, recipe) { before | bits } else { before }
-  claim is_signature(lists, rows[..ingredient + 1], first_row, recipe, after)
-
-  prove every bit in 0..rows_per_word {
-    has_bit(before | bits, bit) == (has_bit(before, bit) or has_bit(bits, bit))
   }
 }

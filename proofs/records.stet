@@ -77,24 +77,6 @@ proof fn entry_is_right(source: Source, position: Int) {
   claim entry.spellings.size <= source.words.spelling_count()
   claim every spelling in entry.spellings { spelling < source.words.spelling_count() }
 
-  spec names = needs(source.recipes[position].ingredients)
-  prove source.all_drafts[position / draft_size].has(
-    source.words,
-    position % draft_size,
-    source.recipes[position],
-  )
-  prove are_spelled(source.words, entry.spellings, names)
-  prove every j in 0..names.size {
-    every i in 0..j { entry.spellings[i] != entry.spellings[j] }
-  } by {
-    prove source.words.spells(entry.spellings[i], names[i])
-      and source.words.spells(entry.spellings[j], names[j])
-  }
-
-  prove every at, spelling in entry.spellings { spelling < source.words.spelling_count() } by {
-    source.words.knows(spelling, names[at], names[at])
-  }
-
   pigeonhole_in_range(entry.spellings, spelling => Int(spelling), 0, source.words.spelling_count())
 }
 
@@ -109,11 +91,4 @@ proof fn reads_back(layout: Layout, bytes: [u8], start: Int, end: Int, entry: En
     entry.spellings,
   )
   claim bytes[end - entry.title.size..end] == entry.title and is_utf8(entry.title)
-
-  spec skipped = layout.position + layout.spelling
-  prove every at, spelling in entry.spellings {
-    holds(bytes[start + skipped..], at * layout.spelling, layout.spelling, spelling)
-  } by {
-    prove holds(bytes[start..end][skipped..], at * layout.spelling, layout.spelling, spelling)
-  }
 }

@@ -34,24 +34,6 @@ proof fn merges_join(out: [Match], a: [Match], b: [Match], at: Int, a_at: Int, b
   require is_merged(out[..at], a[..a_at], b[..b_at]), is_merged(out[at..], a[a_at..], b[b_at..])
   require at == 0 or at == out.size or out[at - 1].recipe < out[at].recipe
   claim is_merged(out, a, b)
-
-  strengths_add(out, a, at, a_at)
-  strengths_add(out, b, at, b_at)
-}
-
-proof fn strengths_add(these: [Match], those: [Match], i: Int, j: Int) {
-  require 0 <= i <= these.size, 0 <= j <= those.size
-  require is_as_strong(these[..i], those[..j]), is_as_strong(these[i..], those[j..])
-  claim is_as_strong(these, those)
-
-  prove every recipe: Int {
-    every uses: Int {
-      count_beating(these, recipe, uses) >= count_beating(those, recipe, uses)
-    }
-  } by {
-    prove count_beating(these[..i], recipe, uses) >= count_beating(those[..j], recipe, uses)
-    prove count_beating(these[i..], recipe, uses) >= count_beating(those[j..], recipe, uses)
-  }
 }
 
 spec fn count_with(matches: [Match], uses: Int) -> Int { matches.count(each => each.uses == uses) }
@@ -69,7 +51,4 @@ proof fn fewer_beat_the_worst(all: [Match], limit: Int, worst: Int, fewest: Int)
       }
     }
   }
-
-  prove count_beating(all, worst, fewest)
-    == count_beating(all, 0, fewest) + count_tied_before(all, fewest, worst)
 }

@@ -25,17 +25,6 @@ proof fn stretch_of_a_row(total: Int, size: Int, row: Int, first: Int, width: In
   }
 
   claim every at in start..start + width { at / size == row and at % size == first + at - start }
-
-  prove every at in start..start + width {
-    at / size == row and at % size == first + at - start
-  } by {
-    row_and_block(size, row, first + at - start)
-  }
-}
-
-pub proof fn row_and_block(size: Int, row: Int, block: Int) {
-  require 0 <= row, 0 <= block < size
-  claim (row * size + block) / size == row and (row * size + block) % size == block
 }
 
 spec fn is_flipped(before: Square, after: Square, k: Int) -> Bool {
@@ -124,10 +113,7 @@ proof fn a_bit_moves(
     and ((upper + size) & size) == size by bits
   prove (lane & size) == 0 or (lane & size) == size by bits
   prove (bit & size) == 0 or (bit & size) == size by bits
-  prove 0 <= traded(bit, lane, size) < rows_per_word by bits
   spec (x, y) = (before[upper][k], before[upper + size][k])
-  spec difference = ((x >> size) ^ y) & low_bits
-  prove after[upper][k] == x ^ (difference <<% size) and after[upper + size][k] == y ^ difference
   corners_trade(x, y, size, low_bits, bit)
 }
 
