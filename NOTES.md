@@ -17,5 +17,6 @@
 - A blank name is ignored, in a recipe or among the leftovers.
 - `uses` and `missing` keep the recipe's own order and spelling, without outer space.
 - Accents count, so "pate" isn't "pâté". How an accent is encoded doesn't.
+- Case follows Unicode's default rules and not Turkish ones, so "ISPANAK" isn't "ıspanak".
 - No ingredient is assumed to be in the cupboard: salt is missing unless it's named, and then it counts as a leftover.
 - A recipe that uses none of the leftovers is never suggested.

@@ -41,12 +41,12 @@ Recipes are numbered from the fewest ingredients to the most (records.stet), and
 
 Beside each list are its *marks* (marks.stet), which are rows of bits that say which more common ingredients each recipe may also have. They're exact for the 48 most common ingredients, the *staples*. For the rest they only say "no" or "maybe".
 
-A search (ranking.stet) takes the leftovers' lists in turn:
+A search (ranking.stet) takes the leftovers' lists in turn (combinations.stet):
 1. It sifts a list by the marks of the more common leftovers, 512 recipes at a time, and keeps the recipes that could still make the top.
-2. It intersects those with the list of each leftover that they "maybe" use. An intersection (intersection.stet) skips the blocks that can't match, and compares eight numbers with a block of sixteen, all against all, in vector registers.
+2. It intersects those with the list of each leftover that they "maybe" use (candidates.stet). An intersection (intersection.stet) skips the blocks that can't match, and compares eight numbers with a block of sixteen, all against all, in vector registers.
 3. It offers what's left to a shortlist, which raises the bar for the rest.
 
-With more than 64 leftovers, or dozens of rare ones and little else, there are too many pairs of lists to intersect. The search then counts each recipe's uses directly.
+With more than 64 leftovers, or dozens of rare ones and little else, there are too many pairs of lists to intersect. The search then counts each recipe's uses directly (tally.stet).
 
 ## Speed
     stet build bench/app.stet -o tmp/app && tmp/app
@@ -66,13 +66,39 @@ The cookbook adds about 105 MB to the program's peak memory. Nearly half of that
 bench/main.stet times some unusual searches too. Ranking every recipe, with every ingredient as a leftover, takes 0.15 s.
 
 ## What's proved, and what's tested
-**Proved:** naming the same leftovers in another order, or naming one twice, gives exactly the same suggestions, provided that neither search panics (proved.stet).
+**Proved,** for any cookbook that `Cookbook.new` returns, and any leftovers and limit:
+- No recipe appears twice.
+- Better recipes come first. One that uses a leftover is only left out if better ones take all of the places, and one that uses none is never suggested.
+- Each suggestion has its recipe's name and position, and says exactly what it uses and what's missing.
+- Naming the same leftovers in another order, or naming one twice, gives exactly the same suggestions (proved.stet).
+- `has_ingredient` is true of every ingredient that some recipe needs.
+- `suggest` and `has_ingredient` never panic or loop forever.
+
+Those claims are in leftovers.stet, and rules.stet defines their terms from your recipes alone. They rest on these, which are proved too:
+- Every intersection gives exactly what a plain merge gives, even if a list is empty or ends partway through a block. Every list that a search hands it is rising and well formed (intersection.stet).
+- An ingredient's list has just the recipes that use it, whichever core read them (lists.stet).
+- The marks never rule out a recipe that has the ingredient, and a staple's rule out all the rest (index.stet).
+- No index, sum or conversion in the package goes out of range.
+
+**Where the proofs stop:**
+- They take it that two names are the same ingredient if `unicode.name_key` says so, and that `unicode.trim` removes a name's outer space.
+- They say what `Cookbook.new` has made if it returns, but not that it does.
+- They assume that memory doesn't run out, that Stet's own libraries do what they say, and that work on several cores gives a plain loop's result.
+- They assume that the ordinary functions which the claims call return, such as `listed` in segments.stet.
+
+**Checked at run time,** by `Cookbook.new`, which panics if a check fails:
+- There are at most 2^32 recipes, and no total of their sizes passes 2^56.
+- Each recipe, spelling and ingredient that it indexes is one that it stored earlier. Only a bug in the package could fail that.
 
 **Only tested:**
-- Every intersection matches a plain merge, including empty lists and lists that end anywhere in a block.
-- The marks never rule out a recipe that has the ingredient, and a staple's are exact.
-- No recipe appears twice.
-- The ranking and the missing ingredients match a plain version that looks at every recipe. bench/main.stet checks each of its rankings too, at full size and with real vector instructions.
+- Indexing finishes, whatever text it's given.
 - Which spellings count as the same ingredient.
+- `has_ingredient` is false of a name that no recipe lists.
+- Speed. test/full_size.sh makes some 600 searches of half a million recipes, and fails if any one kind takes over five seconds in all.
+- The built program, with real vector instructions and cores, does what's proved. That script compares each whole suggestion with that of a plain version, which looks at every recipe.
 
-**Checked at run time:** the limit of 2^32 recipes, and any index or sum that the compiler couldn't prove safe. A failed check panics. It isn't proved that none can fail.
+To check all of that:
+
+    stet prove --thorough && stet test --thorough --scripts
+
+`sh slow/as_a_user.sh` takes a few minutes. It adds the package to a new program, checks that `stet add` reports no unproved guard or loop, proves the package there, and runs the example above.
