@@ -23,6 +23,15 @@ pub fn foods(edit rng: random.Rng, count: Size) -> List<Food> {
   chosen
 }
 
+// Returns `count` different foods out of the first `among`, each as likely as any other.
+pub fn even_foods(edit rng: random.Rng, count: Size, among: Size) -> List<Food> {
+  require count <= among <= food_count
+
+  var chosen = List<Food>()
+  while chosen.size < count { chosen.push_unique(rng.below(among)) }
+  chosen
+}
+
 const styles: List<Text> = [
   "", "red ", "dried ", "fresh ", "smoked ", "pickled ", "unsalted ", "wild ", "baby ", "ground ",
 ]
