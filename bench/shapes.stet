@@ -17,9 +17,16 @@ const searches_per_round = 10
 // Each recipe has some of the first `food_count` foods, which are all as common as each other.
 data Shape { food_count: Size, fewest: Size, most: Size }
 
-const shapes = [Shape { food_count: 1000, fewest: 30, most: 50 }]
-const leftover_counts = [23]
-const limits = [10]
+const shapes = [
+  Shape { food_count: 100, fewest: 3, most: 15 },
+  Shape { food_count: 500, fewest: 10, most: 30 },
+  Shape { food_count: 1000, fewest: 30, most: 50 },
+  Shape { food_count: 1000, fewest: 1, most: 80 },
+  Shape { food_count: 5000, fewest: 30, most: 50 },
+]
+
+const leftover_counts = [2, 4, 8, 12, 16, 20, 23, 32, 64]
+const limits = [10, 200]
 
 data WrongAnswer { leftovers: List<Food> }
 data TooSlow { kinds: Size }
