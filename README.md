@@ -46,7 +46,7 @@ A search (ranking.stet) takes the leftovers' lists in turn (combinations.stet):
 2. It intersects those with the list of each leftover that they "maybe" use (candidates.stet). An intersection (intersection.stet) skips the blocks that can't match, and compares eight numbers with a block of sixteen, all against all, in vector registers.
 3. It offers what's left to a shortlist, which raises the bar for the rest.
 
-With more than 64 leftovers, or dozens of rare ones and little else, there are too many pairs of lists to intersect. The search then counts each recipe's uses directly (tally.stet).
+With more than 64 leftovers, or dozens of rare ones and little else, there are too many pairs of lists to intersect. Even a few are too many if long recipes have filled the marks up, which the search finds out from a sample of them. It then counts each recipe's uses directly (tally.stet).
 
 ## Speed
     stet build bench/app.stet -o tmp/app && tmp/app
@@ -63,7 +63,7 @@ That's a cooking app's load. It indexes 500,000 made-up recipes from 5,000 ingre
 
 The cookbook adds about 105 MB to the program's peak memory. Nearly half of that is marks, and `band_count` in marks.stet trades those against speed.
 
-bench/main.stet times some unusual searches too. Ranking every recipe, with every ingredient as a leftover, takes 0.15 s.
+bench/main.stet times some unusual searches too. Ranking every recipe, with every ingredient as a leftover, takes 0.15 s. bench/shapes.stet times other collections, with up to 80 ingredients in a recipe, where a search takes up to about 7 ms.
 
 ## What's proved, and what's tested
 **Proved,** for any cookbook that `Cookbook.new` returns, and any leftovers and limit:
@@ -94,8 +94,8 @@ Those claims are in leftovers.stet, and rules.stet defines their terms from your
 - Indexing finishes, whatever text it's given.
 - Which spellings count as the same ingredient.
 - `has_ingredient` is false of a name that no recipe lists.
-- Speed. test/full_size.sh makes some 600 searches of half a million recipes, and fails if any one kind takes over five seconds in all.
-- The built program, with real vector instructions and cores, does what's proved. That script compares each whole suggestion with that of a plain version, which looks at every recipe.
+- Speed. test/full_size.sh makes some 600 searches of half a million recipes, and fails if any one kind takes over five seconds in all. test/shapes.sh tries five other collections, and fails if 300 searches of any one kind would.
+- The built program, with real vector instructions and cores, does what's proved. test/full_size.sh compares each whole suggestion with that of a plain version, which looks at every recipe.
 
 To check all of that:
 

@@ -9,6 +9,9 @@ import ./segments { has_answered, is_listed }
 import ./transposing
 import ./vocabulary { Ingredient }
 
+// An estimate reads this many of a list's blocks.
+const sample_size = 8
+
 pub type Index {
   pub readonly lists: Lists,
   rows: List<Rows>,
@@ -88,6 +91,25 @@ pub inline fn Index.row_starts(self, list: Ingredient, more_common: Ingredient) 
   for at, row in @rows[more_common] { starts[at] += row * @lists.block_count(list) }
 
   starts
+}
+
+// About how many of a list's lanes are marked for a more common ingredient. The sample is spread
+// over the whole list, since its later recipes are longer and have more marks.
+pub fn Index.estimate_marked(self, list: Ingredient, more_common: Ingredient) -> F64 {
+  require more_common < list < @lists.ingredient_count
+  claim never panics
+
+  starts = @row_starts(list, more_common)
+  block_count = @lists.block_count(list)
+  step = block_count / sample_size + 1
+  var marked = 0.0
+  for block in step / 2..block_count by step {
+    var lanes: u16 = 0xffff
+    for at in 0..marks.rows_each { lanes &= @marks[starts[at] + block] }
+    marked += F64(lanes.count_ones())
+  }
+
+  marked * F64(step)
 }
 
 // One of an ingredient's rows is all there, and has a bit for each recipe with that ingredient.

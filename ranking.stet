@@ -1,6 +1,6 @@
 // Finds the recipes that use the most of some leftovers.
 
-import ./blocks { BlockList }
+import ./blocks { BlockList, block_size }
 import ./combinations
 import ./index { Index }
 import ./lists { Lists }
@@ -10,8 +10,11 @@ import ./tally
 import ./uses { are_leftovers, are_the_best, are_true, covers_as_much, is_complete, uses_of }
 import ./vocabulary { Ingredient }
 
-// With fewer leftovers than this, apart from staples, intersecting always beats a tally.
+// With fewer leftovers than this, apart from staples, sifting the lists always beats a tally.
 const fewest_tallied = 24
+
+// This many marks that say "maybe" are settled in about the time that a tally takes for a block.
+const maybes_per_block = 2.0
 
 // Returns the best `limit` of the recipes that use any of the leftovers, which are in rising order.
 // Those that use more come first, and then those with lower numbers.
@@ -25,6 +28,16 @@ internal fn best_matches(index: Index, leftovers: [Ingredient], limit: Size) -> 
   if has_too_many_pairs(index, leftovers) {
     return tally.best_matches(index.lists, leftovers, limit)
   }
+
+  best_by_intersecting(index, leftovers, limit)
+}
+
+fn best_by_intersecting(index: Index, leftovers: [Ingredient], limit: Size) -> List<Match> {
+  require limit > 0, leftovers.size <= combinations.max_leftovers
+  proved require are_leftovers(index.lists, leftovers)
+  claim never panics
+  claim terminates
+  claim are_the_best(index.lists, leftovers, limit, result)
 
   var best = Shortlist.new(limit, fewest_uses: 2)
   combinations.offer_all(index, leftovers, edit best)
@@ -99,10 +112,28 @@ fn has_too_many_pairs(index: Index, leftovers: [Ingredient]) -> Bool {
   if leftovers.size > combinations.max_leftovers { return true }
 
   rare = leftovers[leftovers.count(leftover => leftover < staple_count)..]
-  if rare.size < fewest_tallied { return false }
-
   var pair_work = 0, block_count = 0
   for earlier, leftover in rare { pair_work += earlier * index.lists.block_count(leftover) }
   for leftover in leftovers { block_count += index.lists.block_count(leftover) }
-  pair_work > index.lists.recipe_count / 64 + 4 * block_count
+  tally_work = index.lists.recipe_count / 64 + 4 * block_count
+  if rare.size >= fewest_tallied and pair_work > tally_work { return true }
+
+  // Long recipes fill the marks up, and then sifting leaves most of each list to be intersected.
+  // The marks are only sampled if full ones would be too many.
+  most_maybes = maybes_per_block * F64(tally_work)
+  F64(block_size) * F64(pair_work) > most_maybes and estimate_maybes(index, rare) > most_maybes
+}
+
+// About how many "maybe"s the leftovers' lists have for the earlier leftovers. The one just before
+// a list's own stands for all of those.
+fn estimate_maybes(index: Index, rare: [Ingredient]) -> F64 {
+  proved require are_leftovers(index.lists, rare)
+  claim never panics
+
+  var maybes = 0.0
+  for at in 1..rare.size {
+    maybes += F64(at) * index.estimate_marked(rare[at], rare[at - 1])
+  }
+
+  maybes
 }

@@ -37,7 +37,13 @@ fn ranked(lists: [List<u32>], limit: Size) -> List<(Int, Int)> {
     // Without a long list at the end, short lists would each get a row to themselves.
     var all = List.filled(first, List<u32>()) + lists.list()
     all.push(List.filled_by(min(recipe_count, 300), recipe => u32(recipe)))
-    expect best_matches(index_of(all, recipe_count), leftovers, limit) == expected
+    index = index_of(all, recipe_count)
+    expect best_matches(index, leftovers, limit) == expected
+
+    // Lists as crowded as these are often tallied, and intersecting them has to work too.
+    if limit > 0 and leftovers.size <= combinations.max_leftovers {
+      expect best_by_intersecting(index, leftovers, limit) == expected
+    }
   }
 
   expected.map(each => (Int(each.recipe), Int(each.uses)))
@@ -108,4 +114,14 @@ test "many leftovers that aren't staples are ranked the same way" (seed: u64) {
   })
 
   _ = ranked(lists, rng.below(40))
+}
+
+// Both ways give the same answers, so no other test would notice if nothing were ever intersected.
+test "rare leftovers are intersected, unless long recipes have filled the marks up" {
+  (recipe_size, is_tallied) = each((8, false), (60, true))
+  var rng = random.new(1)
+  recipes = List.filled_by(2000, _ => List.filled_by(recipe_size, _ => u32(rng.below(500))))
+  index = Index.new(recipes.size, 500, (at, edit its) => its.extend(recipes[at]))
+  leftovers = List.filled_by(each(8, 16), at => u32(staple_count + 25 * at))
+  expect has_too_many_pairs(index, leftovers) == is_tallied
 }
