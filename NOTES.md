@@ -3,6 +3,7 @@
 ## Open questions
 - SPEC.md doesn't say what makes two recipes the same. Here a recipe is an entry of the collection, so two entries with the same name and ingredients are two recipes, and both can be suggested. Their methods may differ, and the package never sees those.
 - SPEC.md calls for intersecting lists block against block, and leaves the index's layout to the builder. Here that layout includes bits that rule most recipes out before an intersection. For the 48 most common ingredients those bits are exact, so their lists needn't be intersected, and a search counts uses directly if it has very many leftovers, or if the recipes are so long that the bits rule little out. So a collection with no more than 48 ingredients, like the demo's, never has a list intersected. If every pair of lists has to go through the intersection, those shortcuts have to go, and searches will be slower.
+- SPEC.md doesn't say when two names are the same ingredient. Here only case, outer space and the encoding of accents are ignored. So "olive oil" isn't matched if it's written with two spaces or a no-break one, or after a byte-order mark, though they look the same. Should the package tidy those, or is that the app's job?
 
 ## Rules that must always hold
 1. Intersecting two lists gives exactly what a plain merge gives, even if a list is empty or ends partway through a block.

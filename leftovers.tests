@@ -51,6 +51,10 @@ test "no leftovers, no recipes or a limit of 0 give no suggestions" {
   expect kitchen().suggest(["egg", "rice"], limit: 0).is_empty()
 }
 
+test "ten recipes are suggested unless a limit is given" {
+  expect Cookbook.new(List.filled(11, recipe("Toast", ["bread"]))).suggest(["bread"]).size == 10
+}
+
 test "the largest limit gives every match" {
   expect kitchen().suggest(["egg", "rice"], limit: 1 << 56).size == 5
 }

@@ -16,6 +16,17 @@ test "plurals and missing accents are other ingredients" {
   expect vocabulary.find("eggs") is none and vocabulary.find("pate") is none
 }
 
+test "case is folded in full, by Unicode's default rules" {
+  vocabulary = vocabulary_of(["Weißkohl", "αρακάς", "ıspanak"])
+  expect vocabulary.find("WEISSKOHL") == 0 and vocabulary.find("ΑΡΑΚΆΣ") == 1
+  expect vocabulary.find("ISPANAK") is none
+}
+
+test "inner space and invisible characters count" {
+  vocabulary = vocabulary_of(["olive oil"])
+  expect vocabulary.find(each("olive  oil", "olive\u{a0}oil", "\u{feff}olive oil")) is none
+}
+
 test "each spelling is kept, without its outer space" {
   var vocabulary = Vocabulary.new()
   lower = vocabulary.add("egg") else panic("it isn't blank")
