@@ -61,7 +61,7 @@ That's a cooking app's load. It indexes 500,000 made-up recipes from 5,000 ingre
 | 1,000 searches for the best 200, with 2 to 8 leftovers | 70 µs each |
 | All 20,000 searches, on one core | 0.25 s |
 
-The cookbook adds about 105 MB to the program's peak memory. Nearly half of that is marks, and `band_count` in marks.stet trades those against speed.
+The cookbook adds about 105 MB to the program's peak memory. Nearly half of that is marks, and `band_count` in marks.stet trades those against speed. Very rare ingredients cost the most, since each takes a whole block and its marks wherever it appears. Half a million recipes that each have three out of 125,000 names add about 230 MB.
 
 bench/main.stet times some unusual searches too. Ranking every recipe, with every ingredient as a leftover, takes 0.15 s. bench/shapes.stet times other collections, with up to 80 ingredients in a recipe, where a search takes up to about 7 ms.
 
