@@ -75,6 +75,66 @@ test "entries that look alike are told apart by position" {
   expect Cookbook.new([toast, toast]).suggest(["bread"]).map(each => each.position) == [0, 1]
 }
 
+test "a no-break space in a recipe is the space that I type" {
+  cookbook = Cookbook.new([
+    recipe("Tomato toast", ["bread", "tomato", "butter"]),
+    recipe("Bruschetta", ["bread", "tomato", "olive\u{a0}oil"]),
+  ])
+
+  expect cookbook.suggest(["bread", "tomato", "olive oil"]) == [
+    Suggestion {
+      position: 1,
+      name: "Bruschetta",
+      uses: ["bread", "tomato", "olive\u{a0}oil"],
+      missing: [],
+    },
+    Suggestion {
+      position: 0,
+      name: "Tomato toast",
+      uses: ["bread", "tomato"],
+      missing: ["butter"],
+    },
+  ]
+}
+
+test "a curly apostrophe and a doubled space in a leftover don't matter" {
+  cookbook = Cookbook.new([recipe("Tart", ["pastry", "goat's cheese"])])
+  typed = "Goat\u{2019}s  cheese"
+  expect cookbook.has_ingredient(typed)
+  expect cookbook.suggest([typed])
+    == [Suggestion { position: 0, name: "Tart", uses: ["goat's cheese"], missing: ["pastry"] }]
+}
+
+test "invisible characters don't matter, and stay in the recipe's spelling" {
+  cookbook = Cookbook.new([recipe("Pilaf", ["\u{feff}rice", "cauli\u{ad}flower", "stock"])])
+  expect cookbook.suggest(["rice", "\u{200b} cauliflower"]) == [
+    Suggestion {
+      position: 0,
+      name: "Pilaf",
+      uses: ["\u{feff}rice", "cauli\u{ad}flower"],
+      missing: ["stock"],
+    },
+  ]
+}
+
+test "a recipe needs names that look the same once, and an invisible one not at all" {
+  cookbook = Cookbook.new([
+    recipe("Noodles", ["soy  sauce", "noodles", "soy sauce", "\u{200b}"]),
+    recipe("Broth", ["noodles", "stock"]),
+  ])
+
+  expect not cookbook.has_ingredient("\u{200b}")
+  expect cookbook.suggest(["noodles"]) == [
+    Suggestion { position: 0, name: "Noodles", uses: ["noodles"], missing: ["soy  sauce"] },
+    Suggestion { position: 1, name: "Broth", uses: ["noodles"], missing: ["stock"] },
+  ]
+}
+
+test "a space between words can't be left out, or replaced by what isn't space" {
+  cookbook = Cookbook.new([recipe("Dressing", ["olive oil"])])
+  expect cookbook.suggest(["oliveoil", "olive-oil", "olive\u{200b}oil"]).is_empty()
+}
+
 // The spec's words, with no index: look at every recipe, and sort them all.
 fn plain_suggest(recipes: [Recipe], leftovers: [Text], limit: Size) -> List<Suggestion> {
   on_hand = leftovers.map(name => name.lower_ascii())
