@@ -135,16 +135,28 @@ test "a space between words can't be left out, or replaced by what isn't space" 
   expect cookbook.suggest(["oliveoil", "olive-oil", "olive\u{200b}oil"]).is_empty()
 }
 
+const invisibles = "\u{feff}\u{200b}\u{2060}\u{ad}"
+const apostrophes = "'\u{2018}\u{2019}"
+
+// The steps that make two names the same ingredient, one after another.
+fn plain_key(name: Str) -> Text {
+  var text: Text = name
+  for c in invisibles.chars { text = text.replace("{c}", "") }
+  text = unicode.words(text).join(" ")
+  for c in apostrophes.chars { text = text.replace("{c}", "'") }
+  unicode.name_key(text)
+}
+
 // The spec's words, with no index: look at every recipe, and sort them all.
 fn plain_suggest(recipes: [Recipe], leftovers: [Text], limit: Size) -> List<Suggestion> {
-  on_hand = leftovers.map(name => name.lower_ascii())
+  on_hand = leftovers.map(name => plain_key(name))
   var all = List<Suggestion>()
   for position, each in recipes {
     var seen = List<Text>(), uses = List<Text>(), missing = List<Text>()
     for written in each.ingredients {
-      name = written.trim()
-      key = name.lower_ascii()
-      if name.is_empty() or seen.has(key) { continue }
+      name = unicode.trim(written)
+      key = plain_key(written)
+      if key.is_empty() or seen.has(key) { continue }
       seen.push(key)
       if on_hand.has(key) { uses.push(name) } else { missing.push(name) }
     }
@@ -197,12 +209,113 @@ test "any text can be indexed, and just the names that a recipe lists are known"
 ) {
   cookbook = Cookbook.new(recipes)
   listed = recipes.flat_map(each => each.ingredients)
-  keys = Set.of(listed.map(name => unicode.name_key(name)))
+  keys = Set.of(listed.map(name => plain_key(name)))
   for name in listed + others {
-    key = unicode.name_key(name)
+    key = plain_key(name)
     is_used = not key.is_empty() and keys.has(key)
     expect cookbook.has_ingredient(name) == is_used
     expect cookbook.suggest([name], limit: 1).size == Int(is_used)
+  }
+}
+
+// Every character with Unicode's property White_Space.
+const spaces = "\t\n\u{b}\u{c}\r \u{85}\u{a0}\u{1680}\u{2000}\u{2001}\u{2002}\u{2003}\u{2004}"
+  + "\u{2005}\u{2006}\u{2007}\u{2008}\u{2009}\u{200a}\u{2028}\u{2029}\u{202f}\u{205f}\u{3000}"
+
+// Each of these is a different ingredient, but for the blank one.
+const pantry: List<Text> = [
+  "",
+  "egg",
+  "olive oil",
+  "oliveoil",
+  "olive-oil",
+  "extra virgin olive oil",
+  "goat's cheese",
+  "goats cheese",
+  "'nduja",
+  "pâté",
+  "pate",
+  "crème fraîche",
+  "bánh phở",
+  "αρακάς",
+  "木綿 豆腐",
+]
+
+fn one_of(edit rng: random.Rng, choices: Str) -> Text {
+  "{rng.choice(choices.char_list()) else panic("there are choices")}"
+}
+
+// Usually nothing, but sometimes a few of the choices.
+fn noise(edit rng: random.Rng, choices: Str, chance: F64) -> Text {
+  var text = ""
+  while rng.chance(chance) { text.add(one_of(edit rng, choices)) }
+  text
+}
+
+// Writes a name in another way that looks the same, with anything from no changes to many.
+fn respelled(edit rng: random.Rng, name: Str) -> Text {
+  chance = 0.6 * rng.float().powi(2)
+  encoded = if rng.chance(0.5) { unicode.nfd(name) } else { unicode.nfc(name) }
+  cased = if rng.chance(0.3) { unicode.upper(encoded) } else { encoded }
+
+  var text = noise(edit rng, spaces + invisibles, chance)
+  for c in cased.chars {
+    text.add(match c {
+      ' ' if rng.chance(0.5) => one_of(edit rng, spaces)
+      '\'' => one_of(edit rng, apostrophes)
+      else => "{c}"
+    })
+
+    if c == ' ' { text.add(noise(edit rng, spaces + invisibles, chance)) }
+    text.add(noise(edit rng, invisibles, chance))
+  }
+
+  text + noise(edit rng, spaces + invisibles, chance)
+}
+
+fn pantry_names(edit rng: random.Rng) -> List<Text> {
+  List.filled_by(rng.below(7), _ => pantry[rng.below(pantry.size)])
+}
+
+test "respelling names never changes what I'm shown, or what's missing" (seed: u64) {
+  var rng = random.new(seed)
+  recipes = List.filled_by(rng.below(15), at => recipe("dish {at}", pantry_names(edit rng)))
+  leftovers = pantry_names(edit rng)
+  written =
+    recipes.map(each => recipe(each.name, each.ingredients.map(name => respelled(edit rng, name))))
+  typed = leftovers.map(name => respelled(edit rng, name))
+
+  cookbook = Cookbook.new(written)
+  found = cookbook.suggest(typed)
+  expect names(found) == names(Cookbook.new(recipes).suggest(leftovers))
+  expect found == plain_suggest(written, typed, 10)
+
+  for name in pantry {
+    is_used = not name.is_empty() and recipes.any(each => each.ingredients.has(name))
+    expect cookbook.has_ingredient(respelled(edit rng, name)) == is_used
+  }
+}
+
+test "no other character is dropped, or read as a space or an apostrophe" {
+  cookbook =
+    Cookbook.new([recipe("Closed", ["ab"]), recipe("Open", ["a b"]), recipe("Quoted", ["a'b"])])
+
+  // These ranges have all of Unicode's spaces, and most of what's invisible or like an apostrophe.
+  for (first, last) in [(0, 0x3200), (0xfe00, 0xffff), (0xe0000, 0xe01ef)] {
+    for code in first..=last {
+      c = "{Char.of(u32(code)) else panic("none of these is a surrogate")}"
+      expected: List<Text> = if invisibles.contains(c) {
+        ["Closed"]
+      } else if spaces.contains(c) {
+        ["Open"]
+      } else if apostrophes.contains(c) {
+        ["Quoted"]
+      } else {
+        []
+      }
+
+      expect names(cookbook.suggest(["a{c}b"])) == expected
+    }
   }
 }
 
