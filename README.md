@@ -30,7 +30,13 @@ Coleslaw also needs carrot, mayonnaise
 
 Recipes that use more leftovers come first, then those with fewer ingredients missing, and then those that came earlier in the collection. Recipes that use just one leftover fill any places that remain, so there's something to offer even if none combines two.
 
-Names match whatever their case and outer space, but "eggs" isn't "egg".
+Two names are the same ingredient, in a recipe, among the leftovers or in `has_ingredient`, if they match after these steps:
+1. Drop every byte-order mark (U+FEFF), zero-width space (U+200B), word joiner (U+2060) and soft hyphen (U+00AD).
+2. Drop Unicode's white space at both ends, and read each run of it inside as one plain space.
+3. Read the curly apostrophes (U+2018 and U+2019) as the straight one.
+4. Ignore case, and how accents are encoded.
+
+A name with nothing left is blank, and is ignored. Every other character counts, even one that's invisible or looks like another, such as a zero-width joiner, a direction mark or a Cyrillic "о". So "olive-oil" isn't "olive oil", and "eggs" isn't "egg". `uses` and `missing` give the recipe's own spelling, with only its outer white space removed.
 
 For a demo with a dozen recipes:
 
@@ -81,7 +87,7 @@ Those claims are in leftovers.stet, and rules.stet defines their terms from your
 - No index, sum or conversion in the package goes out of range.
 
 **Where the proofs stop:**
-- They take it that two names are the same ingredient if `unicode.name_key` says so, and that `unicode.trim` removes a name's outer space.
+- They take it that two names are the same ingredient if `ingredient_key` (keys.stet) says so, and that `unicode.trim` removes a name's outer space.
 - They say what `Cookbook.new` has made if it returns, but not that it does.
 - They assume that memory doesn't run out, that Stet's own libraries do what they say, and that work on several cores gives a plain loop's result.
 - They assume that the ordinary functions which the claims call return, such as `listed` in segments.stet.
@@ -92,7 +98,7 @@ Those claims are in leftovers.stet, and rules.stet defines their terms from your
 
 **Only tested:**
 - Indexing finishes, whatever text it's given.
-- Which spellings count as the same ingredient.
+- Which spellings count as the same ingredient, and so that respelling a name changes no ranking. Random cookbooks and searches are respelled, and compared with a plain version of the four steps.
 - `has_ingredient` is false of a name that no recipe lists.
 - Speed. test/full_size.sh makes some 600 searches of half a million recipes, and fails if any one kind takes over five seconds in all. test/shapes.sh tries five other collections, and fails if 300 searches of any one kind would.
 - The built program, with real vector instructions and cores, does what's proved. test/full_size.sh compares each whole suggestion with that of a plain version, which looks at every recipe.

@@ -1,11 +1,11 @@
 // Gives each ingredient a number, and remembers the ways in which recipes spell it.
 //
-// Two names mean the same ingredient if they differ only in case, in space at either end, or in how
-// an accent is encoded.
+// Two names mean the same ingredient if keys.stet gives them the same key.
 
 part proofs/vocabulary
 
 import unicode
+import ./keys { ingredient_key }
 import ./names { Names }
 
 // Ingredients are numbered from 0, at first in the order in which they were added.
@@ -22,7 +22,7 @@ pub type Vocabulary {
   texts: Text = "",
   text_starts: List<Size> = [0],
 
-  ingredients: Map<Text, Ingredient> = Map(),  // By `unicode.name_key`.
+  ingredients: Map<Text, Ingredient> = Map(),  // By `ingredient_key`.
 }
   // Each spelling has its name's ingredient and text, and each key has an ingredient of its own.
   claim @meanings.size == @spellings.count() and @text_starts.size == @meanings.size + 1
@@ -31,7 +31,7 @@ pub type Vocabulary {
   claim are_texts(@spellings, @texts, @text_starts)
   claim are_numbered(@ingredients)
 
-// What a name comes to, once its case, its outer space and its accents' encoding are ignored.
+// A name's `ingredient_key`, for claims.
 pub spec fn key_of(name: Str) -> [u8] {
   opaque
 
@@ -83,7 +83,7 @@ pub fn Vocabulary.add(edit self, name: Str) -> Spelling? {
   // Nearly every name has been seen before, and then its key needn't be worked out again.
   if @spellings.find(name) is some(known) { return Spelling(known) }
 
-  key = unicode.name_key(name)
+  key = ingredient_key(name)
   prove known_key(name) == key
   if key.is_empty() { return none }
 
@@ -95,7 +95,6 @@ pub fn Vocabulary.add(edit self, name: Str) -> Spelling? {
   @text_starts.push(@texts.size)
   spelling = @spellings.add(name)
   prove spelling == before.meanings.size
-  prove is_text(@texts, before.texts.size, @texts.size, name)
   prove every at in 0..before.meanings.size {
     is_text(@texts, @text_starts[at], @text_starts[at + 1], before.spellings.name(at))
   }
@@ -201,7 +200,7 @@ pub fn Vocabulary.find(self, name: Str) -> Ingredient? {
 
   if @spellings.find(name) is some(known) { return @ingredient(Spelling(known)) }
 
-  @ingredients.get(unicode.name_key(name))
+  @ingredients.get(ingredient_key(name))
 }
 
 // Returns the ingredients that these names mean, in rising order, leaving out unknown names.

@@ -22,9 +22,13 @@ test "case is folded in full, by Unicode's default rules" {
   expect vocabulary.find("ISPANAK") is none
 }
 
-test "inner space and invisible characters count" {
+test "the kind of inner space, and invisible characters, don't matter" {
   vocabulary = vocabulary_of(["olive oil"])
-  expect vocabulary.find(each("olive  oil", "olive\u{a0}oil", "\u{feff}olive oil")) is none
+  expect vocabulary.find(each("olive  oil", "olive\u{a0}oil", "\u{feff}olive oil")) == 0
+}
+
+test "an invisible character doesn't part a letter from its accent" {
+  expect vocabulary_of(["Jalapeño"]).find("jalapen\u{200b}\u{303}o") == 0
 }
 
 test "each spelling is kept, without its outer space" {
@@ -38,7 +42,7 @@ test "each spelling is kept, without its outer space" {
 
 test "a blank name isn't an ingredient" {
   var vocabulary = Vocabulary.new()
-  expect vocabulary.add(each("", " \t", "\u{a0}")) is none
+  expect vocabulary.add(each("", " \t", "\u{a0}", "\u{200b} \u{ad}")) is none
   expect vocabulary.ingredient_count() == 0 and vocabulary.find("") is none
 }
 

@@ -3,7 +3,7 @@
 part of vocabulary
 
 // To a proof, these are none if the call doesn't return.
-fn known_key(name: Str) -> Text? { unicode.name_key(name) }
+fn known_key(name: Str) -> Text? { ingredient_key(name) }
 
 fn known_trim(name: Str) -> Str? { unicode.trim(name) }
 

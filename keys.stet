@@ -1,0 +1,39 @@
+// Says when two names are the same ingredient, which is when they have the same key.
+
+import unicode
+
+const printable = ascii_set_where(c => c is ' '..='~')
+
+// Returns a name without its case, its outer space, or the differences that nobody can see. A blank
+// name's key is empty.
+pub fn ingredient_key(name: Str) -> Text {
+  // These two cases are only for speed. Between them they take nearly every name.
+  if not name.contains("  ") {
+    if name.bytes.skip(0, printable) == name.size { return name.trim().lower_ascii() }
+    if name.chars.all(c => read_as(c) == c) { return unicode.name_key(name) }
+  }
+
+  // Tidying comes first, since dropping a character can bring a letter and its accent together.
+  unicode.name_key(tidied(name))
+}
+
+// Returns what a character is read as, or none if it's dropped.
+inline fn read_as(c: Char) -> Char? {
+  match c {
+    // A byte-order mark, a zero-width space, a word joiner and a soft hyphen.
+    '\u{feff}' | '\u{200b}' | '\u{2060}' | '\u{ad}' => none
+    '\u{2018}' | '\u{2019}' => '\''
+    else => if c.is_space() { ' ' } else { c }
+  }
+}
+
+// Reads each character, and keeps one space of each run.
+fn tidied(name: Str) -> Text {
+  var text = ""
+  for written in name.chars {
+    c = read_as(written) else continue
+    if c != ' ' or not text.ends_with(" ") { text.push_char(c) }
+  }
+
+  text
+}
