@@ -1,8 +1,8 @@
-import system { FakeStdout }
+import system { FakeEnv, FakeStdout }
 
-fn printed_for(on_hand: [Text]) -> Text {
+fn printed_for(arguments: [Text]) -> Text {
   var stdout = FakeStdout.new()
-  with Console = edit stdout { print_suggestions(on_hand) }
+  with Console = edit stdout, Env = FakeEnv { arguments } { main() }
   stdout.out.utf8_lossy()
 }
 
@@ -15,4 +15,9 @@ test "an unknown leftover is pointed out" {
   expect printed_for(["durian", "cheese", "bread"]).starts_with(
     "No recipe uses durian.\nCheese on toast: uses bread, cheese; needs nothing else\n"
   )
+}
+
+test "a blank leftover isn't spoken of" {
+  expect printed_for([each("", " \u{200b}"), "cheese"])
+    == "Cheese on toast: uses cheese; needs bread\n"
 }
