@@ -21,3 +21,4 @@ None.
 - Case follows Unicode's default rules and not Turkish ones, so "ISPANAK" isn't "ıspanak".
 - No ingredient is assumed to be in the cupboard: salt is missing unless it's named, and then it counts as a leftover.
 - A recipe that uses none of the leftovers is never suggested.
+- The demo ignores blank arguments. If all of them are blank, it picks three leftovers itself, as it does with none.

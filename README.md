@@ -27,6 +27,7 @@ Coleslaw also needs carrot, mayonnaise
 | `Cookbook.new(recipes)` | Indexes a collection of up to 2^32 recipes, on all cores. Make it once, and search it many times. |
 | `suggest(leftovers, limit: 10)` | Returns the best recipes. Each has its `name`, its `position` in the collection, the leftovers that it `uses`, and the ingredients that are `missing`. |
 | `has_ingredient(name)` | Says whether any recipe uses a leftover. `suggest` ignores one that none does. |
+| `is_blank(name)` | Says whether a name is blank, so that an app can pass over it too. This one is a plain function. |
 
 Recipes that use more leftovers come first, then those with fewer ingredients missing, and then those that came earlier in the collection. Recipes that use just one leftover fill any places that remain, so there's something to offer even if none combines two.
 
@@ -99,7 +100,7 @@ Those claims are in leftovers.stet, and rules.stet defines their terms from your
 **Only tested:**
 - Indexing finishes, whatever text it's given.
 - Which spellings count as the same ingredient, and so that respelling a name changes no ranking. Random cookbooks and searches are respelled, and compared with a plain version of the four steps.
-- `has_ingredient` is false of a name that no recipe lists.
+- `has_ingredient` is false of a name that no recipe lists, and `is_blank` is true of just the blank names.
 - Speed. test/full_size.sh makes some 600 searches of half a million recipes, and fails if any one kind takes over five seconds in all. test/shapes.sh tries five other collections, and fails if 300 searches of any one kind would.
 - The built program, with real vector instructions and cores, does what's proved. test/full_size.sh compares each whole suggestion with that of a plain version, which looks at every recipe.
 

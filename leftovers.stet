@@ -15,6 +15,7 @@ part proofs/leftovers
 import ./blocks { is_rising }
 import ./drafts
 import ./index { Index }
+import ./keys { ingredient_key }
 import ./lists { Lists }
 import ./ranking
 import ./records { Entry, Records, are_entries }
@@ -96,6 +97,10 @@ inline fn add_ingredients(
     out.push(words.ingredient(spelling))
   }
 }
+
+// Whether a name has nothing but white space and the invisible characters that are dropped. Such a
+// name is ignored, in a recipe or among the leftovers.
+pub fn is_blank(name: Str) -> Bool { ingredient_key(name).is_empty() }
 
 // Whether any recipe uses this ingredient. `suggest` can do nothing with a leftover that none does.
 pub fn Cookbook.has_ingredient(self, name: Str) -> Bool {

@@ -213,6 +213,7 @@ test "any text can be indexed, and just the names that a recipe lists are known"
   for name in listed + others {
     key = plain_key(name)
     is_used = not key.is_empty() and keys.has(key)
+    expect is_blank(name) == key.is_empty()
     expect cookbook.has_ingredient(name) == is_used
     expect cookbook.suggest([name], limit: 1).size == Int(is_used)
   }
@@ -292,7 +293,8 @@ test "respelling names never changes what I'm shown, or what's missing" (seed: u
 
   for name in pantry {
     is_used = not name.is_empty() and recipes.any(each => each.ingredients.has(name))
-    expect cookbook.has_ingredient(respelled(edit rng, name)) == is_used
+    spelling = respelled(edit rng, name)
+    expect cookbook.has_ingredient(spelling) == is_used and is_blank(spelling) == name.is_empty()
   }
 }
 

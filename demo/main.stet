@@ -1,6 +1,6 @@
 // Suggests dinner from a small cookbook. Give it leftovers as arguments, or it picks three itself.
 
-import leftovers { Cookbook, Recipe }
+import leftovers { Cookbook, Recipe, is_blank }
 
 const collection = """
   Okonomiyaki: cabbage, egg, flour, dashi, scallion
@@ -36,6 +36,6 @@ fn print_suggestions(on_hand: [Text]) {
 }
 
 fn main() {
-  named = Env.args().map(arg => "{arg}")
+  named = Env.args().map(arg => "{arg}").filter(name => not is_blank(name))
   print_suggestions(if named.is_empty() { ["cabbage", "egg", "rice"] } else { named })
 }
