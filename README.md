@@ -103,6 +103,7 @@ Those claims are in leftovers.stet, and rules.stet defines their terms from your
 - `has_ingredient` is false of a name that no recipe lists, and `is_blank` is true of just the blank names.
 - Speed. test/full_size.sh makes some 600 searches of half a million recipes, and fails if any one kind takes over five seconds in all. test/shapes.sh tries five other collections, and fails if 300 searches of any one kind would.
 - The built program, with real vector instructions and cores, does what's proved. test/full_size.sh compares each whole suggestion with that of a plain version, which looks at every recipe.
+- An intersection compares all against all by vector instructions. test/vectors.sh reads the built program's machine code, and fails unless it has vector compares for all 8 × 16 pairs. It covers x86-64, and judges the code for AVX-512, AVX2 and SSE on any such machine. On any other processor, such as arm64, it says that it can't judge, and is skipped. test/scalar_merge.sh shows that it fails a merge of one number at a time.
 
 To check all of that:
 

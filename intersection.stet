@@ -57,7 +57,7 @@ inline fn count_up_to(group: [u32; group_size], last: u32) -> Size {
 }
 
 // Compares a group with a block, all against all. Returns a mask with a bit for each lane of the
-// block that's in both.
+// block that's in both. test/vectors.sh checks that this is done by vector instructions.
 inline fn matching_lanes(group: [u32; group_size], list: BlockList, block: Size) -> u16 {
   require block < list.lasts.size
   claim every lane in 0..block_size {
