@@ -6,11 +6,13 @@ None.
 ## Rules that must always hold
 1. Intersecting two lists gives exactly what a plain merge gives, even if a list is empty or ends partway through a block.
 2. I'm never shown the same recipe twice.
-3. The order in which I name my leftovers never changes the ranking.
-4. A recipe that uses more of my leftovers comes first, and then one that needs less else. No better recipe is left out for a worse one.
-5. What I'm told is missing is exactly what the recipe needs and I didn't name.
-6. Respelling a name in a way that README.md says doesn't matter, in a recipe or among my leftovers, never changes which recipes I'm shown, or their order.
-7. A few hundred searches of half a million recipes take seconds at most.
+3. The order of the names in any of a search's lists, and any repeats, never change the ranking.
+4. A recipe that uses more of my leftovers comes first, then one with fewer ingredients missing, and then the earlier one. What it takes from my cupboard never breaks a tie. No recipe that fits is left out for a worse one.
+5. What I'm told is missing is exactly what the recipe needs and I have neither as a leftover nor in my cupboard.
+6. Respelling a name in a way that README.md says doesn't matter, in a recipe or in any of a search's lists, never changes which recipes I'm shown, or their order.
+7. A few hundred searches of half a million recipes take seconds at most, even with a cupboard of 100 ingredients, with the commonest one ruled out, or when hardly any recipe fits.
+8. I'm never shown a recipe that lists an ingredient that I ruled out, even one that's also a leftover, is in my cupboard, or must be used.
+9. Every suggestion uses all that must be used, and is missing no more than the most that I'll buy.
 
 ## Other rules
 - Two identical entries are two recipes, and both may be suggested.
@@ -19,6 +21,8 @@ None.
 - `uses` and `missing` keep the recipe's own order. If it spells an ingredient in two ways, they give the first.
 - Accents count, so "pate" isn't "pâté".
 - Case follows Unicode's default rules and not Turkish ones, so "ISPANAK" isn't "ıspanak".
-- No ingredient is assumed to be in the cupboard: salt is missing unless it's named, and then it counts as a leftover.
-- A recipe that uses none of the leftovers is never suggested.
-- The demo ignores blank arguments. If all of them are blank, it picks three leftovers itself, as it does with none.
+- No ingredient is assumed to be in the cupboard: salt is missing unless the search names it.
+- A recipe that uses none of the leftovers is never suggested, even if the cupboard has all that it needs.
+- The demo ignores blank names. If that leaves no leftover and nothing that must be used, it picks three leftovers itself.
+- The demo points out a name that no recipe lists if it's a leftover or must be used, and not if it's only in the cupboard or ruled out.
+- The demo says that nothing fits only if an option gave it a name or a number. That isn't an error, but a malformed option exits with 2.
