@@ -58,6 +58,13 @@ pub spec fn is_rising(numbers: [u32]) -> Bool {
   }
 }
 
+internal inline fn is_in_rising(numbers: [u32], number: u32) -> Bool {
+  proved require is_rising(numbers)
+  claim result == numbers.has(number)
+
+  numbers.get(numbers.partition_point(each => each < number)) == number
+}
+
 pub inline fn BlockList.high_half(self, block: Size) -> u32 {
   require block < @lasts.size
   claim result == @lasts[block] / segment_size * segment_size

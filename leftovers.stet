@@ -14,9 +14,11 @@ part proofs/leftovers
 
 import ./blocks { is_rising }
 import ./drafts
+import ./fitting
 import ./index { Index }
 import ./keys { ingredient_key }
 import ./lists { Lists }
+import ./queries { Query }
 import ./ranking
 import ./records { Entry, Records, are_entries }
 import ./rules { is_better, is_named, is_true_of, missing_from, needs, used_by }
@@ -30,11 +32,18 @@ pub const max_recipes = 1 << 32
 
 pub data Recipe { name: Text, ingredients: List<Text> }
 
-// `uses` and `missing` share out the recipe's ingredients, in its own order and spelling.
+// What a search should know besides the leftovers. Each part can be left out.
+pub data Kitchen {
+  // What I have, but needn't use up. One that's also a leftover is a leftover.
+  cupboard: List<Text> = [],
+}
+
+// The three lists share out the recipe's ingredients, in its own order and spelling.
 pub data Suggestion {
   position: Size,  // Where the recipe was in the list that the cookbook was made from.
   name: Text,
   uses: List<Text>,
+  from_cupboard: List<Text> = [],
   missing: List<Text>,
 }
 
@@ -99,7 +108,7 @@ inline fn add_ingredients(
 }
 
 // Whether a name has nothing but white space and the invisible characters that are dropped. Such a
-// name is ignored, in a recipe or among the leftovers.
+// name is ignored, in a recipe or in a search.
 pub fn is_blank(name: Str) -> Bool { ingredient_key(name).is_empty() }
 
 // Whether any recipe uses this ingredient. `suggest` can do nothing with a leftover that none does.
@@ -115,7 +124,12 @@ pub fn Cookbook.has_ingredient(self, name: Str) -> Bool {
 // Returns the best `limit` of the recipes that use any of the leftovers. Those that use the most
 // come first, then those with the fewest ingredients missing, and then those that came earlier in
 // the collection.
-pub fn Cookbook.suggest(self, leftovers: [Text], limit: Size = 10) -> List<Suggestion> {
+pub fn Cookbook.suggest(
+  self,
+  leftovers: [Text],
+  limit: Size = 10,
+  kitchen: Kitchen = Kitchen {},
+) -> List<Suggestion> {
   claim never panics
   claim terminates
   claim result.size <= limit
@@ -143,13 +157,19 @@ pub fn Cookbook.suggest(self, leftovers: [Text], limit: Size = 10) -> List<Sugge
         and every each in result { is_better(@recipes, leftovers, each.position, position) }
   }
 
-  @vocabulary.prefetch(leftovers)
-  ingredients = @vocabulary.find_all(leftovers)
-  prove are_meanings(@vocabulary, ingredients, leftovers)
-  best = ranking.best_matches(@index, ingredients, limit)
-  numbers = best.map(each => each.recipe)
+  query = Query.new(@vocabulary, leftovers, kitchen)
+  best = @best_recipes(query, limit)
+  suggestions.describe(best, query.leftovers, query.cupboard, @records, @vocabulary)
+}
 
-  found = suggestions.describe(numbers, ingredients, @records, @vocabulary)
-  proof keeps_the_rules(self, leftovers, ingredients, limit, best, found)
-  found
+// Returns the numbers of the recipes to suggest. Leftovers alone have a much quicker search.
+fn Cookbook.best_recipes(self, query: Query, limit: Size) -> List<u32> {
+  claim never panics
+  claim terminates
+
+  if not query.is_plain() {
+    return fitting.best_recipes(@index.lists, @records, query, limit)
+  }
+
+  ranking.best_matches(@index, query.leftovers, limit).map(each => each.recipe)
 }

@@ -148,21 +148,34 @@ fn plain_key(name: Str) -> Text {
 }
 
 // The spec's words, with no index: look at every recipe, and sort them all.
-fn plain_suggest(recipes: [Recipe], leftovers: [Text], limit: Size) -> List<Suggestion> {
+fn plain_suggest(
+  recipes: [Recipe],
+  leftovers: [Text],
+  limit: Size,
+  mine: Kitchen = Kitchen {},
+) -> List<Suggestion> {
   on_hand = leftovers.map(name => plain_key(name))
+  cupboard = mine.cupboard.map(name => plain_key(name))
   var all = List<Suggestion>()
   for position, each in recipes {
-    var seen = List<Text>(), uses = List<Text>(), missing = List<Text>()
+    var seen = List<Text>()
+    var uses = List<Text>(), from_cupboard = List<Text>(), missing = List<Text>()
     for written in each.ingredients {
       name = unicode.trim(written)
       key = plain_key(written)
       if key.is_empty() or seen.has(key) { continue }
       seen.push(key)
-      if on_hand.has(key) { uses.push(name) } else { missing.push(name) }
+      if on_hand.has(key) {
+        uses.push(name)
+      } else if cupboard.has(key) {
+        from_cupboard.push(name)
+      } else {
+        missing.push(name)
+      }
     }
 
     if not uses.is_empty() {
-      all.push(Suggestion { position, name: each.name, uses, missing })
+      all.push(Suggestion { position, name: each.name, uses, from_cupboard, missing })
     }
   }
 
@@ -373,4 +386,114 @@ test "past one core's share of recipes, each suggestion says what's used and mis
     expect found == plain_suggest(recipes, leftovers, 400)
     expect found.any(each => each.position >= drafts.draft_size)
   }
+}
+
+fn suppers() -> Cookbook {
+  Cookbook.new([
+    recipe("Fried rice", ["rice", "egg", "cabbage", "soy sauce", "oil", "salt"]),
+    recipe("Rice bowl", ["rice", "egg", "cabbage", "kimchi"]),
+    recipe("Satay slaw", ["cabbage", "peanut", "oil"]),
+    recipe("Omelette", ["egg", "oil", "salt"]),
+    recipe("Boiled egg", ["egg"]),
+    recipe("Flatbread", ["flour", "oil", "salt"]),
+    recipe("Fish supper", ["fish", "rice", "lemon"]),
+    recipe("Nutty rice", ["rice", "peanut butter"]),
+  ])
+}
+
+const fridge: List<Text> = ["cabbage", "egg", "rice"]
+const stocked = Kitchen { cupboard: ["salt", "oil", "flour", "soy sauce"] }
+
+// What a suggestion uses, takes from the cupboard and is missing.
+fn shares(found: Suggestion) -> Text {
+  "{found.uses.join(", ")} | {found.from_cupboard.join(", ")} | {found.missing.join(", ")}"
+}
+
+test "what's in my cupboard is never missing, and isn't a leftover" {
+  found = suppers().suggest(fridge, kitchen: stocked)
+  expect names(found) == [
+    "Fried rice", "Rice bowl", "Omelette", "Boiled egg", "Satay slaw", "Nutty rice", "Fish supper",
+  ]
+
+  expect shares(found[0]) == "rice, egg, cabbage | soy sauce, oil, salt | "
+  expect shares(found[4]) == "cabbage | oil | peanut"
+}
+
+test "an empty cupboard is the same as none" {
+  found = suppers().suggest(fridge, kitchen: Kitchen { cupboard: [] })
+  expect names(found) == [
+    "Rice bowl", "Fried rice", "Boiled egg", "Nutty rice", "Satay slaw", "Omelette", "Fish supper",
+  ]
+
+  expect found == suppers().suggest(fridge) and found.all(each => each.from_cupboard.is_empty())
+}
+
+test "a leftover that's in my cupboard too is a leftover" {
+  cupboard: List<Text> = ["EGG", " Oil ", "oil", "", "saffron"]
+  found = suppers().suggest(["egg"], kitchen: Kitchen { cupboard })
+  expect names(found) == ["Boiled egg", "Omelette", "Rice bowl", "Fried rice"]
+  expect shares(found[1]) == "egg | oil | salt"
+}
+
+// The index has Boiled egg first, since it's shorter.
+test "a tie for the last place goes to the earlier recipe, whatever it takes from my cupboard" {
+  expect names(suppers().suggest(["egg"], 1, stocked)) == ["Omelette"]
+}
+
+test "in a kitchen too, no leftovers, no recipes or a limit of 0 give no suggestions" {
+  expect suppers().suggest([], kitchen: stocked).is_empty()
+  expect Cookbook.new([]).suggest(fridge, kitchen: stocked).is_empty()
+  expect suppers().suggest(fridge, 0, stocked).is_empty()
+}
+
+test "the largest limit gives every recipe that fits" {
+  expect suppers().suggest(fridge, 1 << 56, stocked).size == 7
+}
+
+// Up to `most` names out of `food_count`, with repeats, blanks and other spellings.
+fn untidy_names(edit rng: random.Rng, most: Size, food_count: Size) -> List<Text> {
+  List.filled_by(rng.below(most + 1), _ => {
+    name: Text = if rng.chance(0.1) { "" } else { "food {rng.below(1 + rng.below(food_count))}" }
+    if rng.chance(0.1) { respelled(edit rng, name) } else { name }
+  })
+}
+
+data Trial { recipes: List<Recipe>, leftovers: List<Text>, limit: Size, mine: Kitchen }
+
+// With few foods there are many ties, and with many there are names that no recipe lists.
+fn random_trial(edit rng: random.Rng) -> Trial {
+  foods = 4 << rng.below(7)
+  Trial {
+    recipes: List.filled_by(
+      rng.below(120),
+      at => recipe("dish {at}", untidy_names(edit rng, 9, foods)),
+    ),
+    leftovers: untidy_names(edit rng, 2 << rng.below(7), foods),
+    limit: rng.below(4 << rng.below(6)),
+    mine: Kitchen { cupboard: untidy_names(edit rng, 1 << rng.below(8), foods) },
+  }
+}
+
+test "a search in any kitchen gives what looking at every recipe gives" (seed: u64) {
+  var rng = random.new(seed)
+  Trial { recipes, leftovers, limit, mine } = random_trial(edit rng)
+  expect Cookbook.new(recipes).suggest(leftovers, limit, mine)
+    == plain_suggest(recipes, leftovers, limit, mine)
+}
+
+// The same ingredients in another order, respelled, and with some repeated.
+fn jumbled(edit rng: random.Rng, list: [Text]) -> List<Text> {
+  var again = (list + list.filter(_ => rng.chance(0.3))).map(name => respelled(edit rng, name))
+  rng.shuffle(edit again)
+  again
+}
+
+test "order, repeats and spelling don't matter in any of a search's lists" (seed: u64) {
+  var rng = random.new(seed)
+  Trial { recipes, leftovers, limit, mine } = random_trial(edit rng)
+  same = Kitchen { cupboard: jumbled(edit rng, mine.cupboard) }
+
+  cookbook = Cookbook.new(recipes)
+  expect cookbook.suggest(jumbled(edit rng, leftovers), limit, same)
+    == cookbook.suggest(leftovers, limit, mine)
 }

@@ -1,6 +1,6 @@
 // Writes out the suggestions for the recipes that a search found.
 
-import ./blocks { is_rising }
+import ./blocks { is_in_rising, is_rising }
 import ./leftovers { Suggestion }
 import ./records { Entry, Record, Records }
 import ./vocabulary { Ingredient, Spelling, Vocabulary }
@@ -51,10 +51,13 @@ pub spec fn is_written_from(
 internal fn describe(
   recipes: [u32],
   leftovers: [Ingredient],
+  cupboard: [Ingredient],
   records: Records,
   words: Vocabulary,
 ) -> List<Suggestion> {
-  proved require is_rising(leftovers) and are_stored(recipes, records, words)
+  proved require is_rising(leftovers)
+    and is_rising(cupboard)
+    and are_stored(recipes, records, words)
   claim never panics
   claim terminates
   claim result.size == recipes.size and every at, each in result {
@@ -80,11 +83,13 @@ internal fn describe(
     }
 
     used_count = share_out(record, on_hand, words, edit used, edit missed)
+    (from_cupboard, missing) = look_in(cupboard, missed[..record.count - used_count], words)
     suggestion = Suggestion {
       position: record.position,
       name: record.name(),
       uses: texts_of(used[..used_count], words),
-      missing: texts_of(missed[..record.count - used_count], words),
+      from_cupboard,
+      missing,
     }
 
     prove is_written_from(words, leftovers, records.entries[recipe], suggestion)
@@ -146,6 +151,22 @@ inline fn share_out(
   count
 }
 
+// Returns the texts of the spellings that are in the cupboard, and of those that aren't.
+inline fn look_in(
+  cupboard: [Ingredient],
+  spellings: [u32],
+  words: Vocabulary,
+) -> (List<Text>, List<Text>) {
+  proved require is_rising(cupboard) and are_known(words, spellings)
+  claim never panics
+
+  if cupboard.is_empty() { return ([], texts_of(spellings, words)) }
+
+  inside = spellings.filter(each => is_in_rising(cupboard, words.ingredient(Spelling(each))))
+  outside = spellings.filter(each => not is_in_rising(cupboard, words.ingredient(Spelling(each))))
+  (texts_of(inside, words), texts_of(outside, words))
+}
+
 inline fn texts_of(spellings: [u32], words: Vocabulary) -> List<Text> {
   proved require are_known(words, spellings)
   claim never panics
@@ -192,5 +213,5 @@ inline fn OnHand.has(self, ingredient: Ingredient) -> Bool {
     return ((@bits[ingredient / 64] >> (ingredient % 64)) & 1) == 1
   }
 
-  @leftovers.get(@leftovers.partition_point(each => each < ingredient)) == ingredient
+  is_in_rising(@leftovers, ingredient)
 }

@@ -53,7 +53,8 @@ proof fn skips_only_the_worse(best: Shortlist, counts: [u32], from: Int, to: Int
   claim every recipe in from..to { counts[recipe] == 0 or best.covers(recipe, counts[recipe]) }
 }
 
-fn count_uses(lists: Lists, leftovers: [Ingredient]) -> List<u32> {
+// Returns how many of some ingredients each recipe has.
+internal fn count_uses(lists: Lists, leftovers: [Ingredient]) -> List<u32> {
   proved require are_leftovers(lists, leftovers)
   claim never panics
   claim result.size == lists.recipe_count
@@ -99,7 +100,7 @@ spec fn is_counted_until(list: BlockList, before: [u32], counts: [u32], place: I
   }
 }
 
-simd fn first_above(counts: [u32], from: Size, count: u32) -> Size? {
+pub simd fn first_above(counts: [u32], from: Size, count: u32) -> Size? {
   require from <= counts.size
   claim if result is some(at) { from <= at < counts.size and counts[at] > count }
   claim every at in from..(result else counts.size) { counts[at] <= count }
