@@ -10,6 +10,7 @@ import ./picks { Pick, Picks }
 import ./queries { Query }
 import ./records { Records }
 import ./tally { count_uses, first_above }
+import ./vocabulary { Ingredient }
 
 // Returns the numbers of the best `limit` recipes that fit, from the best down.
 internal fn best_recipes(lists: Lists, records: Records, query: Query, limit: Size) -> List<u32> {
@@ -18,7 +19,7 @@ internal fn best_recipes(lists: Lists, records: Records, query: Query, limit: Si
 
   if limit == 0 { return [] }
 
-  used = count_uses(lists, query.leftovers)
+  used = count_allowed_uses(lists, query)
   taken = count_uses(lists, query.cupboard.filter(each => not is_in_rising(query.leftovers, each)))
 
   var best = Picks.new(limit), at: Size = 0
@@ -32,4 +33,19 @@ internal fn best_recipes(lists: Lists, records: Records, query: Query, limit: Si
   }
 
   best.best_first().map(each => each.recipe)
+}
+
+// Returns how many leftovers each recipe uses, or 0 for one that isn't allowed.
+fn count_allowed_uses(lists: Lists, query: Query) -> List<u32> {
+  var counts = count_uses(lists, query.leftovers)
+  if not query.ruled_out.is_empty() { keep_those_with(0, query.ruled_out, lists, edit counts) }
+  counts
+}
+
+// Clears the count of each recipe that doesn't have just `wanted` of some ingredients.
+simd fn keep_those_with(wanted: u32, ingredients: [Ingredient], lists: Lists, edit counts: [u32]) {
+  found = count_uses(lists, ingredients)
+  for recipe in 0..counts.size {
+    counts[recipe] = if found[recipe] == wanted { counts[recipe] } else { 0 }
+  }
 }

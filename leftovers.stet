@@ -36,6 +36,9 @@ pub data Recipe { name: Text, ingredients: List<Text> }
 pub data Kitchen {
   // What I have, but needn't use up. One that's also a leftover is a leftover.
   cupboard: List<Text> = [],
+
+  // What I can't eat. Only whole names match, so "peanut" doesn't rule out "peanut butter".
+  ruled_out: List<Text> = [],
 }
 
 // The three lists share out the recipe's ingredients, in its own order and spelling.

@@ -156,6 +156,7 @@ fn plain_suggest(
 ) -> List<Suggestion> {
   on_hand = leftovers.map(name => plain_key(name))
   cupboard = mine.cupboard.map(name => plain_key(name))
+  ruled_out = mine.ruled_out.map(name => plain_key(name))
   var all = List<Suggestion>()
   for position, each in recipes {
     var seen = List<Text>()
@@ -174,6 +175,7 @@ fn plain_suggest(
       }
     }
 
+    if ruled_out.any(key => seen.has(key)) { continue }
     if not uses.is_empty() {
       all.push(Suggestion { position, name: each.name, uses, from_cupboard, missing })
     }
@@ -440,6 +442,17 @@ test "a tie for the last place goes to the earlier recipe, whatever it takes fro
   expect names(suppers().suggest(["egg"], 1, stocked)) == ["Omelette"]
 }
 
+test "recipes that are ruled out take none of the places" {
+  mine = Kitchen { ..stocked, ruled_out: ["Egg", "peanut"] }
+  expect names(suppers().suggest(fridge, 2, mine)) == ["Nutty rice", "Fish supper"]
+}
+
+test "what's in my cupboard can be ruled out, and an unknown or blank name rules out nothing" {
+  mine = Kitchen { ..stocked, ruled_out: ["saffron", "\u{feff}OIL", ""] }
+  expect names(suppers().suggest(fridge, kitchen: mine))
+    == ["Rice bowl", "Boiled egg", "Nutty rice", "Fish supper"]
+}
+
 test "in a kitchen too, no leftovers, no recipes or a limit of 0 give no suggestions" {
   expect suppers().suggest([], kitchen: stocked).is_empty()
   expect Cookbook.new([]).suggest(fridge, kitchen: stocked).is_empty()
@@ -470,7 +483,10 @@ fn random_trial(edit rng: random.Rng) -> Trial {
     ),
     leftovers: untidy_names(edit rng, 2 << rng.below(7), foods),
     limit: rng.below(4 << rng.below(6)),
-    mine: Kitchen { cupboard: untidy_names(edit rng, 1 << rng.below(8), foods) },
+    mine: Kitchen {
+      cupboard: untidy_names(edit rng, 1 << rng.below(8), foods),
+      ruled_out: untidy_names(edit rng, rng.below(4), 2 * foods),
+    },
   }
 }
 
@@ -491,7 +507,10 @@ fn jumbled(edit rng: random.Rng, list: [Text]) -> List<Text> {
 test "order, repeats and spelling don't matter in any of a search's lists" (seed: u64) {
   var rng = random.new(seed)
   Trial { recipes, leftovers, limit, mine } = random_trial(edit rng)
-  same = Kitchen { cupboard: jumbled(edit rng, mine.cupboard) }
+  same = Kitchen {
+    cupboard: jumbled(edit rng, mine.cupboard),
+    ruled_out: jumbled(edit rng, mine.ruled_out),
+  }
 
   cookbook = Cookbook.new(recipes)
   expect cookbook.suggest(jumbled(edit rng, leftovers), limit, same)

@@ -8,6 +8,7 @@ import ./vocabulary { Ingredient, Vocabulary }
 pub data Query {
   leftovers: List<Ingredient>,
   cupboard: List<Ingredient>,  // This may have leftovers too.
+  ruled_out: List<Ingredient>,
 }
 
 pub fn Query.new(words: Vocabulary, leftovers: [Text], kitchen: Kitchen) -> Query {
@@ -15,8 +16,12 @@ pub fn Query.new(words: Vocabulary, leftovers: [Text], kitchen: Kitchen) -> Quer
   claim terminates
 
   words.prefetch(leftovers)
-  Query { leftovers: words.find_all(leftovers), cupboard: words.find_all(kitchen.cupboard) }
+  Query {
+    leftovers: words.find_all(leftovers),
+    cupboard: words.find_all(kitchen.cupboard),
+    ruled_out: words.find_all(kitchen.ruled_out),
+  }
 }
 
 // Whether only the leftovers matter.
-pub fn Query.is_plain(self) -> Bool { @cupboard.is_empty() }
+pub fn Query.is_plain(self) -> Bool { @cupboard.is_empty() and @ruled_out.is_empty() }
