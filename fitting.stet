@@ -39,6 +39,10 @@ internal fn best_recipes(lists: Lists, records: Records, query: Query, limit: Si
 fn count_allowed_uses(lists: Lists, query: Query) -> List<u32> {
   var counts = count_uses(lists, query.leftovers)
   if not query.ruled_out.is_empty() { keep_those_with(0, query.ruled_out, lists, edit counts) }
+  if not query.must_use.is_empty() {
+    keep_those_with(u32(query.must_use.size), query.must_use, lists, edit counts)
+  }
+
   counts
 }
 

@@ -39,6 +39,9 @@ pub data Kitchen {
 
   // What I can't eat. Only whole names match, so "peanut" doesn't rule out "peanut butter".
   ruled_out: List<Text> = [],
+
+  // What every suggestion has to use. Each counts as a leftover.
+  must_use: List<Text> = [],
 }
 
 // The three lists share out the recipe's ingredients, in its own order and spelling.
@@ -160,7 +163,7 @@ pub fn Cookbook.suggest(
         and every each in result { is_better(@recipes, leftovers, each.position, position) }
   }
 
-  query = Query.new(@vocabulary, leftovers, kitchen)
+  query = Query.new(@vocabulary, leftovers, kitchen) else return []
   best = @best_recipes(query, limit)
   suggestions.describe(best, query.leftovers, query.cupboard, @records, @vocabulary)
 }

@@ -154,7 +154,8 @@ fn plain_suggest(
   limit: Size,
   mine: Kitchen = Kitchen {},
 ) -> List<Suggestion> {
-  on_hand = leftovers.map(name => plain_key(name))
+  must_use = mine.must_use.map(name => plain_key(name)).filter(key => not key.is_empty())
+  on_hand = leftovers.map(name => plain_key(name)) + must_use
   cupboard = mine.cupboard.map(name => plain_key(name))
   ruled_out = mine.ruled_out.map(name => plain_key(name))
   var all = List<Suggestion>()
@@ -176,6 +177,7 @@ fn plain_suggest(
     }
 
     if ruled_out.any(key => seen.has(key)) { continue }
+    if not must_use.all(key => seen.has(key)) { continue }
     if not uses.is_empty() {
       all.push(Suggestion { position, name: each.name, uses, from_cupboard, missing })
     }
@@ -453,6 +455,27 @@ test "what's in my cupboard can be ruled out, and an unknown or blank name rules
     == ["Rice bowl", "Boiled egg", "Nutty rice", "Fish supper"]
 }
 
+test "what must be used counts as a leftover, once" {
+  must_use = each("fish", "fish,RICE,").split(',').map(name => "{name}")
+  found = suppers().suggest(fridge, 1, Kitchen { ..stocked, must_use })
+  expect names(found) == ["Fish supper"] and shares(found[0]) == "fish, rice |  | lemon"
+}
+
+test "what must be used can be my only leftover, even if it's in my cupboard" {
+  found = suppers().suggest([], kitchen: Kitchen { ..stocked, must_use: ["flour"] })
+  expect names(found) == ["Flatbread"] and shares(found[0]) == "flour | oil, salt | "
+}
+
+test "nothing is suggested if no recipe can use all that must be used" {
+  mine = each(
+    Kitchen { ..stocked, must_use: ["fish", "egg"] },
+    Kitchen { ..stocked, must_use: ["saffron"] },
+    Kitchen { ..stocked, must_use: ["fish"], ruled_out: ["fish"] },
+  )
+
+  expect suppers().suggest(fridge, kitchen: mine).is_empty()
+}
+
 test "in a kitchen too, no leftovers, no recipes or a limit of 0 give no suggestions" {
   expect suppers().suggest([], kitchen: stocked).is_empty()
   expect Cookbook.new([]).suggest(fridge, kitchen: stocked).is_empty()
@@ -486,6 +509,7 @@ fn random_trial(edit rng: random.Rng) -> Trial {
     mine: Kitchen {
       cupboard: untidy_names(edit rng, 1 << rng.below(8), foods),
       ruled_out: untidy_names(edit rng, rng.below(4), 2 * foods),
+      must_use: untidy_names(edit rng, rng.below(4), 1 + rng.below(8)),
     },
   }
 }
@@ -510,6 +534,7 @@ test "order, repeats and spelling don't matter in any of a search's lists" (seed
   same = Kitchen {
     cupboard: jumbled(edit rng, mine.cupboard),
     ruled_out: jumbled(edit rng, mine.ruled_out),
+    must_use: jumbled(edit rng, mine.must_use),
   }
 
   cookbook = Cookbook.new(recipes)
