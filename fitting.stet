@@ -29,6 +29,8 @@ internal fn best_recipes(lists: Lists, records: Records, query: Query, limit: Si
     at = recipe + 1
     record = records.get(recipe)
     missing = record.count - used[recipe] - taken[recipe]
+    if query.most_to_buy is some(most) and missing > most { continue }
+
     best.offer(Pick { recipe: u32(recipe), uses: used[recipe], missing, position: record.position })
   }
 

@@ -42,6 +42,9 @@ pub data Kitchen {
 
   // What every suggestion has to use. Each counts as a leftover.
   must_use: List<Text> = [],
+
+  // How many ingredients may be missing. With none, there's no cap.
+  most_to_buy: Size? = none,
 }
 
 // The three lists share out the recipe's ingredients, in its own order and spelling.
@@ -127,9 +130,9 @@ pub fn Cookbook.has_ingredient(self, name: Str) -> Bool {
   @vocabulary.find(name) is not none
 }
 
-// Returns the best `limit` of the recipes that use any of the leftovers. Those that use the most
-// come first, then those with the fewest ingredients missing, and then those that came earlier in
-// the collection.
+// Returns the best `limit` of the recipes that use any of the leftovers and fit the kitchen. Those
+// that use the most come first, then those with the fewest ingredients missing, and then those that
+// came earlier in the collection.
 pub fn Cookbook.suggest(
   self,
   leftovers: [Text],

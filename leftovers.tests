@@ -178,6 +178,7 @@ fn plain_suggest(
 
     if ruled_out.any(key => seen.has(key)) { continue }
     if not must_use.all(key => seen.has(key)) { continue }
+    if mine.most_to_buy is some(most) and missing.size > most { continue }
     if not uses.is_empty() {
       all.push(Suggestion { position, name: each.name, uses, from_cupboard, missing })
     }
@@ -476,6 +477,29 @@ test "nothing is suggested if no recipe can use all that must be used" {
   expect suppers().suggest(fridge, kitchen: mine).is_empty()
 }
 
+test "if I'll buy nothing, I only get what I can cook now" {
+  expect names(suppers().suggest(fridge, kitchen: Kitchen { ..stocked, most_to_buy: 0 }))
+    == ["Fried rice", "Omelette", "Boiled egg"]
+  expect names(suppers().suggest(fridge, kitchen: Kitchen { most_to_buy: 0 })) == ["Boiled egg"]
+}
+
+test "all four parts of a kitchen work together" {
+  mine = Kitchen { ..stocked, must_use: ["cabbage"], ruled_out: ["soy sauce"], most_to_buy: 1 }
+  found = suppers().suggest(fridge, kitchen: mine)
+  expect names(found) == ["Rice bowl", "Satay slaw"]
+  expect found[0].missing == ["kimchi"] and found[1].missing == ["peanut"]
+}
+
+test "blank names, and a cap that no recipe reaches, change nothing" {
+  blanks: List<Text> = ["", " \u{200b}"]
+  mine = each(
+    Kitchen { cupboard: blanks, ruled_out: blanks, must_use: blanks },
+    Kitchen { most_to_buy: 1 << 56 },
+  )
+
+  expect suppers().suggest(fridge, kitchen: mine) == suppers().suggest(fridge)
+}
+
 test "in a kitchen too, no leftovers, no recipes or a limit of 0 give no suggestions" {
   expect suppers().suggest([], kitchen: stocked).is_empty()
   expect Cookbook.new([]).suggest(fridge, kitchen: stocked).is_empty()
@@ -510,6 +534,7 @@ fn random_trial(edit rng: random.Rng) -> Trial {
       cupboard: untidy_names(edit rng, 1 << rng.below(8), foods),
       ruled_out: untidy_names(edit rng, rng.below(4), 2 * foods),
       must_use: untidy_names(edit rng, rng.below(4), 1 + rng.below(8)),
+      most_to_buy: if rng.chance(0.5) { rng.below(5) } else { none },
     },
   }
 }
@@ -532,6 +557,7 @@ test "order, repeats and spelling don't matter in any of a search's lists" (seed
   var rng = random.new(seed)
   Trial { recipes, leftovers, limit, mine } = random_trial(edit rng)
   same = Kitchen {
+    ..mine,
     cupboard: jumbled(edit rng, mine.cupboard),
     ruled_out: jumbled(edit rng, mine.ruled_out),
     must_use: jumbled(edit rng, mine.must_use),

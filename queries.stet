@@ -10,6 +10,7 @@ pub data Query {
   cupboard: List<Ingredient>,  // This may have leftovers too.
   ruled_out: List<Ingredient>,
   must_use: List<Ingredient>,  // These are among the leftovers too.
+  most_to_buy: Size?,
 }
 
 // Returns none if something must be used that no recipe lists.
@@ -30,10 +31,11 @@ pub fn Query.new(words: Vocabulary, leftovers: [Text], kitchen: Kitchen) -> Quer
     cupboard: words.find_all(kitchen.cupboard),
     ruled_out: words.find_all(kitchen.ruled_out),
     must_use: words.find_all(kitchen.must_use),
+    most_to_buy: kitchen.most_to_buy,
   }
 }
 
 // Whether only the leftovers matter.
 pub fn Query.is_plain(self) -> Bool {
-  @cupboard.is_empty() and @ruled_out.is_empty() and @must_use.is_empty()
+  @cupboard.is_empty() and @ruled_out.is_empty() and @must_use.is_empty() and @most_to_buy is none
 }
