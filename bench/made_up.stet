@@ -1,7 +1,7 @@
 // Makes up recipes and leftovers. A food is a number, and the low ones are far more common: food 0
 // is in about a third of the recipes, as salt would be, and the rarest is in one of 4,000.
 
-import leftovers { Recipe, Suggestion }
+import leftovers { Kitchen, Recipe, Suggestion }
 import random
 import sorted
 
@@ -67,28 +67,58 @@ pub fn recipe(edit rng: random.Rng, position: Size, chosen: [Food]) -> Recipe {
   Recipe { name: "Dish {position} with {name_of(chosen[0])}", ingredients: names(edit rng, chosen) }
 }
 
+// A Kitchen, with foods in place of names.
+pub data Household {
+  cupboard: List<Food> = [],
+  ruled_out: List<Food> = [],
+  must_use: List<Food> = [],
+  most_to_buy: Size? = none,
+}
+
+pub fn Household.kitchen(self, edit rng: random.Rng) -> Kitchen {
+  Kitchen {
+    cupboard: names(edit rng, @cupboard),
+    ruled_out: names(edit rng, @ruled_out),
+    must_use: names(edit rng, @must_use),
+    most_to_buy: @most_to_buy,
+  }
+}
+
+type Source = fridge | cupboard | shop
+
 // Returns the best suggestions, found by looking at every dish. Each recipe names its dish's foods.
 pub fn plain_suggest(
   recipes: [Recipe],
   dishes: [List<Food>],
   on_hand: [Food],
   limit: Size,
+  home: Household = Household {},
 ) -> List<Suggestion> {
-  var is_on_hand = [false; food_count]
-  for food in on_hand { is_on_hand[food] = true }
+  var sources = [Source.shop; food_count], is_ruled_out = [false; food_count]
+  for food in home.cupboard { sources[food] = :cupboard }
+  for food in on_hand + home.must_use { sources[food] = :fridge }
+  for food in home.ruled_out { is_ruled_out[food] = true }
 
   var keys = List<(Int, Int, Int)>()
   for position, dish in dishes {
-    uses = dish.count(food => is_on_hand[food])
-    if uses > 0 { keys.push((-uses, dish.size - uses, position)) }
+    uses = dish.count(food => sources[food] == :fridge)
+    if uses == 0 or dish.any(food => is_ruled_out[food]) { continue }
+    if not home.must_use.all(food => dish.has(food)) { continue }
+
+    missing = dish.count(food => sources[food] == :shop)
+    if missing <= (home.most_to_buy else missing) { keys.push((-uses, missing, position)) }
   }
 
   sorted.smallest(keys, limit, (a, b) => a < b).map(((_, _, position)) => {
-    var uses = List<Text>(), missing = List<Text>()
+    var found = Suggestion { position, name: recipes[position].name, uses: [], missing: [] }
     for at, name in recipes[position].ingredients {
-      if is_on_hand[dishes[position][at]] { uses.push(name) } else { missing.push(name) }
+      match sources[dishes[position][at]] {
+        :fridge => found.uses.push(name)
+        :cupboard => found.from_cupboard.push(name)
+        :shop => found.missing.push(name)
+      }
     }
 
-    Suggestion { position, name: recipes[position].name, uses, missing }
+    found
   })
 }
