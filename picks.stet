@@ -20,9 +20,9 @@ pub fn Picks.new(limit: Size) -> Picks {
   Picks { limit, kept: Heap() }
 }
 
-// A recipe that uses fewer leftovers than this needn't be offered.
-pub inline fn Picks.fewest_uses(self) -> u32 {
-  if @kept.size == @limit and @kept.peek() is some(worst) { worst.uses } else { 1 }
+// Returns the pick that another has to beat, or none while there's a place free.
+pub inline fn Picks.last_place(self) -> Pick? {
+  if @kept.size < @limit { none } else { @kept.peek() }
 }
 
 pub inline fn Picks.offer(edit self, pick: Pick) {

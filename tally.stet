@@ -100,7 +100,7 @@ spec fn is_counted_until(list: BlockList, before: [u32], counts: [u32], place: I
   }
 }
 
-pub simd fn first_above(counts: [u32], from: Size, count: u32) -> Size? {
+simd fn first_above(counts: [u32], from: Size, count: u32) -> Size? {
   require from <= counts.size
   claim if result is some(at) { from <= at < counts.size and counts[at] > count }
   claim every at in from..(result else counts.size) { counts[at] <= count }
