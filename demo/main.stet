@@ -1,6 +1,8 @@
 // Suggests dinner from a small cookbook. Give it leftovers as arguments, or it picks three itself.
+// Its options describe the rest of your kitchen.
 
-import leftovers { Cookbook, Recipe, is_blank }
+import cli
+import leftovers { Cookbook, Kitchen, Recipe, Suggestion, is_blank }
 
 const collection = """
   Okonomiyaki: cabbage, egg, flour, dashi, scallion
@@ -23,19 +25,73 @@ fn parse_recipe(line: Str) -> Recipe {
   Recipe { name, ingredients: ingredients.split(',').map(each => "{each}") }
 }
 
-fn print_suggestions(on_hand: [Text]) {
-  cookbook = Cookbook.new(collection.lines().map(line => parse_recipe(line)))
-  for name in on_hand {
-    if not cookbook.has_ingredient(name) { Console.print("No recipe uses {name}.") }
-  }
+const usage: LogLine =
+  "usage: demo [LEFTOVER...] [--cupboard A,B] [--ruled-out A,B] [--must-use A,B] [--most-to-buy N]"
 
-  for dinner in cookbook.suggest(on_hand, limit: 5) {
-    missing = if dinner.missing.is_empty() { "nothing else" } else { dinner.missing.join(", ") }
-    Console.print("{dinner.name}: uses {dinner.uses.join(", ")}; needs {missing}")
+// Suggests dinner from a small cookbook.
+data Arguments {
+  on_hand: List<Text>,
+  cupboard: List<Text>,   // what you have, but needn't use up
+  ruled_out: List<Text>,  // what you can't eat, by its whole name
+  must_use: List<Text>,   // what has to go today
+  most_to_buy: Size?,     // how many ingredients may be missing
+}
+
+Arguments is cli.Cli {
+  on_hand as "LEFTOVER",
+  cupboard as "--cupboard A,B",
+  ruled_out as "--ruled-out A,B",
+  must_use as "--must-use A,B",
+  most_to_buy as "--most-to-buy N"
+}
+
+fn Arguments.kitchen(self) -> Kitchen {
+  Kitchen {
+    cupboard: names_in(@cupboard),
+    ruled_out: names_in(@ruled_out),
+    must_use: names_in(@must_use),
+    most_to_buy: @most_to_buy,
   }
 }
 
-fn main() {
-  named = Env.args().map(arg => "{arg}").filter(name => not is_blank(name))
-  print_suggestions(if named.is_empty() { ["cabbage", "egg", "rice"] } else { named })
+// An option may be repeated, and each time may have several names with commas between them.
+fn names_in(values: [Text]) -> List<Text> {
+  values
+    .flat_map(value => value.split(',').map(name => "{name.trim()}"))
+    .filter(name => not is_blank(name))
+}
+
+fn line_for(dinner: Suggestion) -> Text {
+  var line = "{dinner.name}: uses {dinner.uses.join(", ")}"
+  if not dinner.from_cupboard.is_empty() {
+    line.add("; takes {dinner.from_cupboard.join(", ")} from the cupboard")
+  }
+
+  missing = if dinner.missing.is_empty() { "nothing else" } else { dinner.missing.join(", ") }
+  "{line}; needs {missing}"
+}
+
+fn print_suggestions(on_hand: [Text], kitchen: Kitchen) {
+  cookbook = Cookbook.new(collection.lines().map(line => parse_recipe(line)))
+  for name in on_hand + kitchen.must_use.filter(each => not on_hand.has(each)) {
+    if not cookbook.has_ingredient(name) { Console.print("No recipe uses {name}.") }
+  }
+
+  dinners = cookbook.suggest(on_hand, 5, kitchen)
+  for dinner in dinners { Console.print(line_for(dinner)) }
+  if dinners.is_empty() and kitchen != Kitchen {} { Console.print("No recipe fits your kitchen.") }
+}
+
+fn main() -> u8 {
+  arguments = cli.read<Arguments>("demo") catch e {
+    status = cli.report(e)
+    if status != 0 { Log.line(usage) }
+    return status
+  }
+
+  kitchen = arguments.kitchen()
+  named = arguments.on_hand.filter(name => not is_blank(name))
+  has_leftovers = not named.is_empty() or not kitchen.must_use.is_empty()
+  print_suggestions(if has_leftovers { named } else { ["cabbage", "egg", "rice"] }, kitchen)
+  0
 }

@@ -1,8 +1,8 @@
-import system { FakeEnv, FakeStdout }
+import system { FakeEnv, FakeLog, FakeStdout }
 
 fn printed_for(arguments: [Text]) -> Text {
   var stdout = FakeStdout.new()
-  with Console = edit stdout, Env = FakeEnv { arguments } { main() }
+  with Console = edit stdout, Env = FakeEnv { arguments } { expect main() == 0 }
   stdout.out.utf8_lossy()
 }
 
@@ -62,4 +62,62 @@ test "blank arguments never change what's printed" (arguments: List<Argument>) {
 
 test "an invisible character that counts isn't taken for a blank" {
   expect printed_for(["\u{200d}"]) == "No recipe uses \u{200d}.\n"
+}
+
+fn words_of(line: Str) -> List<Text> { line.words().map(word => "{word}") }
+
+test "all four options can be given together" {
+  line = "egg --cupboard milk,butter --ruled-out cheese --must-use bread --most-to-buy 1"
+  expect printed_for(words_of(line))
+    == "French toast: uses bread, egg; takes milk, butter from the cupboard; needs nothing else\n"
+}
+
+test "names can be split by commas, or the option repeated" {
+  arguments: List<Text> = each(
+    ["bread", "--ruled-out", "egg, Olive oil"].map(word => "{word}"),
+    ["--ruled-out=egg", "bread", "--ruled-out", "olive oil"].map(word => "{word}"),
+  )
+
+  expect printed_for(arguments) == "Cheese on toast: uses bread; needs cheese\n"
+}
+
+test "it picks no leftovers if something must be used" {
+  expect printed_for(["--must-use", "bread"]) == printed_for(["bread"])
+}
+
+test "it says so when nothing fits" {
+  line = each("--most-to-buy 0", "cheese --ruled-out bread", "--must-use cheese,rice")
+  expect printed_for(words_of(line)) == "No recipe fits your kitchen.\n"
+}
+
+test "something unknown that must be used is pointed out once" {
+  expect printed_for([each("egg", "durian"), "--must-use", "durian"])
+    == "No recipe uses durian.\nNo recipe fits your kitchen.\n"
+}
+
+test "an option with only blank names changes nothing" {
+  option = each("--cupboard", "--ruled-out", "--must-use")
+  leftover = each("", "cheese", "durian")
+  expect printed_for([option, each("", " ,\u{200b}"), leftover]) == printed_for([leftover])
+}
+
+test "a malformed option is refused, with a line on how to use it" {
+  arguments = words_of(
+    each(
+      "egg --most-to-buy -1",
+      "egg --most-to-buy few",
+      "egg --most-to-buy=",
+      "egg --cupboard",
+      "--ruled-out --must-use egg",
+      "egg --ruled_out rice",
+    )
+  )
+
+  var stdout = FakeStdout.new()
+  with Console = edit stdout, Log = FakeLog.new(), Env = FakeEnv { arguments } {
+    expect main() == 2
+    expect Log.lines.size == 2 and Log.lines[1].starts_with("usage: demo ")
+  }
+
+  expect stdout.out.is_empty()
 }
