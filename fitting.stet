@@ -5,36 +5,94 @@
 // which takes as long however few recipes fit.
 
 import ./blocks { is_in_rising }
+import ./fits { are_the_best_fits, is_allowed, is_within, stock_of }
 import ./lists { Lists }
-import ./picks { Pick, Picks }
+import ./picks { Pick, Picks, are_ranked, covers }
 import ./queries { Query }
-import ./records { Records }
+import ./records { Entry, Records, are_arranged }
 import ./tally { count_uses }
+import ./uses { are_leftovers, uses_of }
 import ./vocabulary { Ingredient }
 
 // Returns the numbers of the best `limit` recipes that fit, from the best down.
 internal fn best_recipes(lists: Lists, records: Records, query: Query, limit: Size) -> List<u32> {
+  proved require fits.can_search(lists, records.entries, query)
   claim never panics
   claim terminates
+  claim are_the_best_fits(lists, records.entries, query, limit, result)
 
   if limit == 0 { return [] }
 
   used = count_allowed_uses(lists, query)
-  taken = count_uses(lists, query.cupboard.filter(each => not is_in_rising(query.leftovers, each)))
+  stock = query.cupboard.filter(each => not is_in_rising(query.leftovers, each))
+  prove stock == stock_of(query)
+  taken = count_uses(lists, stock)
   pick_the_best(records, Counts { used, taken }, query.most_to_buy, limit).map(each => each.recipe)
 }
 
 // By recipe, the leftovers that it uses and the other things that it takes from the cupboard.
 data Counts { used: [u32], taken: [u32] } where used.size == taken.size
 
+spec fn Counts.missing(self, entries: [Entry], recipe: Int) -> Int {
+  require 0 <= recipe < entries.size == @used.size
+
+  entries[recipe].spellings.size - @used[recipe] - @taken[recipe]
+}
+
+// Each pick fits, and is true of its recipe, whose number is below `end`.
+spec fn are_true(
+  picks: [Pick],
+  entries: [Entry],
+  counts: Counts,
+  most_to_buy: Size?,
+  end: Int,
+) -> Bool {
+  end <= entries.size == counts.used.size and every each in picks {
+    each.recipe < end
+      and each.uses == counts.used[each.recipe]
+      and each.missing == counts.missing(entries, each.recipe)
+      and each.position == entries[each.recipe].position
+      and is_within(most_to_buy, each.missing)
+  }
+}
+
+// The picks have taken account of each recipe below `end` that fits.
+spec fn are_complete(
+  picks: [Pick],
+  limit: Int,
+  entries: [Entry],
+  counts: Counts,
+  most_to_buy: Size?,
+  end: Int,
+) -> Bool {
+  end <= entries.size == counts.used.size and every recipe in 0..end {
+    spec missing = counts.missing(entries, recipe)
+    if counts.used[recipe] > 0 and is_within(most_to_buy, missing) {
+      covers(picks, limit, counts.used[recipe], missing, entries[recipe].position)
+    }
+  }
+}
+
 fn pick_the_best(records: Records, counts: Counts, most_to_buy: Size?, limit: Size) -> List<Pick> {
+  spec entries = records.entries
+
   require limit > 0
+  proved require counts.used.size == entries.size <= 1 << 32 and are_arranged(entries)
+  claim never panics
+  claim terminates
+  claim result.size <= limit and are_ranked(result)
+  claim are_true(result, entries, counts, most_to_buy, entries.size)
+  claim are_complete(result, limit, entries, counts, most_to_buy, entries.size)
 
   // No recipe is shorter than the last that was read, so most are passed over unread.
   var best = Picks.new(limit), at: Size = 0, size: Size = 0
   while first_to_clear(Hurdle.new(best, most_to_buy, size), counts, at) is some(recipe) {
+    invariant best.limit == limit and are_true(best.items(), entries, counts, most_to_buy, at)
+    invariant are_complete(best.items(), limit, entries, counts, most_to_buy, at)
+    invariant every later in at..entries.size { entries[later].spellings.size >= size }
     decreases counts.used.size - at
 
+    prove are_complete(best.items(), limit, entries, counts, most_to_buy, recipe)
     record = records.get(recipe)
     uses = counts.used[recipe]
     missing = record.count - uses - counts.taken[recipe]
@@ -46,6 +104,7 @@ fn pick_the_best(records: Records, counts: Counts, most_to_buy: Size?, limit: Si
     size = record.count
   }
 
+  prove are_complete(best.items(), limit, entries, counts, most_to_buy, entries.size)
   best.best_first()
 }
 
@@ -66,6 +125,14 @@ inline fn Hurdle.is_cleared(self, used: u32, taken: u32) -> Bool {
 }
 
 simd fn first_to_clear(hurdle: Hurdle, counts: Counts, from: Size) -> Size? {
+  claim if result is some(at) {
+    from <= at < counts.used.size and counts.used[at] >= hurdle.uses
+  }
+
+  claim every at in from..(result else counts.used.size) {
+    not hurdle.is_cleared(counts.used[at], counts.taken[at])
+  }
+
   for recipe in from..counts.used.size {
     if hurdle.is_cleared(counts.used[recipe], counts.taken[recipe]) { return recipe }
   }
@@ -75,6 +142,14 @@ simd fn first_to_clear(hurdle: Hurdle, counts: Counts, from: Size) -> Size? {
 
 // Returns how many leftovers each recipe uses, or 0 for one that isn't allowed.
 fn count_allowed_uses(lists: Lists, query: Query) -> List<u32> {
+  proved require fits.have_lists(lists, query)
+  claim never panics
+  claim result.size == lists.recipe_count and every recipe, count in result {
+    count
+      == if is_allowed(lists, query, recipe) { uses_of(lists, query.leftovers, recipe) } else { 0 }
+  }
+
+  proof uses.are_few_enough(lists, query.must_use)
   var counts = count_uses(lists, query.leftovers)
   if not query.ruled_out.is_empty() { keep_those_with(0, query.ruled_out, lists, edit counts) }
   if not query.must_use.is_empty() {
@@ -86,6 +161,12 @@ fn count_allowed_uses(lists: Lists, query: Query) -> List<u32> {
 
 // Clears the count of each recipe that doesn't have just `wanted` of some ingredients.
 simd fn keep_those_with(wanted: u32, ingredients: [Ingredient], lists: Lists, edit counts: [u32]) {
+  proved require are_leftovers(lists, ingredients) and counts.size == lists.recipe_count
+  claim never panics
+  claim every recipe, count in counts {
+    count == if uses_of(lists, ingredients, recipe) == wanted { (old counts)[recipe] } else { 0 }
+  }
+
   found = count_uses(lists, ingredients)
   for recipe in 0..counts.size {
     counts[recipe] = if found[recipe] == wanted { counts[recipe] } else { 0 }

@@ -14,13 +14,14 @@ part proofs/leftovers
 
 import ./blocks { is_rising }
 import ./drafts
+import ./fits { are_the_best_fits }
 import ./fitting
 import ./index { Index }
 import ./keys { ingredient_key }
 import ./lists { Lists }
 import ./queries { Query }
 import ./ranking
-import ./records { Entry, Records, are_entries }
+import ./records { Entry, Records, are_arranged, are_entries }
 import ./rules { is_better, is_named, is_true_of, missing_from, needs, used_by }
 import ./shortlist { Match }
 import ./suggestions { are_known, is_on_hand, is_written_from, side_of }
@@ -173,12 +174,17 @@ pub fn Cookbook.suggest(
 
 // Returns the numbers of the recipes to suggest. Leftovers alone have a much quicker search.
 fn Cookbook.best_recipes(self, query: Query, limit: Size) -> List<u32> {
+  proved require fits.have_lists(@index.lists, query)
   claim never panics
   claim terminates
+  claim are_the_best_fits(@index.lists, @records.entries, query, limit, result)
 
+  proof entries_are_arranged(self)
   if not query.is_plain() {
     return fitting.best_recipes(@index.lists, @records, query, limit)
   }
 
-  ranking.best_matches(@index, query.leftovers, limit).map(each => each.recipe)
+  best = ranking.best_matches(@index, query.leftovers, limit)
+  proof fits.numbers_break_ties(@index.lists, @records.entries, query, limit, best)
+  best.map(each => each.recipe)
 }

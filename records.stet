@@ -71,6 +71,15 @@ pub spec fn Entry.is_before(self, other: Entry) -> Bool {
     or @spellings.size == other.spellings.size and @position < other.position
 }
 
+// The entries are in the order of their numbers, and no two have the same position.
+pub spec fn are_arranged(entries: [Entry]) -> Bool {
+  every number, entry in entries {
+    every lower in 0..number {
+      entries[lower].is_before(entry) and entries[lower].position != entry.position
+    }
+  }
+}
+
 // A core writes this many records at a time.
 const records_per_job = 1 << 13
 

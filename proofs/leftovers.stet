@@ -41,6 +41,8 @@ proof fn entry_is_known(book: Cookbook, number: Int) {
   claim are_known(book.vocabulary, entry.spellings)
 }
 
+proof fn entries_are_arranged(book: Cookbook) { claim are_arranged(book.records.entries) }
+
 proof fn knows_what_is_needed(book: Cookbook, name: Str) {
   claim book.vocabulary.meaning_of(name) is not none
     or every recipe in book.recipes { not is_named(needs(recipe.ingredients), name) }
