@@ -12,21 +12,21 @@ must only panic explicitly
 
 part proofs/leftovers
 
-import ./blocks { is_rising }
 import ./drafts
-import ./fits { are_the_best_fits }
+import ./fits { are_the_best_fits, is_a_fit, outranks }
 import ./fitting
 import ./index { Index }
 import ./keys { ingredient_key }
 import ./lists { Lists }
-import ./queries { Query }
+import ./queries { Query, are_meanings }
 import ./ranking
 import ./records { Entry, Records, are_arranged, are_entries }
-import ./rules { is_better, is_named, is_true_of, missing_from, needs, used_by }
-import ./shortlist { Match }
+import ./rules {
+  does_fit, is_better, is_listed_in, is_named, is_true_of, missing_from, needs, taken_by, used_by,
+}
 import ./suggestions { are_known, is_on_hand, is_written_from, side_of }
-import ./uses { are_leftovers, are_the_best, uses_of }
-import ./vocabulary { Ingredient, Spelling, Vocabulary, are_spelled }
+import ./uses { are_leftovers, uses_of }
+import ./vocabulary { Ingredient, Spelling, Vocabulary, are_spelled, key_of }
 
 // The index numbers recipes with u32s.
 pub const max_recipes = 1 << 32
@@ -119,7 +119,11 @@ inline fn add_ingredients(
 
 // Whether a name has nothing but white space and the invisible characters that are dropped. Such a
 // name is ignored, in a recipe or in a search.
-pub fn is_blank(name: Str) -> Bool { ingredient_key(name).is_empty() }
+pub fn is_blank(name: Str) -> Bool {
+  claim result == key_of(name).is_empty()
+
+  ingredient_key(name).is_empty()
+}
 
 // Whether any recipe uses this ingredient. `suggest` can do nothing with a leftover that none does.
 pub fn Cookbook.has_ingredient(self, name: Str) -> Bool {
@@ -144,8 +148,22 @@ pub fn Cookbook.suggest(
   claim terminates
   claim result.size <= limit
 
-  // Each suggestion says just what its recipe uses and is missing.
-  claim every each in result { is_true_of(@recipes, leftovers, each) }
+  // Each suggestion fits, and says just what it uses, takes from the cupboard and is missing.
+  claim every each in result { is_true_of(@recipes, leftovers, kitchen, each) }
+
+  // Nobody is shown what they can't eat, wherever else they named it.
+  claim every each in result {
+    every name in @recipes[each.position].ingredients {
+      key_of(name).is_empty() or not is_named(kitchen.ruled_out, name)
+    }
+  }
+
+  // Nobody is sent to buy more than they would, and no ingredient is lost or listed twice.
+  claim every each in result {
+    each.missing.size <= (kitchen.most_to_buy else each.missing.size)
+      and each.uses.size + each.from_cupboard.size + each.missing.size
+        == needs(@recipes[each.position].ingredients).size
+  }
 
   // No recipe appears twice.
   claim every j in 0..result.size {
@@ -155,21 +173,28 @@ pub fn Cookbook.suggest(
   // Better recipes come first.
   claim every j in 0..result.size {
     every i in 0..j {
-      is_better(@recipes, leftovers, result[i].position, result[j].position)
+      is_better(@recipes, leftovers, kitchen, result[i].position, result[j].position)
     }
   }
 
-  // A recipe that uses a leftover is only left out if better ones take all of the places.
+  // A recipe that fits is only left out if better ones take all of the places.
   claim every position, recipe in @recipes {
-    used_by(recipe, leftovers).is_empty()
+    not does_fit(recipe, leftovers, kitchen)
       or (any each in result { each.position == position })
-      or result.size == limit
-        and every each in result { is_better(@recipes, leftovers, each.position, position) }
+      or result.size == limit and every each in result {
+        is_better(@recipes, leftovers, kitchen, each.position, position)
+      }
   }
 
-  query = Query.new(@vocabulary, leftovers, kitchen) else return []
+  query = Query.new(@vocabulary, leftovers, kitchen) else {
+    proof nothing_fits(self, kitchen)
+    return []
+  }
+
   best = @best_recipes(query, limit)
-  suggestions.describe(best, query.leftovers, query.cupboard, @records, @vocabulary)
+  found = suggestions.describe(best, query.leftovers, query.cupboard, @records, @vocabulary)
+  proof keeps_the_rules(self, leftovers, kitchen, query, limit, best, found)
+  found
 }
 
 // Returns the numbers of the recipes to suggest. Leftovers alone have a much quicker search.

@@ -1,8 +1,9 @@
 // Turns the names in a search into ingredients. The rest of a search never sees a name, or the
 // order that they came in.
 
+import ./blocks { is_rising }
 import ./leftovers { Kitchen, is_blank }
-import ./vocabulary { Ingredient, Vocabulary }
+import ./vocabulary { Ingredient, Vocabulary, key_of }
 
 // Each list is in rising order, and leaves out the names that no recipe has.
 pub data Query {
@@ -13,10 +14,39 @@ pub data Query {
   most_to_buy: Size?,
 }
 
+// The ingredients are those that the names mean, in rising order.
+pub spec fn are_meanings(words: Vocabulary, ingredients: [Ingredient], names: [Text]) -> Bool {
+  is_rising(ingredients)
+    and (every ingredient in ingredients {
+      ingredient < words.ingredient_count()
+        and any name in names { words.meaning_of(name) == ingredient }
+    })
+    and every name in names {
+      if words.meaning_of(name) is some(ingredient) { ingredients.has(ingredient) }
+    }
+}
+
+pub spec fn are_known_or_blank(words: Vocabulary, names: [Text]) -> Bool {
+  every name in names {
+    words.meaning_of(name) is not none or key_of(name).is_empty()
+  }
+}
+
+pub spec fn Query.is_for(self, words: Vocabulary, leftovers: [Text], kitchen: Kitchen) -> Bool {
+  are_meanings(words, @leftovers, leftovers + kitchen.must_use)
+    and are_meanings(words, @cupboard, kitchen.cupboard)
+    and are_meanings(words, @ruled_out, kitchen.ruled_out)
+    and are_meanings(words, @must_use, kitchen.must_use)
+    and are_known_or_blank(words, kitchen.must_use)
+    and @most_to_buy == kitchen.most_to_buy
+}
+
 // Returns none if something must be used that no recipe lists.
 pub fn Query.new(words: Vocabulary, leftovers: [Text], kitchen: Kitchen) -> Query? {
   claim never panics
   claim terminates
+  claim (result is not none) == are_known_or_blank(words, kitchen.must_use)
+  claim if result is some(query) { query.is_for(words, leftovers, kitchen) }
 
   words.prefetch(leftovers)
   if kitchen.must_use.any(name => words.find(name) is none and not is_blank(name)) { return none }

@@ -1,7 +1,7 @@
-// Says what the suggestions should be, in terms of the caller's recipes and leftovers alone. The
-// claims of `Cookbook.suggest` are in these terms, and none of this is built.
+// Says what the suggestions should be, in terms of the caller's recipes, leftovers and kitchen
+// alone. The claims of `Cookbook.suggest` are in these terms, and none of this is built.
 
-import ./leftovers { Recipe, Suggestion }
+import ./leftovers { Kitchen, Recipe, Suggestion }
 import ./vocabulary { key_of, trimmed }
 
 pub spec fn is_named(names: [Text], name: Str) -> Bool {
@@ -19,35 +19,79 @@ pub spec fn needs(names: [Text]) -> [Text] {
   if key_of(last).is_empty() or is_named(before, last) { before } else { before + [last] }
 }
 
-pub spec fn used_by(recipe: Recipe, leftovers: [Text]) -> [Text] {
-  needs(recipe.ingredients).filter(name => is_named(leftovers, name))
+// A blank name isn't an ingredient, so no recipe lists it.
+pub spec fn is_listed_in(recipe: Recipe, name: Str) -> Bool {
+  not key_of(name).is_empty() and is_named(recipe.ingredients, name)
 }
 
-pub spec fn missing_from(recipe: Recipe, leftovers: [Text]) -> [Text] {
-  needs(recipe.ingredients).filter(name => not is_named(leftovers, name))
+// What must be used counts as a leftover.
+pub spec fn used_by(recipe: Recipe, leftovers: [Text], kitchen: Kitchen) -> [Text] {
+  needs(recipe.ingredients).filter(name => is_named(leftovers + kitchen.must_use, name))
+}
+
+pub spec fn rest_of(recipe: Recipe, leftovers: [Text], kitchen: Kitchen) -> [Text] {
+  needs(recipe.ingredients).filter(name => not is_named(leftovers + kitchen.must_use, name))
+}
+
+pub spec fn taken_by(recipe: Recipe, leftovers: [Text], kitchen: Kitchen) -> [Text] {
+  rest_of(recipe, leftovers, kitchen).filter(name => is_named(kitchen.cupboard, name))
+}
+
+pub spec fn missing_from(recipe: Recipe, leftovers: [Text], kitchen: Kitchen) -> [Text] {
+  rest_of(recipe, leftovers, kitchen).filter(name => not is_named(kitchen.cupboard, name))
+}
+
+// A recipe lists nothing that's ruled out, and all that must be used.
+pub spec fn is_welcome(recipe: Recipe, kitchen: Kitchen) -> Bool {
+  (every name in kitchen.ruled_out { not is_listed_in(recipe, name) })
+    and every name in kitchen.must_use { key_of(name).is_empty() or is_listed_in(recipe, name) }
+}
+
+pub spec fn does_fit(recipe: Recipe, leftovers: [Text], kitchen: Kitchen) -> Bool {
+  used_by(recipe, leftovers, kitchen).size > 0
+    and is_welcome(recipe, kitchen)
+    and if kitchen.most_to_buy is some(most) {
+      missing_from(recipe, leftovers, kitchen).size <= most
+    } else {
+      true
+    }
 }
 
 pub spec fn are_trimmed(texts: [Text], names: [Text]) -> Bool {
   texts.size == names.size and every at, name in names { texts[at].bytes == trimmed(name) }
 }
 
-// A suggestion names a recipe that uses some leftover, and says just what it uses and is missing.
-pub spec fn is_true_of(recipes: [Recipe], leftovers: [Text], suggestion: Suggestion) -> Bool {
+// A suggestion names a recipe that fits, and says just what it uses, takes and is missing.
+pub spec fn is_true_of(
+  recipes: [Recipe],
+  leftovers: [Text],
+  kitchen: Kitchen,
+  suggestion: Suggestion,
+) -> Bool {
   recipes.get(suggestion.position) is some(recipe)
+    and does_fit(recipe, leftovers, kitchen)
     and suggestion.name == recipe.name
     and suggestion.uses.size > 0
-    and are_trimmed(suggestion.uses, used_by(recipe, leftovers))
-    and are_trimmed(suggestion.missing, missing_from(recipe, leftovers))
+    and are_trimmed(suggestion.uses, used_by(recipe, leftovers, kitchen))
+    and are_trimmed(suggestion.from_cupboard, taken_by(recipe, leftovers, kitchen))
+    and are_trimmed(suggestion.missing, missing_from(recipe, leftovers, kitchen))
 }
 
 // A recipe is better if it uses more leftovers, then if it's missing less, and then if it's
 // earlier.
-pub spec fn is_better(recipes: [Recipe], leftovers: [Text], this: Int, that: Int) -> Bool {
+pub spec fn is_better(
+  recipes: [Recipe],
+  leftovers: [Text],
+  kitchen: Kitchen,
+  this: Int,
+  that: Int,
+) -> Bool {
   if not (0 <= this < recipes.size and 0 <= that < recipes.size) { return false }
 
-  more_used = used_by(recipes[this], leftovers).size - used_by(recipes[that], leftovers).size
-  more_missing =
-    missing_from(recipes[this], leftovers).size - missing_from(recipes[that], leftovers).size
+  more_used = used_by(recipes[this], leftovers, kitchen).size
+    - used_by(recipes[that], leftovers, kitchen).size
+  more_missing = missing_from(recipes[this], leftovers, kitchen).size
+    - missing_from(recipes[that], leftovers, kitchen).size
   if more_used != 0 {
     more_used > 0
   } else if more_missing != 0 {

@@ -37,15 +37,18 @@ pub spec fn are_texts(words: Vocabulary, texts: [Text], spellings: [u32]) -> Boo
 pub spec fn is_written_from(
   words: Vocabulary,
   leftovers: [Ingredient],
+  cupboard: [Ingredient],
   entry: Entry,
   written: Suggestion,
 ) -> Bool {
   opaque
 
+  rest = side_of(words, leftovers, entry.spellings, false)
   written.position == entry.position
     and written.name.bytes == entry.title
     and are_texts(words, written.uses, side_of(words, leftovers, entry.spellings, true))
-    and are_texts(words, written.missing, side_of(words, leftovers, entry.spellings, false))
+    and are_texts(words, written.from_cupboard, side_of(words, cupboard, rest, true))
+    and are_texts(words, written.missing, side_of(words, cupboard, rest, false))
 }
 
 internal fn describe(
@@ -61,7 +64,7 @@ internal fn describe(
   claim never panics
   claim terminates
   claim result.size == recipes.size and every at, each in result {
-    is_written_from(words, leftovers, records.entries[recipes[at]], each)
+    is_written_from(words, leftovers, cupboard, records.entries[recipes[at]], each)
   }
 
   on_hand = OnHand.new(leftovers)
@@ -69,7 +72,7 @@ internal fn describe(
   all.reserve_exact(recipes.size)
   for at, recipe in recipes {
     invariant all.size == at and every done, each in all {
-      is_written_from(words, leftovers, records.entries[recipes[done]], each)
+      is_written_from(words, leftovers, cupboard, records.entries[recipes[done]], each)
     }
 
     if at % group_size == 0 {
@@ -92,7 +95,7 @@ internal fn describe(
       missing,
     }
 
-    prove is_written_from(words, leftovers, records.entries[recipe], suggestion)
+    prove is_written_from(words, leftovers, cupboard, records.entries[recipe], suggestion)
     all.push(suggestion)
   }
 
@@ -159,11 +162,21 @@ inline fn look_in(
 ) -> (List<Text>, List<Text>) {
   proved require is_rising(cupboard) and are_known(words, spellings)
   claim never panics
+  claim are_texts(words, result.0, side_of(words, cupboard, spellings, true))
+  claim are_texts(words, result.1, side_of(words, cupboard, spellings, false))
 
   if cupboard.is_empty() { return ([], texts_of(spellings, words)) }
 
-  inside = spellings.filter(each => is_in_rising(cupboard, words.ingredient(Spelling(each))))
-  outside = spellings.filter(each => not is_in_rising(cupboard, words.ingredient(Spelling(each))))
+  var inside = List<u32>(), outside = List<u32>()
+  for at, spelling in spellings {
+    invariant inside == side_of(words, cupboard, spellings[..at], true)
+    invariant outside == side_of(words, cupboard, spellings[..at], false)
+
+    prove spellings[..at + 1] == spellings[..at] + [spelling]
+    is_inside = is_in_rising(cupboard, words.ingredient(Spelling(spelling)))
+    if is_inside { inside.push(spelling) } else { outside.push(spelling) }
+  }
+
   (texts_of(inside, words), texts_of(outside, words))
 }
 

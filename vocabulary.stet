@@ -29,7 +29,7 @@ pub type Vocabulary {
   claim @text_starts[@meanings.size] == @texts.size
   claim are_meanings(@spellings, @meanings, @ingredients)
   claim are_texts(@spellings, @texts, @text_starts)
-  claim are_numbered(@ingredients)
+  claim are_numbered(@ingredients) and not @ingredients.has("")
 
 // A name's `ingredient_key`, for claims.
 pub spec fn key_of(name: Str) -> [u8] {
@@ -69,6 +69,10 @@ pub proof fn Vocabulary.knows(self, spelling: u32, name: Str, other: Str) {
   claim (@meaning_of(name) == @meaning_of(other)) == (key_of(name) == key_of(other))
 }
 
+pub proof fn Vocabulary.knows_no_blank(self, name: Str) {
+  claim if key_of(name).is_empty() { @meaning_of(name) is none }
+}
+
 pub fn Vocabulary.new() -> Vocabulary { Vocabulary {} }
 
 // Returns the name's spelling, adding it if it's new. A blank name isn't an ingredient.
@@ -106,6 +110,7 @@ pub fn Vocabulary.add(edit self, name: Str) -> Spelling? {
 inline fn number_for(edit ingredients: Map<Text, Ingredient>, key: Str) -> Ingredient {
   proved require are_numbered(ingredients)
   claim are_numbered(ingredients) and ingredients.get(key) == result
+  claim key.is_empty() or ingredients.has("") == (old ingredients).has("")
   claim every other: Text {
     if (old ingredients).has(other) { ingredients.get(other) == (old ingredients).get(other) }
   }
@@ -141,7 +146,7 @@ fn renumber(edit ingredients: Map<Text, Ingredient>, numbers: [u32]) {
   proved require are_numbered(ingredients)
     and numbers.size == ingredients.size
     and are_shuffled(numbers)
-  claim are_numbered(ingredients)
+  claim are_numbered(ingredients) and ingredients.has("") == (old ingredients).has("")
   claim every key: Text {
     if (old ingredients).get(key) is some(was) { ingredients.get(key) == numbers[was] }
   }

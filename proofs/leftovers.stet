@@ -22,18 +22,6 @@ spec fn are_lists_of(words: Vocabulary, entries: [Entry], lists: Lists) -> Bool 
     }
 }
 
-// The ingredients are those that the leftovers' names mean, in rising order.
-spec fn are_meanings(words: Vocabulary, ingredients: [Ingredient], leftovers: [Text]) -> Bool {
-  is_rising(ingredients)
-    and (every ingredient in ingredients {
-      ingredient < words.ingredient_count()
-        and any name in leftovers { words.meaning_of(name) == ingredient }
-    })
-    and every name in leftovers {
-      if words.meaning_of(name) is some(ingredient) { ingredients.has(ingredient) }
-    }
-}
-
 proof fn entry_is_known(book: Cookbook, number: Int) {
   require 0 <= number < book.records.entries.size
 
@@ -114,18 +102,15 @@ proof fn shared_either_way(these: [u32], those: [u32]) {
   }
 }
 
-// The uses that the index counts are those of the rules, and the rest of a recipe is missing.
-proof fn counts_agree(book: Cookbook, leftovers: [Text], ingredients: [Ingredient], number: Int) {
-  require are_meanings(book.vocabulary, ingredients, leftovers),
-    0 <= number < book.records.entries.size
-
-  spec entry = book.records.entries[number]
-  claim book.recipes.get(entry.position) is some(recipe)
-    and uses_of(book.index.lists, ingredients, number) == used_by(recipe, leftovers).size
-    and entry.spellings.size
-      == used_by(recipe, leftovers).size + missing_from(recipe, leftovers).size
+// The index counts as many of some ingredients as the entry has spellings of.
+proof fn uses_are_spellings(book: Cookbook, ingredients: [Ingredient], number: Int) {
+  require are_leftovers(book.index.lists, ingredients), 0 <= number < book.records.entries.size
 
   spec words = book.vocabulary
+  spec entry = book.records.entries[number]
+  claim uses_of(book.index.lists, ingredients, number)
+    == side_of(words, ingredients, entry.spellings, true).size
+
   prove entry.is_for(words, book.recipes)
   spec names = needs(book.recipes[entry.position].ingredients)
   spec own = meanings(words, entry.spellings)
@@ -141,67 +126,259 @@ proof fn counts_agree(book: Cookbook, leftovers: [Text], ingredients: [Ingredien
   prove uses_of(book.index.lists, ingredients, number) == count_shared(ingredients, own)
   shared_either_way(ingredients, own)
   prove count_shared(own, ingredients) == side_of(words, ingredients, entry.spellings, true).size
-  sides_agree(words, ingredients, leftovers, entry.spellings, names)
 }
 
-proof fn beating_is_better(
+// The search takes the leftovers out of the cupboard, and a suggestion takes them out of the
+// recipe.
+proof fn stock_is_taken(words: Vocabulary, query: Query, spellings: [u32]) {
+  spec rest = side_of(words, query.leftovers, spellings, false)
+
+  decreases spellings.size
+
+  claim side_of(words, fits.stock_of(query), spellings, true).size
+    == side_of(words, query.cupboard, rest, true).size
+
+  if spellings.size > 0 {
+    stock_is_taken(words, query, spellings[..spellings.size - 1])
+  }
+}
+
+// Sharing out a recipe's spellings three ways gives the three lists of the rules.
+proof fn shares_agree(
+  words: Vocabulary,
+  leftovers: [Text],
+  kitchen: Kitchen,
+  query: Query,
+  spellings: [u32],
+  recipe: Recipe,
+) {
+  require query.is_for(words, leftovers, kitchen),
+    are_spelled(words, spellings, needs(recipe.ingredients))
+
+  spec rest = side_of(words, query.leftovers, spellings, false)
+  claim are_spelled(
+    words,
+    side_of(words, query.leftovers, spellings, true),
+    used_by(recipe, leftovers, kitchen),
+  )
+  claim are_spelled(
+    words,
+    side_of(words, query.cupboard, rest, true),
+    taken_by(recipe, leftovers, kitchen),
+  )
+  claim are_spelled(
+    words,
+    side_of(words, query.cupboard, rest, false),
+    missing_from(recipe, leftovers, kitchen),
+  )
+
+  sides_agree(
+    words,
+    query.leftovers,
+    leftovers + kitchen.must_use,
+    spellings,
+    needs(recipe.ingredients),
+  )
+  sides_agree(
+    words,
+    query.cupboard,
+    kitchen.cupboard,
+    rest,
+    rules.rest_of(recipe, leftovers, kitchen),
+  )
+}
+
+proof fn shares_add_up(recipe: Recipe, leftovers: [Text], kitchen: Kitchen) {
+  claim needs(recipe.ingredients).size
+    == used_by(recipe, leftovers, kitchen).size
+      + taken_by(recipe, leftovers, kitchen).size
+      + missing_from(recipe, leftovers, kitchen).size
+}
+
+// What the index counts as used and as missing is what the rules do.
+proof fn counts_agree(
   book: Cookbook,
   leftovers: [Text],
-  ingredients: [Ingredient],
-  this: Match,
+  kitchen: Kitchen,
+  query: Query,
+  number: Int,
+) {
+  spec entries = book.records.entries
+
+  require query.is_for(book.vocabulary, leftovers, kitchen), 0 <= number < entries.size
+
+  claim book.recipes.get(entries[number].position) is some(recipe)
+    and uses_of(book.index.lists, query.leftovers, number)
+      == used_by(recipe, leftovers, kitchen).size
+    and fits.count_missing(book.index.lists, entries, query, number)
+      == missing_from(recipe, leftovers, kitchen).size
+
+  spec entry = entries[number]
+  prove entry.is_for(book.vocabulary, book.recipes)
+  uses_are_spellings(book, query.leftovers, number)
+  uses_are_spellings(book, fits.stock_of(query), number)
+  stock_is_taken(book.vocabulary, query, entry.spellings)
+  shares_agree(
+    book.vocabulary,
+    leftovers,
+    kitchen,
+    query,
+    entry.spellings,
+    book.recipes[entry.position],
+  )
+  shares_add_up(book.recipes[entry.position], leftovers, kitchen)
+}
+
+proof fn needs_all_but_blanks(names: [Text], name: Str) {
+  decreases names.size
+  claim is_named(needs(names), name) == (not key_of(name).is_empty() and is_named(names, name))
+
+  if names.size > 0 { needs_all_but_blanks(names[..names.size - 1], name) }
+}
+
+// A recipe lists a name just if it's in the list of that name's ingredient.
+proof fn listings_agree(book: Cookbook, number: Int, name: Str) {
+  require 0 <= number < book.records.entries.size
+
+  spec words = book.vocabulary
+  spec entry = book.records.entries[number]
+  claim book.recipes.get(entry.position) is some(recipe)
+    and is_listed_in(recipe, name)
+      == (words.meaning_of(name) is some(ingredient) and book.index.lists.has(ingredient, number))
+
+  prove entry.is_for(words, book.recipes)
+  spec names = needs(book.recipes[entry.position].ingredients)
+  spec own = meanings(words, entry.spellings)
+  needs_all_but_blanks(book.recipes[entry.position].ingredients, name)
+  prove every at in 0..names.size {
+    own[at] < words.ingredient_count()
+      and (words.meaning_of(name) == own[at]) == (key_of(names[at]) == key_of(name))
+  } by {
+    words.knows(entry.spellings[at], names[at], name)
+  }
+}
+
+proof fn allowed_is_welcome(
+  book: Cookbook,
+  leftovers: [Text],
+  kitchen: Kitchen,
+  query: Query,
+  number: Int,
+) {
+  spec words = book.vocabulary
+
+  require query.is_for(words, leftovers, kitchen), 0 <= number < book.records.entries.size
+
+  spec position = book.records.entries[number].position
+  claim book.recipes.get(position) is some(recipe)
+    and fits.is_allowed(book.index.lists, query, number) == rules.is_welcome(recipe, kitchen)
+
+  prove 0 <= position < book.recipes.size
+  prove every name: Text {
+    is_listed_in(book.recipes[position], name)
+        == (words.meaning_of(name) is some(ingredient) and book.index.lists.has(ingredient, number))
+      and (words.meaning_of(name) is none or not key_of(name).is_empty())
+  } by {
+    listings_agree(book, number, name)
+    words.knows_no_blank(name)
+  }
+}
+
+// No recipe lists a name that the vocabulary doesn't know.
+proof fn nothing_fits(book: Cookbook, kitchen: Kitchen) {
+  require not queries.are_known_or_blank(book.vocabulary, kitchen.must_use)
+  claim every recipe in book.recipes { not rules.is_welcome(recipe, kitchen) }
+
+  prove every name in kitchen.must_use {
+    every recipe in book.recipes {
+      book.vocabulary.meaning_of(name) is not none or not is_listed_in(recipe, name)
+    }
+  } by {
+    knows_what_is_needed(book, name)
+    needs_all_but_blanks(recipe.ingredients, name)
+  }
+}
+
+proof fn fits_agree(
+  book: Cookbook,
+  leftovers: [Text],
+  kitchen: Kitchen,
+  query: Query,
+  number: Int,
+) {
+  spec entries = book.records.entries
+
+  require query.is_for(book.vocabulary, leftovers, kitchen), 0 <= number < entries.size
+
+  claim book.recipes.get(entries[number].position) is some(recipe)
+    and is_a_fit(book.index.lists, entries, query, number) == does_fit(recipe, leftovers, kitchen)
+
+  counts_agree(book, leftovers, kitchen, query, number)
+  allowed_is_welcome(book, leftovers, kitchen, query, number)
+}
+
+proof fn outranking_is_better(
+  book: Cookbook,
+  leftovers: [Text],
+  kitchen: Kitchen,
+  query: Query,
+  this: Int,
   that: Int,
 ) {
   spec entries = book.records.entries
 
-  require are_meanings(book.vocabulary, ingredients, leftovers),
-    this.recipe < entries.size,
-    0 <= that < entries.size
-  require this.uses == uses_of(book.index.lists, ingredients, this.recipe)
-  require this.beats(that, uses_of(book.index.lists, ingredients, that))
+  require query.is_for(book.vocabulary, leftovers, kitchen)
+  require outranks(book.index.lists, entries, query, this, that)
 
-  claim is_better(book.recipes, leftovers, entries[this.recipe].position, entries[that].position)
+  claim is_better(book.recipes, leftovers, kitchen, entries[this].position, entries[that].position)
 
-  counts_agree(book, leftovers, ingredients, this.recipe)
-  counts_agree(book, leftovers, ingredients, that)
-
-  // The search breaks a tie by number, and a lower number has fewer ingredients or came earlier.
-  prove if this.recipe < that { entries[this.recipe].is_before(entries[that]) }
+  counts_agree(book, leftovers, kitchen, query, this)
+  counts_agree(book, leftovers, kitchen, query, that)
 }
 
 proof fn written_is_true(
   book: Cookbook,
   leftovers: [Text],
-  ingredients: [Ingredient],
+  kitchen: Kitchen,
+  query: Query,
   number: Int,
   written: Suggestion,
 ) {
-  require are_meanings(book.vocabulary, ingredients, leftovers),
-    0 <= number < book.records.entries.size
+  spec words = book.vocabulary
+
+  require query.is_for(words, leftovers, kitchen)
+  require is_a_fit(book.index.lists, book.records.entries, query, number)
 
   spec entry = book.records.entries[number]
 
-  require is_written_from(book.vocabulary, ingredients, entry, written),
-    uses_of(book.index.lists, ingredients, number) > 0
+  require is_written_from(words, query.leftovers, query.cupboard, entry, written)
 
-  claim written.position == entry.position and is_true_of(book.recipes, leftovers, written)
+  claim written.position == entry.position and is_true_of(book.recipes, leftovers, kitchen, written)
 
-  spec words = book.vocabulary
-  counts_agree(book, leftovers, ingredients, number)
+  fits_agree(book, leftovers, kitchen, query, number)
+  prove entry.is_for(words, book.recipes)
   spec recipe = book.recipes[entry.position]
-  sides_agree(words, ingredients, leftovers, entry.spellings, needs(recipe.ingredients))
+  spec rest = side_of(words, query.leftovers, entry.spellings, false)
+  shares_agree(words, leftovers, kitchen, query, entry.spellings, recipe)
   texts_are_trimmed(
     words,
     written.uses,
-    side_of(words, ingredients, entry.spellings, true),
-    used_by(recipe, leftovers),
+    side_of(words, query.leftovers, entry.spellings, true),
+    used_by(recipe, leftovers, kitchen),
   )
 
-  // What's missing goes the same way as what's used.
+  // What's taken and what's missing go the same way as what's used.
+  texts_are_trimmed(
+    words,
+    written.from_cupboard,
+    side_of(words, query.cupboard, rest, true),
+    taken_by(recipe, leftovers, kitchen),
+  )
   texts_are_trimmed(
     words,
     written.missing,
-    side_of(words, ingredients, entry.spellings, false),
-    missing_from(recipe, leftovers),
+    side_of(words, query.cupboard, rest, false),
+    missing_from(recipe, leftovers, kitchen),
   )
 }
 
@@ -213,67 +390,71 @@ proof fn texts_are_trimmed(words: Vocabulary, texts: [Text], spellings: [u32], n
 proof fn keeps_the_rules(
   book: Cookbook,
   leftovers: [Text],
-  ingredients: [Ingredient],
+  kitchen: Kitchen,
+  query: Query,
   limit: Int,
-  best: [Match],
+  best: [u32],
   found: [Suggestion],
 ) {
   spec entries = book.records.entries
 
-  require are_meanings(book.vocabulary, ingredients, leftovers)
-  require are_the_best(book.index.lists, ingredients, limit, best), found.size == best.size
+  require query.is_for(book.vocabulary, leftovers, kitchen)
+  require are_the_best_fits(book.index.lists, entries, query, limit, best), found.size == best.size
   require every at, each in found {
-    is_written_from(book.vocabulary, ingredients, entries[best[at].recipe], each)
+    is_written_from(book.vocabulary, query.leftovers, query.cupboard, entries[best[at]], each)
   }
 
-  claim every each in found { is_true_of(book.recipes, leftovers, each) }
+  claim every each in found { is_true_of(book.recipes, leftovers, kitchen, each) }
   claim every j in 0..found.size {
     every i in 0..j {
-      is_better(book.recipes, leftovers, found[i].position, found[j].position)
+      is_better(book.recipes, leftovers, kitchen, found[i].position, found[j].position)
     }
   }
 
   claim every position, recipe in book.recipes {
-    used_by(recipe, leftovers).is_empty()
+    not does_fit(recipe, leftovers, kitchen)
       or (any each in found { each.position == position })
-      or found.size == limit
-        and every each in found { is_better(book.recipes, leftovers, each.position, position) }
+      or found.size == limit and every each in found {
+        is_better(book.recipes, leftovers, kitchen, each.position, position)
+      }
   }
 
   prove every at, each in found {
-    each.position == entries[best[at].recipe].position and is_true_of(book.recipes, leftovers, each)
+    each.position == entries[best[at]].position
+      and is_true_of(book.recipes, leftovers, kitchen, each)
   } by {
-    written_is_true(book, leftovers, ingredients, best[at].recipe, each)
+    written_is_true(book, leftovers, kitchen, query, best[at], each)
   }
 
   prove every j in 0..found.size {
     every i in 0..j {
-      is_better(book.recipes, leftovers, found[i].position, found[j].position)
+      is_better(book.recipes, leftovers, kitchen, found[i].position, found[j].position)
     }
   } by {
-    beating_is_better(book, leftovers, ingredients, best[i], best[j].recipe)
+    outranking_is_better(book, leftovers, kitchen, query, best[i], best[j])
   }
 
   prove every position, recipe in book.recipes {
-    used_by(recipe, leftovers).is_empty()
+    not does_fit(recipe, leftovers, kitchen)
       or (any each in found { each.position == position })
-      or found.size == limit
-        and every each in found { is_better(book.recipes, leftovers, each.position, position) }
+      or found.size == limit and every each in found {
+        is_better(book.recipes, leftovers, kitchen, each.position, position)
+      }
   } by {
     spec number = entries.find_where(entry => entry.position == position) else 0
     prove entries[number].position == position
-    counts_agree(book, leftovers, ingredients, number)
-    spec count = uses_of(book.index.lists, ingredients, number)
+    fits_agree(book, leftovers, kitchen, query, number)
 
-    // The recipe's entry is among the best, or has no uses, or is beaten by all of the best.
-    if best.find_where(each => each.recipe == number) is some(at) {
+    // The recipe's entry is among the best, or doesn't fit, or is outranked by all of the best.
+    if best.find_where(each => each == number) is some(at) {
       prove found[at].position == position
-    } else if count > 0 {
-      prove best.size == limit and every each in best { each.beats(number, count) }
+    } else if is_a_fit(book.index.lists, entries, query, number) {
+      prove best.size == limit
+        and every each in best { outranks(book.index.lists, entries, query, each, number) }
       prove every at in 0..found.size {
-        is_better(book.recipes, leftovers, found[at].position, position)
+        is_better(book.recipes, leftovers, kitchen, found[at].position, position)
       } by {
-        beating_is_better(book, leftovers, ingredients, best[at], number)
+        outranking_is_better(book, leftovers, kitchen, query, best[at], number)
       }
     }
   }
