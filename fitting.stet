@@ -2,7 +2,7 @@
 //
 // ranking.stet can't, since it takes a lower number to mean that no more is missing, and with a
 // cupboard a long recipe may be missing less than a short one. So this tallies the query's lists,
-// which takes as long however few recipes fit.
+// and that's no slower if hardly any recipe fits.
 
 import ./blocks { is_in_rising }
 import ./fits { are_the_best_fits, is_allowed, is_within, stock_of }
@@ -104,12 +104,11 @@ fn pick_the_best(records: Records, counts: Counts, most_to_buy: Size?, limit: Si
     size = record.count
   }
 
-  prove are_complete(best.items(), limit, entries, counts, most_to_buy, entries.size)
   best.best_first()
 }
 
-// To be worth reading, a recipe has to use this many leftovers, and I have to have this many of its
-// ingredients. If it uses no more than that, I have to have `at_hand_to_tie`.
+// To be worth reading, a recipe has to use `uses` leftovers, and `at_hand` of its ingredients have
+// to be left over or in the cupboard. If it uses just that many, it takes `at_hand_to_tie`.
 data Hurdle { uses: u32, at_hand: Int, at_hand_to_tie: Int }
 
 // Returns the hurdle for recipes with at least `size` ingredients.

@@ -20,7 +20,7 @@ import ./keys { ingredient_key }
 import ./lists { Lists }
 import ./queries { Query, are_meanings }
 import ./ranking
-import ./records { Entry, Records, are_arranged, are_entries }
+import ./records { Entry, Records, are_entries }
 import ./rules {
   does_fit, is_better, is_listed_in, is_named, is_true_of, missing_from, needs, taken_by, used_by,
 }
@@ -204,7 +204,6 @@ fn Cookbook.best_recipes(self, query: Query, limit: Size) -> List<u32> {
   claim terminates
   claim are_the_best_fits(@index.lists, @records.entries, query, limit, result)
 
-  proof entries_are_arranged(self)
   if not query.is_plain() {
     return fitting.best_recipes(@index.lists, @records, query, limit)
   }

@@ -54,6 +54,7 @@ pub inline fn Picks.last_place(self) -> Pick? {
       and every each in @items() { each.is_above(worst.uses, worst.missing, worst.position + 1) }
   }
 
+  // No pick is worse than the one on top.
   proof heap_root_is_minimum(@kept.items(), is_worse)
   if @kept.size < @limit { none } else { @kept.peek() }
 }
@@ -76,10 +77,8 @@ internal inline fn Picks.offer(edit self, pick: Pick) {
   }
 
   spec before = @kept.items()
-  proof heap_root_is_minimum(before, is_worse)
   if @kept.size < @limit {
     @kept.push(pick, is_worse)
-    proof permutation_distinct(@kept.items(), before + [pick], each => each.position)
   } else if @kept.peek() is some(worst) and pick.beats(worst) {
     @kept.replace_first(pick, is_worse)
     proof permutation_distinct(@kept.items(), before.with_item_at(0, pick), each => each.position)
@@ -90,8 +89,6 @@ pub fn Picks.best_first(take self) -> List<Pick> {
   claim is_permutation(result, (old self).items()) and are_ranked(result)
 
   var best = (take @kept).into_list()
-  spec before = best
   best.sort_with((a, b) => a.beats(b))
-  proof permutation_distinct(best, before, each => each.position)
   best
 }

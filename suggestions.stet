@@ -172,7 +172,6 @@ inline fn look_in(
     invariant inside == side_of(words, cupboard, spellings[..at], true)
     invariant outside == side_of(words, cupboard, spellings[..at], false)
 
-    prove spellings[..at + 1] == spellings[..at] + [spelling]
     is_inside = is_in_rising(cupboard, words.ingredient(Spelling(spelling)))
     if is_inside { inside.push(spelling) } else { outside.push(spelling) }
   }

@@ -29,8 +29,6 @@ proof fn entry_is_known(book: Cookbook, number: Int) {
   claim are_known(book.vocabulary, entry.spellings)
 }
 
-proof fn entries_are_arranged(book: Cookbook) { claim are_arranged(book.records.entries) }
-
 proof fn knows_what_is_needed(book: Cookbook, name: Str) {
   claim book.vocabulary.meaning_of(name) is not none
     or every recipe in book.recipes { not is_named(needs(recipe.ingredients), name) }
@@ -111,7 +109,6 @@ proof fn uses_are_spellings(book: Cookbook, ingredients: [Ingredient], number: I
   claim uses_of(book.index.lists, ingredients, number)
     == side_of(words, ingredients, entry.spellings, true).size
 
-  prove entry.is_for(words, book.recipes)
   spec names = needs(book.recipes[entry.position].ingredients)
   spec own = meanings(words, entry.spellings)
   entry_is_known(book, number)
@@ -123,7 +120,6 @@ proof fn uses_are_spellings(book: Cookbook, ingredients: [Ingredient], number: I
   }
 
   prove every each in ingredients { book.index.lists.has(each, number) == own.has(each) }
-  prove uses_of(book.index.lists, ingredients, number) == count_shared(ingredients, own)
   shared_either_way(ingredients, own)
   prove count_shared(own, ingredients) == side_of(words, ingredients, entry.spellings, true).size
 }
@@ -214,7 +210,6 @@ proof fn counts_agree(
       == missing_from(recipe, leftovers, kitchen).size
 
   spec entry = entries[number]
-  prove entry.is_for(book.vocabulary, book.recipes)
   uses_are_spellings(book, query.leftovers, number)
   uses_are_spellings(book, fits.stock_of(query), number)
   stock_is_taken(book.vocabulary, query, entry.spellings)
@@ -273,7 +268,6 @@ proof fn allowed_is_welcome(
   claim book.recipes.get(position) is some(recipe)
     and fits.is_allowed(book.index.lists, query, number) == rules.is_welcome(recipe, kitchen)
 
-  prove 0 <= position < book.recipes.size
   prove every name: Text {
     is_listed_in(book.recipes[position], name)
         == (words.meaning_of(name) is some(ingredient) and book.index.lists.has(ingredient, number))
@@ -333,7 +327,7 @@ proof fn outranking_is_better(
   claim is_better(book.recipes, leftovers, kitchen, entries[this].position, entries[that].position)
 
   counts_agree(book, leftovers, kitchen, query, this)
-  counts_agree(book, leftovers, kitchen, query, that)
+  counts_agree(book, leftovers, kitchen, query, that)  // Both recipes' counts are compared.
 }
 
 proof fn written_is_true(
@@ -356,7 +350,6 @@ proof fn written_is_true(
   claim written.position == entry.position and is_true_of(book.recipes, leftovers, kitchen, written)
 
   fits_agree(book, leftovers, kitchen, query, number)
-  prove entry.is_for(words, book.recipes)
   spec recipe = book.recipes[entry.position]
   spec rest = side_of(words, query.leftovers, entry.spellings, false)
   shares_agree(words, leftovers, kitchen, query, entry.spellings, recipe)
@@ -367,13 +360,15 @@ proof fn written_is_true(
     used_by(recipe, leftovers, kitchen),
   )
 
-  // What's taken and what's missing go the same way as what's used.
+  // What's taken goes the same way as what's used.
   texts_are_trimmed(
     words,
     written.from_cupboard,
     side_of(words, query.cupboard, rest, true),
     taken_by(recipe, leftovers, kitchen),
   )
+
+  // So does what's missing.
   texts_are_trimmed(
     words,
     written.missing,
@@ -430,8 +425,6 @@ proof fn keeps_the_rules(
     every i in 0..j {
       is_better(book.recipes, leftovers, kitchen, found[i].position, found[j].position)
     }
-  } by {
-    outranking_is_better(book, leftovers, kitchen, query, best[i], best[j])
   }
 
   prove every position, recipe in book.recipes {
