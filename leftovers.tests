@@ -500,6 +500,16 @@ test "blank names, and a cap that no recipe reaches, change nothing" {
   expect suppers().suggest(fridge, kitchen: mine) == suppers().suggest(fridge)
 }
 
+test "a kitchen's lists can be longer than a byte can count" {
+  foods = List.filled_by(each(255, 256, 9000), at => "food {at}")
+  cookbook =
+    Cookbook.new([recipe("Everything", foods + ["egg"]), recipe("Toast", ["egg", "bread"])])
+  expect names(cookbook.suggest(["egg"], kitchen: Kitchen { cupboard: foods, most_to_buy: 0 }))
+    == ["Everything"]
+  expect names(cookbook.suggest(["egg"], kitchen: Kitchen { must_use: foods })) == ["Everything"]
+  expect names(cookbook.suggest(["egg"], kitchen: Kitchen { ruled_out: foods })) == ["Toast"]
+}
+
 test "in a kitchen too, no leftovers, no recipes or a limit of 0 give no suggestions" {
   expect suppers().suggest([], kitchen: stocked).is_empty()
   expect Cookbook.new([]).suggest(fridge, kitchen: stocked).is_empty()

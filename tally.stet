@@ -60,43 +60,86 @@ internal fn count_uses(lists: Lists, leftovers: [Ingredient]) -> List<u32> {
   claim result.size == lists.recipe_count
   claim every recipe, count in result { count == uses_of(lists, leftovers, recipe) }
 
+  if is_quicker_in_bytes(lists, leftovers) { return widened(count_in_bytes(lists, leftovers)) }
+
   proof uses.are_few_enough(lists, leftovers)
   var counts = List.filled(lists.recipe_count, u32(0))
   for at, leftover in leftovers {
     invariant every recipe, count in counts { count == uses_of(lists, leftovers[..at], recipe) }
 
-    count_list(lists.of(leftover), edit counts)
+    count_list(lists.of(leftover), edit counts, count => count +% 1)
   }
 
   counts
 }
 
-inline fn count_list(list: BlockList, edit counts: [u32]) {
-  proved require list.is_well_formed() and every last in list.lasts { last < counts.size }
-  proved require counts.size <= 1 << 32 and every count in counts { count < u32.max_value() }
+// Bytes stay in the processor's cache, which pays for widening them if the lists are long.
+fn is_quicker_in_bytes(lists: Lists, leftovers: [Ingredient]) -> Bool {
+  proved require are_leftovers(lists, leftovers)
   claim never panics
-  claim every recipe, count in counts { count == (old counts)[recipe] + Int(list.has(recipe)) }
+  claim if result { leftovers.size <= u8.max_value() }
+
+  leftovers.size <= u8.max_value()
+    and leftovers.sum(leftover => lists.block_count(leftover)) > lists.recipe_count / 64
+}
+
+fn count_in_bytes(lists: Lists, leftovers: [Ingredient]) -> List<u8> {
+  proved require are_leftovers(lists, leftovers) and leftovers.size <= u8.max_value()
+  claim never panics
+  claim result.size == lists.recipe_count
+  claim every recipe, count in result { count == uses_of(lists, leftovers, recipe) }
+
+  var counts = List.filled(lists.recipe_count, u8(0))
+  for at, leftover in leftovers {
+    invariant every recipe, count in counts { count == uses_of(lists, leftovers[..at], recipe) }
+
+    count_list(lists.of(leftover), edit counts, count => count +% 1)
+  }
+
+  counts
+}
+
+simd fn widened(bytes: [u8]) -> List<u32> { bytes.map(count => u32(count)) }
+
+// `plus_one` has to take any count, so it wraps. The callers' claims show that no count does.
+inline fn count_list<Count: Plain + Equal>(
+  list: BlockList,
+  edit counts: [Count],
+  plus_one: pure fn(Count) -> Count,
+) {
+  proved require list.is_well_formed() and every last in list.lasts { last < counts.size }
+  proved require counts.size <= 1 << 32
+  claim never panics
+  claim is_counted_until(list, old counts, counts, list.lane_count(), plus_one)
 
   spec var place = 0
   for block, last in list.lasts {
-    invariant place == block * block_size and is_counted_until(list, old counts, counts, place)
+    invariant place == block * block_size
+      and is_counted_until(list, old counts, counts, place, plus_one)
 
     for lane in 0..block_size {
       invariant lane < block_size and place == block * block_size + lane
-      invariant is_counted_until(list, old counts, counts, place)
+      invariant is_counted_until(list, old counts, counts, place, plus_one)
 
       number = list.number_at(block, lane)
       spec place = if number == last { (block + 1) * block_size } else { place + 1 }
       proof list.skips_none(block, lane, place)
-      counts[number] += 1
+      counts[number] = plus_one(counts[number])
       if number == last { break }
     }
   }
 }
 
-spec fn is_counted_until(list: BlockList, before: [u32], counts: [u32], place: Int) -> Bool {
+spec fn is_counted_until<Count: Plain + Equal>(
+  list: BlockList,
+  before: [Count],
+  counts: [Count],
+  place: Int,
+  plus_one: pure fn(Count) -> Count,
+) -> Bool {
   counts.size == before.size and every recipe, count in counts {
-    count == before[recipe] + Int(list.has(recipe) and recipe < list.next_from(place))
+    spec is_done = list.has(recipe) and recipe < list.next_from(place)
+    count == if is_done { plus_one(before[recipe]) } else { before[recipe] }
   }
 }
 
