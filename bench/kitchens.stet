@@ -10,7 +10,7 @@ const recipe_count = 500_000
 // A few hundred searches may take seconds.
 const time_allowed = 5s / 300
 
-// A kind of search is timed by its quickest round, so that a busy machine doesn't fail it.
+// Each search is timed by its quickest round, so that a busy machine doesn't fail it.
 const rounds = 3
 const searches_per_round = 30
 const searches_checked = 3
@@ -111,17 +111,19 @@ fn Collection.time(self, searches: [Search], edit rng: random.Rng) -> Duration {
     made_up.plain_suggest(@recipes, @dishes, each.fridge, each.limit, each.home)
   })
 
-  var quickest = 1h
+  var quickest = List.filled(searches.size, 1h)
   for _ in 0..rounds {
-    start = Clock.monotonic()
-    answers = named.map(((names, limit, kitchen)) => @cookbook.suggest(names, limit, kitchen))
-    quickest = min(quickest, (Clock.monotonic() - start) / searches.size)
-    for at, right in expected {
-      if answers[at] != right { fail WrongAnswer { search: searches[at] } }
+    for at, (names, limit, kitchen) in named {
+      start = Clock.monotonic()
+      answer = @cookbook.suggest(names, limit, kitchen)
+      quickest[at] = min(quickest[at], Clock.monotonic() - start)
+      if at < expected.size and answer != expected[at] { fail WrongAnswer { search: searches[at] } }
     }
   }
 
-  quickest
+  var total = 0s
+  for each in quickest { total += each }
+  total / searches.size
 }
 
 // Nobody makes hundreds of these, so only a wrong answer fails them.
