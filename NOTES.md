@@ -18,7 +18,7 @@ None.
 - Two identical entries are two recipes, and both may be suggested.
 - The marks and the tally are part of the index's layout, so a search needn't intersect every pair of lists, or any. Its answers have to be a plain merge's, and each intersection that does run is block against block.
 - An ingredient that a recipe lists twice counts once, and so does a leftover that's named twice. Amounts aren't known.
-- `uses` and `missing` keep the recipe's own order. If it spells an ingredient in two ways, they give the first.
+- `uses`, `from_cupboard` and `missing` keep the recipe's own order. If it spells an ingredient in two ways, they give the first.
 - Accents count, so "pate" isn't "pâté".
 - Case follows Unicode's default rules and not Turkish ones, so "ISPANAK" isn't "ıspanak".
 - No ingredient is assumed to be in the cupboard: salt is missing unless the search names it.
@@ -26,3 +26,4 @@ None.
 - The demo ignores blank names. If that leaves no leftover and nothing that must be used, it picks three leftovers itself.
 - The demo points out a name that no recipe lists if it's a leftover or must be used, and not if it's only in the cupboard or ruled out.
 - The demo says that nothing fits only if an option gave it a name or a number. That isn't an error, but a malformed option exits with 2.
+- The demo reads an argument that starts with a dash as an option, unless it comes after `--`. If `--most-to-buy` is given twice, the last counts.

@@ -4,7 +4,7 @@ A Stet package that finds and ranks the recipes that best use up someone's lefto
 Add it to your program with `stet add PATH/TO/THIS/FOLDER kitchen/leftovers`, and then:
 
 ```stet
-import kitchen/leftovers { Cookbook, Recipe }
+import kitchen/leftovers { Cookbook, Kitchen, Recipe }
 
 fn main() {
   cookbook = Cookbook.new([
@@ -15,33 +15,61 @@ fn main() {
   for dinner in cookbook.suggest(["cabbage", "egg", "rice"]) {
     Console.print("{dinner.name} also needs {dinner.missing.join(", ")}")
   }
+
+  kitchen = Kitchen {
+    cupboard: ["salt", "soy sauce"],
+    ruled_out: ["mayonnaise"],
+    must_use: ["cabbage"],
+    most_to_buy: 0,
+  }
+
+  for dinner in cookbook.suggest(["egg", "rice"], kitchen: kitchen) {
+    Console.print("{dinner.name} takes {dinner.from_cupboard.join(", ")} from my cupboard")
+  }
 }
 ```
 ```text
 Fried rice also needs soy sauce
 Coleslaw also needs carrot, mayonnaise
+Fried rice takes soy sauce from my cupboard
 ```
 
 | Call | What it does |
 |-|-|
 | `Cookbook.new(recipes)` | Indexes a collection of up to 2^32 recipes, on all cores. Make it once, and search it many times. |
-| `suggest(leftovers, limit: 10)` | Returns the best recipes. Each has its `name`, its `position` in the collection, the leftovers that it `uses`, and the ingredients that are `missing`. |
-| `has_ingredient(name)` | Says whether any recipe uses a leftover. `suggest` ignores one that none does. |
+| `suggest(leftovers, limit: 10, kitchen: Kitchen {})` | Returns the best recipes that fit. Each has its `name`, its `position` in the collection, the leftovers that it `uses`, what it takes `from_cupboard`, and the ingredients that are `missing`. |
+| `has_ingredient(name)` | Says whether any recipe uses a leftover. `suggest` ignores one that none does, unless it must be used. |
 | `is_blank(name)` | Says whether a name is blank, so that an app can pass over it too. This one is a plain function. |
 
 Recipes that use more leftovers come first, then those with fewer ingredients missing, and then those that came earlier in the collection. Recipes that use just one leftover fill any places that remain, so there's something to offer even if none combines two.
 
-Two names are the same ingredient, in a recipe, among the leftovers or in `has_ingredient`, if they match after these steps:
+A `Kitchen` belongs to one search, so one cookbook serves many households. Give it any of these, and only the recipes that fit count toward the limit:
+
+| Field | What it means |
+|-|-|
+| `cupboard` | What you have, but needn't use up. It's never missing, and isn't a leftover unless you name it as one too. A recipe still has to use a leftover. |
+| `ruled_out` | What you can't eat. A recipe that lists any of it is never suggested, even if it's also a leftover, is in the cupboard or must be used. |
+| `must_use` | What has to go today. Every suggestion uses all of it, and it counts among the leftovers. If no recipe lists one of the names, nothing is suggested. |
+| `most_to_buy` | How many ingredients may be missing. 0 means that you can cook it now. If it's left out, there's no cap. |
+
+The lists may be of any length, and their order and repeats don't matter.
+
+**If you have an allergy: only whole names are ruled out.** "peanut" doesn't rule out "peanut butter", "peanuts" or "satay sauce", and a misspelled name rules out nothing. The package doesn't know what an ingredient is made of. Name every form that you can't eat, and still read the recipe.
+
+Two names are the same ingredient, in a recipe, in any of a search's lists or in `has_ingredient`, if they match after these steps:
 1. Drop every byte-order mark (U+FEFF), zero-width space (U+200B), word joiner (U+2060) and soft hyphen (U+00AD).
 2. Drop Unicode's white space at both ends, and read each run of it inside as one plain space.
 3. Read the curly apostrophes (U+2018 and U+2019) as the straight one.
 4. Ignore case, and how accents are encoded.
 
-A name with nothing left is blank, and is ignored. Every other character counts, even one that's invisible or looks like another, such as a zero-width joiner, a direction mark or a Cyrillic "о". So "olive-oil" isn't "olive oil", and "eggs" isn't "egg". `uses` and `missing` give the recipe's own spelling, with only its outer white space removed.
+A name with nothing left is blank, and is ignored. Every other character counts, even one that's invisible or looks like another, such as a zero-width joiner, a direction mark or a Cyrillic "о". So "olive-oil" isn't "olive oil", and "eggs" isn't "egg". `uses`, `from_cupboard` and `missing` give the recipe's own spelling, with only its outer white space removed.
 
 For a demo with a dozen recipes:
 
     stet build demo/main.stet -o tmp/demo && tmp/demo bread tomato "olive oil"
+    tmp/demo egg --cupboard milk,butter --ruled-out cheese --must-use bread --most-to-buy 1
+
+To give an option several names, put commas between them or repeat the option.
 
 ## How it works
 Recipes are numbered from the fewest ingredients to the most (records.stet), and ingredients from the most used to the least. Each ingredient has a sorted list of recipe numbers, in blocks of sixteen (blocks.stet).
@@ -54,6 +82,8 @@ A search (ranking.stet) takes the leftovers' lists in turn (combinations.stet):
 3. It offers what's left to a shortlist, which raises the bar for the rest.
 
 With more than 64 leftovers, or dozens of rare ones and little else, there are too many pairs of lists to intersect. Even a few are too many if long recipes have filled the marks up, which the search finds out from a sample of them. It then counts each recipe's uses directly (tally.stet).
+
+A search with a kitchen always counts (fitting.stet), since with a cupboard a long recipe may be missing less than a short one. It tallies the lists of all that it was given, and reads only the recipes whose counts could put them among the best so far (picks.stet).
 
 ## Speed
     stet build bench/app.stet -o tmp/app && tmp/app
@@ -72,12 +102,28 @@ The cookbook adds about 105 MB to the program's peak memory. Nearly half of that
 
 bench/main.stet times some unusual searches too. Ranking every recipe, with every ingredient as a leftover, takes 0.15 s. bench/shapes.stet times other collections, with up to 80 ingredients in a recipe, where a search takes up to about 7 ms.
 
+`sh test/kitchens.sh` times searches with a kitchen. These are for the best 10 of 500,000 recipes like the app's, with 1 to 8 leftovers, on one core:
+
+| Kitchen | Each search | So 300 take |
+|-|-|-|
+| A cupboard of the 15 commonest ingredients | 2.6 ms | 0.8 s |
+| A cupboard of 100, common and rare | 3.8 ms | 1.1 s |
+| A cupboard of the 100 commonest | 5.2 ms | 1.6 s |
+| The commonest ingredient ruled out | 2.2 ms | 0.7 s |
+| Four that must be used, which hardly any recipe fits | 2.0 ms | 0.6 s |
+| Nothing to buy and no cupboard, which hardly any fits | 1.1 ms | 0.3 s |
+| All four, with a cupboard of 100 | 2.8 ms | 0.8 s |
+
+Its slowest kind takes 10 ms, in a collection of just 100 ingredients that are all in the cupboard. Ranking every recipe that fits, with 2,500 leftovers and a cupboard of 5,000, takes 0.3 s.
+
 ## What's proved, and what's tested
-**Proved,** for any cookbook that `Cookbook.new` returns, and any leftovers and limit:
+**Proved,** for any cookbook that `Cookbook.new` returns, and any leftovers, limit and kitchen:
+- No suggestion's recipe lists a name that's ruled out.
+- Every suggestion fits in the other ways too. It uses a leftover, lists all that must be used, and is missing no more than `most_to_buy`.
 - No recipe appears twice.
-- Better recipes come first. One that uses a leftover is only left out if better ones take all of the places, and one that uses none is never suggested.
-- Each suggestion has its recipe's name and position, and says exactly what it uses and what's missing.
-- Naming the same leftovers in another order, or naming one twice, gives exactly the same suggestions (proved.stet).
+- Better recipes come first. One that fits is only left out if better ones take all of the places.
+- Each suggestion has its recipe's name and position, and says exactly what it uses, what it takes from the cupboard and what's missing. Each ingredient is in just one of those.
+- Putting the names of any list in another order, or naming one twice, gives exactly the same suggestions (proved.stet).
 - `has_ingredient` is true of every ingredient that some recipe needs.
 - `suggest` and `has_ingredient` never panic or loop forever.
 
@@ -101,8 +147,9 @@ Those claims are in leftovers.stet, and rules.stet defines their terms from your
 - Indexing finishes, whatever text it's given.
 - Which spellings count as the same ingredient, and so that respelling a name changes no ranking. Random cookbooks and searches are respelled, and compared with a plain version of the four steps.
 - `has_ingredient` is false of a name that no recipe lists, and `is_blank` is true of just the blank names.
-- Speed. test/full_size.sh makes some 600 searches of half a million recipes, and fails if any one kind takes over five seconds in all. test/shapes.sh tries five other collections, and fails if 300 searches of any one kind would.
-- The built program, with real vector instructions and cores, does what's proved. test/full_size.sh compares each whole suggestion with that of a plain version, which looks at every recipe.
+- Speed. test/full_size.sh makes some 600 searches of half a million recipes, and fails if any one kind takes over five seconds in all. test/shapes.sh tries five other collections, and fails if 300 searches of any one kind would. test/kitchens.sh does the same for ten kinds of kitchen, on four collections.
+- The built program, with real vector instructions and cores, does what's proved. test/full_size.sh compares each whole suggestion with that of a plain version, which looks at every recipe. test/kitchens.sh does that for the first three searches of each kind.
+- The demo and its options.
 - An intersection compares all against all by vector instructions. test/vectors.sh reads the built program's machine code, and fails unless it has vector compares for all 8 × 16 pairs. It covers x86-64, and judges the code for AVX-512, AVX2 and SSE on any such machine. On any other processor, such as arm64, it says that it can't judge, and is skipped. test/scalar_merge.sh shows that it fails a merge of one number at a time.
 
 To check all of that:
