@@ -1,7 +1,8 @@
 # Notes
 
 ## Open questions
-None.
+- Should ruling out "peanut" also rule out "peanuts"? The ticket on plurals names only what I have. For now it does, because of rule 8: otherwise, with "eggs" both left over and ruled out, I'd be shown a recipe that uses my eggs as "egg". The cost is that ruling out "pepper" hides the recipes with "peppers" too.
+- Does a recipe that lists both "pepper" and "peppers" need one thing or two? For now it needs one, like any ingredient that's listed twice, so only the first is shown, and they count once toward the most that I'll buy.
 
 ## Rules that must always hold
 1. Intersecting two lists gives exactly what a plain merge gives, even if a list is empty or ends partway through a block.
@@ -11,13 +12,15 @@ None.
 5. What I'm told is missing is exactly what the recipe needs and I have neither as a leftover nor in my cupboard.
 6. Respelling a name in a way that README.md says doesn't matter, in a recipe or in any of a search's lists, never changes which recipes I'm shown, or their order.
 7. A few hundred searches of half a million recipes take seconds at most, even with a cupboard of 100 ingredients, with the commonest one ruled out, or when hardly any recipe fits.
-8. I'm never shown a recipe that lists an ingredient that I ruled out, even one that's also a leftover, is in my cupboard, or must be used.
+8. I'm never shown a recipe that lists an ingredient that I ruled out, in the singular or the plural, even one that's also a leftover, is in my cupboard, or must be used.
 9. Every suggestion uses all that must be used, and is missing no more than the most that I'll buy.
+10. I get the same suggestions whether I name what I have in the singular or the plural, if README.md's rule matches the two.
+11. I'm never told that I'm missing something that I have in its other form.
 
 ## Other rules
 - Two identical entries are two recipes, and both may be suggested.
 - The marks and the tally are part of the index's layout, so a search needn't intersect every pair of lists, or any. Its answers have to be a plain merge's, and each intersection that does run is block against block.
-- An ingredient that a recipe lists twice counts once, and so does a leftover that's named twice. Amounts aren't known.
+- An ingredient that a recipe lists twice counts once, and so does a leftover that's named twice, even as "egg" and "eggs". Amounts aren't known.
 - `uses`, `from_cupboard` and `missing` keep the recipe's own order. If it spells an ingredient in two ways, they give the first.
 - Accents count, so "pate" isn't "pâté".
 - Case follows Unicode's default rules and not Turkish ones, so "ISPANAK" isn't "ıspanak".
