@@ -4,9 +4,29 @@ import unicode
 
 const printable = ascii_set_where(c => c is ' '..='~')
 
-// Returns a name without its case, its outer space, or the differences that nobody can see. A blank
+// Returns what a name shares with its other spellings, and with its singular or plural. A blank
 // name's key is empty.
-pub fn ingredient_key(name: Str) -> Text {
+pub fn ingredient_key(name: Str) -> Text { stem(folded(name)) }
+
+// Returns what a folded name shares with its singular or plural, as "berri" for "berry" and
+// "berries". It's a guess at English, from the end of the name alone.
+fn stem(take name: Text) -> Text {
+  if name.size > 1 and name.ends_with("s") and not name.ends_with("ss") { _ = name.pop() }
+  if name.strip_suffix("e") is some(rest) and drops_an_e(rest) { _ = name.pop() }
+  if name.ends_with("y") {
+    _ = name.pop()
+    name.push('i')
+  }
+
+  name
+}
+
+inline fn drops_an_e(before: [u8]) -> Bool {
+  before is [.., 'i' | 'o' | 'x'] | [.., 'c' | 's', 'h'] | [.., 's', 's']
+}
+
+// Returns a name without its case, its outer space, or the differences that nobody can see.
+fn folded(name: Str) -> Text {
   // These two cases are only for speed. Between them they take nearly every name.
   if not name.contains("  ") {
     if name.bytes.skip(0, printable) == name.size { return name.trim().lower_ascii() }

@@ -38,7 +38,8 @@ pub data Kitchen {
   // What I have, but needn't use up. One that's also a leftover is a leftover.
   cupboard: List<Text> = [],
 
-  // What I can't eat. Only whole names match, so "peanut" doesn't rule out "peanut butter".
+  // What I can't eat. Only whole names match, so "peanut" rules out "peanuts", but not "peanut
+  // butter".
   ruled_out: List<Text> = [],
 
   // What every suggestion has to use. Each counts as a leftover.
@@ -67,8 +68,8 @@ pub type Cookbook {
   claim are_entries(@vocabulary, @records.entries, @recipes)
   claim are_lists_of(@vocabulary, @records.entries, @index.lists)
 
-// Indexes a collection. An ingredient that a recipe lists twice counts once, and a blank one is
-// ignored.
+// Indexes a collection. An ingredient that a recipe lists twice counts once, even as "egg" and
+// "eggs", and a blank one is ignored.
 pub fn Cookbook.new(recipes: [Recipe]) -> Cookbook {
   require recipes.size <= max_recipes
   claim result.recipes == recipes
@@ -125,7 +126,8 @@ pub fn is_blank(name: Str) -> Bool {
   ingredient_key(name).is_empty()
 }
 
-// Whether any recipe uses this ingredient. `suggest` can do nothing with a leftover that none does.
+// Whether any recipe uses this ingredient, in the singular or the plural. `suggest` can do nothing
+// with a leftover that none does.
 pub fn Cookbook.has_ingredient(self, name: Str) -> Bool {
   claim never panics
   claim terminates

@@ -144,7 +144,14 @@ fn plain_key(name: Str) -> Text {
   for c in invisibles.chars { text = text.replace("{c}", "") }
   text = unicode.words(text).join(" ")
   for c in apostrophes.chars { text = text.replace("{c}", "'") }
-  unicode.name_key(text)
+  text = unicode.name_key(text)
+
+  if text != "s" and not text.ends_with("ss") { text = "{text.trim_suffix("s")}" }
+  if ["i", "o", "x", "ch", "sh", "ss"].any(before => text.ends_with("{before}e")) {
+    text = "{text.trim_suffix("e")}"
+  }
+
+  if text.ends_with("y") { "{text.trim_suffix("y")}i" } else { text }
 }
 
 // The spec's words, with no index: look at every recipe, and sort them all.
@@ -576,4 +583,79 @@ test "order, repeats and spelling don't matter in any of a search's lists" (seed
   cookbook = Cookbook.new(recipes)
   expect cookbook.suggest(jumbled(edit rng, leftovers), limit, same)
     == cookbook.suggest(leftovers, limit, mine)
+}
+
+fn mixed_forms() -> Cookbook {
+  Cookbook.new([
+    recipe("Fried rice", ["rice", "egg", "cabbage", "soy sauce"]),
+    recipe("Shakshuka", ["Eggs", "tomatoes", "chillies", "onion"]),
+    recipe("Salsa", ["tomato", "onions", "chilli"]),
+    recipe("Crumble", ["peaches", "blackberries", "flour"]),
+    recipe("Chow mein", ["egg noodles", "cabbage"]),
+    recipe("Stock", ["bay leaves", "onion", "bones"]),
+    recipe("Toast", ["pate", "bread"]),
+    recipe("Trifle", ["cookies", "peach", "cream"]),
+  ])
+}
+
+fn summaries(found: [Suggestion]) -> List<Text> { found.map(each => "{each.name}: {shares(each)}") }
+
+test "I'm not sent out for an egg when I have eggs" {
+  expect summaries(mixed_forms().suggest(["eggs", "cabbage", "rice"])) == [
+    "Fried rice: rice, egg, cabbage |  | soy sauce",
+    "Chow mein: cabbage |  | egg noodles",
+    "Shakshuka: Eggs |  | tomatoes, chillies, onion",
+  ]
+}
+
+test "either form of a leftover finds both, in the recipe's own spelling" {
+  found = mixed_forms().suggest(["TOMATOES ", "chilli"])
+  expect summaries(found)
+    == ["Salsa: tomato, chilli |  | onions", "Shakshuka: tomatoes, chillies |  | Eggs, onion"]
+  expect mixed_forms().suggest(["tomato", "chillies"]) == found
+}
+
+test "a singular finds a plural that ends in -es or -ies" {
+  expect summaries(mixed_forms().suggest(["peach", "blackberry", "cookie"]))
+    == ["Crumble: peaches, blackberries |  | flour", "Trifle: cookies, peach |  | cream"]
+}
+
+test "what's in my cupboard matches in either form" {
+  mine = Kitchen { cupboard: ["tomato", "chilli", "onions"], most_to_buy: 0 }
+  expect summaries(mixed_forms().suggest(["egg"], kitchen: mine))
+    == ["Shakshuka: Eggs | tomatoes, chillies, onion | "]
+}
+
+test "what must be used matches in either form" {
+  found = mixed_forms().suggest(["bone"], kitchen: Kitchen { must_use: ["onions"] })
+  expect names(found) == ["Stock", "Salsa", "Shakshuka"]
+  expect shares(found[0]) == "onion, bones |  | bay leaves"
+}
+
+test "only the end of a name is read as a plural, and only by the rule" {
+  cookbook = mixed_forms()
+  unused: List<Text> = ["bay leaf", "pat", "eggs noodles", "s"]
+  expect cookbook.suggest(unused).is_empty()
+  expect not unused.any(name => cookbook.has_ingredient(name)) and not is_blank("s")
+  expect cookbook.has_ingredient("cabbages") and cookbook.has_ingredient("egg noodle")
+}
+
+test "ruling out either form rules out both, even if I have it" {
+  ruled_out: List<Text> = [each("egg", "eggs")]
+  have: List<Text> = [each("", "egg", "eggs")]
+  mine = Kitchen { ruled_out, cupboard: have }
+  expect names(mixed_forms().suggest(have + ["cabbage", "tomato"], kitchen: mine))
+    == ["Chow mein", "Salsa"]
+}
+
+test "both forms count once, in a recipe or among my leftovers" {
+  cookbook = Cookbook.new([
+    recipe("Stuffed peppers", ["peppers", "rice", "pepper"]),
+    recipe("Pilaf", ["rice", "peas"]),
+  ])
+
+  expect summaries(cookbook.suggest(["pepper", "peppers", "rice", "pea"]))
+    == ["Stuffed peppers: peppers, rice |  | ", "Pilaf: rice, peas |  | "]
+  expect cookbook.suggest(["rice"])[0].missing == ["peppers"]
+  expect names(cookbook.suggest(["rice"], kitchen: Kitchen { ruled_out: ["pepper"] })) == ["Pilaf"]
 }

@@ -11,9 +11,9 @@ test "case, outer space and the encoding of accents don't matter" {
   expect vocabulary.find("JALAPEN\u{303}O") == 1
 }
 
-test "plurals and missing accents are other ingredients" {
+test "a plural is the same ingredient, and a missing accent makes another" {
   vocabulary = vocabulary_of(["egg", "pâté"])
-  expect vocabulary.find("eggs") is none and vocabulary.find("pate") is none
+  expect vocabulary.find("eggs") == 0 and vocabulary.find("pate") is none
 }
 
 test "case is folded in full, by Unicode's default rules" {

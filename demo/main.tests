@@ -17,6 +17,12 @@ test "an unknown leftover is pointed out" {
   )
 }
 
+test "plurals find the recipes that list singulars" {
+  printed = printed_for(["tomatoes", "potatoes", "onions"])
+  expect printed.lines().map(line => line.cut(':').0)
+    == ["Spanish omelette", "Cabbage rolls", "Panzanella", "Bubble and squeak", "Omurice"]
+}
+
 test "a blank leftover isn't spoken of" {
   expect printed_for([each("", " \u{200b}"), "cheese"])
     == "Cheese on toast: uses cheese; needs bread\n"
