@@ -659,3 +659,110 @@ test "both forms count once, in a recipe or among my leftovers" {
   expect cookbook.suggest(["rice"])[0].missing == ["peppers"]
   expect names(cookbook.suggest(["rice"], kitchen: Kitchen { ruled_out: ["pepper"] })) == ["Pilaf"]
 }
+
+const pairs: List<(Text, Text)> = [
+  ("egg", "eggs"),
+  ("tomato", "tomatoes"),
+  ("peach", "peaches"),
+  ("berry", "berries"),
+  ("cookie", "cookies"),
+  ("chilli", "chillies"),
+  ("radish", "radishes"),
+  ("cake mix", "cake mixes"),
+  ("cress", "cresses"),
+  ("quiche", "quiches"),
+  ("turkey", "turkeys"),
+  ("pepper", "peppers"),
+  ("pâté", "pâtés"),
+]
+
+fn is_found_as(listed: Str, typed: Str) -> Bool {
+  Cookbook.new([recipe("Dish", [listed])]).has_ingredient(typed)
+}
+
+test "a singular and its plural find each other, however they're spelled" (seed: u64) {
+  var rng = random.new(seed)
+  for (one, many) in pairs {
+    expect is_found_as(respelled(edit rng, one), respelled(edit rng, many))
+    expect is_found_as(respelled(edit rng, many), respelled(edit rng, one))
+  }
+}
+
+test "the rule takes each step once, and no accented letter for a plain one" {
+  (listed, typed) = each(
+    ("leaf", "leaves"),
+    ("bas", "bass"),
+    ("pat", "pates"),
+    ("bath", "bathe"),
+    ("chees", "cheese"),
+    ("to", "toees"),
+    ("ry", "rye"),
+    ("vitamin", "vitamin s"),
+    ("pi", "pié"),
+    ("pi", "pie\u{301}"),
+    ("aï", "aïe"),
+    ("syri", "syrý"),
+    ("kola", "kolaš"),
+  )
+
+  expect not is_found_as(listed, typed) and not is_found_as(typed, listed)
+}
+
+test "every short name has the key that the plain steps give it" {
+  set_time_limit(120s)
+  letters: List<Text> = ["", "s", "e", "y", "i", "o", "x", "c", "h", "a", " ", "\u{301}"]
+  for a in letters {
+    for b in letters {
+      for c in letters {
+        for d in letters {
+          expect ingredient_key(a + b + c + d) == plain_key(a + b + c + d)
+        }
+      }
+    }
+  }
+}
+
+fn in_either_form(edit rng: random.Rng, foods: [Size]) -> List<Text> {
+  foods.map(food => if rng.chance(0.5) { pairs[food].0 } else { pairs[food].1 })
+}
+
+fn random_foods(edit rng: random.Rng, most: Size) -> List<Size> {
+  List.filled_by(rng.below(most + 1), _ => rng.below(pairs.size))
+}
+
+test "either form gives the same suggestions, with nothing missing that I have" (seed: u64) {
+  var rng = random.new(seed)
+  recipes = List.filled_by(rng.below(40), at => {
+    recipe("dish {at}", in_either_form(edit rng, random_foods(edit rng, 6)))
+  })
+
+  cookbook = Cookbook.new(recipes)
+  left = random_foods(edit rng, 4)
+  stock = random_foods(edit rng, 4)
+  urgent = random_foods(edit rng, 1)
+  banned = random_foods(edit rng, 1)
+  answers = List.filled_by(2, _ => {
+    leftovers = in_either_form(edit rng, left)
+    mine = Kitchen {
+      cupboard: in_either_form(edit rng, stock),
+      must_use: in_either_form(edit rng, urgent),
+      ruled_out: in_either_form(edit rng, banned),
+    }
+
+    found = cookbook.suggest(leftovers, 40, mine)
+    expect found == plain_suggest(recipes, leftovers, 40, mine)
+    found
+  })
+
+  expect answers[0] == answers[1]
+  for found in answers[0] {
+    for food in left + stock + urgent { expect not has_either_form(found.missing, food) }
+    for food in banned {
+      expect not has_either_form(recipes[found.position].ingredients, food)
+    }
+  }
+}
+
+fn has_either_form(list: [Text], food: Size) -> Bool {
+  list.has(pairs[food].0) or list.has(pairs[food].1)
+}
