@@ -61,6 +61,11 @@ pub fn names(edit rng: random.Rng, chosen: [Food]) -> List<Text> {
   })
 }
 
+// The plural of a made-up name, or its singular if it's a plural already.
+pub fn other_form(name: Str) -> Text {
+  if name.strip_suffix("s") is some(singular) { singular } else { "{name}s" }
+}
+
 pub fn dish(edit rng: random.Rng) -> List<Food> { foods(edit rng, rng.between(3, 15)) }
 
 pub fn recipe(edit rng: random.Rng, position: Size, chosen: [Food]) -> Recipe {

@@ -1,5 +1,6 @@
 // Times searches of half a million made-up recipes. It checks every suggestion against a plain
-// version, and fails if one differs or if the searches are too slow.
+// version, with the leftovers in both the singular and the plural, and fails if one differs or if
+// the searches are too slow.
 
 import leftovers { Cookbook, Recipe }
 import random
@@ -47,7 +48,9 @@ fn time_searches(
   elapsed = Clock.monotonic() - start
 
   for at, fridge in fridges {
-    if answers[at] != made_up.plain_suggest(recipes, dishes, fridge, load.limit) {
+    expected = made_up.plain_suggest(recipes, dishes, fridge, load.limit)
+    other_forms = searches[at].map(name => made_up.other_form(name))
+    if answers[at] != expected or cookbook.suggest(other_forms, load.limit) != expected {
       fail WrongAnswer { leftovers: fridge }
     }
   }
