@@ -1,16 +1,26 @@
 // Says when two names are the same ingredient, which is when they have the same key.
 
 import unicode
+import ./rules { stem_of }
 
 const printable = ascii_set_where(c => c is ' '..='~')
 
 // Returns what a name shares with its other spellings, and with its singular or plural. A blank
 // name's key is empty.
-pub fn ingredient_key(name: Str) -> Text { stem(folded(name)) }
+pub fn ingredient_key(name: Str) -> Text {
+  claim result.bytes == stem_of(folded(name).bytes)
+
+  // The rule for plurals makes no name blank, not even "s".
+  claim result.is_empty() == folded(name).is_empty()
+
+  stem(folded(name))
+}
 
 // Returns what a folded name shares with its singular or plural, as "berri" for "berry" and
 // "berries". It's a guess at English, from the end of the name alone.
 fn stem(take name: Text) -> Text {
+  claim result.bytes == stem_of((old name).bytes)
+
   if name.size > 1 and name.ends_with("s") and not name.ends_with("ss") { _ = name.pop() }
   if name.strip_suffix("e") is some(rest) and drops_an_e(rest) { _ = name.pop() }
   if name.ends_with("y") {

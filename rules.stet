@@ -4,6 +4,30 @@
 import ./leftovers { Kitchen, Recipe, Suggestion }
 import ./vocabulary { key_of, trimmed }
 
+// The rule for singulars and plurals, on a name that has been through the other steps.
+pub spec fn stem_of(name: [u8]) -> [u8] { with_y_as_i(without_e(without_s(name))) }
+
+spec fn without_s(name: [u8]) -> [u8] {
+  if name is [.., before, 's'] and before != 's' { name[..name.size - 1] } else { name }
+}
+
+spec fn without_e(name: [u8]) -> [u8] {
+  if name.ends_with("ie")
+      or name.ends_with("oe")
+      or name.ends_with("xe")
+      or name.ends_with("che")
+      or name.ends_with("she")
+      or name.ends_with("sse") {
+    name[..name.size - 1]
+  } else {
+    name
+  }
+}
+
+spec fn with_y_as_i(name: [u8]) -> [u8] {
+  if name is [.., 'y'] { name[..name.size - 1] + ['i'] } else { name }
+}
+
 pub spec fn is_named(names: [Text], name: Str) -> Bool {
   any each in names { key_of(each) == key_of(name) }
 }
