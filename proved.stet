@@ -1,8 +1,9 @@
 // This file is only here for its proofs. The package's users can't import it.
 
 import ./leftovers { Cookbook, Kitchen }
-import ./queries { Query }
-import ./vocabulary { Vocabulary }
+import ./queries { Query, are_meanings }
+import ./rules { is_named, needs }
+import ./vocabulary { Ingredient, Vocabulary, key_of, trimmed }
 
 // Naming the same leftovers in another order, or some of them twice, gives the same suggestions.
 pub fn order_never_matters(cookbook: Cookbook, a: [Text], b: [Text], limit: Size) -> Bool {
@@ -36,6 +37,52 @@ pub fn order_never_matters_in_a_kitchen(
   cookbook.suggest(a, limit, mine) == cookbook.suggest(b, limit, yours)
 }
 
+// Nor does it matter which of an ingredient's names a list has, such as its singular or its plural.
+pub fn form_never_matters(
+  cookbook: Cookbook,
+  a: [Text],
+  b: [Text],
+  limit: Size,
+  mine: Kitchen,
+  yours: Kitchen,
+) -> Bool {
+  proved require mean_the_same(a, b) and mean_the_same_kitchen(mine, yours)
+  claim never panics
+  claim terminates
+  claim result
+
+  proof queries_agree(cookbook.vocabulary, a, b, mine, yours)
+  cookbook.suggest(a, limit, mine) == cookbook.suggest(b, limit, yours)
+}
+
+// Nobody is sent out for what they have, under any of its names.
+pub proof fn nothing_i_have_is_missing(
+  cookbook: Cookbook,
+  leftovers: [Text],
+  limit: Size,
+  kitchen: Kitchen,
+) {
+  claim every each in cookbook.suggest(leftovers, limit, kitchen) {
+    every missing in each.missing {
+      any name in needs(cookbook.recipes[each.position].ingredients) {
+        missing.bytes == trimmed(name)
+          and not is_named(leftovers + kitchen.must_use + kitchen.cupboard, name)
+      }
+    }
+  }
+}
+
+spec fn mean_the_same(a: [Text], b: [Text]) -> Bool {
+  (every name in a { is_named(b, name) }) and every name in b { is_named(a, name) }
+}
+
+spec fn mean_the_same_kitchen(mine: Kitchen, yours: Kitchen) -> Bool {
+  mean_the_same(mine.cupboard, yours.cupboard)
+    and mean_the_same(mine.ruled_out, yours.ruled_out)
+    and mean_the_same(mine.must_use, yours.must_use)
+    and mine.most_to_buy == yours.most_to_buy
+}
+
 fn have_the_same_names(a: [Text], b: [Text]) -> Bool {
   a.all(name => b.has(name)) and b.all(name => a.has(name))
 }
@@ -49,17 +96,32 @@ fn are_alike(mine: Kitchen, yours: Kitchen) -> Bool {
 
 // A search only sees its query, whose lists are sorted and have no repeats.
 proof fn queries_agree(words: Vocabulary, a: [Text], b: [Text], mine: Kitchen, yours: Kitchen) {
-  require have_the_same_names(a, b), are_alike(mine, yours)
+  require mean_the_same(a, b), mean_the_same_kitchen(mine, yours)
 
   claim if Query.new(words, a, mine) returns from_a and Query.new(words, b, yours) returns from_b {
     from_a == from_b
   }
 
+  words.goes_by_key()
   if Query.new(words, a, mine) returns some(first)
       and Query.new(words, b, yours) returns some(second) {
-    same_members_sorted(first.leftovers, second.leftovers, (x, y) => x < y)
-    same_members_sorted(first.cupboard, second.cupboard, (x, y) => x < y)
-    same_members_sorted(first.ruled_out, second.ruled_out, (x, y) => x < y)
-    same_members_sorted(first.must_use, second.must_use, (x, y) => x < y)
+    meanings_agree(words, first.leftovers, a + mine.must_use, second.leftovers, b + yours.must_use)
+    meanings_agree(words, first.cupboard, mine.cupboard, second.cupboard, yours.cupboard)
+    meanings_agree(words, first.ruled_out, mine.ruled_out, second.ruled_out, yours.ruled_out)
+    meanings_agree(words, first.must_use, mine.must_use, second.must_use, yours.must_use)
   }
+}
+
+proof fn meanings_agree(
+  words: Vocabulary,
+  from_a: [Ingredient],
+  a: [Text],
+  from_b: [Ingredient],
+  b: [Text],
+) {
+  require mean_the_same(a, b), are_meanings(words, from_a, a), are_meanings(words, from_b, b)
+  claim from_a == from_b
+
+  words.goes_by_key()
+  same_members_sorted(from_a, from_b, (x, y) => x < y)
 }
