@@ -102,7 +102,6 @@ proof fn queries_agree(words: Vocabulary, a: [Text], b: [Text], mine: Kitchen, y
     from_a == from_b
   }
 
-  words.goes_by_key()
   if Query.new(words, a, mine) returns some(first)
       and Query.new(words, b, yours) returns some(second) {
     meanings_agree(words, first.leftovers, a + mine.must_use, second.leftovers, b + yours.must_use)
@@ -122,6 +121,5 @@ proof fn meanings_agree(
   require mean_the_same(a, b), are_meanings(words, from_a, a), are_meanings(words, from_b, b)
   claim from_a == from_b
 
-  words.goes_by_key()
   same_members_sorted(from_a, from_b, (x, y) => x < y)
 }

@@ -73,14 +73,6 @@ pub proof fn Vocabulary.knows_no_blank(self, name: Str) {
   claim if key_of(name).is_empty() { @meaning_of(name) is none }
 }
 
-pub proof fn Vocabulary.goes_by_key(self) {
-  claim every name: Text {
-    every other: Text {
-      if key_of(name) == key_of(other) { @meaning_of(name) == @meaning_of(other) }
-    }
-  }
-}
-
 pub fn Vocabulary.new() -> Vocabulary { Vocabulary {} }
 
 // Returns the name's spelling, adding it if it's new. A blank name isn't an ingredient.
