@@ -12,7 +12,7 @@ fn main() {
     Recipe { name: "Fried rice", ingredients: ["rice", "egg", "cabbage", "soy sauce"] },
   ])
 
-  for dinner in cookbook.suggest(["cabbage", "egg", "rice"]) {
+  for dinner in cookbook.suggest(["cabbage", "eggs", "rice"]) {
     Console.print("{dinner.name} also needs {dinner.missing.join(", ")}")
   }
 
@@ -38,7 +38,7 @@ Fried rice takes soy sauce from my cupboard
 |-|-|
 | `Cookbook.new(recipes)` | Indexes a collection of up to 2^32 recipes, on all cores. Make it once, and search it many times. |
 | `suggest(leftovers, limit: 10, kitchen: Kitchen {})` | Returns the best recipes that fit. Each has its `name`, its `position` in the collection, the leftovers that it `uses`, what it takes `from_cupboard`, and the ingredients that are `missing`. |
-| `has_ingredient(name)` | Says whether any recipe uses a leftover. `suggest` ignores one that none does, unless it must be used. |
+| `has_ingredient(name)` | Says whether any recipe uses a leftover, in the singular or the plural. `suggest` ignores one that none does, unless it must be used. |
 | `is_blank(name)` | Says whether a name is blank, so that an app can pass over it too. This one is a plain function. |
 
 Recipes that use more leftovers come first, then those with fewer ingredients missing, and then those that came earlier in the collection. Recipes that use just one leftover fill any places that remain, so there's something to offer even if none combines two.
@@ -54,15 +54,26 @@ A `Kitchen` belongs to one search, so one cookbook serves many households. Give 
 
 The lists may be of any length, and their order and repeats don't matter.
 
-**If you have an allergy: only whole names are ruled out.** "peanut" doesn't rule out "peanut butter", "peanuts" or "satay sauce", and a misspelled name rules out nothing. The package doesn't know what an ingredient is made of. Name every form that you can't eat, and still read the recipe.
+**If you have an allergy: only whole names are ruled out.** "peanut" rules out "peanuts", by the rule below, but not "peanut butter" or "satay sauce". "bay leaf" doesn't rule out "bay leaves", and a misspelled name rules out nothing. The package doesn't know what an ingredient is made of. Name every form that you can't eat, and still read the recipe.
 
-Two names are the same ingredient, in a recipe, in any of a search's lists or in `has_ingredient`, if they match after these steps:
+Two names are the same ingredient, in a recipe, in any of a search's lists or in `has_ingredient`, if they match after these steps and the rule for plurals:
 1. Drop every byte-order mark (U+FEFF), zero-width space (U+200B), word joiner (U+2060) and soft hyphen (U+00AD).
 2. Drop Unicode's white space at both ends, and read each run of it inside as one plain space.
 3. Read the curly apostrophes (U+2018 and U+2019) as the straight one.
 4. Ignore case, and how accents are encoded.
 
-A name with nothing left is blank, and is ignored. Every other character counts, even one that's invisible or looks like another, such as a zero-width joiner, a direction mark or a Cyrillic "о". So "olive-oil" isn't "olive oil", and "eggs" isn't "egg". `uses`, `from_cupboard` and `missing` give the recipe's own spelling, with only its outer white space removed.
+A name with nothing left is blank, and is ignored. Every other character counts, even one that's invisible or looks like another, such as a zero-width joiner, a direction mark or a Cyrillic "о". So "olive-oil" isn't "olive oil".
+
+The rule for plurals comes next, and looks only at the end of the name:
+1. Drop one final "s", unless it's the whole name or follows another "s".
+2. Then drop one final "e" that follows "i", "o", "x", "ch", "sh" or "ss".
+3. Then read a final "y" as "i".
+
+So these pairs match: egg and eggs, tomato and tomatoes, peach and peaches, berry and berries, cookie and cookies, chilli and chillies. A letter with an accent is a different letter, and whole names still have to match, so "egg" isn't "egg noodles".
+
+The rule is a guess at English, with no dictionary. **It misses "leaf" and "leaves", and it takes "pepper" for "peppers".** A recipe that lists both of those peppers is taken to need just the first.
+
+`uses`, `from_cupboard` and `missing` give the recipe's own spelling, with only its outer white space removed.
 
 For a demo with a dozen recipes:
 
@@ -124,6 +135,8 @@ Its slowest kind takes 10 ms, in a collection of just 100 ingredients that are a
 - Better recipes come first. One that fits is only left out if better ones take all of the places.
 - Each suggestion has its recipe's name and position, and says exactly what it uses, what it takes from the cupboard and what's missing. Each ingredient is in just one of those.
 - Putting the names of any list in another order, or naming one twice, gives exactly the same suggestions (proved.stet).
+- So does naming an ingredient in its other form, singular or plural, in any list. Nothing that you have in either form is ever missing (proved.stet).
+- The rule for plurals is just its three steps above, and it makes no name blank (keys.stet).
 - `has_ingredient` is true of every ingredient that some recipe needs.
 - `suggest` and `has_ingredient` never panic or loop forever.
 
@@ -134,7 +147,7 @@ Those claims are in leftovers.stet, and rules.stet defines their terms from your
 - No index, sum or conversion in the package goes out of range.
 
 **Where the proofs stop:**
-- They take it that two names are the same ingredient if `ingredient_key` (keys.stet) says so, and that `unicode.trim` removes a name's outer space.
+- They take it that two names are the same ingredient if `ingredient_key` (keys.stet) says so. Its rule for plurals is proved, but the four steps before that are only tested. They also take it that `unicode.trim` removes a name's outer space.
 - They say what `Cookbook.new` has made if it returns, but not that it does.
 - They assume that memory doesn't run out, that Stet's own libraries do what they say, and that work on several cores gives a plain loop's result.
 - They assume that the ordinary functions which the claims call return, such as `listed` in segments.stet.
@@ -145,10 +158,10 @@ Those claims are in leftovers.stet, and rules.stet defines their terms from your
 
 **Only tested:**
 - Indexing finishes, whatever text it's given.
-- Which spellings count as the same ingredient, and so that respelling a name changes no ranking. Random cookbooks and searches are respelled, and compared with a plain version of the four steps.
+- Which spellings the first four steps count as the same, and so that respelling a name changes no ranking. Random cookbooks and searches are respelled, and compared with a plain version of the four steps.
 - `has_ingredient` is false of a name that no recipe lists, and `is_blank` is true of just the blank names.
 - Speed. test/full_size.sh makes some 600 searches of half a million recipes, and fails if any one kind takes over five seconds in all. test/shapes.sh tries five other collections, and fails if 300 searches of any one kind would. test/kitchens.sh does the same for ten kinds of kitchen, on four collections.
-- The built program, with real vector instructions and cores, does what's proved. test/full_size.sh compares each whole suggestion with that of a plain version, which looks at every recipe. test/kitchens.sh does that for the first three searches of each kind.
+- The built program, with real vector instructions and cores, does what's proved. test/full_size.sh compares each whole suggestion with that of a plain version, which looks at every recipe, and searches again by each leftover's other form. test/kitchens.sh makes that comparison for the first three searches of each kind.
 - The demo and its options.
 - An intersection compares all against all by vector instructions. test/vectors.sh reads the built program's machine code, and fails unless it has vector compares for all 8 × 16 pairs. It covers x86-64, and judges the code for AVX-512, AVX2 and SSE on any such machine. On any other processor, such as arm64, it says that it can't judge, and is skipped. test/scalar_merge.sh shows that it fails a merge of one number at a time.
 
