@@ -128,29 +128,31 @@ bench/main.stet times some unusual searches too. Ranking every recipe, with ever
 Its slowest kind takes 10 ms, in a collection of just 100 ingredients that are all in the cupboard. Ranking every recipe that fits, with 2,500 leftovers and a cupboard of 5,000, takes 0.3 s.
 
 ## What's proved, and what's tested
+The proofs count two names as one ingredient only if they match by the steps above. So to them "leaf" isn't "leaves", "peanut" isn't "peanut butter", and "pepper" is "peppers". The rule for plurals is proved. The four steps before it, which handle invisible characters, spaces, apostrophes, case and accents, and so decide which names are blank, are only tested.
+
 **Proved,** for any cookbook that `Cookbook.new` returns, and any leftovers, limit and kitchen:
 - No suggestion's recipe lists a name that's ruled out.
 - Every suggestion fits in the other ways too. It uses a leftover, lists all that must be used, and is missing no more than `most_to_buy`.
 - No recipe appears twice.
 - Better recipes come first. One that fits is only left out if better ones take all of the places.
 - Each suggestion has its recipe's name and position, and says exactly what it uses, what it takes from the cupboard and what's missing. Each ingredient is in just one of those.
-- Putting the names of any list in another order, or naming one twice, gives exactly the same suggestions (proved.stet).
-- So does naming an ingredient in its other form, singular or plural, in any list. Nothing that you have in either form is ever missing (proved.stet).
+- Putting the names of any of a search's lists in another order, or naming one twice, gives exactly the same suggestions (proved.stet).
+- If the rule for plurals matches a singular with its plural, searching by either gives the same suggestions. If you have one, you're never told that the other is missing (proved.stet).
 - The rule for plurals is just its three steps above, and it makes no name blank (keys.stet).
 - `has_ingredient` is true of every ingredient that some recipe needs.
 - `suggest` and `has_ingredient` never panic or loop forever.
 
-Those claims are in leftovers.stet, and rules.stet defines their terms from your recipes alone. They rest on these, which are proved too:
+Unless another file is named, those claims are in leftovers.stet, and rules.stet defines their terms from your recipes alone. They rest on these, which are proved too:
 - Every intersection gives exactly what a plain merge gives, even if a list is empty or ends partway through a block. Every list that a search hands it is rising and well formed (intersection.stet).
 - An ingredient's list has just the recipes that use it, whichever core read them (lists.stet).
 - The marks never rule out a recipe that has the ingredient, and a staple's rule out all the rest (index.stet).
 - No index, sum or conversion in the package goes out of range.
 
 **Where the proofs stop:**
-- They take it that two names are the same ingredient if `ingredient_key` (keys.stet) says so. Its rule for plurals is proved, but the four steps before that are only tested. They also take it that `unicode.trim` removes a name's outer space.
-- They say what `Cookbook.new` has made if it returns, but not that it does.
-- They assume that memory doesn't run out, that Stet's own libraries do what they say, and that work on several cores gives a plain loop's result.
-- They assume that the ordinary functions which the claims call return, such as `listed` in segments.stet.
+- They don't show that `Cookbook.new` finishes, only that the cookbook is right when it does.
+- They assume that memory doesn't run out, and that work on several cores gives a plain loop's result.
+- They assume that Stet's own libraries do what they say, such as that `unicode.trim` removes a name's outer space.
+- They assume that the helpers which the claims call, such as `listed` in segments.stet, finish without a panic.
 
 **Checked at run time,** by `Cookbook.new`, which panics if a check fails:
 - There are at most 2^32 recipes, and no total of their sizes passes 2^56.
