@@ -107,6 +107,15 @@ test "an option with only blank names changes nothing" {
   expect printed_for([option, each("", " ,\u{200b}"), leftover]) == printed_for([leftover])
 }
 
+// Checks that nothing is suggested and the usage line is shown, and returns the message before it.
+fn refusal_of(arguments: [Text]) -> Text {
+  var stdout = FakeStdout.new(), log = FakeLog.new()
+  with Console = edit stdout, Log = edit log, Env = FakeEnv { arguments } { expect main() == 2 }
+  expect stdout.out.is_empty()
+  expect log.lines.size == 2 and log.lines[1].starts_with("usage: demo ")
+  log.lines[0]
+}
+
 test "a malformed option is refused, with a line on how to use it" {
   arguments = words_of(
     each(
@@ -119,11 +128,35 @@ test "a malformed option is refused, with a line on how to use it" {
     )
   )
 
-  var stdout = FakeStdout.new()
-  with Console = edit stdout, Log = FakeLog.new(), Env = FakeEnv { arguments } {
-    expect main() == 2
-    expect Log.lines.size == 2 and Log.lines[1].starts_with("usage: demo ")
-  }
+  _ = refusal_of(arguments)
+}
 
-  expect stdout.out.is_empty()
+test "a name that follows an option is refused, and the message says what to write" {
+  arguments = words_of(
+    each(
+      "bread --ruled-out milk, cheese",
+      "bread --ruled-out cheese egg",
+      "--ruled-out=cheese bread",
+      "rice --cupboard milk butter",
+      "--most-to-buy 1 egg",
+    )
+  )
+
+  message = refusal_of(arguments)
+  expect message.contains(arguments[arguments.size - 1])
+  expect message.contains("Leftovers come first") and message.contains("joined by commas")
+}
+
+test "leftovers come first or after --, and a blank can come anywhere" {
+  arguments = each(
+    words_of("bread --ruled-out cheese"),
+    words_of("--ruled-out cheese -- bread"),
+    words_of("bread --ruled-out cheese,"),
+    words_of("bread --ruled-out cheese") + [""],
+  )
+
+  expect printed_for(arguments).lines() == [
+    "French toast: uses bread; needs egg, milk, butter",
+    "Panzanella: uses bread; needs tomato, onion, basil, olive oil",
+  ]
 }
