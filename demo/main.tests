@@ -160,3 +160,52 @@ test "leftovers come first or after --, and a blank can come anywhere" {
     "Panzanella: uses bread; needs tomato, onion, basil, olive oil",
   ]
 }
+
+type Option = cupboard | ruled_out | must_use | most_to_buy
+
+// One thing that's typed. The demo can't know whether a name was meant for the option before it.
+type Typed = name(Food) | blank(Unseen) | option(Option, Food?) | joined_option(Option, Food?)
+
+fn Option.words(self, food: Food?) -> List<Text> {
+  value: Str = if self is :most_to_buy { "2" } else { food?.name else "" }
+  ["--{@name.replace("_", "-")}", value]
+}
+
+test "only the names before any option, or after --, are ever leftovers" (
+  line: List<Typed>,
+  after_dashes: List<Food>?,
+) {
+  var all = List<Text>(), without_strays = List<Text>()
+  var on_hand = List<Text>(), options = List<Text>(), strays = List<Text>()
+  for typed in line {
+    words: List<Text> = match typed {
+      :name(food) => [food.name]
+      :blank(unseen) => [text_of(unseen)]
+      :option(option, food) => option.words(food)
+      :joined_option(option, food) => [option.words(food).join("=")]
+    }
+
+    all += words
+    match typed {
+      :name(_) if not options.is_empty() => {
+        strays += words
+        continue
+      }
+      :name(_) => on_hand += words
+      :blank(_) => {}
+      :option(_, _) | :joined_option(_, _) => options += words
+    }
+
+    without_strays += words
+  }
+
+  var end = List<Text>()
+  if after_dashes is some(foods) {
+    end.push("--")
+    for food in foods { end.push(food.name) }
+    on_hand.extend(end[1..])
+  }
+
+  if strays.first() is some(stray) { expect refusal_of(all + end).contains(stray) }
+  expect printed_for(without_strays + end) == printed_for(on_hand + options)
+}
