@@ -16,6 +16,7 @@
 9. Every suggestion uses all that must be used, and is missing no more than the most that I'll buy.
 10. I get the same suggestions whether I name what I have in the singular or the plural, if README.md's rule matches the two.
 11. I'm never told that I'm missing something that I have in its other form.
+12. The demo never takes a name that follows an option for a leftover, unless `--` comes between them.
 
 ## Other rules
 - Two identical entries are two recipes, and both may be suggested.
@@ -30,3 +31,4 @@
 - The demo points out a name that no recipe lists if it's a leftover or must be used, and not if it's only in the cupboard or ruled out.
 - The demo says that nothing fits only if an option gave it a name or a number. That isn't an error, but a malformed option exits with 2.
 - The demo reads an argument that starts with a dash as an option, unless it comes after `--`. If `--most-to-buy` is given twice, the last counts.
+- If several names follow an option, the demo's refusal gives the first. A blank that comes right after an option is its value, so `--ruled-out "" cheese` is refused too.

@@ -29,6 +29,8 @@ const usage: LogLine =
   "usage: demo [LEFTOVER...] [--cupboard A,B] [--ruled-out A,B] [--must-use A,B] [--most-to-buy N]"
 
 // Suggests dinner from a small cookbook.
+// Leftovers come before the first option, or after `--`. A name anywhere else is refused.
+// To give an option several names, join them by commas.
 data Arguments {
   on_hand: List<Text>,
   cupboard: List<Text>,   // what you have, but needn't use up
@@ -43,6 +45,25 @@ Arguments is cli.Cli {
   ruled_out as "--ruled-out A,B",
   must_use as "--must-use A,B",
   most_to_buy as "--most-to-buy N"
+}
+
+// A name that follows an option may have been meant for it, as in `--ruled-out milk, cheese`. So
+// it's refused, and not taken for a leftover.
+fn parse_arguments(words: [Str]) -> Arguments {
+  arguments = cli.parse<Arguments>("demo", words)
+
+  // `cli.parse` has refused any value or name that starts with two dashes, unless it follows `--`.
+  before_options = words.find_where(word => word.starts_with("--")) else words.size
+  after_dashes = if words.find("--") is some(at) { words.size - at - 1 } else { 0 }
+  among_options = arguments.on_hand[before_options..arguments.on_hand.size - after_dashes]
+  if among_options.first_where(name => not is_blank(name)) is some(stray) {
+    fail cli.invalid(
+      "demo",
+      "{stray} follows an option. Leftovers come first, and an option's names are joined by commas",
+    )
+  }
+
+  arguments
 }
 
 fn Arguments.kitchen(self) -> Kitchen {
@@ -83,7 +104,8 @@ fn print_suggestions(on_hand: [Text], kitchen: Kitchen) {
 }
 
 fn main() -> u8 {
-  arguments = cli.read<Arguments>("demo") catch e {
+  words = Env.args()
+  arguments = parse_arguments(words.map(word => word[..])) catch e {
     status = cli.report(e)
     if status != 0 { Log.line(usage) }
     return status

@@ -81,7 +81,7 @@ test "all four options can be given together" {
 test "names can be split by commas, or the option repeated" {
   arguments: List<Text> = each(
     ["bread", "--ruled-out", "egg, Olive oil"].map(word => "{word}"),
-    ["--ruled-out=egg", "bread", "--ruled-out", "olive oil"].map(word => "{word}"),
+    ["bread", "--ruled-out=egg", "--ruled-out", "olive oil"].map(word => "{word}"),
   )
 
   expect printed_for(arguments) == "Cheese on toast: uses bread; needs cheese\n"
@@ -104,7 +104,7 @@ test "something unknown that must be used is pointed out once" {
 test "an option with only blank names changes nothing" {
   option = each("--cupboard", "--ruled-out", "--must-use")
   leftover = each("", "cheese", "durian")
-  expect printed_for([option, each("", " ,\u{200b}"), leftover]) == printed_for([leftover])
+  expect printed_for([leftover, option, each("", " ,\u{200b}")]) == printed_for([leftover])
 }
 
 // Checks that nothing is suggested and the usage line is shown, and returns the message before it.
@@ -159,6 +159,19 @@ test "leftovers come first or after --, and a blank can come anywhere" {
     "French toast: uses bread; needs egg, milk, butter",
     "Panzanella: uses bread; needs tomato, onion, basil, olive oil",
   ]
+}
+
+test "after --, even what looks like an option is a leftover" {
+  expect printed_for(words_of("-3 --cupboard=-- -- -- --ruled-out")).lines() == [
+    "No recipe uses -3.",
+    "No recipe uses --.",
+    "No recipe uses --ruled-out.",
+    "No recipe fits your kitchen.",
+  ]
+}
+
+test "the help says where leftovers go" {
+  expect printed_for(["--help"]).contains("Leftovers come before the first option, or after `--`.")
 }
 
 type Option = cupboard | ruled_out | must_use | most_to_buy
