@@ -222,3 +222,11 @@ test "only the names before any option, or after --, are ever leftovers" (
   if strays.first() is some(stray) { expect refusal_of(all + end).contains(stray) }
   expect printed_for(without_strays + end) == printed_for(on_hand + options)
 }
+
+test "an unknown ingredient is pointed out once, in its first spelling" {
+  expect printed_for(words_of("--must-use saffron,saffron"))
+    == "No recipe uses saffron.\nNo recipe fits your kitchen.\n"
+  expect printed_for(words_of("saffron saffrons")) == "No recipe uses saffron.\n"
+  expect printed_for(words_of("saffrons --must-use durian,saffron,durian")).lines()
+    == ["No recipe uses saffrons.", "No recipe uses durian.", "No recipe fits your kitchen."]
+}
