@@ -230,3 +230,56 @@ test "an unknown ingredient is pointed out once, in its first spelling" {
   expect printed_for(words_of("saffrons --must-use durian,saffron,durian")).lines()
     == ["No recipe uses saffrons.", "No recipe uses durian.", "No recipe fits your kitchen."]
 }
+
+table Ingredient | singular: Str   | plural: Str      | is_listed: Bool {
+  egg            | "egg"           | "eggs"           | true
+  olive_oil      | "olive oil"     | "olive oils"     | true
+  saffron        | "saffron"       | "saffrons"       | false
+  goji_berry     | "goji berry"    | "goji berries"   | false
+  goats_cheese   | "goat's cheese" | "goat's cheeses" | false
+}
+
+type Style = plain | capitals | respelled
+
+// One of the many ways to name an ingredient.
+data Mention { ingredient: Ingredient, is_plural: Bool, style: Style }
+
+fn Mention.written(self) -> Text {
+  name = if @is_plural { @ingredient.plural } else { @ingredient.singular }
+  match @style {
+    :plain => name
+    :capitals => name.upper_ascii()
+    :respelled => name.replace(" ", "\u{a0} ").replace("'", "\u{2019}") + "\u{200b}"
+  }
+}
+
+fn written(mentions: [Mention]) -> List<Text> { mentions.map(each => each.written()) }
+
+// The first mention of each ingredient that no recipe lists.
+fn unknown_in(mentions: [Mention]) -> List<Text> {
+  var seen = List<Ingredient>(), names = List<Text>()
+  for each in mentions {
+    if not each.ingredient.is_listed and not seen.has(each.ingredient) {
+      names.push(each.written())
+    }
+
+    seen.push(each.ingredient)
+  }
+
+  names
+}
+
+test "each unknown ingredient is pointed out once, before any suggestion" (
+  on_hand: List<Mention>,
+  must_use: List<Mention>,
+  cupboard: List<Mention>,
+) {
+  arguments = written(on_hand)
+    + ["--cupboard={written(cupboard).join(",")}", "--must-use={written(must_use).join(",")}"]
+  expected = unknown_in(on_hand + must_use).map(name => "No recipe uses {name}.")
+
+  printed = printed_for(arguments)
+  lines = printed.lines().map(line => "{line}")
+  expect lines.first_items(expected.size) == expected
+  expect lines.count(line => line.starts_with("No recipe uses ")) == expected.size
+}
