@@ -28,7 +28,7 @@
 - No ingredient is assumed to be in the cupboard: salt is missing unless the search names it.
 - A recipe that uses none of the leftovers is never suggested, even if the cupboard has all that it needs.
 - The demo ignores blank names. If that leaves no leftover and nothing that must be used, it picks three leftovers itself.
-- The demo points out a name that no recipe lists if it's a leftover or must be used, and not if it's only in the cupboard or ruled out.
+- The demo points out each ingredient that no recipe lists once, in the first spelling given, taking the leftovers and then what must be used. It doesn't if it's only in the cupboard or ruled out.
 - The demo says that nothing fits only if an option gave it a name or a number. That isn't an error, but a malformed option exits with 2.
 - The demo reads an argument that starts with a dash as an option, unless it comes after `--`. If `--most-to-buy` is given twice, the last counts.
 - If several names follow an option, the demo's refusal gives the first. A blank that comes right after an option is its value, so `--ruled-out "" cheese` is refused too.

@@ -40,6 +40,7 @@ Fried rice takes soy sauce from my cupboard
 | `suggest(leftovers, limit: 10, kitchen: Kitchen {})` | Returns the best recipes that fit. Each has its `name`, its `position` in the collection, the leftovers that it `uses`, what it takes `from_cupboard`, and the ingredients that are `missing`. |
 | `has_ingredient(name)` | Says whether any recipe uses a leftover, in the singular or the plural. `suggest` ignores one that none does, unless it must be used. |
 | `is_blank(name)` | Says whether a name is blank, so that an app can pass over it too. This one is a plain function. |
+| `without_repeats(names)` | Returns each ingredient once, in the first spelling given, and leaves out blanks. It's a plain function too. |
 
 Recipes that use more leftovers come first, then those with fewer ingredients missing, and then those that came earlier in the collection. Recipes that use just one leftover fill any places that remain, so there's something to offer even if none combines two.
 
@@ -140,6 +141,7 @@ The proofs count two names as one ingredient only if they match by the steps abo
 - If the rule for plurals matches a singular with its plural, searching by either gives the same suggestions. If you have one, you're never told that the other is missing (proved.stet).
 - The rule for plurals is just its three steps above, and it makes no name blank (keys.stet).
 - `has_ingredient` is true of every ingredient that some recipe needs.
+- `without_repeats` gives the first name of each ingredient, in order, and no blank.
 - `suggest` and `has_ingredient` never panic or loop forever.
 
 Unless another file is named, those claims are in leftovers.stet, and rules.stet defines their terms from your recipes alone. They rest on these, which are proved too:

@@ -126,6 +126,25 @@ pub fn is_blank(name: Str) -> Bool {
   ingredient_key(name).is_empty()
 }
 
+// Returns each ingredient once, in the first spelling given, and leaves out blanks.
+pub fn without_repeats(names: [Text]) -> List<Text> {
+  claim result == needs(names)
+
+  var seen = Set<Text>(), firsts = List<Text>()
+  for at, name in names {
+    invariant firsts == needs(names[..at])
+    invariant every other: Text {
+      seen.has(other) == any first in firsts { key_of(first) == other.bytes }
+    }
+
+    key = ingredient_key(name)
+    prove key.bytes == key_of(name)
+    if not key.is_empty() and seen.add(key) { firsts.push(name) }
+  }
+
+  firsts
+}
+
 // Whether any recipe uses this ingredient, in the singular or the plural. `suggest` can do nothing
 // with a leftover that none does.
 pub fn Cookbook.has_ingredient(self, name: Str) -> Bool {

@@ -660,6 +660,11 @@ test "both forms count once, in a recipe or among my leftovers" {
   expect names(cookbook.suggest(["rice"], kitchen: Kitchen { ruled_out: ["pepper"] })) == ["Pilaf"]
 }
 
+test "without repeats, each ingredient is in its first spelling, and blanks are gone" {
+  expect without_repeats(["Eggs ", "\u{200b}", "rice", "egg", "egg noodles", "RICE", ""])
+    == ["Eggs ", "rice", "egg noodles"]
+}
+
 const pairs: List<(Text, Text)> = [
   ("egg", "eggs"),
   ("tomato", "tomatoes"),

@@ -2,7 +2,7 @@
 // Its options describe the rest of your kitchen.
 
 import cli
-import leftovers { Cookbook, Kitchen, Recipe, Suggestion, is_blank }
+import leftovers { Cookbook, Kitchen, Recipe, Suggestion, is_blank, without_repeats }
 
 const collection = """
   Okonomiyaki: cabbage, egg, flour, dashi, scallion
@@ -94,7 +94,7 @@ fn line_for(dinner: Suggestion) -> Text {
 
 fn print_suggestions(on_hand: [Text], kitchen: Kitchen) {
   cookbook = Cookbook.new(collection.lines().map(line => parse_recipe(line)))
-  for name in on_hand + kitchen.must_use.filter(each => not on_hand.has(each)) {
+  for name in without_repeats(on_hand + kitchen.must_use) {
     if not cookbook.has_ingredient(name) { Console.print("No recipe uses {name}.") }
   }
 
