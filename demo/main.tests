@@ -283,3 +283,28 @@ test "each unknown ingredient is pointed out once, before any suggestion" (
   expect lines.first_items(expected.size) == expected
   expect lines.count(line => line.starts_with("No recipe uses ")) == expected.size
 }
+
+test "a ruled-out name that no recipe lists is pointed out, and changes no suggestion" {
+  slip = each("chese", "cheese egg", "cheese;egg")
+  expect printed_for(["bread", "--ruled-out", slip])
+    == "No recipe uses {slip}, so that rules out nothing.\n" + printed_for(["bread"])
+}
+
+test "what rules out nothing is pointed out once, in order, and the cupboard isn't" {
+  arguments = ["bread", "--ruled-out", "cheese egg"].map(word => "{word}")
+    + words_of("--ruled-out Eggs,nuts,NUT --cupboard saffron")
+  expect printed_for(arguments).lines() == [
+    "No recipe uses cheese egg, so that rules out nothing.",
+    "No recipe uses nuts, so that rules out nothing.",
+    "Cheese on toast: uses bread; needs cheese",
+    "Panzanella: uses bread; needs tomato, onion, basil, olive oil",
+  ]
+}
+
+test "an unknown name that's both left over and ruled out gets a line of each kind" {
+  expect printed_for(words_of("saffron Saffrons cheese --ruled-out saffrons")).lines() == [
+    "No recipe uses saffron.",
+    "No recipe uses saffrons, so that rules out nothing.",
+    "Cheese on toast: uses cheese; needs bread",
+  ]
+}
