@@ -273,15 +273,23 @@ test "each unknown ingredient is pointed out once, before any suggestion" (
   on_hand: List<Mention>,
   must_use: List<Mention>,
   cupboard: List<Mention>,
+  ruled_out: List<Mention>,
 ) {
   arguments = written(on_hand)
     + ["--cupboard={written(cupboard).join(",")}", "--must-use={written(must_use).join(",")}"]
+    + written(ruled_out).map(name => "--ruled-out={name}")
   expected = unknown_in(on_hand + must_use).map(name => "No recipe uses {name}.")
+    + unknown_in(ruled_out).map(name => "No recipe uses {name}, so that rules out nothing.")
 
   printed = printed_for(arguments)
   lines = printed.lines().map(line => "{line}")
   expect lines.first_items(expected.size) == expected
   expect lines.count(line => line.starts_with("No recipe uses ")) == expected.size
+
+  // Whatever I ruled out, no suggestion has it.
+  for each in ruled_out {
+    expect not lines[expected.size..].any(line => line.contains(each.ingredient.singular))
+  }
 }
 
 test "a ruled-out name that no recipe lists is pointed out, and changes no suggestion" {
