@@ -17,6 +17,7 @@
 10. I get the same suggestions whether I name what I have in the singular or the plural, if README.md's rule matches the two.
 11. I'm never told that I'm missing something that I have in its other form.
 12. The demo never takes a name that follows an option for a leftover, unless `--` comes between them.
+13. Each ingredient that I rule out in the demo either is listed by some recipe or is pointed out, once.
 
 ## Other rules
 - Two identical entries are two recipes, and both may be suggested.
@@ -28,7 +29,8 @@
 - No ingredient is assumed to be in the cupboard: salt is missing unless the search names it.
 - A recipe that uses none of the leftovers is never suggested, even if the cupboard has all that it needs.
 - The demo ignores blank names. If that leaves no leftover and nothing that must be used, it picks three leftovers itself.
-- The demo points out each ingredient that no recipe lists once, in the first spelling given, taking the leftovers and then what must be used. It doesn't if it's only in the cupboard or ruled out.
+- The demo points out each ingredient that no recipe lists once, in the first spelling given, taking the leftovers and then what must be used. It never points out what's only in the cupboard.
+- Next, before the suggestions, it says in the order given which ruled-out names rule out nothing. That isn't an error. A name that's both a leftover and ruled out gets a line of each kind.
 - The demo says that nothing fits only if an option gave it a name or a number. That isn't an error, but a malformed option exits with 2.
 - The demo reads an argument that starts with a dash as an option, unless it comes after `--`. If `--most-to-buy` is given twice, the last counts.
 - If several names follow an option, the demo's refusal gives the first. A blank that comes right after an option is its value, so `--ruled-out "" cheese` is refused too.

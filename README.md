@@ -81,7 +81,7 @@ For a demo with a dozen recipes:
     stet build demo/main.stet -o tmp/demo && tmp/demo bread tomato "olive oil"
     tmp/demo egg --cupboard milk,butter --ruled-out cheese --must-use bread --most-to-buy 1
 
-To give an option several names, put commas between them or repeat the option. Leftovers come before the first option, or after `--`. Anywhere else, a name that isn't an option's value is refused, and the demo exits with 2. So write `--ruled-out milk,cheese`, with no space after the comma.
+To give an option several names, put commas between them or repeat the option. Leftovers come before the first option, or after `--`. Anywhere else, a name that isn't an option's value is refused, and the demo exits with 2. So write `--ruled-out milk,cheese`, with no space after the comma. If no recipe lists a name that you rule out, the demo says so.
 
 ## How it works
 Recipes are numbered from the fewest ingredients to the most (records.stet), and ingredients from the most used to the least. Each ingredient has a sorted list of recipe numbers, in blocks of sixteen (blocks.stet).

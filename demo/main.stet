@@ -98,6 +98,12 @@ fn print_suggestions(on_hand: [Text], kitchen: Kitchen) {
     if not cookbook.has_ingredient(name) { Console.print("No recipe uses {name}.") }
   }
 
+  for name in without_repeats(kitchen.ruled_out) {
+    if not cookbook.has_ingredient(name) {
+      Console.print("No recipe uses {name}, so that rules out nothing.")
+    }
+  }
+
   dinners = cookbook.suggest(on_hand, 5, kitchen)
   for dinner in dinners { Console.print(line_for(dinner)) }
   if dinners.is_empty() and kitchen != Kitchen {} { Console.print("No recipe fits your kitchen.") }
