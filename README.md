@@ -57,6 +57,8 @@ The lists may be of any length, and their order and repeats don't matter.
 
 **If you have an allergy: only whole names are ruled out.** "peanut" rules out "peanuts", by the rule below, but not "peanut butter" or "satay sauce". "bay leaf" doesn't rule out "bay leaves", and a misspelled name rules out nothing. The package doesn't know what an ingredient is made of. Name every form that you can't eat, and still read the recipe.
 
+**An app has to index bare names, with no amounts or notes.** The package can't tell a note from a name. If three recipes list "eggs", "eggs, beaten" and "2 eggs", ruling out "egg" hides only the first, and the other two are still suggested. An app can ask `has_ingredient` whether any recipe uses a ruled-out name, and warn if none does. That catches a misspelling such as "egs", but not these amounts and notes, since the first recipe does use "egg".
+
 Two names are the same ingredient, in a recipe, in any of a search's lists or in `has_ingredient`, if they match after these steps and the rule for plurals:
 1. Drop every byte-order mark (U+FEFF), zero-width space (U+200B), word joiner (U+2060) and soft hyphen (U+00AD).
 2. Drop Unicode's white space at both ends, and read each run of it inside as one plain space.

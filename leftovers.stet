@@ -31,6 +31,7 @@ import ./vocabulary { Ingredient, Spelling, Vocabulary, are_spelled, key_of }
 // The index numbers recipes with u32s.
 pub const max_recipes = 1 << 32
 
+// The ingredients have to be bare names. Ruling out "egg" doesn't hide "2 eggs" or "eggs, beaten".
 pub data Recipe { name: Text, ingredients: List<Text> }
 
 // What a search should know besides the leftovers. Each part can be left out.

@@ -648,6 +648,18 @@ test "ruling out either form rules out both, even if I have it" {
     == ["Chow mein", "Salsa"]
 }
 
+// README.md warns of this.
+test "an amount or a note gets past ruling out, and asking about the name doesn't show it" {
+  cookbook = Cookbook.new([
+    recipe("A", ["rice", "eggs"]),
+    recipe("B", ["rice", "eggs, beaten"]),
+    recipe("C", ["rice", "2 eggs"]),
+  ])
+
+  expect names(cookbook.suggest(["rice"], kitchen: Kitchen { ruled_out: ["egg"] })) == ["B", "C"]
+  expect cookbook.has_ingredient("egg") and not cookbook.has_ingredient("egs")
+}
+
 test "both forms count once, in a recipe or among my leftovers" {
   cookbook = Cookbook.new([
     recipe("Stuffed peppers", ["peppers", "rice", "pepper"]),
