@@ -1,8 +1,7 @@
 # Notes
 
 ## Open questions
-- Should ruling out "peanut" also rule out "peanuts"? The ticket on plurals names only what I have. For now it does, because of rule 8: otherwise, with "eggs" both left over and ruled out, I'd be shown a recipe that uses my eggs as "egg". The cost is that ruling out "pepper" hides the recipes with "peppers" too.
-- Does a recipe that lists both "pepper" and "peppers" need one thing or two? For now it needs one, like any ingredient that's listed twice, so only the first is shown, and they count once toward the most that I'll buy.
+None.
 
 ## Rules that must always hold
 1. Intersecting two lists gives exactly what a plain merge gives, even if a list is empty or ends partway through a block.
@@ -23,6 +22,8 @@
 - Two identical entries are two recipes, and both may be suggested.
 - The marks and the tally are part of the index's layout, so a search needn't intersect every pair of lists, or any. Its answers have to be a plain merge's, and each intersection that does run is block against block.
 - An ingredient that a recipe lists twice counts once, and so does a leftover that's named twice, even as "egg" and "eggs". Amounts aren't known.
+- Ruling out a name rules out its other form, so ruling out "pepper" hides the recipes with "peppers" too.
+- A recipe that lists both forms needs the ingredient once, and it counts once toward the most that I'll buy.
 - `uses`, `from_cupboard` and `missing` keep the recipe's own order. If it spells an ingredient in two ways, they give the first.
 - Accents count, so "pate" isn't "pâté".
 - Case follows Unicode's default rules and not Turkish ones, so "ISPANAK" isn't "ıspanak".
