@@ -17,6 +17,7 @@ None.
 11. I'm never told that I'm missing something that I have in its other form.
 12. The demo never takes a name that follows an option for a leftover, unless `--` comes between them.
 13. Each ingredient that I rule out in the demo either is listed by some recipe or is pointed out, once.
+14. The time to read a name grows only in step with its length, in a recipe or a search, and under Node too.
 
 ## Other rules
 - Two identical entries are two recipes, and both may be suggested.

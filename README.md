@@ -167,8 +167,9 @@ Unless another file is named, those claims are in leftovers.stet, and rules.stet
 - Which spellings the first four steps count as the same, and so that respelling a name changes no ranking. Random cookbooks and searches are respelled, and compared with a plain version of the four steps.
 - `has_ingredient` is false of a name that no recipe lists, and `is_blank` is true of just the blank names.
 - Speed. test/full_size.sh makes some 600 searches of half a million recipes, and fails if any one kind takes over five seconds in all. test/shapes.sh tries five other collections, and fails if 300 searches of any one kind would. test/kitchens.sh does the same for ten kinds of kitchen, on four collections.
+- The time to read a name grows only in step with its length, even in a script for Node. test/long_names.sh times a long name of every two out of ten kinds of character there, and is skipped if there's no `node`.
 - The built program, with real vector instructions and cores, does what's proved. test/full_size.sh compares each whole suggestion with that of a plain version, which looks at every recipe, and searches again by each leftover's other form. test/kitchens.sh makes that comparison for the first three searches of each kind.
-- The demo and its options.
+- The demo and its options. Random command lines check which names it takes for leftovers, and which it points out.
 - An intersection compares all against all by vector instructions. test/vectors.sh reads the built program's machine code, and fails unless it has vector compares for all 8 × 16 pairs. It covers x86-64, and judges the code for AVX-512, AVX2 and SSE on any such machine. On any other processor, such as arm64, it says that it can't judge, and is skipped. test/scalar_merge.sh shows that it fails a merge of one number at a time.
 
 To check all of that:

@@ -59,10 +59,12 @@ inline fn read_as(c: Char) -> Char? {
 
 // Reads each character, and keeps one space of each run.
 fn tidied(name: Str) -> Text {
-  var text = ""
+  // In JavaScript, looking at the end of `text` would copy all of it each time.
+  var text = "", is_after_space = false
   for written in name.chars {
     c = read_as(written) else continue
-    if c != ' ' or not text.ends_with(" ") { text.push_char(c) }
+    if c != ' ' or not is_after_space { text.push_char(c) }
+    is_after_space = c == ' '
   }
 
   text
