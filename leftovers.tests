@@ -783,3 +783,43 @@ test "either form gives the same suggestions, with nothing missing that I have" 
 fn has_either_form(list: [Text], food: Size) -> Bool {
   list.has(pairs[food].0) or list.has(pairs[food].1)
 }
+
+fn leek_dishes() -> Cookbook {
+  Cookbook.new([
+    recipe("  Soup ", [" leek ", "Salt", "stock"]),
+    recipe("", ["leeks"]),
+    recipe("Pie", ["leek", "flour", "butter", "salt", "egg"]),
+  ])
+}
+
+const for_pastry = Kitchen { cupboard: ["flour", "butter", "salts"] }
+
+test "a recipe's name is kept as it is, and an ingredient loses only its outer space" {
+  found = leek_dishes().suggest(["leek"])
+  expect found.map(each => each.position) == [1, 0, 2] and names(found) == ["", "  Soup ", "Pie"]
+  expect shares(found[1]) == "leek |  | Salt, stock"
+}
+
+test "a kitchen of names that no recipe lists changes nothing" {
+  mine = Kitchen { cupboard: ["saffron"], ruled_out: ["durian"] }
+  expect leek_dishes().suggest(["leek"], kitchen: mine) == leek_dishes().suggest(["leek"])
+}
+
+test "taking more from my cupboard doesn't put a recipe ahead" {
+  found = leek_dishes().suggest(["leek"], kitchen: for_pastry)
+  expect found.map(each => each.position) == [1, 0, 2]
+  expect shares(found[1]) == "leek | Salt | stock"
+  expect shares(found[2]) == "leek | flour, butter, salt | egg"
+}
+
+test "what must be used is never missing, but the rest of my leftovers have to be named" {
+  mine = Kitchen { ..for_pastry, must_use: ["egg", "EGGS"], most_to_buy: 0 }
+  expect summaries(leek_dishes().suggest(["leek"], kitchen: mine))
+    == ["Pie: leek, egg | flour, butter, salt | "]
+  expect leek_dishes().suggest([], kitchen: mine).is_empty()
+}
+
+test "without repeats, just the plurals that the rule matches are gone" {
+  expect without_repeats(["pepper", "Peppers", "leaf", "leaves", "s", "S"])
+    == ["pepper", "leaf", "leaves", "s"]
+}

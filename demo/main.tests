@@ -316,3 +316,29 @@ test "an unknown name that's both left over and ruled out gets a line of each ki
     "Cheese on toast: uses cheese; needs bread",
   ]
 }
+
+test "if the most to buy is given twice, the last counts" {
+  expect printed_for(words_of("bread --most-to-buy 0 --most-to-buy 1"))
+    == "Cheese on toast: uses bread; needs cheese\n"
+  expect printed_for(words_of("bread --most-to-buy 1 --most-to-buy 0"))
+    == "No recipe fits your kitchen.\n"
+}
+
+test "with only options, it picks its own leftovers" {
+  expect printed_for(["--cupboard", "soy sauce", "--most-to-buy", "0"]).lines() == [
+    "Egg fried rice: uses rice, egg, cabbage; takes soy sauce from the cupboard; needs nothing else",
+    "Egg on rice: uses rice, egg; takes soy sauce from the cupboard; needs nothing else",
+  ]
+}
+
+test "a leftover isn't split at its commas" {
+  expect printed_for(["egg,rice"]) == "No recipe uses egg,rice.\n"
+}
+
+test "a dash starts an option, unless it's alone or before a digit or a space" {
+  expect refusal_of(["cheese", "-x"]).contains("-x")
+
+  name = each("-3", "-", "- x")
+  expect printed_for(["cheese", name])
+    == "No recipe uses {name}.\nCheese on toast: uses cheese; needs bread\n"
+}
