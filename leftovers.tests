@@ -3,7 +3,7 @@ import unicode
 
 fn recipe(name: Str, ingredients: [Text]) -> Recipe { Recipe { name, ingredients } }
 
-fn kitchen() -> Cookbook {
+fn dinners() -> Cookbook {
   Cookbook.new([
     recipe("Okonomiyaki", ["flour", "egg", "cabbage", "dashi", "scallion"]),
     recipe("Fried rice", ["rice", "soy sauce", "Egg", "cabbage"]),
@@ -18,12 +18,12 @@ fn kitchen() -> Cookbook {
 fn names(suggestions: [Suggestion]) -> List<Text> { suggestions.map(each => each.name) }
 
 test "recipes rank by leftovers used, then by what's missing, then by position" {
-  expect names(kitchen().suggest(["cabbage", "egg", "rice"]))
+  expect names(dinners().suggest(["cabbage", "egg", "rice"]))
     == ["Fried rice", "Egg on rice", "Okonomiyaki", "Boiled egg", "Rice pudding", "Coleslaw"]
 }
 
 test "a suggestion says what it uses and what's missing, in the recipe's words" {
-  expect kitchen().suggest(["CABBAGE", "egg ", "rice"], limit: 1) == [
+  expect dinners().suggest(["CABBAGE", "egg ", "rice"], limit: 1) == [
     Suggestion {
       position: 1,
       name: "Fried rice",
@@ -34,21 +34,21 @@ test "a suggestion says what it uses and what's missing, in the recipe's words" 
 }
 
 test "if no recipe combines two leftovers, those that use one are offered" {
-  expect names(kitchen().suggest(["milk", "bread"])) == ["Toast", "Rice pudding"]
+  expect names(dinners().suggest(["milk", "bread"])) == ["Toast", "Rice pudding"]
 }
 
 test "a leftover that no recipe uses changes nothing" {
-  cookbook = kitchen()
+  cookbook = dinners()
   expect cookbook.suggest(["durian", "egg"]) == cookbook.suggest(["egg"])
   expect cookbook.suggest(["durian"]).is_empty()
   expect cookbook.has_ingredient("Egg") and not cookbook.has_ingredient("durian")
 }
 
 test "no leftovers, no recipes or a limit of 0 give no suggestions" {
-  expect kitchen().suggest([]).is_empty()
+  expect dinners().suggest([]).is_empty()
   expect Cookbook.new([]).suggest(["egg"]).is_empty()
   expect Cookbook.new([recipe("Air", [])]).suggest([""]).is_empty()
-  expect kitchen().suggest(["egg", "rice"], limit: 0).is_empty()
+  expect dinners().suggest(["egg", "rice"], limit: 0).is_empty()
 }
 
 test "ten recipes are suggested unless a limit is given" {
@@ -56,7 +56,7 @@ test "ten recipes are suggested unless a limit is given" {
 }
 
 test "the largest limit gives every match" {
-  expect kitchen().suggest(["egg", "rice"], limit: 1 << 56).size == 5
+  expect dinners().suggest(["egg", "rice"], limit: 1 << 56).size == 5
 }
 
 test "an ingredient or a leftover that's named twice counts once" {
@@ -159,12 +159,12 @@ fn plain_suggest(
   recipes: [Recipe],
   leftovers: [Text],
   limit: Size,
-  mine: Kitchen = Kitchen {},
+  kitchen: Kitchen = Kitchen {},
 ) -> List<Suggestion> {
-  must_use = mine.must_use.map(name => plain_key(name)).filter(key => not key.is_empty())
-  on_hand = leftovers.map(name => plain_key(name)) + must_use
-  cupboard = mine.cupboard.map(name => plain_key(name))
-  ruled_out = mine.ruled_out.map(name => plain_key(name))
+  must_use = kitchen.must_use.map(name => plain_key(name)).filter(key => not key.is_empty())
+  left_over = leftovers.map(name => plain_key(name)) + must_use
+  cupboard = kitchen.cupboard.map(name => plain_key(name))
+  ruled_out = kitchen.ruled_out.map(name => plain_key(name))
   var all = List<Suggestion>()
   for position, each in recipes {
     var seen = List<Text>()
@@ -174,7 +174,7 @@ fn plain_suggest(
       key = plain_key(written)
       if key.is_empty() or seen.has(key) { continue }
       seen.push(key)
-      if on_hand.has(key) {
+      if left_over.has(key) {
         uses.push(name)
       } else if cupboard.has(key) {
         from_cupboard.push(name)
@@ -185,7 +185,7 @@ fn plain_suggest(
 
     if ruled_out.any(key => seen.has(key)) { continue }
     if not must_use.all(key => seen.has(key)) { continue }
-    if mine.most_to_buy is some(most) and missing.size > most { continue }
+    if kitchen.most_to_buy is some(most) and missing.size > most { continue }
     if not uses.is_empty() {
       all.push(Suggestion { position, name: each.name, uses, from_cupboard, missing })
     }
@@ -453,13 +453,13 @@ test "a tie for the last place goes to the earlier recipe, whatever it takes fro
 }
 
 test "recipes that are ruled out take none of the places" {
-  mine = Kitchen { ..stocked, ruled_out: ["Egg", "peanut"] }
-  expect names(suppers().suggest(fridge, 2, mine)) == ["Nutty rice", "Fish supper"]
+  kitchen = Kitchen { ..stocked, ruled_out: ["Egg", "peanut"] }
+  expect names(suppers().suggest(fridge, 2, kitchen)) == ["Nutty rice", "Fish supper"]
 }
 
 test "what's in my cupboard can be ruled out, and an unknown or blank name rules out nothing" {
-  mine = Kitchen { ..stocked, ruled_out: ["saffron", "\u{feff}OIL", ""] }
-  expect names(suppers().suggest(fridge, kitchen: mine))
+  kitchen = Kitchen { ..stocked, ruled_out: ["saffron", "\u{feff}OIL", ""] }
+  expect names(suppers().suggest(fridge, kitchen: kitchen))
     == ["Rice bowl", "Boiled egg", "Nutty rice", "Fish supper"]
 }
 
@@ -475,13 +475,13 @@ test "what must be used can be my only leftover, even if it's in my cupboard" {
 }
 
 test "nothing is suggested if no recipe can use all that must be used" {
-  mine = each(
+  kitchen = each(
     Kitchen { ..stocked, must_use: ["fish", "egg"] },
     Kitchen { ..stocked, must_use: ["saffron"] },
     Kitchen { ..stocked, must_use: ["fish"], ruled_out: ["fish"] },
   )
 
-  expect suppers().suggest(fridge, kitchen: mine).is_empty()
+  expect suppers().suggest(fridge, kitchen: kitchen).is_empty()
 }
 
 test "if I'll buy nothing, I only get what I can cook now" {
@@ -491,20 +491,20 @@ test "if I'll buy nothing, I only get what I can cook now" {
 }
 
 test "all four parts of a kitchen work together" {
-  mine = Kitchen { ..stocked, must_use: ["cabbage"], ruled_out: ["soy sauce"], most_to_buy: 1 }
-  found = suppers().suggest(fridge, kitchen: mine)
+  kitchen = Kitchen { ..stocked, must_use: ["cabbage"], ruled_out: ["soy sauce"], most_to_buy: 1 }
+  found = suppers().suggest(fridge, kitchen: kitchen)
   expect names(found) == ["Rice bowl", "Satay slaw"]
   expect found[0].missing == ["kimchi"] and found[1].missing == ["peanut"]
 }
 
 test "blank names, and a cap that no recipe reaches, change nothing" {
   blanks: List<Text> = ["", " \u{200b}"]
-  mine = each(
+  kitchen = each(
     Kitchen { cupboard: blanks, ruled_out: blanks, must_use: blanks },
     Kitchen { most_to_buy: 1 << 56 },
   )
 
-  expect suppers().suggest(fridge, kitchen: mine) == suppers().suggest(fridge)
+  expect suppers().suggest(fridge, kitchen: kitchen) == suppers().suggest(fridge)
 }
 
 test "a kitchen's lists can be longer than a byte can count" {
@@ -535,7 +535,7 @@ fn untidy_names(edit rng: random.Rng, most: Size, food_count: Size) -> List<Text
   })
 }
 
-data Trial { recipes: List<Recipe>, leftovers: List<Text>, limit: Size, mine: Kitchen }
+data Trial { recipes: List<Recipe>, leftovers: List<Text>, limit: Size, kitchen: Kitchen }
 
 // With few foods there are many ties, and with many there are names that no recipe lists.
 fn random_trial(edit rng: random.Rng) -> Trial {
@@ -547,7 +547,7 @@ fn random_trial(edit rng: random.Rng) -> Trial {
     ),
     leftovers: untidy_names(edit rng, 2 << rng.below(7), foods),
     limit: rng.below(4 << rng.below(6)),
-    mine: Kitchen {
+    kitchen: Kitchen {
       cupboard: untidy_names(edit rng, 1 << rng.below(8), foods),
       ruled_out: untidy_names(edit rng, rng.below(4), 2 * foods),
       must_use: untidy_names(edit rng, rng.below(4), 1 + rng.below(8)),
@@ -558,9 +558,9 @@ fn random_trial(edit rng: random.Rng) -> Trial {
 
 test "a search in any kitchen gives what looking at every recipe gives" (seed: u64) {
   var rng = random.new(seed)
-  Trial { recipes, leftovers, limit, mine } = random_trial(edit rng)
-  expect Cookbook.new(recipes).suggest(leftovers, limit, mine)
-    == plain_suggest(recipes, leftovers, limit, mine)
+  Trial { recipes, leftovers, limit, kitchen } = random_trial(edit rng)
+  expect Cookbook.new(recipes).suggest(leftovers, limit, kitchen)
+    == plain_suggest(recipes, leftovers, limit, kitchen)
 }
 
 // The same ingredients in another order, respelled, and with some repeated.
@@ -572,17 +572,17 @@ fn jumbled(edit rng: random.Rng, list: [Text]) -> List<Text> {
 
 test "order, repeats and spelling don't matter in any of a search's lists" (seed: u64) {
   var rng = random.new(seed)
-  Trial { recipes, leftovers, limit, mine } = random_trial(edit rng)
+  Trial { recipes, leftovers, limit, kitchen } = random_trial(edit rng)
   same = Kitchen {
-    ..mine,
-    cupboard: jumbled(edit rng, mine.cupboard),
-    ruled_out: jumbled(edit rng, mine.ruled_out),
-    must_use: jumbled(edit rng, mine.must_use),
+    ..kitchen,
+    cupboard: jumbled(edit rng, kitchen.cupboard),
+    ruled_out: jumbled(edit rng, kitchen.ruled_out),
+    must_use: jumbled(edit rng, kitchen.must_use),
   }
 
   cookbook = Cookbook.new(recipes)
   expect cookbook.suggest(jumbled(edit rng, leftovers), limit, same)
-    == cookbook.suggest(leftovers, limit, mine)
+    == cookbook.suggest(leftovers, limit, kitchen)
 }
 
 fn mixed_forms() -> Cookbook {
@@ -621,8 +621,8 @@ test "a singular finds a plural that ends in -es or -ies" {
 }
 
 test "what's in my cupboard matches in either form" {
-  mine = Kitchen { cupboard: ["tomato", "chilli", "onions"], most_to_buy: 0 }
-  expect summaries(mixed_forms().suggest(["egg"], kitchen: mine))
+  kitchen = Kitchen { cupboard: ["tomato", "chilli", "onions"], most_to_buy: 0 }
+  expect summaries(mixed_forms().suggest(["egg"], kitchen: kitchen))
     == ["Shakshuka: Eggs | tomatoes, chillies, onion | "]
 }
 
@@ -643,8 +643,8 @@ test "only the end of a name is read as a plural, and only by the rule" {
 test "ruling out either form rules out both, even if I have it" {
   ruled_out: List<Text> = [each("egg", "eggs")]
   have: List<Text> = [each("", "egg", "eggs")]
-  mine = Kitchen { ruled_out, cupboard: have }
-  expect names(mixed_forms().suggest(have + ["cabbage", "tomato"], kitchen: mine))
+  kitchen = Kitchen { ruled_out, cupboard: have }
+  expect names(mixed_forms().suggest(have + ["cabbage", "tomato"], kitchen: kitchen))
     == ["Chow mein", "Salsa"]
 }
 
@@ -760,14 +760,14 @@ test "either form gives the same suggestions, with nothing missing that I have" 
   banned = random_foods(edit rng, 1)
   answers = List.filled_by(2, _ => {
     leftovers = in_either_form(edit rng, left)
-    mine = Kitchen {
+    kitchen = Kitchen {
       cupboard: in_either_form(edit rng, stock),
       must_use: in_either_form(edit rng, urgent),
       ruled_out: in_either_form(edit rng, banned),
     }
 
-    found = cookbook.suggest(leftovers, 40, mine)
-    expect found == plain_suggest(recipes, leftovers, 40, mine)
+    found = cookbook.suggest(leftovers, 40, kitchen)
+    expect found == plain_suggest(recipes, leftovers, 40, kitchen)
     found
   })
 
@@ -801,8 +801,8 @@ test "a recipe's name is kept as it is, and an ingredient loses only its outer s
 }
 
 test "a kitchen of names that no recipe lists changes nothing" {
-  mine = Kitchen { cupboard: ["saffron"], ruled_out: ["durian"] }
-  expect leek_dishes().suggest(["leek"], kitchen: mine) == leek_dishes().suggest(["leek"])
+  kitchen = Kitchen { cupboard: ["saffron"], ruled_out: ["durian"] }
+  expect leek_dishes().suggest(["leek"], kitchen: kitchen) == leek_dishes().suggest(["leek"])
 }
 
 test "taking more from my cupboard doesn't put a recipe ahead" {
@@ -813,10 +813,10 @@ test "taking more from my cupboard doesn't put a recipe ahead" {
 }
 
 test "what must be used is never missing, but the rest of my leftovers have to be named" {
-  mine = Kitchen { ..for_pastry, must_use: ["egg", "EGGS"], most_to_buy: 0 }
-  expect summaries(leek_dishes().suggest(["leek"], kitchen: mine))
+  kitchen = Kitchen { ..for_pastry, must_use: ["egg", "EGGS"], most_to_buy: 0 }
+  expect summaries(leek_dishes().suggest(["leek"], kitchen: kitchen))
     == ["Pie: leek, egg | flour, butter, salt | "]
-  expect leek_dishes().suggest([], kitchen: mine).is_empty()
+  expect leek_dishes().suggest([], kitchen: kitchen).is_empty()
 }
 
 test "without repeats, just the plurals that the rule matches are gone" {
