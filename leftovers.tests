@@ -196,29 +196,33 @@ fn plain_suggest(
   all
 }
 
-// Up to eight names out of 30, with repeats and in mixed case. Low numbers are far more common.
-fn random_names(edit rng: random.Rng) -> List<Text> {
-  List.filled_by(rng.below(9), _ => {
-    "{if rng.chance(0.2) { "Food" } else { "food" }} {rng.below(1 + rng.below(30))}"
+// Up to `most` foods out of `food_count`, with repeats, other spellings and perhaps some blanks.
+// Low numbers are far more common.
+fn random_names(edit rng: random.Rng, most: Size, food_count: Size) -> List<Text> {
+  var list = List.filled_by(rng.below(most + 1), _ => {
+    "{if rng.chance(0.2) { "Food" } else { "food" }} {rng.below(1 + rng.below(food_count))}"
   })
+
+  while rng.chance(0.3) { list.insert(rng.below(list.size + 1), "") }
+  list.map(name => if rng.chance(0.1) { respelled(edit rng, name) } else { name })
 }
 
-fn random_recipes(edit rng: random.Rng, count: Size) -> List<Recipe> {
-  List.filled_by(count, position => recipe("dish {position}", random_names(edit rng)))
+fn random_recipes(edit rng: random.Rng, count: Size, most: Size, food_count: Size) -> List<Recipe> {
+  List.filled_by(count, at => recipe("dish {at}", random_names(edit rng, most, food_count)))
 }
 
 test "any search gives what looking at every recipe gives" (seed: u64) {
   var rng = random.new(seed)
-  recipes = random_recipes(edit rng, rng.below(200))
-  leftovers = random_names(edit rng)
+  recipes = random_recipes(edit rng, rng.below(200), most: 8, food_count: 30)
+  leftovers = random_names(edit rng, most: 8, food_count: 30)
   limit = rng.below(1 << rng.below(9))
   expect Cookbook.new(recipes).suggest(leftovers, limit) == plain_suggest(recipes, leftovers, limit)
 }
 
 test "no recipe appears twice, and the leftovers' order doesn't matter" (seed: u64) {
   var rng = random.new(seed)
-  cookbook = Cookbook.new(random_recipes(edit rng, rng.below(200)))
-  var leftovers = random_names(edit rng)
+  cookbook = Cookbook.new(random_recipes(edit rng, rng.below(200), most: 8, food_count: 30))
+  var leftovers = random_names(edit rng, most: 8, food_count: 30)
   limit = rng.below(1 << rng.below(9))
 
   found = cookbook.suggest(leftovers, limit)
@@ -360,17 +364,11 @@ test "a leftover is used however rare it is" {
   ]
 }
 
-// Up to `most` names out of 400, so that most aren't staples and have to be intersected.
-fn varied_names(edit rng: random.Rng, most: Size) -> List<Text> {
-  List.filled_by(rng.below(most + 1), _ => {
-    "{if rng.chance(0.2) { "Food" } else { "food" }} {rng.below(1 + rng.below(400))}"
-  })
-}
-
+// Most of these aren't staples, and so have to be intersected.
 test "a search among many ingredients gives what looking at every recipe gives" (seed: u64) {
   var rng = random.new(seed)
-  recipes = List.filled_by(rng.below(300), at => recipe("dish {at}", varied_names(edit rng, 15)))
-  leftovers = varied_names(edit rng, 1 << rng.below(8))
+  recipes = random_recipes(edit rng, rng.below(300), most: 15, food_count: 400)
+  leftovers = random_names(edit rng, most: 1 << rng.below(8), food_count: 400)
   limit = rng.below(1 << rng.below(9))
   expect Cookbook.new(recipes).suggest(leftovers, limit) == plain_suggest(recipes, leftovers, limit)
 }
@@ -383,7 +381,7 @@ test "past one core's share of recipes, each suggestion says what's used and mis
   recipes = List.filled_by(drafts.draft_size + 300, at => {
     if 300 <= at < drafts.draft_size - 100 { return recipe("filler", ["food {at % 60}"]) }
 
-    var ingredients = varied_names(edit rng, 12)
+    var ingredients = random_names(edit rng, most: 12, food_count: 400)
     if at >= drafts.draft_size {
       ingredients.extend([" FOOD {at % 7} ", "", "food {at % 7}", "novelty {at % 5}"])
     }
@@ -527,30 +525,19 @@ test "the largest limit gives every recipe that fits" {
   expect suppers().suggest(fridge, 1 << 56, stocked).size == 7
 }
 
-// Up to `most` names out of `food_count`, with repeats, blanks and other spellings.
-fn untidy_names(edit rng: random.Rng, most: Size, food_count: Size) -> List<Text> {
-  List.filled_by(rng.below(most + 1), _ => {
-    name: Text = if rng.chance(0.1) { "" } else { "food {rng.below(1 + rng.below(food_count))}" }
-    if rng.chance(0.1) { respelled(edit rng, name) } else { name }
-  })
-}
-
 data Trial { recipes: List<Recipe>, leftovers: List<Text>, limit: Size, kitchen: Kitchen }
 
 // With few foods there are many ties, and with many there are names that no recipe lists.
 fn random_trial(edit rng: random.Rng) -> Trial {
   foods = 4 << rng.below(7)
   Trial {
-    recipes: List.filled_by(
-      rng.below(120),
-      at => recipe("dish {at}", untidy_names(edit rng, 9, foods)),
-    ),
-    leftovers: untidy_names(edit rng, 2 << rng.below(7), foods),
+    recipes: random_recipes(edit rng, rng.below(120), 9, foods),
+    leftovers: random_names(edit rng, 2 << rng.below(7), foods),
     limit: rng.below(4 << rng.below(6)),
     kitchen: Kitchen {
-      cupboard: untidy_names(edit rng, 1 << rng.below(8), foods),
-      ruled_out: untidy_names(edit rng, rng.below(4), 2 * foods),
-      must_use: untidy_names(edit rng, rng.below(4), 1 + rng.below(8)),
+      cupboard: random_names(edit rng, 1 << rng.below(8), foods),
+      ruled_out: random_names(edit rng, rng.below(4), 2 * foods),
+      must_use: random_names(edit rng, rng.below(4), 1 + rng.below(8)),
       most_to_buy: if rng.chance(0.5) { rng.below(5) } else { none },
     },
   }
