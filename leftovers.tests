@@ -1,7 +1,7 @@
 import random
-import unicode
-
-fn recipe(name: Str, ingredients: [Text]) -> Recipe { Recipe { name, ingredients } }
+import ./tests/generators { Trial, random_names, random_recipes, random_trial, respelled, spaces }
+import ./tests/helpers { leek_dishes, names, recipe, shares, summaries }
+import ./tests/plain { apostrophes, invisibles, plain_key, plain_suggest }
 
 fn dinners() -> Cookbook {
   Cookbook.new([
@@ -14,8 +14,6 @@ fn dinners() -> Cookbook {
     recipe("Boiled egg", ["egg"]),
   ])
 }
-
-fn names(suggestions: [Suggestion]) -> List<Text> { suggestions.map(each => each.name) }
 
 test "recipes rank by leftovers used, then by what's missing, then by position" {
   expect names(dinners().suggest(["cabbage", "egg", "rice"]))
@@ -135,82 +133,6 @@ test "a space between words can't be left out, or replaced by what isn't space" 
   expect cookbook.suggest(["oliveoil", "olive-oil", "olive\u{200b}oil"]).is_empty()
 }
 
-const invisibles = "\u{feff}\u{200b}\u{2060}\u{ad}"
-const apostrophes = "'\u{2018}\u{2019}"
-
-// The steps that make two names the same ingredient, one after another.
-fn plain_key(name: Str) -> Text {
-  var text: Text = name
-  for c in invisibles.chars { text = text.replace("{c}", "") }
-  text = unicode.words(text).join(" ")
-  for c in apostrophes.chars { text = text.replace("{c}", "'") }
-  text = unicode.name_key(text)
-
-  if text != "s" and not text.ends_with("ss") { text = "{text.trim_suffix("s")}" }
-  if ["i", "o", "x", "ch", "sh", "ss"].any(before => text.ends_with("{before}e")) {
-    text = "{text.trim_suffix("e")}"
-  }
-
-  if text.ends_with("y") { "{text.trim_suffix("y")}i" } else { text }
-}
-
-// The spec's words, with no index: look at every recipe, and sort them all.
-fn plain_suggest(
-  recipes: [Recipe],
-  leftovers: [Text],
-  limit: Size,
-  kitchen: Kitchen = Kitchen {},
-) -> List<Suggestion> {
-  must_use = kitchen.must_use.map(name => plain_key(name)).filter(key => not key.is_empty())
-  left_over = leftovers.map(name => plain_key(name)) + must_use
-  cupboard = kitchen.cupboard.map(name => plain_key(name))
-  ruled_out = kitchen.ruled_out.map(name => plain_key(name))
-  var all = List<Suggestion>()
-  for position, each in recipes {
-    var seen = List<Text>()
-    var uses = List<Text>(), from_cupboard = List<Text>(), missing = List<Text>()
-    for written in each.ingredients {
-      name = unicode.trim(written)
-      key = plain_key(written)
-      if key.is_empty() or seen.has(key) { continue }
-      seen.push(key)
-      if left_over.has(key) {
-        uses.push(name)
-      } else if cupboard.has(key) {
-        from_cupboard.push(name)
-      } else {
-        missing.push(name)
-      }
-    }
-
-    if ruled_out.any(key => seen.has(key)) { continue }
-    if not must_use.all(key => seen.has(key)) { continue }
-    if kitchen.most_to_buy is some(most) and missing.size > most { continue }
-    if not uses.is_empty() {
-      all.push(Suggestion { position, name: each.name, uses, from_cupboard, missing })
-    }
-  }
-
-  all.sort_by(each => (-each.uses.size, each.missing.size, each.position))
-  all.truncate(limit)
-  all
-}
-
-// Up to `most` foods out of `food_count`, with repeats, other spellings and perhaps some blanks.
-// Low numbers are far more common.
-fn random_names(edit rng: random.Rng, most: Size, food_count: Size) -> List<Text> {
-  var list = List.filled_by(rng.below(most + 1), _ => {
-    "{if rng.chance(0.2) { "Food" } else { "food" }} {rng.below(1 + rng.below(food_count))}"
-  })
-
-  while rng.chance(0.3) { list.insert(rng.below(list.size + 1), "") }
-  list.map(name => if rng.chance(0.1) { respelled(edit rng, name) } else { name })
-}
-
-fn random_recipes(edit rng: random.Rng, count: Size, most: Size, food_count: Size) -> List<Recipe> {
-  List.filled_by(count, at => recipe("dish {at}", random_names(edit rng, most, food_count)))
-}
-
 test "any search gives what looking at every recipe gives" (seed: u64) {
   var rng = random.new(seed)
   recipes = random_recipes(edit rng, rng.below(200), most: 8, food_count: 30)
@@ -248,10 +170,6 @@ test "any text can be indexed, and just the names that a recipe lists are known"
   }
 }
 
-// Every character with Unicode's property White_Space.
-const spaces = "\t\n\u{b}\u{c}\r \u{85}\u{a0}\u{1680}\u{2000}\u{2001}\u{2002}\u{2003}\u{2004}"
-  + "\u{2005}\u{2006}\u{2007}\u{2008}\u{2009}\u{200a}\u{2028}\u{2029}\u{202f}\u{205f}\u{3000}"
-
 // Each of these is a different ingredient, but for the blank one.
 const pantry: List<Text> = [
   "",
@@ -270,38 +188,6 @@ const pantry: List<Text> = [
   "αρακάς",
   "木綿 豆腐",
 ]
-
-fn one_of(edit rng: random.Rng, choices: Str) -> Text {
-  "{rng.choice(choices.char_list()) else panic("there are choices")}"
-}
-
-// Usually nothing, but sometimes a few of the choices.
-fn noise(edit rng: random.Rng, choices: Str, chance: F64) -> Text {
-  var text = ""
-  while rng.chance(chance) { text.add(one_of(edit rng, choices)) }
-  text
-}
-
-// Writes a name in another way that looks the same, with anything from no changes to many.
-fn respelled(edit rng: random.Rng, name: Str) -> Text {
-  chance = 0.6 * rng.float().powi(2)
-  encoded = if rng.chance(0.5) { unicode.nfd(name) } else { unicode.nfc(name) }
-  cased = if rng.chance(0.3) { unicode.upper(encoded) } else { encoded }
-
-  var text = noise(edit rng, spaces + invisibles, chance)
-  for c in cased.chars {
-    text.add(match c {
-      ' ' if rng.chance(0.5) => one_of(edit rng, spaces)
-      '\'' => one_of(edit rng, apostrophes)
-      else => "{c}"
-    })
-
-    if c == ' ' { text.add(noise(edit rng, spaces + invisibles, chance)) }
-    text.add(noise(edit rng, invisibles, chance))
-  }
-
-  text + noise(edit rng, spaces + invisibles, chance)
-}
 
 fn pantry_names(edit rng: random.Rng) -> List<Text> {
   List.filled_by(rng.below(7), _ => pantry[rng.below(pantry.size)])
@@ -414,11 +300,6 @@ fn suppers() -> Cookbook {
 const fridge: List<Text> = ["cabbage", "egg", "rice"]
 const stocked = Kitchen { cupboard: ["salt", "oil", "flour", "soy sauce"] }
 
-// What a suggestion uses, takes from the cupboard and is missing.
-fn shares(found: Suggestion) -> Text {
-  "{found.uses.join(", ")} | {found.from_cupboard.join(", ")} | {found.missing.join(", ")}"
-}
-
 test "what's in my cupboard is never missing, and isn't a leftover" {
   found = suppers().suggest(fridge, kitchen: stocked)
   expect names(found) == [
@@ -525,24 +406,6 @@ test "the largest limit gives every recipe that fits" {
   expect suppers().suggest(fridge, 1 << 56, stocked).size == 7
 }
 
-data Trial { recipes: List<Recipe>, leftovers: List<Text>, limit: Size, kitchen: Kitchen }
-
-// With few foods there are many ties, and with many there are names that no recipe lists.
-fn random_trial(edit rng: random.Rng) -> Trial {
-  foods = 4 << rng.below(7)
-  Trial {
-    recipes: random_recipes(edit rng, rng.below(120), 9, foods),
-    leftovers: random_names(edit rng, 2 << rng.below(7), foods),
-    limit: rng.below(4 << rng.below(6)),
-    kitchen: Kitchen {
-      cupboard: random_names(edit rng, 1 << rng.below(8), foods),
-      ruled_out: random_names(edit rng, rng.below(4), 2 * foods),
-      must_use: random_names(edit rng, rng.below(4), 1 + rng.below(8)),
-      most_to_buy: if rng.chance(0.5) { rng.below(5) } else { none },
-    },
-  }
-}
-
 test "a search in any kitchen gives what looking at every recipe gives" (seed: u64) {
   var rng = random.new(seed)
   Trial { recipes, leftovers, limit, kitchen } = random_trial(edit rng)
@@ -584,8 +447,6 @@ fn mixed_forms() -> Cookbook {
     recipe("Trifle", ["cookies", "peach", "cream"]),
   ])
 }
-
-fn summaries(found: [Suggestion]) -> List<Text> { found.map(each => "{each.name}: {shares(each)}") }
 
 test "I'm not sent out for an egg when I have eggs" {
   expect summaries(mixed_forms().suggest(["eggs", "cabbage", "rice"])) == [
@@ -769,14 +630,6 @@ test "either form gives the same suggestions, with nothing missing that I have" 
 
 fn has_either_form(list: [Text], food: Size) -> Bool {
   list.has(pairs[food].0) or list.has(pairs[food].1)
-}
-
-fn leek_dishes() -> Cookbook {
-  Cookbook.new([
-    recipe("  Soup ", [" leek ", "Salt", "stock"]),
-    recipe("", ["leeks"]),
-    recipe("Pie", ["leek", "flour", "butter", "salt", "egg"]),
-  ])
 }
 
 const for_pastry = Kitchen { cupboard: ["flour", "butter", "salts"] }
