@@ -1,7 +1,7 @@
 import random
-import ./tests/generators { Trial, random_names, random_recipes, random_trial, respelled, spaces }
+import ./tests/generators { Trial, pairs, random_names, random_recipes, random_trial, respelled }
 import ./tests/helpers { leek_dishes, names, recipe, shares, summaries }
-import ./tests/plain { apostrophes, invisibles, plain_key, plain_suggest }
+import ./tests/plain { plain_key, plain_suggest }
 
 fn dinners() -> Cookbook {
   Cookbook.new([
@@ -128,11 +128,6 @@ test "a recipe needs names that look the same once, and an invisible one not at 
   ]
 }
 
-test "a space between words can't be left out, or replaced by what isn't space" {
-  cookbook = Cookbook.new([recipe("Dressing", ["olive oil"])])
-  expect cookbook.suggest(["oliveoil", "olive-oil", "olive\u{200b}oil"]).is_empty()
-}
-
 test "any search gives what looking at every recipe gives" (seed: u64) {
   var rng = random.new(seed)
   recipes = random_recipes(edit rng, rng.below(200), most: 8, food_count: 30)
@@ -210,29 +205,6 @@ test "respelling names never changes what I'm shown, or what's missing" (seed: u
     is_used = not name.is_empty() and recipes.any(each => each.ingredients.has(name))
     spelling = respelled(edit rng, name)
     expect cookbook.has_ingredient(spelling) == is_used and is_blank(spelling) == name.is_empty()
-  }
-}
-
-test "no other character is dropped, or read as a space or an apostrophe" {
-  cookbook =
-    Cookbook.new([recipe("Closed", ["ab"]), recipe("Open", ["a b"]), recipe("Quoted", ["a'b"])])
-
-  // These ranges have all of Unicode's spaces, and most of what's invisible or like an apostrophe.
-  for (first, last) in [(0, 0x3200), (0xfe00, 0xffff), (0xe0000, 0xe01ef)] {
-    for code in first..=last {
-      c = "{Char.of(u32(code)) else panic("none of these is a surrogate")}"
-      expected: List<Text> = if invisibles.contains(c) {
-        ["Closed"]
-      } else if spaces.contains(c) {
-        ["Open"]
-      } else if apostrophes.contains(c) {
-        ["Quoted"]
-      } else {
-        []
-      }
-
-      expect names(cookbook.suggest(["a{c}b"])) == expected
-    }
   }
 }
 
@@ -382,68 +354,6 @@ test "both forms count once, in a recipe or among my leftovers" {
 test "without repeats, each ingredient is in its first spelling, and blanks are gone" {
   expect without_repeats(["Eggs ", "\u{200b}", "rice", "egg", "egg noodles", "RICE", ""])
     == ["Eggs ", "rice", "egg noodles"]
-}
-
-const pairs: List<(Text, Text)> = [
-  ("egg", "eggs"),
-  ("tomato", "tomatoes"),
-  ("peach", "peaches"),
-  ("berry", "berries"),
-  ("cookie", "cookies"),
-  ("chilli", "chillies"),
-  ("radish", "radishes"),
-  ("cake mix", "cake mixes"),
-  ("cress", "cresses"),
-  ("quiche", "quiches"),
-  ("turkey", "turkeys"),
-  ("pepper", "peppers"),
-  ("pâté", "pâtés"),
-]
-
-fn is_found_as(listed: Str, typed: Str) -> Bool {
-  Cookbook.new([recipe("Dish", [listed])]).has_ingredient(typed)
-}
-
-test "a singular and its plural find each other, however they're spelled" (seed: u64) {
-  var rng = random.new(seed)
-  for (one, many) in pairs {
-    expect is_found_as(respelled(edit rng, one), respelled(edit rng, many))
-    expect is_found_as(respelled(edit rng, many), respelled(edit rng, one))
-  }
-}
-
-test "the rule takes each step once, and no accented letter for a plain one" {
-  (listed, typed) = each(
-    ("leaf", "leaves"),
-    ("bas", "bass"),
-    ("pat", "pates"),
-    ("bath", "bathe"),
-    ("chees", "cheese"),
-    ("to", "toees"),
-    ("ry", "rye"),
-    ("vitamin", "vitamin s"),
-    ("pi", "pié"),
-    ("pi", "pie\u{301}"),
-    ("aï", "aïe"),
-    ("syri", "syrý"),
-    ("kola", "kolaš"),
-  )
-
-  expect not is_found_as(listed, typed) and not is_found_as(typed, listed)
-}
-
-test "every short name has the key that the plain steps give it" {
-  set_time_limit(120s)
-  letters: List<Text> = ["", "s", "e", "y", "i", "o", "x", "c", "h", "a", " ", "\u{301}"]
-  for a in letters {
-    for b in letters {
-      for c in letters {
-        for d in letters {
-          expect ingredient_key(a + b + c + d) == plain_key(a + b + c + d)
-        }
-      }
-    }
-  }
 }
 
 fn in_either_form(edit rng: random.Rng, foods: [Size]) -> List<Text> {

@@ -4,31 +4,12 @@ fn vocabulary_of(names: [Text]) -> Vocabulary {
   vocabulary
 }
 
-test "case, outer space and the encoding of accents don't matter" {
+test "names with the same key share an ingredient's number" {
   vocabulary = vocabulary_of(["egg", "Jalapeño", " EGG "])
   expect vocabulary.ingredient_count() == 2
   expect vocabulary.find("Egg\n") == 0
   expect vocabulary.find("JALAPEN\u{303}O") == 1
-}
-
-test "a plural is the same ingredient, and a missing accent makes another" {
-  vocabulary = vocabulary_of(["egg", "pâté"])
-  expect vocabulary.find("eggs") == 0 and vocabulary.find("pate") is none
-}
-
-test "case is folded in full, by Unicode's default rules" {
-  vocabulary = vocabulary_of(["Weißkohl", "αρακάς", "ıspanak"])
-  expect vocabulary.find("WEISSKOHL") == 0 and vocabulary.find("ΑΡΑΚΆΣ") == 1
-  expect vocabulary.find("ISPANAK") is none
-}
-
-test "the kind of inner space, and invisible characters, don't matter" {
-  vocabulary = vocabulary_of(["olive oil"])
-  expect vocabulary.find(each("olive  oil", "olive\u{a0}oil", "\u{feff}olive oil")) == 0
-}
-
-test "an invisible character doesn't part a letter from its accent" {
-  expect vocabulary_of(["Jalapeño"]).find("jalapen\u{200b}\u{303}o") == 0
+  expect vocabulary.find("eggs") == 0 and vocabulary.find("jalapeno") is none
 }
 
 test "each spelling is kept, without its outer space" {

@@ -10,6 +10,23 @@ import ./plain { apostrophes, invisibles }
 pub const spaces = "\t\n\u{b}\u{c}\r \u{85}\u{a0}\u{1680}\u{2000}\u{2001}\u{2002}\u{2003}\u{2004}"
   + "\u{2005}\u{2006}\u{2007}\u{2008}\u{2009}\u{200a}\u{2028}\u{2029}\u{202f}\u{205f}\u{3000}"
 
+// Singulars and plurals that the rule matches.
+pub const pairs: List<(Text, Text)> = [
+  ("egg", "eggs"),
+  ("tomato", "tomatoes"),
+  ("peach", "peaches"),
+  ("berry", "berries"),
+  ("cookie", "cookies"),
+  ("chilli", "chillies"),
+  ("radish", "radishes"),
+  ("cake mix", "cake mixes"),
+  ("cress", "cresses"),
+  ("quiche", "quiches"),
+  ("turkey", "turkeys"),
+  ("pepper", "peppers"),
+  ("pâté", "pâtés"),
+]
+
 fn one_of(edit rng: random.Rng, choices: Str) -> Text {
   "{rng.choice(choices.char_list()) else panic("there are choices")}"
 }
