@@ -90,14 +90,14 @@ Recipes are numbered from the fewest ingredients to the most (records.stet), and
 
 Beside each list are its *marks* (marks.stet), which are rows of bits that say which more common ingredients each recipe may also have. They're exact for the 48 most common ingredients, the *staples*. For the rest they only say "no" or "maybe".
 
-A search (ranking.stet) takes the leftovers' lists in turn (combinations.stet):
+A search (leftover_search.stet) takes the leftovers' lists in turn (combinations.stet):
 1. It sifts a list by the marks of the more common leftovers, 512 recipes at a time, and keeps the recipes that could still make the top.
 2. It intersects those with the list of each leftover that they "maybe" use (candidates.stet). An intersection (intersection.stet) skips the blocks that can't match, and compares eight numbers with a block of sixteen, all against all, in vector registers.
 3. It offers what's left to a shortlist, which raises the bar for the rest.
 
 With more than 64 leftovers, or dozens of rare ones and little else, there are too many pairs of lists to intersect. Even a few are too many if long recipes have filled the marks up, which the search finds out from a sample of them. It then counts each recipe's uses directly (tally.stet).
 
-A search with a kitchen always counts (fitting.stet), since with a cupboard a long recipe may be missing less than a short one. It tallies the lists of all that it was given, and reads only the recipes whose counts could put them among the best so far (picks.stet).
+A search with a kitchen always counts (kitchen_search.stet), since with a cupboard a long recipe may be missing less than a short one. It tallies the lists of all that it was given, and reads only the recipes whose counts could put them among the best so far (picks.stet).
 
 ## Speed
     stet build bench/app.stet -o tmp/app && tmp/app

@@ -7,10 +7,10 @@ import masks
 import ./blocks { BlockList, block_size, is_rising }
 import ./index { Index }
 import ./intersection { intersect }
+import ./leftover_search_spec { are_leftovers, uses_of }
 import ./lists { Lists }
 import ./marks { Marked, RowStarts, is_marked, staple_count }
 import ./shortlist { Bar, Match, are_in_order }
-import ./uses { are_leftovers, uses_of }
 import ./vocabulary { Ingredient }
 
 // A recipe that may be good enough. `maybe_uses` has a bit for each earlier leftover that it's

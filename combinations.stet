@@ -9,10 +9,10 @@ part proofs/combinations
 import ./blocks { BlockList, block_size }
 import ./candidates { Judge, Turn, are_blocks_of, is_chosen }
 import ./index { Index }
+import ./leftover_search_spec { are_leftovers, are_true, covers_as_much, is_complete, uses_of }
 import ./lists { Lists }
 import ./marks { Marked, Mesh, RowStarts, staple_count }
 import ./shortlist { Bar, Shortlist, smallest_batch }
-import ./uses { are_leftovers, are_true, covers_as_much, is_complete, uses_of }
 import ./vocabulary { Ingredient }
 
 // One leftover is the list's own, and the marks count the rest.

@@ -13,19 +13,22 @@ must only panic explicitly
 part proofs/leftovers
 
 import ./drafts
-import ./fits { are_the_best_fits, is_a_fit, outranks }
-import ./fitting
 import ./index { Index }
 import ./keys { ingredient_key }
+import ./kitchen_search
+import ./kitchen_search_spec {
+  are_the_best_fits, count_missing, have_lists, is_a_fit, is_allowed, numbers_break_ties, outranks,
+  stock_of,
+}
+import ./leftover_search
+import ./leftover_search_spec { are_leftovers, uses_of }
 import ./lists { Lists }
 import ./queries { Query, are_meanings }
-import ./ranking
 import ./records { Entry, Records, are_entries }
 import ./rules {
   does_fit, is_better, is_listed_in, is_named, is_true_of, missing_from, needs, taken_by, used_by,
 }
 import ./suggestions { are_known, is_on_hand, is_written_from, side_of }
-import ./uses { are_leftovers, uses_of }
 import ./vocabulary { Ingredient, Spelling, Vocabulary, are_spelled, key_of }
 
 // The index numbers recipes with u32s.
@@ -221,16 +224,16 @@ pub fn Cookbook.suggest(
 
 // Returns the numbers of the recipes to suggest. Leftovers alone have a much quicker search.
 fn Cookbook.best_recipes(self, query: Query, limit: Size) -> List<u32> {
-  proved require fits.have_lists(@index.lists, query)
+  proved require have_lists(@index.lists, query)
   claim never panics
   claim terminates
   claim are_the_best_fits(@index.lists, @records.entries, query, limit, result)
 
   if not query.is_plain() {
-    return fitting.best_recipes(@index.lists, @records, query, limit)
+    return kitchen_search.best_recipes(@index.lists, @records, query, limit)
   }
 
-  best = ranking.best_matches(@index, query.leftovers, limit)
-  proof fits.numbers_break_ties(@index.lists, @records.entries, query, limit, best)
+  best = leftover_search.best_matches(@index, query.leftovers, limit)
+  proof numbers_break_ties(@index.lists, @records.entries, query, limit, best)
   best.map(each => each.recipe)
 }

@@ -1,9 +1,11 @@
 // Ranks recipes by counting every recipe's uses, for searches with too many lists to intersect.
 
 import ./blocks { BlockList, block_size }
+import ./leftover_search_spec {
+  are_few_enough, are_leftovers, are_the_best, are_true, sorting_gives_the_best, uses_of,
+}
 import ./lists { Lists }
 import ./shortlist { Match, Shortlist, are_in_order, smallest_batch }
-import ./uses { are_leftovers, are_the_best, are_true, uses_of }
 import ./vocabulary { Ingredient }
 
 internal fn best_matches(lists: Lists, leftovers: [Ingredient], limit: Size) -> List<Match> {
@@ -36,7 +38,7 @@ internal fn best_matches(lists: Lists, leftovers: [Ingredient], limit: Size) -> 
   best.offer(found)
   spec complete = best
   ranked = best.best_first()
-  proof uses.sorting_gives_the_best(lists, leftovers, complete, ranked)
+  proof sorting_gives_the_best(lists, leftovers, complete, ranked)
   ranked
 }
 
@@ -62,7 +64,7 @@ internal fn count_uses(lists: Lists, leftovers: [Ingredient]) -> List<u32> {
 
   if is_quicker_in_bytes(lists, leftovers) { return widened(count_in_bytes(lists, leftovers)) }
 
-  proof uses.are_few_enough(lists, leftovers)
+  proof are_few_enough(lists, leftovers)
   var counts = List.filled(lists.recipe_count, u32(0))
   for at, leftover in leftovers {
     invariant every recipe, count in counts { count == uses_of(lists, leftovers[..at], recipe) }

@@ -131,7 +131,7 @@ proof fn stock_is_taken(words: Vocabulary, query: Query, spellings: [u32]) {
 
   decreases spellings.size
 
-  claim side_of(words, fits.stock_of(query), spellings, true).size
+  claim side_of(words, stock_of(query), spellings, true).size
     == side_of(words, query.cupboard, rest, true).size
 
   if spellings.size > 0 {
@@ -206,12 +206,12 @@ proof fn counts_agree(
   claim book.recipes.get(entries[number].position) is some(recipe)
     and uses_of(book.index.lists, query.leftovers, number)
       == used_by(recipe, leftovers, kitchen).size
-    and fits.count_missing(book.index.lists, entries, query, number)
+    and count_missing(book.index.lists, entries, query, number)
       == missing_from(recipe, leftovers, kitchen).size
 
   spec entry = entries[number]
   uses_are_spellings(book, query.leftovers, number)
-  uses_are_spellings(book, fits.stock_of(query), number)
+  uses_are_spellings(book, stock_of(query), number)
   stock_is_taken(book.vocabulary, query, entry.spellings)
   shares_agree(
     book.vocabulary,
@@ -266,7 +266,7 @@ proof fn allowed_is_welcome(
 
   spec position = book.records.entries[number].position
   claim book.recipes.get(position) is some(recipe)
-    and fits.is_allowed(book.index.lists, query, number) == rules.is_welcome(recipe, kitchen)
+    and is_allowed(book.index.lists, query, number) == rules.is_welcome(recipe, kitchen)
 
   prove every name: Text {
     is_listed_in(book.recipes[position], name)

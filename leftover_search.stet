@@ -1,13 +1,18 @@
-// Finds the recipes that use the most of some leftovers.
+// Carries out a search of leftovers alone, as leftover_search_spec.stet states it.
+//
+// With no kitchen, all that a recipe doesn't use is missing. So of two that use as many leftovers,
+// the one with the lower number is the better, and this search never has to read a record.
 
 import ./blocks { BlockList, block_size }
 import ./combinations
 import ./index { Index }
+import ./leftover_search_spec {
+  are_leftovers, are_the_best, are_true, covers_as_much, sorting_gives_the_best, uses_of,
+}
 import ./lists { Lists }
 import ./marks { staple_count }
 import ./shortlist { Match, Shortlist, are_in_order, count_beating }
 import ./tally
-import ./uses { are_leftovers, are_the_best, are_true, covers_as_much, is_complete, uses_of }
 import ./vocabulary { Ingredient }
 
 // With fewer leftovers than this, apart from staples, sifting the lists always beats a tally.
@@ -46,7 +51,7 @@ fn best_by_intersecting(index: Index, leftovers: [Ingredient], limit: Size) -> L
   if not best.is_full() { offer_singles(index.lists, leftovers, edit best) }
   spec complete = best
   ranked = best.best_first()
-  proof uses.sorting_gives_the_best(index.lists, leftovers, complete, ranked)
+  proof sorting_gives_the_best(index.lists, leftovers, complete, ranked)
   ranked
 }
 

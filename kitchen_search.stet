@@ -1,22 +1,24 @@
-// Finds the best of the recipes that fit a kitchen.
+// Carries out a search with a kitchen, as kitchen_search_spec.stet states it.
 //
-// ranking.stet can't, since it takes a lower number to mean that no more is missing, and with a
-// cupboard a long recipe may be missing less than a short one. So this tallies the query's lists,
-// and that's no slower if hardly any recipe fits.
+// leftover_search.stet can't, since it takes a lower number to mean that no more is missing, and
+// with a cupboard a long recipe may be missing less than a short one. So this tallies the query's
+// lists, and that's no slower if hardly any recipe fits.
 
 import ./blocks { is_in_rising }
-import ./fits { are_the_best_fits, is_allowed, is_within, stock_of }
+import ./kitchen_search_spec {
+  are_the_best_fits, can_search, have_lists, is_allowed, is_within, stock_of,
+}
+import ./leftover_search_spec { are_few_enough, are_leftovers, uses_of }
 import ./lists { Lists }
 import ./picks { Pick, Picks, are_ranked, covers }
 import ./queries { Query }
 import ./records { Entry, Records, are_arranged }
 import ./tally { count_uses }
-import ./uses { are_leftovers, uses_of }
 import ./vocabulary { Ingredient }
 
 // Returns the numbers of the best `limit` recipes that fit, from the best down.
 internal fn best_recipes(lists: Lists, records: Records, query: Query, limit: Size) -> List<u32> {
-  proved require fits.can_search(lists, records.entries, query)
+  proved require can_search(lists, records.entries, query)
   claim never panics
   claim terminates
   claim are_the_best_fits(lists, records.entries, query, limit, result)
@@ -141,14 +143,14 @@ simd fn first_to_clear(hurdle: Hurdle, counts: Counts, from: Size) -> Size? {
 
 // Returns how many leftovers each recipe uses, or 0 for one that isn't allowed.
 fn count_allowed_uses(lists: Lists, query: Query) -> List<u32> {
-  proved require fits.have_lists(lists, query)
+  proved require have_lists(lists, query)
   claim never panics
   claim result.size == lists.recipe_count and every recipe, count in result {
     count
       == if is_allowed(lists, query, recipe) { uses_of(lists, query.leftovers, recipe) } else { 0 }
   }
 
-  proof uses.are_few_enough(lists, query.must_use)
+  proof are_few_enough(lists, query.must_use)
   var counts = count_uses(lists, query.leftovers)
   if not query.ruled_out.is_empty() { keep_those_with(0, query.ruled_out, lists, edit counts) }
   if not query.must_use.is_empty() {

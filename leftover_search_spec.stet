@@ -1,4 +1,6 @@
-// Says what a search has to find, and what each way of searching has to keep true to find it.
+// States what a search of leftovers alone has to find, and what it has to keep true on the way.
+// leftover_search.stet carries it out, and kitchen_search_spec.stet states the search with a
+// kitchen.
 
 import ./blocks { is_rising }
 import ./lists { Lists }

@@ -1,10 +1,12 @@
-// Says what a search in a kitchen has to find, in terms of the index's numbers.
+// States what a search with a kitchen has to find, in terms of the index's numbers.
+// kitchen_search.stet carries it out. If the kitchen is empty, so does leftover_search.stet, as
+// `numbers_break_ties` shows.
 
+import ./leftover_search_spec { are_leftovers, are_the_best, uses_of }
 import ./lists { Lists }
 import ./queries { Query }
 import ./records { Entry, are_arranged }
 import ./shortlist { Match }
-import ./uses { are_leftovers, are_the_best, uses_of }
 import ./vocabulary { Ingredient }
 
 pub spec fn have_lists(lists: Lists, query: Query) -> Bool {
