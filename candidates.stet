@@ -7,8 +7,7 @@ import masks
 import ./blocks { BlockList, block_size, is_rising }
 import ./index { Index }
 import ./intersection { intersect }
-import ./leftover_search_spec { are_leftovers, uses_of }
-import ./lists { Lists }
+import ./lists { Lists, are_indexed, count_listed }
 import ./marks { Marked, RowStarts, is_marked, staple_count }
 import ./shortlist { Bar, Match, are_in_order }
 import ./vocabulary { Ingredient }
@@ -21,7 +20,7 @@ type Candidate { recipe: u32, most_uses: u32, maybe_uses: u64 }
 pub data Turn { own: Ingredient, earlier: [Ingredient], row_starts: [RowStarts] }
 
 pub spec fn Turn.is_valid(self, index: Index) -> Bool {
-  are_leftovers(index.lists, @earlier)
+  are_indexed(index.lists, @earlier)
     and @own < index.lists.ingredient_count
     and @row_starts.size == @earlier.size <= marks.max_sifted
     and every at, other in @earlier { index.are_rows_for(@own, other, @row_starts[at]) }
@@ -69,7 +68,7 @@ internal inline fn Judge.weigh(edit self, index: Index, turn: Turn, marked: [Mar
   claim are_in_order(@found)
   claim every each in @found {
     index.lists.of(turn.own).has(each.recipe)
-      and each.uses == 1 + uses_of(index.lists, turn.earlier, each.recipe)
+      and each.uses == 1 + count_listed(index.lists, turn.earlier, each.recipe)
       and each.uses >= bar.uses_needed(each.recipe)
   }
 
@@ -86,7 +85,7 @@ internal inline fn Judge.weigh(edit self, index: Index, turn: Turn, marked: [Mar
 }
 
 pub spec fn falls_short(lists: Lists, earlier: [Ingredient], bar: Bar, recipe: Int) -> Bool {
-  1 + uses_of(lists, earlier, recipe) < bar.uses + Int(recipe >= bar.rises_at)
+  1 + count_listed(lists, earlier, recipe) < bar.uses + Int(recipe >= bar.rises_at)
 }
 
 // Sets `out` to the marked recipes that would clear the bar if all of their marks were true.
@@ -154,7 +153,7 @@ inline fn Candidate.at(
     and block < list.lasts.size
   claim never panics
   claim result.recipe == list.number(block, lane) and list.has(result.recipe)
-  claim result.most_uses >= 1 + uses_of(index.lists, turn.earlier, result.recipe)
+  claim result.most_uses >= 1 + count_listed(index.lists, turn.earlier, result.recipe)
   claim result.is_counted(index.lists, turn.earlier, _bar, turn.earlier.size)
 
   prove every at in 0..turn.earlier.size {
@@ -180,14 +179,14 @@ fn confirm(
   edit asked: List<u32>,
   edit common: List<u32>,
 ) {
-  proved require are_leftovers(lists, earlier)
+  proved require are_indexed(lists, earlier)
     and earlier.size <= marks.max_sifted
     and are_rising(all)
   proved require every each in all { each.is_counted(lists, earlier, bar, earlier.size) }
   claim never panics
   claim terminates
   claim every at, each in all {
-    spec exact = 1 + uses_of(lists, earlier, each.recipe)
+    spec exact = 1 + count_listed(lists, earlier, each.recipe)
     each.recipe == (old all)[at].recipe
       and exact <= each.most_uses
       and (not each.clears(bar) or each.most_uses == exact)

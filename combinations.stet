@@ -9,8 +9,8 @@ part proofs/combinations
 import ./blocks { BlockList, block_size }
 import ./candidates { Judge, Turn, are_blocks_of, is_chosen }
 import ./index { Index }
-import ./leftover_search_spec { are_leftovers, are_true, covers_as_much, is_complete, uses_of }
-import ./lists { Lists }
+import ./leftover_search_spec { are_true, covers_as_much, is_complete }
+import ./lists { Lists, are_indexed, count_listed }
 import ./marks { Marked, Mesh, RowStarts, staple_count }
 import ./shortlist { Bar, Shortlist, smallest_batch }
 import ./vocabulary { Ingredient }
@@ -50,15 +50,15 @@ internal fn offer_all(index: Index, leftovers: [Ingredient], edit best: Shortlis
 
   search.settle(index, leftovers, edit best)
   prove every recipe in 0..index.lists.recipe_count {
-    uses_of(index.lists, leftovers, recipe) < 2
-      or best.covers(recipe, uses_of(index.lists, leftovers, recipe))
+    count_listed(index.lists, leftovers, recipe) < 2
+      or best.covers(recipe, count_listed(index.lists, leftovers, recipe))
   } by {
     found_in_its_rarest_list(index.lists, leftovers, search.batch, best, recipe, leftovers.size)
   }
 }
 
 pub spec fn can_search(index: Index, leftovers: [Ingredient], best: Shortlist) -> Bool {
-  are_leftovers(index.lists, leftovers)
+  are_indexed(index.lists, leftovers)
     and leftovers.size <= max_leftovers
     and best.fewest_uses == 2
     and are_true(index.lists, leftovers, best.matches)
@@ -82,7 +82,7 @@ type Search {
 
 fn Search.new(index: Index, leftovers: [Ingredient], batch_size: Size) -> Search {
   require leftovers.size <= max_leftovers, batch_size > 0
-  proved require are_leftovers(index.lists, leftovers)
+  proved require are_indexed(index.lists, leftovers)
   claim never panics
   claim result.is_valid(index, leftovers)
 
@@ -130,7 +130,7 @@ inline fn turn_of(
   row_starts: [RowStarts],
   at: Size,
 ) -> Turn {
-  proved require are_leftovers(_index.lists, leftovers)
+  proved require are_indexed(_index.lists, leftovers)
     and are_row_starts(_index, leftovers, row_starts)
   proved require at < leftovers.size
   claim never panics
@@ -317,9 +317,9 @@ inline fn offer_share(
 
   prove every each in judge.found {
     each.recipe < index.lists.recipe_count
-      and each.uses <= uses_of(index.lists, _leftovers, each.recipe)
+      and each.uses <= count_listed(index.lists, _leftovers, each.recipe)
   } by {
-    prove uses_of(index.lists, _leftovers[..at + 1], each.recipe) == each.uses
+    prove count_listed(index.lists, _leftovers[..at + 1], each.recipe) == each.uses
   }
 
   best.offer(judge.found)

@@ -8,8 +8,7 @@ import ./blocks { is_in_rising }
 import ./kitchen_search_spec {
   are_the_best_fits, can_search, have_lists, is_allowed, is_within, stock_of,
 }
-import ./leftover_search_spec { are_few_enough, are_leftovers, uses_of }
-import ./lists { Lists }
+import ./lists { Lists, are_few_enough, are_indexed, count_listed }
 import ./picks { Pick, Picks, are_ranked, covers }
 import ./queries { Query }
 import ./records { Entry, Records, are_arranged }
@@ -147,7 +146,11 @@ fn count_allowed_uses(lists: Lists, query: Query) -> List<u32> {
   claim never panics
   claim result.size == lists.recipe_count and every recipe, count in result {
     count
-      == if is_allowed(lists, query, recipe) { uses_of(lists, query.leftovers, recipe) } else { 0 }
+      == if is_allowed(lists, query, recipe) {
+        count_listed(lists, query.leftovers, recipe)
+      } else {
+        0
+      }
   }
 
   proof are_few_enough(lists, query.must_use)
@@ -162,10 +165,11 @@ fn count_allowed_uses(lists: Lists, query: Query) -> List<u32> {
 
 // Clears the count of each recipe that doesn't have just `wanted` of some ingredients.
 simd fn keep_those_with(wanted: u32, ingredients: [Ingredient], lists: Lists, edit counts: [u32]) {
-  proved require are_leftovers(lists, ingredients) and counts.size == lists.recipe_count
+  proved require are_indexed(lists, ingredients) and counts.size == lists.recipe_count
   claim never panics
   claim every recipe, count in counts {
-    count == if uses_of(lists, ingredients, recipe) == wanted { (old counts)[recipe] } else { 0 }
+    count
+      == if count_listed(lists, ingredients, recipe) == wanted { (old counts)[recipe] } else { 0 }
   }
 
   found = count_uses(lists, ingredients)

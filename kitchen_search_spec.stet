@@ -2,18 +2,18 @@
 // kitchen_search.stet carries it out. If the kitchen is empty, so does leftover_search.stet, as
 // `numbers_break_ties` shows.
 
-import ./leftover_search_spec { are_leftovers, are_the_best, uses_of }
-import ./lists { Lists }
+import ./leftover_search_spec { are_the_best }
+import ./lists { Lists, are_indexed, count_listed }
 import ./queries { Query }
 import ./records { Entry, are_arranged }
 import ./shortlist { Match }
 import ./vocabulary { Ingredient }
 
 pub spec fn have_lists(lists: Lists, query: Query) -> Bool {
-  are_leftovers(lists, query.leftovers)
-    and are_leftovers(lists, query.cupboard)
-    and are_leftovers(lists, query.ruled_out)
-    and are_leftovers(lists, query.must_use)
+  are_indexed(lists, query.leftovers)
+    and are_indexed(lists, query.cupboard)
+    and are_indexed(lists, query.ruled_out)
+    and are_indexed(lists, query.must_use)
 }
 
 pub spec fn can_search(lists: Lists, entries: [Entry], query: Query) -> Bool {
@@ -29,14 +29,14 @@ pub spec fn count_missing(lists: Lists, entries: [Entry], query: Query, recipe: 
   require 0 <= recipe < entries.size
 
   entries[recipe].spellings.size
-    - uses_of(lists, query.leftovers, recipe)
-    - uses_of(lists, stock_of(query), recipe)
+    - count_listed(lists, query.leftovers, recipe)
+    - count_listed(lists, stock_of(query), recipe)
 }
 
 // A recipe has nothing that's ruled out, and all that must be used.
 pub spec fn is_allowed(lists: Lists, query: Query, recipe: Int) -> Bool {
-  uses_of(lists, query.ruled_out, recipe) == 0
-    and uses_of(lists, query.must_use, recipe) == query.must_use.size
+  count_listed(lists, query.ruled_out, recipe) == 0
+    and count_listed(lists, query.must_use, recipe) == query.must_use.size
 }
 
 pub spec fn is_within(most_to_buy: Size?, missing: Int) -> Bool {
@@ -45,7 +45,7 @@ pub spec fn is_within(most_to_buy: Size?, missing: Int) -> Bool {
 
 pub spec fn is_a_fit(lists: Lists, entries: [Entry], query: Query, recipe: Int) -> Bool {
   0 <= recipe < entries.size
-    and uses_of(lists, query.leftovers, recipe) > 0
+    and count_listed(lists, query.leftovers, recipe) > 0
     and is_allowed(lists, query, recipe)
     and is_within(query.most_to_buy, count_missing(lists, entries, query, recipe))
 }
@@ -53,7 +53,8 @@ pub spec fn is_a_fit(lists: Lists, entries: [Entry], query: Query, recipe: Int) 
 pub spec fn outranks(lists: Lists, entries: [Entry], query: Query, this: Int, that: Int) -> Bool {
   if not (0 <= this < entries.size and 0 <= that < entries.size) { return false }
 
-  more_used = uses_of(lists, query.leftovers, this) - uses_of(lists, query.leftovers, that)
+  more_used =
+    count_listed(lists, query.leftovers, this) - count_listed(lists, query.leftovers, that)
   more_missing =
     count_missing(lists, entries, query, this) - count_missing(lists, entries, query, that)
   more_used > 0

@@ -6,10 +6,8 @@
 import ./blocks { BlockList, block_size }
 import ./combinations
 import ./index { Index }
-import ./leftover_search_spec {
-  are_leftovers, are_the_best, are_true, covers_as_much, sorting_gives_the_best, uses_of,
-}
-import ./lists { Lists }
+import ./leftover_search_spec { are_the_best, are_true, covers_as_much, sorting_gives_the_best }
+import ./lists { Lists, are_indexed, count_listed }
 import ./marks { staple_count }
 import ./shortlist { Match, Shortlist, are_in_order, count_beating }
 import ./tally
@@ -24,7 +22,7 @@ const maybes_per_block = 2.0
 // Returns the best `limit` of the recipes that use any of the leftovers, which are in rising order.
 // Those that use more come first, and then those with lower numbers.
 internal fn best_matches(index: Index, leftovers: [Ingredient], limit: Size) -> List<Match> {
-  proved require are_leftovers(index.lists, leftovers)
+  proved require are_indexed(index.lists, leftovers)
   claim never panics
   claim terminates
   claim are_the_best(index.lists, leftovers, limit, result)
@@ -39,7 +37,7 @@ internal fn best_matches(index: Index, leftovers: [Ingredient], limit: Size) -> 
 
 fn best_by_intersecting(index: Index, leftovers: [Ingredient], limit: Size) -> List<Match> {
   require limit > 0, leftovers.size <= combinations.max_leftovers
-  proved require are_leftovers(index.lists, leftovers)
+  proved require are_indexed(index.lists, leftovers)
   claim never panics
   claim terminates
   claim are_the_best(index.lists, leftovers, limit, result)
@@ -57,13 +55,13 @@ fn best_by_intersecting(index: Index, leftovers: [Ingredient], limit: Size) -> L
 
 // Offers the first few recipes of each list, since no later one that uses just one can get in.
 fn offer_singles(lists: Lists, leftovers: [Ingredient], edit best: Shortlist) {
-  proved require are_leftovers(lists, leftovers) and are_true(lists, leftovers, best.matches)
+  proved require are_indexed(lists, leftovers) and are_true(lists, leftovers, best.matches)
   proved require best.fewest_uses == 2
   claim never panics
   claim terminates
   claim are_true(lists, leftovers, best.matches) and covers_as_much(best, old best)
   claim every recipe in 0..lists.recipe_count {
-    uses_of(lists, leftovers, recipe) == 0 or best.covers(recipe, 1)
+    count_listed(lists, leftovers, recipe) == 0 or best.covers(recipe, 1)
   }
 
   for leftover in leftovers {
@@ -110,7 +108,7 @@ fn first_singles(list: BlockList, limit: Size) -> List<Match> {
 // The work of intersecting grows with the pairs of leftovers that aren't staples, and that of a
 // tally with the collection and the lists. Both are reckoned in blocks, with measured weights.
 fn has_too_many_pairs(index: Index, leftovers: [Ingredient]) -> Bool {
-  proved require are_leftovers(index.lists, leftovers)
+  proved require are_indexed(index.lists, leftovers)
   claim never panics
   claim result or leftovers.size <= combinations.max_leftovers
 
@@ -132,7 +130,7 @@ fn has_too_many_pairs(index: Index, leftovers: [Ingredient]) -> Bool {
 // About how many "maybe"s the leftovers' lists have for the earlier leftovers. The one just before
 // a list's own stands for all of those.
 fn estimate_maybes(index: Index, rare: [Ingredient]) -> F64 {
-  proved require are_leftovers(index.lists, rare)
+  proved require are_indexed(index.lists, rare)
   claim never panics
 
   var maybes = 0.0

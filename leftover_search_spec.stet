@@ -2,29 +2,20 @@
 // leftover_search.stet carries it out, and kitchen_search_spec.stet states the search with a
 // kitchen.
 
-import ./blocks { is_rising }
-import ./lists { Lists }
+import ./lists { Lists, count_listed }
 import ./shortlist { Match, Shortlist }
 import ./vocabulary { Ingredient }
-
-// Each is an ingredient that has a list, and none is there twice.
-pub spec fn are_leftovers(lists: Lists, leftovers: [Ingredient]) -> Bool {
-  is_rising(leftovers) and every leftover in leftovers { leftover < lists.ingredient_count }
-}
-
-pub spec fn uses_of(lists: Lists, leftovers: [Ingredient], recipe: Int) -> Int {
-  leftovers.count(leftover => lists.has(leftover, recipe))
-}
 
 // The best `limit` of the recipes that use any of the leftovers, from the best down.
 pub spec fn are_the_best(lists: Lists, leftovers: [Ingredient], limit: Int, best: [Match]) -> Bool {
   best.size <= limit
     and (every each in best {
-      each.recipe < lists.recipe_count and 0 < each.uses == uses_of(lists, leftovers, each.recipe)
+      each.recipe < lists.recipe_count
+        and 0 < each.uses == count_listed(lists, leftovers, each.recipe)
     })
     and shortlist.are_ranked(best)
     and every recipe in 0..lists.recipe_count {
-      spec uses = uses_of(lists, leftovers, recipe)
+      spec uses = count_listed(lists, leftovers, recipe)
       uses == 0
         or (any each in best { each.recipe == recipe })
         or best.size == limit and every each in best { each.beats(recipe, uses) }
@@ -34,7 +25,8 @@ pub spec fn are_the_best(lists: Lists, leftovers: [Ingredient], limit: Int, best
 // No match claims more uses than its recipe has.
 pub spec fn are_true(lists: Lists, leftovers: [Ingredient], matches: [Match]) -> Bool {
   every each in matches {
-    each.recipe < lists.recipe_count and 0 < each.uses <= uses_of(lists, leftovers, each.recipe)
+    each.recipe < lists.recipe_count
+      and 0 < each.uses <= count_listed(lists, leftovers, each.recipe)
   }
 }
 
@@ -46,7 +38,7 @@ pub spec fn is_complete(
   best: Shortlist,
 ) -> Bool {
   every recipe in 0..lists.recipe_count {
-    spec uses = uses_of(lists, leftovers, recipe)
+    spec uses = count_listed(lists, leftovers, recipe)
     uses < fewest or best.covers(recipe, uses)
   }
 }
@@ -58,14 +50,6 @@ pub spec fn covers_as_much(now: Shortlist, before: Shortlist) -> Bool {
       if before.covers(recipe, uses) { now.covers(recipe, uses) }
     }
   }
-}
-
-// Rising leftovers can't outnumber the ingredients.
-pub proof fn are_few_enough(lists: Lists, leftovers: [Ingredient]) {
-  require are_leftovers(lists, leftovers)
-  claim leftovers.size <= lists.ingredient_count
-
-  prove every at in 0..leftovers.size { leftovers[at] >= at }
 }
 
 // A complete shortlist has each recipe's full count, so putting it in order gives the answer.

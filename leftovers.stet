@@ -21,8 +21,7 @@ import ./kitchen_search_spec {
   stock_of,
 }
 import ./leftover_search
-import ./leftover_search_spec { are_leftovers, uses_of }
-import ./lists { Lists }
+import ./lists { Lists, are_indexed, count_listed }
 import ./queries { Query, are_meanings }
 import ./records { Entry, Records, are_entries }
 import ./rules {

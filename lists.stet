@@ -3,7 +3,7 @@
 part proofs/lists
 
 import parallel
-import ./blocks { Block, BlockList, block_size, segment_size }
+import ./blocks { Block, BlockList, block_size, is_rising, segment_size }
 import ./bounds { are_bounds, in_memory, lies_in_a_range }
 import ./segments { Segment, has_answered, is_listed }
 import ./vocabulary { Ingredient }
@@ -34,6 +34,24 @@ pub spec fn Lists.has(self, ingredient: Int, recipe: Int) -> Bool {
   opaque
 
   0 <= ingredient < @ingredient_count and @of(u32(ingredient)).has(recipe)
+}
+
+// The ingredients rise, so none is there twice, and each has a list.
+pub spec fn are_indexed(lists: Lists, ingredients: [Ingredient]) -> Bool {
+  is_rising(ingredients) and every each in ingredients { each < lists.ingredient_count }
+}
+
+// How many of some ingredients a recipe lists. If they're the leftovers, that's its uses.
+pub spec fn count_listed(lists: Lists, ingredients: [Ingredient], recipe: Int) -> Int {
+  ingredients.count(each => lists.has(each, recipe))
+}
+
+// Rising ingredients can't outnumber the lists.
+pub proof fn are_few_enough(lists: Lists, ingredients: [Ingredient]) {
+  require are_indexed(lists, ingredients)
+  claim ingredients.size <= lists.ingredient_count
+
+  prove every at in 0..ingredients.size { ingredients[at] >= at }
 }
 
 // Where a block is, among the segments.

@@ -1,16 +1,14 @@
 // Ranks recipes by counting every recipe's uses, for searches with too many lists to intersect.
 
 import ./blocks { BlockList, block_size }
-import ./leftover_search_spec {
-  are_few_enough, are_leftovers, are_the_best, are_true, sorting_gives_the_best, uses_of,
-}
-import ./lists { Lists }
+import ./leftover_search_spec { are_the_best, are_true, sorting_gives_the_best }
+import ./lists { Lists, are_few_enough, are_indexed, count_listed }
 import ./shortlist { Match, Shortlist, are_in_order, smallest_batch }
 import ./vocabulary { Ingredient }
 
 internal fn best_matches(lists: Lists, leftovers: [Ingredient], limit: Size) -> List<Match> {
   require limit > 0
-  proved require are_leftovers(lists, leftovers)
+  proved require are_indexed(lists, leftovers)
   claim never panics
   claim terminates
   claim are_the_best(lists, leftovers, limit, result)
@@ -57,17 +55,19 @@ proof fn skips_only_the_worse(best: Shortlist, counts: [u32], from: Int, to: Int
 
 // Returns how many of some ingredients each recipe has.
 internal fn count_uses(lists: Lists, leftovers: [Ingredient]) -> List<u32> {
-  proved require are_leftovers(lists, leftovers)
+  proved require are_indexed(lists, leftovers)
   claim never panics
   claim result.size == lists.recipe_count
-  claim every recipe, count in result { count == uses_of(lists, leftovers, recipe) }
+  claim every recipe, count in result { count == count_listed(lists, leftovers, recipe) }
 
   if is_quicker_in_bytes(lists, leftovers) { return widened(count_in_bytes(lists, leftovers)) }
 
   proof are_few_enough(lists, leftovers)
   var counts = List.filled(lists.recipe_count, u32(0))
   for at, leftover in leftovers {
-    invariant every recipe, count in counts { count == uses_of(lists, leftovers[..at], recipe) }
+    invariant every recipe, count in counts {
+      count == count_listed(lists, leftovers[..at], recipe)
+    }
 
     count_list(lists.of(leftover), edit counts, count => count +% 1)
   }
@@ -77,7 +77,7 @@ internal fn count_uses(lists: Lists, leftovers: [Ingredient]) -> List<u32> {
 
 // Bytes stay in the processor's cache, which pays for widening them if the lists are long.
 fn is_quicker_in_bytes(lists: Lists, leftovers: [Ingredient]) -> Bool {
-  proved require are_leftovers(lists, leftovers)
+  proved require are_indexed(lists, leftovers)
   claim never panics
   claim if result { leftovers.size <= u8.max_value() }
 
@@ -86,14 +86,16 @@ fn is_quicker_in_bytes(lists: Lists, leftovers: [Ingredient]) -> Bool {
 }
 
 fn count_in_bytes(lists: Lists, leftovers: [Ingredient]) -> List<u8> {
-  proved require are_leftovers(lists, leftovers) and leftovers.size <= u8.max_value()
+  proved require are_indexed(lists, leftovers) and leftovers.size <= u8.max_value()
   claim never panics
   claim result.size == lists.recipe_count
-  claim every recipe, count in result { count == uses_of(lists, leftovers, recipe) }
+  claim every recipe, count in result { count == count_listed(lists, leftovers, recipe) }
 
   var counts = List.filled(lists.recipe_count, u8(0))
   for at, leftover in leftovers {
-    invariant every recipe, count in counts { count == uses_of(lists, leftovers[..at], recipe) }
+    invariant every recipe, count in counts {
+      count == count_listed(lists, leftovers[..at], recipe)
+    }
 
     count_list(lists.of(leftover), edit counts, count => count +% 1)
   }

@@ -40,7 +40,7 @@ spec fn Candidate.is_counted(
 ) -> Bool {
   opaque
 
-  spec exact = 1 + uses_of(lists, earlier, @recipe)
+  spec exact = 1 + count_listed(lists, earlier, @recipe)
   (every at in 0..earlier.size {
     if earlier[at] < staple_count and has_bit(@maybe_uses, at) { lists.has(earlier[at], @recipe) }
   })
@@ -109,7 +109,7 @@ proof fn marks_count_uses(
   decreases count
 
   claim marks.mark_count(index.marks, turn.row_starts[..count], block, lane)
-    == uses_of(index.lists, turn.earlier[..count], recipe)
+    == count_listed(index.lists, turn.earlier[..count], recipe)
       + false_marks(index.lists, turn.earlier, recipe, maybe_uses, count)
 
   if count > 0 {
@@ -122,8 +122,11 @@ pub proof fn marks_miss_no_use(index: Index, turn: Turn, block: Int, lane: Int, 
   require turn.is_valid(index), 0 <= count <= turn.earlier.size
   require 0 <= block < index.lists.of(turn.own).lasts.size, 0 <= lane < block_size
   decreases count
-  claim marks.mark_count(index.marks, turn.row_starts[..count], block, lane)
-    >= uses_of(index.lists, turn.earlier[..count], index.lists.of(turn.own).number(block, lane))
+  claim marks.mark_count(index.marks, turn.row_starts[..count], block, lane) >= count_listed(
+    index.lists,
+    turn.earlier[..count],
+    index.lists.of(turn.own).number(block, lane),
+  )
 
   if count > 0 { marks_miss_no_use(index, turn, block, lane, count - 1) }
 }

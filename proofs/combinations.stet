@@ -72,8 +72,8 @@ spec fn is_done(
   recipe: Int,
 ) -> Bool {
   0 <= at < leftovers.size
-    and (uses_of(lists, leftovers[..at], recipe) == 0
-      or best.covers(recipe, 1 + uses_of(lists, leftovers[..at], recipe)))
+    and (count_listed(lists, leftovers[..at], recipe) == 0
+      or best.covers(recipe, 1 + count_listed(lists, leftovers[..at], recipe)))
 }
 
 // A recipe of one leftover's list is done, or is waiting in the batch.
@@ -168,7 +168,7 @@ proof fn short_is_done(
   require candidates.falls_short(lists, leftovers[..at], best.bar, recipe)
   claim is_done(lists, leftovers, best, at, recipe)
 
-  spec others = uses_of(lists, leftovers[..at], recipe)
+  spec others = count_listed(lists, leftovers[..at], recipe)
   if others > 0 { shortlist.covers_all_below_the_bar(best, recipe, 1 + others) }
 }
 
@@ -268,8 +268,8 @@ proof fn found_in_its_rarest_list(
   require 0 <= count <= leftovers.size, 0 <= recipe < lists.recipe_count, batch.shares.is_empty()
   require every at in 1..leftovers.size { has_seen(lists, leftovers, batch, best, at) }
   decreases count
-  claim uses_of(lists, leftovers[..count], recipe) < 2
-    or best.covers(recipe, uses_of(lists, leftovers[..count], recipe))
+  claim count_listed(lists, leftovers[..count], recipe) < 2
+    or best.covers(recipe, count_listed(lists, leftovers[..count], recipe))
 
   if count > 1 {
     found_in_its_rarest_list(lists, leftovers, batch, best, recipe, count - 1)

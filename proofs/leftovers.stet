@@ -102,11 +102,11 @@ proof fn shared_either_way(these: [u32], those: [u32]) {
 
 // The index counts as many of some ingredients as the entry has spellings of.
 proof fn uses_are_spellings(book: Cookbook, ingredients: [Ingredient], number: Int) {
-  require are_leftovers(book.index.lists, ingredients), 0 <= number < book.records.entries.size
+  require are_indexed(book.index.lists, ingredients), 0 <= number < book.records.entries.size
 
   spec words = book.vocabulary
   spec entry = book.records.entries[number]
-  claim uses_of(book.index.lists, ingredients, number)
+  claim count_listed(book.index.lists, ingredients, number)
     == side_of(words, ingredients, entry.spellings, true).size
 
   spec names = needs(book.recipes[entry.position].ingredients)
@@ -204,7 +204,7 @@ proof fn counts_agree(
   require query.is_for(book.vocabulary, leftovers, kitchen), 0 <= number < entries.size
 
   claim book.recipes.get(entries[number].position) is some(recipe)
-    and uses_of(book.index.lists, query.leftovers, number)
+    and count_listed(book.index.lists, query.leftovers, number)
       == used_by(recipe, leftovers, kitchen).size
     and count_missing(book.index.lists, entries, query, number)
       == missing_from(recipe, leftovers, kitchen).size
