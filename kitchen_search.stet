@@ -12,7 +12,7 @@ import ./lists { Lists, are_few_enough, are_indexed, count_listed }
 import ./picks { Pick, Picks, are_ranked, covers }
 import ./queries { Query }
 import ./records { Entry, Records, are_arranged }
-import ./tally { count_uses }
+import ./tally { tally_of }
 import ./vocabulary { Ingredient }
 
 // Returns the numbers of the best `limit` recipes that fit, from the best down.
@@ -27,11 +27,11 @@ internal fn best_recipes(lists: Lists, records: Records, query: Query, limit: Si
   used = count_allowed_uses(lists, query)
   stock = query.cupboard.filter(each => not is_in_rising(query.leftovers, each))
   prove stock == stock_of(query)
-  taken = count_uses(lists, stock)
+  taken = tally_of(lists, stock)
   pick_the_best(records, Counts { used, taken }, query.most_to_buy, limit).map(each => each.recipe)
 }
 
-// By recipe, the leftovers that it uses and the other things that it takes from the cupboard.
+// By recipe, how many leftovers it uses, and how many other things it takes from the cupboard.
 data Counts { used: [u32], taken: [u32] } where used.size == taken.size
 
 spec fn Counts.missing(self, entries: [Entry], recipe: Int) -> Int {
@@ -154,7 +154,7 @@ fn count_allowed_uses(lists: Lists, query: Query) -> List<u32> {
   }
 
   proof are_few_enough(lists, query.must_use)
-  var counts = count_uses(lists, query.leftovers)
+  var counts = tally_of(lists, query.leftovers)
   if not query.ruled_out.is_empty() { keep_those_with(0, query.ruled_out, lists, edit counts) }
   if not query.must_use.is_empty() {
     keep_those_with(u32(query.must_use.size), query.must_use, lists, edit counts)
@@ -172,7 +172,7 @@ simd fn keep_those_with(wanted: u32, ingredients: [Ingredient], lists: Lists, ed
       == if count_listed(lists, ingredients, recipe) == wanted { (old counts)[recipe] } else { 0 }
   }
 
-  found = count_uses(lists, ingredients)
+  found = tally_of(lists, ingredients)
   for recipe in 0..counts.size {
     counts[recipe] = if found[recipe] == wanted { counts[recipe] } else { 0 }
   }

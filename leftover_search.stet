@@ -9,8 +9,8 @@ import ./index { Index }
 import ./leftover_search_spec { are_the_best, are_true, covers_as_much, sorting_gives_the_best }
 import ./lists { Lists, are_indexed, count_listed }
 import ./marks { staple_count }
-import ./shortlist { Match, Shortlist, are_in_order, count_beating }
-import ./tally
+import ./shortlist { Match, Shortlist, are_in_order, count_beating, smallest_batch }
+import ./tally { tally_of }
 import ./vocabulary { Ingredient }
 
 // With fewer leftovers than this, apart from staples, sifting the lists always beats a tally.
@@ -28,9 +28,7 @@ internal fn best_matches(index: Index, leftovers: [Ingredient], limit: Size) -> 
   claim are_the_best(index.lists, leftovers, limit, result)
 
   if limit == 0 { return [] }
-  if has_too_many_pairs(index, leftovers) {
-    return tally.best_matches(index.lists, leftovers, limit)
-  }
+  if has_too_many_pairs(index, leftovers) { return best_by_tallying(index.lists, leftovers, limit) }
 
   best_by_intersecting(index, leftovers, limit)
 }
@@ -103,6 +101,62 @@ fn first_singles(list: BlockList, limit: Size) -> List<Match> {
   }
 
   singles
+}
+
+// Counts every recipe's uses, which beats intersecting if there are too many pairs of lists.
+fn best_by_tallying(lists: Lists, leftovers: [Ingredient], limit: Size) -> List<Match> {
+  require limit > 0
+  proved require are_indexed(lists, leftovers)
+  claim never panics
+  claim terminates
+  claim are_the_best(lists, leftovers, limit, result)
+
+  counts = tally_of(lists, leftovers)
+
+  // Recipes come in rising order, so none gets in by a tie.
+  var best = Shortlist.new(limit, fewest_uses: 1), found = List<Match>(), at: Size = 0
+  while first_above(counts, at, best.bar.uses) is some(recipe) {
+    invariant are_true(lists, leftovers, best.matches) and are_true(lists, leftovers, found)
+    invariant are_in_order(found) and every each in found { each.recipe < at }
+    invariant every each in best.matches { each.recipe < at }
+    invariant every done in 0..at { is_counted(best, found, done, counts[done]) }
+    decreases counts.size - at
+
+    found.push(Match { recipe: u32(recipe), uses: counts[recipe] })
+    at = recipe + 1
+    if found.size >= max(limit, smallest_batch) {
+      best.offer(found)
+      found.clear()
+    }
+  }
+
+  proof skips_only_the_worse(best, counts, at, counts.size)
+  best.offer(found)
+  spec complete = best
+  ranked = best.best_first()
+  proof sorting_gives_the_best(lists, leftovers, complete, ranked)
+  ranked
+}
+
+spec fn is_counted(best: Shortlist, found: [Match], recipe: Int, count: Int) -> Bool {
+  count == 0
+    or best.covers(recipe, count)
+    or any each in found { each.recipe == recipe and each.uses == count }
+}
+
+proof fn skips_only_the_worse(best: Shortlist, counts: [u32], from: Int, to: Int) {
+  require 0 <= from <= to <= counts.size <= 1 << 32, best.fewest_uses == 1
+  require every each in best.matches { each.recipe < from }
+  require every recipe in from..to { counts[recipe] <= best.bar.uses }
+  claim every recipe in from..to { counts[recipe] == 0 or best.covers(recipe, counts[recipe]) }
+}
+
+simd fn first_above(counts: [u32], from: Size, count: u32) -> Size? {
+  require from <= counts.size
+  claim if result is some(at) { from <= at < counts.size and counts[at] > count }
+  claim every at in from..(result else counts.size) { counts[at] <= count }
+
+  from + try counts[from..].find_where(each => each > count)
 }
 
 // The work of intersecting grows with the pairs of leftovers that aren't staples, and that of a
