@@ -97,7 +97,7 @@ A search (leftover_search.stet) takes the leftovers' lists in turn (combinations
 
 With more than 64 leftovers, or dozens of rare ones and little else, there are too many pairs of lists to intersect. Even a few are too many if long recipes have filled the marks up, which the search finds out from a sample of them. It then counts each recipe's uses directly (tally.stet).
 
-A search with a kitchen always counts (kitchen_search.stet), since with a cupboard a long recipe may be missing less than a short one. It tallies the lists of all that it was given, and reads only the recipes whose counts could put them among the best so far (picks.stet).
+A search with a kitchen always counts (kitchen_search.stet), since with a cupboard a long recipe may be missing less than a short one. It tallies the lists of all that it was given, and reads only the recipes whose counts could put them among the best so far (kitchen_shortlist.stet).
 
 ## Speed
     stet build bench/app.stet -o tmp/app && tmp/app

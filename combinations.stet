@@ -9,7 +9,7 @@ part proofs/combinations
 import ./blocks { BlockList, block_size }
 import ./candidates { Judge, Turn, are_blocks_of, is_chosen }
 import ./index { Index }
-import ./leftover_search_spec { are_true, covers_as_much, is_complete }
+import ./leftover_search_spec { are_not_overcounted, covers_as_much, is_complete }
 import ./lists { Lists, are_indexed, count_listed }
 import ./marks { Marked, Mesh, RowStarts, staple_count }
 import ./shortlist { Bar, Shortlist, smallest_batch }
@@ -61,7 +61,7 @@ pub spec fn can_search(index: Index, leftovers: [Ingredient], best: Shortlist) -
   are_indexed(index.lists, leftovers)
     and leftovers.size <= max_leftovers
     and best.fewest_uses == 2
-    and are_true(index.lists, leftovers, best.matches)
+    and are_not_overcounted(index.lists, leftovers, best.matches)
     and every each in best.matches { each.uses >= 2 }
 }
 

@@ -8,8 +8,8 @@ import ./blocks { is_in_rising }
 import ./kitchen_search_spec {
   are_the_best_fits, can_search, have_lists, is_allowed, is_within, stock_of,
 }
+import ./kitchen_shortlist { KitchenMatch, KitchenShortlist, are_fully_ranked, covers }
 import ./lists { Lists, are_few_enough, are_indexed, count_listed }
-import ./picks { Pick, Picks, are_ranked, covers }
 import ./queries { Query }
 import ./records { Entry, Records, are_arranged }
 import ./tally { tally_of }
@@ -28,27 +28,28 @@ internal fn best_recipes(lists: Lists, records: Records, query: Query, limit: Si
   stock = query.cupboard.filter(each => not is_in_rising(query.leftovers, each))
   prove stock == stock_of(query)
   taken = tally_of(lists, stock)
-  pick_the_best(records, Counts { used, taken }, query.most_to_buy, limit).map(each => each.recipe)
+  best = choose_the_best(records, Tallies { used, taken }, query.most_to_buy, limit)
+  best.map(each => each.recipe)
 }
 
 // By recipe, how many leftovers it uses, and how many other things it takes from the cupboard.
-data Counts { used: [u32], taken: [u32] } where used.size == taken.size
+data Tallies { used: [u32], taken: [u32] } where used.size == taken.size
 
-spec fn Counts.missing(self, entries: [Entry], recipe: Int) -> Int {
+spec fn Tallies.missing(self, entries: [Entry], recipe: Int) -> Int {
   require 0 <= recipe < entries.size == @used.size
 
   entries[recipe].spellings.size - @used[recipe] - @taken[recipe]
 }
 
-// Each pick fits, and is true of its recipe, whose number is below `end`.
-spec fn are_true(
-  picks: [Pick],
+// Each match fits, and is true of its recipe, whose number is below `end`.
+spec fn are_exact(
+  matches: [KitchenMatch],
   entries: [Entry],
-  counts: Counts,
+  counts: Tallies,
   most_to_buy: Size?,
   end: Int,
 ) -> Bool {
-  end <= entries.size == counts.used.size and every each in picks {
+  end <= entries.size == counts.used.size and every each in matches {
     each.recipe < end
       and each.uses == counts.used[each.recipe]
       and each.missing == counts.missing(entries, each.recipe)
@@ -57,38 +58,43 @@ spec fn are_true(
   }
 }
 
-// The picks have taken account of each recipe below `end` that fits.
+// The matches have taken account of each recipe below `end` that fits.
 spec fn are_complete(
-  picks: [Pick],
+  matches: [KitchenMatch],
   limit: Int,
   entries: [Entry],
-  counts: Counts,
+  counts: Tallies,
   most_to_buy: Size?,
   end: Int,
 ) -> Bool {
   end <= entries.size == counts.used.size and every recipe in 0..end {
     spec missing = counts.missing(entries, recipe)
     if counts.used[recipe] > 0 and is_within(most_to_buy, missing) {
-      covers(picks, limit, counts.used[recipe], missing, entries[recipe].position)
+      covers(matches, limit, counts.used[recipe], missing, entries[recipe].position)
     }
   }
 }
 
-fn pick_the_best(records: Records, counts: Counts, most_to_buy: Size?, limit: Size) -> List<Pick> {
+fn choose_the_best(
+  records: Records,
+  counts: Tallies,
+  most_to_buy: Size?,
+  limit: Size,
+) -> List<KitchenMatch> {
   spec entries = records.entries
 
   require limit > 0
   proved require counts.used.size == entries.size <= 1 << 32 and are_arranged(entries)
   claim never panics
   claim terminates
-  claim result.size <= limit and are_ranked(result)
-  claim are_true(result, entries, counts, most_to_buy, entries.size)
+  claim result.size <= limit and are_fully_ranked(result)
+  claim are_exact(result, entries, counts, most_to_buy, entries.size)
   claim are_complete(result, limit, entries, counts, most_to_buy, entries.size)
 
   // No recipe is shorter than the last that was read, so most are passed over unread.
-  var best = Picks.new(limit), at: Size = 0, size: Size = 0
-  while first_to_clear(Hurdle.new(best, most_to_buy, size), counts, at) is some(recipe) {
-    invariant best.limit == limit and are_true(best.items(), entries, counts, most_to_buy, at)
+  var best = KitchenShortlist.new(limit), at: Size = 0, size: Size = 0
+  while first_to_clear(KitchenBar.new(best, most_to_buy, size), counts, at) is some(recipe) {
+    invariant best.limit == limit and are_exact(best.items(), entries, counts, most_to_buy, at)
     invariant are_complete(best.items(), limit, entries, counts, most_to_buy, at)
     invariant every later in at..entries.size { entries[later].spellings.size >= size }
     decreases counts.used.size - at
@@ -98,7 +104,7 @@ fn pick_the_best(records: Records, counts: Counts, most_to_buy: Size?, limit: Si
     uses = counts.used[recipe]
     missing = record.count - uses - counts.taken[recipe]
     if missing <= (most_to_buy else missing) {
-      best.offer(Pick { recipe: u32(recipe), uses, missing, position: record.position })
+      best.offer(KitchenMatch { recipe: u32(recipe), uses, missing, position: record.position })
     }
 
     at = recipe + 1
@@ -108,33 +114,35 @@ fn pick_the_best(records: Records, counts: Counts, most_to_buy: Size?, limit: Si
   best.best_first()
 }
 
-// To be worth reading, a recipe has to use `uses` leftovers, and `at_hand` of its ingredients have
-// to be left over or in the cupboard. If it uses just that many, it takes `at_hand_to_tie`.
-data Hurdle { uses: u32, at_hand: Int, at_hand_to_tie: Int }
+// To be worth reading, a recipe has to use `uses` leftovers, and `not_missing` of its ingredients
+// have to be left over or in the cupboard. If it uses just that many leftovers,
+// `not_missing_to_tie` of them have to be.
+data KitchenBar { uses: u32, not_missing: Int, not_missing_to_tie: Int }
 
-// Returns the hurdle for recipes with at least `size` ingredients.
-inline fn Hurdle.new(best: Picks, most_to_buy: Size?, size: Size) -> Hurdle {
-  at_hand = size - (most_to_buy else size)
-  worst = best.last_place() else return Hurdle { uses: 1, at_hand, at_hand_to_tie: at_hand }
-  Hurdle { uses: worst.uses, at_hand, at_hand_to_tie: size - worst.missing }
+// Returns the bar for recipes with at least `size` ingredients.
+inline fn KitchenBar.new(best: KitchenShortlist, most_to_buy: Size?, size: Size) -> KitchenBar {
+  not_missing = size - (most_to_buy else size)
+  worst = best.last_place()
+    else return KitchenBar { uses: 1, not_missing, not_missing_to_tie: not_missing }
+  KitchenBar { uses: worst.uses, not_missing, not_missing_to_tie: size - worst.missing }
 }
 
-inline fn Hurdle.is_cleared(self, used: u32, taken: u32) -> Bool {
-  needed = if used == @uses { @at_hand_to_tie } else { @at_hand }
+inline fn KitchenBar.is_cleared(self, used: u32, taken: u32) -> Bool {
+  needed = if used == @uses { @not_missing_to_tie } else { @not_missing }
   (used >= @uses) & (Int(used) + taken >= needed)
 }
 
-simd fn first_to_clear(hurdle: Hurdle, counts: Counts, from: Size) -> Size? {
+simd fn first_to_clear(bar: KitchenBar, counts: Tallies, from: Size) -> Size? {
   claim if result is some(at) {
-    from <= at < counts.used.size and counts.used[at] >= hurdle.uses
+    from <= at < counts.used.size and counts.used[at] >= bar.uses
   }
 
   claim every at in from..(result else counts.used.size) {
-    not hurdle.is_cleared(counts.used[at], counts.taken[at])
+    not bar.is_cleared(counts.used[at], counts.taken[at])
   }
 
   for recipe in from..counts.used.size {
-    if hurdle.is_cleared(counts.used[recipe], counts.taken[recipe]) { return recipe }
+    if bar.is_cleared(counts.used[recipe], counts.taken[recipe]) { return recipe }
   }
 
   none

@@ -6,7 +6,9 @@
 import ./blocks { BlockList, block_size }
 import ./combinations
 import ./index { Index }
-import ./leftover_search_spec { are_the_best, are_true, covers_as_much, sorting_gives_the_best }
+import ./leftover_search_spec {
+  are_the_best, are_not_overcounted, covers_as_much, sorting_gives_the_best,
+}
 import ./lists { Lists, are_indexed, count_listed }
 import ./marks { staple_count }
 import ./shortlist { Match, Shortlist, are_in_order, count_beating, smallest_batch }
@@ -53,11 +55,12 @@ fn best_by_intersecting(index: Index, leftovers: [Ingredient], limit: Size) -> L
 
 // Offers the first few recipes of each list, since no later one that uses just one can get in.
 fn offer_singles(lists: Lists, leftovers: [Ingredient], edit best: Shortlist) {
-  proved require are_indexed(lists, leftovers) and are_true(lists, leftovers, best.matches)
+  proved require are_indexed(lists, leftovers)
+    and are_not_overcounted(lists, leftovers, best.matches)
   proved require best.fewest_uses == 2
   claim never panics
   claim terminates
-  claim are_true(lists, leftovers, best.matches) and covers_as_much(best, old best)
+  claim are_not_overcounted(lists, leftovers, best.matches) and covers_as_much(best, old best)
   claim every recipe in 0..lists.recipe_count {
     count_listed(lists, leftovers, recipe) == 0 or best.covers(recipe, 1)
   }
@@ -116,7 +119,8 @@ fn best_by_tallying(lists: Lists, leftovers: [Ingredient], limit: Size) -> List<
   // Recipes come in rising order, so none gets in by a tie.
   var best = Shortlist.new(limit, fewest_uses: 1), found = List<Match>(), at: Size = 0
   while first_above(counts, at, best.bar.uses) is some(recipe) {
-    invariant are_true(lists, leftovers, best.matches) and are_true(lists, leftovers, found)
+    invariant are_not_overcounted(lists, leftovers, best.matches)
+      and are_not_overcounted(lists, leftovers, found)
     invariant are_in_order(found) and every each in found { each.recipe < at }
     invariant every each in best.matches { each.recipe < at }
     invariant every done in 0..at { is_counted(best, found, done, counts[done]) }

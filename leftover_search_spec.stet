@@ -13,7 +13,7 @@ pub spec fn are_the_best(lists: Lists, leftovers: [Ingredient], limit: Int, best
       each.recipe < lists.recipe_count
         and 0 < each.uses == count_listed(lists, leftovers, each.recipe)
     })
-    and shortlist.are_ranked(best)
+    and shortlist.are_ranked_by_uses(best)
     and every recipe in 0..lists.recipe_count {
       spec uses = count_listed(lists, leftovers, recipe)
       uses == 0
@@ -23,7 +23,7 @@ pub spec fn are_the_best(lists: Lists, leftovers: [Ingredient], limit: Int, best
 }
 
 // No match claims more uses than its recipe has.
-pub spec fn are_true(lists: Lists, leftovers: [Ingredient], matches: [Match]) -> Bool {
+pub spec fn are_not_overcounted(lists: Lists, leftovers: [Ingredient], matches: [Match]) -> Bool {
   every each in matches {
     each.recipe < lists.recipe_count
       and 0 < each.uses <= count_listed(lists, leftovers, each.recipe)
@@ -59,7 +59,8 @@ pub proof fn sorting_gives_the_best(
   best: Shortlist,
   sorted: [Match],
 ) {
-  require are_true(lists, leftovers, best.matches), is_complete(lists, leftovers, 1, best)
-  require is_permutation(sorted, best.matches), shortlist.are_ranked(sorted)
+  require are_not_overcounted(lists, leftovers, best.matches),
+    is_complete(lists, leftovers, 1, best)
+  require is_permutation(sorted, best.matches), shortlist.are_ranked_by_uses(sorted)
   claim are_the_best(lists, leftovers, best.limit, sorted)
 }

@@ -1,4 +1,5 @@
-// Keeps the best matches that a search has found so far, and says what it takes to join them.
+// Keeps the best matches that a search of leftovers alone has found so far, and says what it takes
+// to join them. kitchen_shortlist.stet says why a search with a kitchen has its own.
 //
 // A match is better if it uses more leftovers, and then if its recipe has a lower number.
 
@@ -26,7 +27,7 @@ pub spec fn are_in_order(matches: [Match]) -> Bool {
 }
 
 // Each beats all that follow it, and no recipe is there twice.
-pub spec fn are_ranked(matches: [Match]) -> Bool {
+pub spec fn are_ranked_by_uses(matches: [Match]) -> Bool {
   every j in 0..matches.size {
     every i in 0..j {
       matches[i].beats(matches[j].recipe, matches[j].uses)
@@ -138,7 +139,7 @@ internal fn Shortlist.offer(edit self, found: [Match]) {
 }
 
 pub fn Shortlist.best_first(take self) -> List<Match> {
-  claim is_permutation(result, old @matches) and are_ranked(result)
+  claim is_permutation(result, old @matches) and are_ranked_by_uses(result)
 
   var best = take @matches
   best.sort_by_int(each => -Int(each.uses))  // This is stable, so the numbers break ties.
