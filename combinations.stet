@@ -21,10 +21,10 @@ pub const max_leftovers = marks.max_sifted + 1
 // The staples go first, since they raise the bar with no intersections. The rarest of them can
 // raise it the most, and then the longest lists often needn't be searched at all.
 internal fn offer_all(index: Index, leftovers: [Ingredient], edit best: Shortlist) {
-  proved require can_search(index, leftovers, best)
+  proved require can_combine(index, leftovers, best)
   claim never panics
   claim terminates
-  claim can_search(index, leftovers, best) and best.limit == old best.limit
+  claim can_combine(index, leftovers, best) and best.limit == old best.limit
   claim is_complete(index.lists, leftovers, 2, best)
 
   if leftovers.size < 2 { return }
@@ -42,7 +42,7 @@ internal fn offer_all(index: Index, leftovers: [Ingredient], edit best: Shortlis
 
   for at in staples..leftovers.size {
     invariant search.is_valid(index, leftovers)
-      and can_search(index, leftovers, best)
+      and can_combine(index, leftovers, best)
       and best.limit == old best.limit
 
     search.sift(index, leftovers, at, edit best)
@@ -57,7 +57,7 @@ internal fn offer_all(index: Index, leftovers: [Ingredient], edit best: Shortlis
   }
 }
 
-pub spec fn can_search(index: Index, leftovers: [Ingredient], best: Shortlist) -> Bool {
+pub spec fn can_combine(index: Index, leftovers: [Ingredient], best: Shortlist) -> Bool {
   are_indexed(index.lists, leftovers)
     and leftovers.size <= max_leftovers
     and best.fewest_uses == 2
@@ -148,11 +148,11 @@ inline fn turn_of(
 // Gathers the recipes of one leftover's list that are marked for enough of the earlier leftovers.
 fn Search.sift(edit self, index: Index, leftovers: [Ingredient], at: Size, edit best: Shortlist) {
   proved require @is_valid(index, leftovers)
-    and can_search(index, leftovers, best)
+    and can_combine(index, leftovers, best)
     and at < leftovers.size
   claim never panics
   claim terminates
-  claim @is_valid(index, leftovers) and can_search(index, leftovers, best)
+  claim @is_valid(index, leftovers) and can_combine(index, leftovers, best)
   claim loses_none(index.lists, leftovers, old @batch, old best, @batch, best)
   claim has_seen(index.lists, leftovers, @batch, best, at)
 
@@ -250,16 +250,16 @@ inline fn Batch.add(
 fn Search.settle(edit self, index: Index, leftovers: [Ingredient], edit best: Shortlist) {
   proved require are_row_starts(index, leftovers, @row_starts)
     and @batch.is_valid(index.lists, leftovers)
-  proved require can_search(index, leftovers, best)
+  proved require can_combine(index, leftovers, best)
   claim never panics
   claim terminates
   claim @is_valid(index, leftovers)
-    and can_search(index, leftovers, best)
+    and can_combine(index, leftovers, best)
     and @batch.shares.is_empty()
   claim loses_none(index.lists, leftovers, old @batch, old best, @batch, best)
 
   for at, share in @batch.shares {
-    invariant can_search(index, leftovers, best) and covers_as_much(best, old best)
+    invariant can_combine(index, leftovers, best) and covers_as_much(best, old best)
     invariant every done in 0..at {
       every recipe in 0..1 << 32 {
         if @batch.shares[done].holds(index.lists, leftovers, @batch.marked, recipe) {
@@ -297,11 +297,11 @@ inline fn offer_share(
   proved require turn.is_valid(index)
     and _leftovers.get(at) == turn.own
     and turn.earlier == _leftovers[..at]
-  proved require can_search(index, _leftovers, best)
+  proved require can_combine(index, _leftovers, best)
     and are_blocks_of(index.lists.of(turn.own), marked)
   claim never panics
   claim terminates
-  claim can_search(index, _leftovers, best) and covers_as_much(best, old best)
+  claim can_combine(index, _leftovers, best) and covers_as_much(best, old best)
   claim every recipe in 0..1 << 32 {
     if is_chosen(index.lists.of(turn.own), marked, recipe) {
       is_done(index.lists, _leftovers, best, at, recipe)

@@ -88,7 +88,7 @@ pub fn read_all(recipes: [Recipe]) -> (Vocabulary, List<Draft>) {
   var words = Vocabulary.new()
   for done, edit reading in readings {
     invariant every run in 0..done {
-      are_meanings(words, readings[run].names, readings[run].meanings)
+      are_added(words, readings[run].names, readings[run].meanings)
     }
 
     reading.meanings = add_names(reading.names, edit words)
@@ -200,7 +200,7 @@ inline fn prefetch_all(names: [Text]) {
 
 // Adds some names to the vocabulary, and returns their spellings.
 fn add_names(seen: Names, edit words: Vocabulary) -> List<Spelling?> {
-  claim words.keeps_spellings(old words) and are_meanings(words, seen, result)
+  claim words.keeps_spellings(old words) and are_added(words, seen, result)
 
   var meanings = List<Spelling?>()
   meanings.reserve_exact(seen.count())
@@ -218,7 +218,7 @@ data Sense { spelling: Spelling, ingredient: Ingredient }
 
 // Changes to the vocabulary's spellings. It drops blanks, and any ingredient's second mention.
 fn Reading.translate(edit self, words: Vocabulary, _recipes: [Recipe]) {
-  proved require is_read(@draft, @names, _recipes) and are_meanings(words, @names, @meanings)
+  proved require is_read(@draft, @names, _recipes) and are_added(words, @names, @meanings)
   proved require _recipes.size <= draft_size
   claim is_translated(words, @draft, _recipes) and @uses.size == words.ingredient_count()
 

@@ -22,7 +22,7 @@ import ./kitchen_search_spec {
 }
 import ./leftover_search
 import ./lists { Lists, are_indexed, count_listed }
-import ./queries { Query, are_meanings }
+import ./queries { Query, are_ingredients_of }
 import ./records { Entry, Records, are_entries }
 import ./rules {
   does_fit, is_better, is_listed_in, is_named, is_true_of, missing_from, needs, taken_by, used_by,

@@ -55,7 +55,7 @@ pub proof fn are_few_enough(lists: Lists, ingredients: [Ingredient]) {
 }
 
 // Where a block is, among the segments.
-data Source { segment: u16, block: Size }
+data Origin { segment: u16, block: Size }
 
 // `ingredients_of` is given an empty list, and adds a recipe's ingredients. One that it adds twice
 // counts once.
@@ -115,8 +115,8 @@ fn join(parts: [Segment], recipe_count: Size, ingredient_count: Size) -> Lists {
     }
   }
 
-  (starts, sources) = sort_by_owner(parts, ingredient_count)
-  (all_blocks, lasts) = copy_blocks(parts, sources)
+  (starts, origins) = sort_by_owner(parts, ingredient_count)
+  (all_blocks, lasts) = copy_blocks(parts, origins)
   prove every owner in 0..ingredient_count {
     is_list(all_blocks, lasts, starts[owner], starts[owner + 1], recipe_count)
       and every recipe in 0..recipe_count {
@@ -129,39 +129,39 @@ fn join(parts: [Segment], recipe_count: Size, ingredient_count: Size) -> Lists {
     spec start = starts[owner]
     spec end = starts[owner + 1]
     spec list = BlockList { blocks: all_blocks[start..end], lasts: lasts[start..end] }
-    copies_make_a_list(parts, owner, sources[start..end], list)
+    copies_make_a_list(parts, owner, origins[start..end], list)
   }
 
   Lists { recipe_count, ingredient_count, starts, blocks: all_blocks, lasts }
 }
 
-// Returns the blocks that the sources name, and the whole of each one's last number.
-fn copy_blocks(parts: [Segment], sources: [Source]) -> (List<Block>, List<u32>) {
-  proved require every source in sources { source.is_in(parts) }
-  claim result.0.size == result.1.size == sources.size
-  claim every at, source in sources { is_copy(parts, source, result.0[at], result.1[at]) }
+// Returns the blocks that the origins name, and the whole of each one's last number.
+fn copy_blocks(parts: [Segment], origins: [Origin]) -> (List<Block>, List<u32>) {
+  proved require every origin in origins { origin.is_in(parts) }
+  claim result.0.size == result.1.size == origins.size
+  claim every at, origin in origins { is_copy(parts, origin, result.0[at], result.1[at]) }
 
-  var copies = List.filled(sources.size, [u16(0); block_size])
-  var lasts = List.filled(sources.size, u32(0))
+  var copies = List.filled(origins.size, [u16(0); block_size])
+  var lasts = List.filled(origins.size, u32(0))
   chunk_size = 1 << 14
-  parallel.each_index(sources.size.ceil_div(chunk_size), chunk => {
+  parallel.each_index(origins.size.ceil_div(chunk_size), chunk => {
     edit chunk_blocks = copies.chunk_up_to(chunk, chunk_size)
     edit chunk_lasts = lasts.chunk_up_to(chunk, chunk_size)
-    copy_chunk(parts, sources.chunk_up_to(chunk, chunk_size), edit chunk_blocks, edit chunk_lasts)
+    copy_chunk(parts, origins.chunk_up_to(chunk, chunk_size), edit chunk_blocks, edit chunk_lasts)
   })
 
   (copies, lasts)
 }
 
-fn copy_chunk(parts: [Segment], sources: [Source], edit copies: [Block], edit lasts: [u32]) {
-  require copies.size == lasts.size == sources.size
-  proved require every source in sources { source.is_in(parts) }
-  claim every at, source in sources { is_copy(parts, source, copies[at], lasts[at]) }
+fn copy_chunk(parts: [Segment], origins: [Origin], edit copies: [Block], edit lasts: [u32]) {
+  require copies.size == lasts.size == origins.size
+  proved require every origin in origins { origin.is_in(parts) }
+  claim every at, origin in origins { is_copy(parts, origin, copies[at], lasts[at]) }
 
-  for at, source in sources {
-    block = parts[source.segment].blocks[source.block]
+  for at, origin in origins {
+    block = parts[origin.segment].blocks[origin.block]
     copies[at] = block
-    lasts[at] = u32(source.segment) * segment_size + u32(block[block_size - 1])
+    lasts[at] = u32(origin.segment) * segment_size + u32(block[block_size - 1])
   }
 }
 
@@ -198,18 +198,18 @@ fn starts_by_owner(parts: [Segment], ingredient_count: Size) -> List<Size> {
 
 // Returns where each ingredient's blocks start, and where to get each block. This counting sort is
 // stable, so every list comes out rising.
-fn sort_by_owner(parts: [Segment], ingredient_count: Size) -> (List<Size>, List<Source>) {
+fn sort_by_owner(parts: [Segment], ingredient_count: Size) -> (List<Size>, List<Origin>) {
   require ingredient_count < 1 << 32
   proved require are_segments(parts, ingredient_count)
   claim result.0.size == ingredient_count + 1 and are_bounds(result.0, result.1.size)
-  claim every source in result.1 { source.is_in(parts) }
+  claim every origin in result.1 { origin.is_in(parts) }
   claim every owner in 0..ingredient_count {
-    are_sources_of(parts, owner, result.1[result.0[owner]..result.0[owner + 1]])
+    are_origins_of(parts, owner, result.1[result.0[owner]..result.0[owner + 1]])
   }
 
   starts = starts_by_owner(parts, ingredient_count)
   var next = copy starts
-  var sources = List.filled(starts[ingredient_count], Source { segment: 0, block: 0 })
+  var origins = List.filled(starts[ingredient_count], Origin { segment: 0, block: 0 })
   for number, part in parts {
     for block, owner in part.owners {
       invariant every each in 0..ingredient_count {
@@ -219,14 +219,14 @@ fn sort_by_owner(parts: [Segment], ingredient_count: Size) -> (List<Size>, List<
             + owned_among(part.owners[..block], each)
       }
 
-      invariant is_sorted_until(parts, number, block, starts, next, sources)
+      invariant is_sorted_until(parts, number, block, starts, next, origins)
 
       proof leaves_room(parts, number, block)
-      sources[next[owner]] = Source { segment: u16(number), block }
+      origins[next[owner]] = Origin { segment: u16(number), block }
       next[owner] += 1
     }
   }
 
-  prove every at in 0..sources.size { sources[at].is_in(parts) } by { lies_in_a_range(starts, at) }
-  (starts, sources)
+  prove every at in 0..origins.size { origins[at].is_in(parts) } by { lies_in_a_range(starts, at) }
+  (starts, origins)
 }

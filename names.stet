@@ -8,16 +8,16 @@ part proofs/names
 const cache_bits = 16
 const longest_cached = 28
 
-// The bytes and size of a name that's short enough. No two names have the same key.
-type Key = [u64; 4]
+// The bytes and size of a name that's short enough. No two names have the same tag.
+type Tag = [u64; 4]
 
 pub type Names {
   numbers: Map<Text, u32> = Map(),
-  keys: List<Key> = [],    // By number.
-  cache: List<u32> = [0],  // By the hash of a key, the number that last had that hash.
-} where keys.size == numbers.size and cache.size > 0
+  tags: List<Tag> = [],    // By number.
+  cache: List<u32> = [0],  // By the hash of a tag, the number that last had that hash.
+} where tags.size == numbers.size and cache.size > 0
   claim every at, entry in @numbers.entry_list() {
-    entry.value == at and is_key_of(@keys[at], entry.key)
+    entry.value == at and is_tag_of(@tags[at], entry.key)
   }
 
 pub spec fn Names.has(self, number: Int, name: Str) -> Bool {
@@ -35,7 +35,7 @@ pub fn Names.new() -> Names {
   Names {}
 }
 
-pub fn Names.count(self) -> Size { @keys.size }
+pub fn Names.count(self) -> Size { @tags.size }
 
 pub fn Names.name(self, number: Size) -> Str {
   require number < @count()
@@ -56,8 +56,8 @@ pub fn Names.prefetch(self, names: [Text]) {
   claim never panics
 
   for name in names { name.bytes.prefetch(0) }
-  slots = names.filter_map(name => if is_cacheable(name) { @slot(key_of(name)) } else { none })
-  for slot in slots { @keys.prefetch(@cache[slot]) }
+  slots = names.filter_map(name => if is_cacheable(name) { @slot(tag_of(name)) } else { none })
+  for slot in slots { @tags.prefetch(@cache[slot]) }
 }
 
 // Returns the name's number, adding it if it's new.
@@ -74,12 +74,12 @@ inline fn Names.cached(self, name: Str) -> u32? {
 
   if not is_cacheable(name) { return none }
 
-  key = key_of(name)
-  number = @cache[@slot(key)]
-  known = try @keys.get(number)
-  difference = (known[0] ^ key[0]) | (known[1] ^ key[1]) | (known[2] ^ key[2]) | (known[3] ^ key[3])
-  prove if difference == 0 { known == key }
-  proof if difference == 0 { keys_are_unique(key, name, @name(number)) }
+  tag = tag_of(name)
+  number = @cache[@slot(tag)]
+  known = try @tags.get(number)
+  difference = (known[0] ^ tag[0]) | (known[1] ^ tag[1]) | (known[2] ^ tag[2]) | (known[3] ^ tag[3])
+  prove if difference == 0 { known == tag }
+  proof if difference == 0 { tags_are_unique(tag, name, @name(number)) }
   if difference == 0 { number } else { none }
 }
 
@@ -87,23 +87,23 @@ fn Names.add_to_cache(edit self, name: Str) -> u32 {
   claim @has(result, name) and @extends(old self)
   claim @count() == max((old self).count(), result + 1) and result <= (old self).count()
 
-  key = if is_cacheable(name) { key_of(name) } else { [u64(0); 4] }
-  number = @numbers.get_or_insert(name, u32(@keys.size))
-  if number == @keys.size { @keys.push(key) }
+  tag = if is_cacheable(name) { tag_of(name) } else { [u64(0); 4] }
+  number = @numbers.get_or_insert(name, u32(@tags.size))
+  if number == @tags.size { @tags.push(tag) }
 
   // A sparse cache seldom has collisions.
-  if @cache.size < min(16 * @keys.size, 1 << cache_bits) {
+  if @cache.size < min(16 * @tags.size, 1 << cache_bits) {
     @cache = List.filled(@cache.size * 16, 0)
-    for each_number, each in reverse @keys { @cache[@slot(each)] = u32(each_number) }
+    for each_number, each in reverse @tags { @cache[@slot(each)] = u32(each_number) }
   }
 
-  @cache[@slot(key)] = number
+  @cache[@slot(tag)] = number
   number
 }
 
-inline fn Names.slot(self, key: Key) -> Int {
-  low = mix(key[0] ^ 0x9e37_79b9_7f4a_7c15, key[1] ^ 0xbf58_476d_1ce4_e5b9)
-  high = mix(key[2] ^ 0x94d0_49bb_1331_11eb, key[3] ^ 0xd6e8_feb8_6659_fd93)
+inline fn Names.slot(self, tag: Tag) -> Int {
+  low = mix(tag[0] ^ 0x9e37_79b9_7f4a_7c15, tag[1] ^ 0xbf58_476d_1ce4_e5b9)
+  high = mix(tag[2] ^ 0x94d0_49bb_1331_11eb, tag[3] ^ 0xd6e8_feb8_6659_fd93)
   Int((low ^ high) >> 32) & (@cache.size - 1)
 }
 
@@ -111,7 +111,7 @@ inline fn mix(a: u64, b: u64) -> u64 { (a *% b) ^ a.mul_high(b) }
 
 inline fn is_cacheable(name: Str) -> Bool { 1 <= name.size <= longest_cached }
 
-inline fn key_of(name: [u8]) -> Key {
+inline fn tag_of(name: [u8]) -> Tag {
   require 1 <= name.size <= longest_cached
 
   size = u64(name.size) << 32

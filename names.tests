@@ -19,10 +19,10 @@ test "names that differ only in size are told apart" {
   expect_numbered_like_a_list(List.filled_by(2 * longest_cached, size => byte.repeat(size)))
 }
 
-test "every byte of a name is in its key" {
+test "every byte of a name is in its tag" {
   for size in 1..=longest_cached {
     for at in 0..size {
-      expect key_of("a".repeat(at) + "b" + "a".repeat(size - at - 1)) != key_of("a".repeat(size))
+      expect tag_of("a".repeat(at) + "b" + "a".repeat(size - at - 1)) != tag_of("a".repeat(size))
     }
   }
 }

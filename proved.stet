@@ -1,7 +1,7 @@
 // This file is only here for its proofs. The package's users can't import it.
 
 import ./leftovers { Cookbook, Kitchen }
-import ./queries { Query, are_meanings }
+import ./queries { Query, are_ingredients_of }
 import ./rules { is_named, needs }
 import ./vocabulary { Ingredient, Vocabulary, key_of, trimmed }
 
@@ -118,7 +118,9 @@ proof fn meanings_agree(
   from_b: [Ingredient],
   b: [Text],
 ) {
-  require mean_the_same(a, b), are_meanings(words, from_a, a), are_meanings(words, from_b, b)
+  require mean_the_same(a, b),
+    are_ingredients_of(words, from_a, a),
+    are_ingredients_of(words, from_b, b)
   claim from_a == from_b
 
   same_members_sorted(from_a, from_b, (x, y) => x < y)

@@ -15,7 +15,11 @@ pub data Query {
 }
 
 // The ingredients are those that the names mean, in rising order.
-pub spec fn are_meanings(words: Vocabulary, ingredients: [Ingredient], names: [Text]) -> Bool {
+pub spec fn are_ingredients_of(
+  words: Vocabulary,
+  ingredients: [Ingredient],
+  names: [Text],
+) -> Bool {
   is_rising(ingredients)
     and (every ingredient in ingredients {
       ingredient < words.ingredient_count()
@@ -33,10 +37,10 @@ pub spec fn are_known_or_blank(words: Vocabulary, names: [Text]) -> Bool {
 }
 
 pub spec fn Query.is_for(self, words: Vocabulary, leftovers: [Text], kitchen: Kitchen) -> Bool {
-  are_meanings(words, @leftovers, leftovers + kitchen.must_use)
-    and are_meanings(words, @cupboard, kitchen.cupboard)
-    and are_meanings(words, @ruled_out, kitchen.ruled_out)
-    and are_meanings(words, @must_use, kitchen.must_use)
+  are_ingredients_of(words, @leftovers, leftovers + kitchen.must_use)
+    and are_ingredients_of(words, @cupboard, kitchen.cupboard)
+    and are_ingredients_of(words, @ruled_out, kitchen.ruled_out)
+    and are_ingredients_of(words, @must_use, kitchen.must_use)
     and are_known_or_blank(words, kitchen.must_use)
     and @most_to_buy == kitchen.most_to_buy
 }

@@ -84,7 +84,7 @@ pub spec fn are_arranged(entries: [Entry]) -> Bool {
 const records_per_job = 1 << 13
 
 // All that the records are written from.
-data Source { recipes: [Recipe], all_drafts: [Draft], words: read Vocabulary, layout: Layout }
+data Writer { recipes: [Recipe], all_drafts: [Draft], words: read Vocabulary, layout: Layout }
 
 internal fn Records.new(recipes: [Recipe], all_drafts: [Draft], words: Vocabulary) -> Records {
   require recipes.size <= 1 << 32
@@ -92,20 +92,20 @@ internal fn Records.new(recipes: [Recipe], all_drafts: [Draft], words: Vocabular
   claim are_entries(words, result.entries, recipes)
 
   layout = Layout { position: width_for(recipes.size), spelling: width_for(words.spelling_count()) }
-  source = Source { recipes, all_drafts, words, layout }
+  writer = Writer { recipes, all_drafts, words, layout }
   positions = arranging.positions_by_size(all_drafts, recipes.size)
-  starts = source.lay_out(positions)
+  starts = writer.lay_out(positions)
   total = starts[recipes.size]
   var bytes = List.filled(total + padding, u8(0))
-  source.write_all(positions, starts, edit bytes[..total])
+  writer.write_all(positions, starts, edit bytes[..total])
 
-  spec entries = positions.map(position => source.entry_at(position))
+  spec entries = positions.map(position => writer.entry_at(position))
   prove every number, entry in entries {
     entry.position == positions[number]
       and entry.is_for(words, recipes)
       and entry.spellings.size == size_at(all_drafts, positions[number])
   } by {
-    entry_is_right(source, positions[number])
+    entry_is_right(writer, positions[number])
   }
 
   prove every position in 0..recipes.size {
@@ -193,7 +193,7 @@ fn pack(numbers: [Size], width: Width) -> List<u8> {
 }
 
 // Returns where each record starts, and then where they all end.
-fn Source.lay_out(self, positions: [u32]) -> List<Size> {
+fn Writer.lay_out(self, positions: [u32]) -> List<Size> {
   proved require @is_valid() and every position in positions { position < @recipes.size }
   claim @are_starts(positions, result) and result[0] == 0
 
@@ -216,7 +216,7 @@ fn Source.lay_out(self, positions: [u32]) -> List<Size> {
 }
 
 // Writes every record, on all cores.
-fn Source.write_all(self, positions: [u32], starts: [Size], edit out: [u8]) {
+fn Writer.write_all(self, positions: [u32], starts: [Size], edit out: [u8]) {
   proved require @is_valid()
     and @are_starts(positions, starts)
     and starts[positions.size] == out.size
@@ -238,7 +238,7 @@ fn Source.write_all(self, positions: [u32], starts: [Size], edit out: [u8]) {
 }
 
 // Writes the records in `from..to`, which are all of `out`.
-fn Source.write_some(self, positions: [u32], starts: [Size], from: Size, to: Size, edit out: [u8]) {
+fn Writer.write_some(self, positions: [u32], starts: [Size], from: Size, to: Size, edit out: [u8]) {
   proved require @is_valid() and @are_starts(positions, starts) and from <= to <= positions.size
   proved require out.size == starts[to] - starts[from]
   claim every number in from..to {
@@ -268,7 +268,7 @@ fn Source.write_some(self, positions: [u32], starts: [Size], from: Size, to: Siz
 }
 
 // Recipes of one size lie far apart, so each is fetched ahead, in two steps.
-inline fn Source.prefetch_after(self, positions: [u32], number: Size) {
+inline fn Writer.prefetch_after(self, positions: [u32], number: Size) {
   proved require @is_valid() and every position in positions { position < @recipes.size }
 
   if positions.get(number + 16) is some(later) {

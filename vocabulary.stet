@@ -28,7 +28,7 @@ pub type Vocabulary {
   claim @meanings.size == @spellings.count() and @text_starts.size == @meanings.size + 1
   claim @text_starts[@meanings.size] == @texts.size
   claim are_meanings(@spellings, @meanings, @ingredients)
-  claim are_texts(@spellings, @texts, @text_starts)
+  claim are_stored_texts(@spellings, @texts, @text_starts)
   claim are_numbered(@ingredients) and not @ingredients.has("")
 
 // A name's `ingredient_key`, for claims.
@@ -100,7 +100,7 @@ pub fn Vocabulary.add(edit self, name: Str) -> Spelling? {
   spelling = @spellings.add(name)
   prove spelling == before.meanings.size
   prove every at in 0..before.meanings.size {
-    is_text(@texts, @text_starts[at], @text_starts[at + 1], before.spellings.name(at))
+    is_stored_text(@texts, @text_starts[at], @text_starts[at + 1], before.spellings.name(at))
   }
 
   Spelling(spelling)

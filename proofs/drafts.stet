@@ -28,12 +28,12 @@ spec fn is_read(draft: Draft, seen: Names, recipes: [Recipe]) -> Bool {
   }
 }
 
-spec fn are_meanings(words: Vocabulary, seen: Names, meanings: [Spelling?]) -> Bool {
+spec fn are_added(words: Vocabulary, seen: Names, meanings: [Spelling?]) -> Bool {
   meanings.size == seen.count()
-    and every at, meaning in meanings { is_meaning(words, seen.name(at), meaning) }
+    and every at, meaning in meanings { is_added(words, seen.name(at), meaning) }
 }
 
-spec fn is_meaning(words: Vocabulary, name: Str, meaning: Spelling?) -> Bool {
+spec fn is_added(words: Vocabulary, name: Str, meaning: Spelling?) -> Bool {
   if meaning is some(spelling) {
     words.spells(u32(spelling), name)
   } else {

@@ -48,7 +48,7 @@ proof fn on_hand_is_named(
   spelling: u32,
   name: Str,
 ) {
-  require are_meanings(words, ingredients, leftovers), words.spells(spelling, name)
+  require are_ingredients_of(words, ingredients, leftovers), words.spells(spelling, name)
   claim is_on_hand(words, ingredients, spelling) == is_named(leftovers, name)
 }
 
@@ -60,7 +60,7 @@ proof fn sides_agree(
   spellings: [u32],
   names: [Text],
 ) {
-  require are_meanings(words, ingredients, leftovers), are_spelled(words, spellings, names)
+  require are_ingredients_of(words, ingredients, leftovers), are_spelled(words, spellings, names)
   decreases names.size
   claim are_spelled(
     words,

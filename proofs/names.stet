@@ -2,19 +2,19 @@
 
 part of names
 
-// A name that can't be cached has a key with no size, which matches no name that can.
-spec fn is_key_of(key: Key, name: Str) -> Bool {
+// A name that can't be cached has a tag with no size, which matches no name that can.
+spec fn is_tag_of(tag: Tag, name: Str) -> Bool {
   opaque
 
-  if is_cacheable(name) { key == key_of(name) } else { key[3] == 0 }
+  if is_cacheable(name) { tag == tag_of(name) } else { tag[3] == 0 }
 }
 
-proof fn keys_are_unique(key: Key, name: Str, other: Str) {
-  require is_cacheable(name), key == key_of(name), is_key_of(key, other)
+proof fn tags_are_unique(tag: Tag, name: Str, other: Str) {
+  require is_cacheable(name), tag == tag_of(name), is_tag_of(tag, other)
   claim name == other
 
-  prove key[3] >> 32 == name.size
-  prove key[3] >> 32 == other.size
+  prove tag[3] >> 32 == name.size
+  prove tag[3] >> 32 == other.size
 
   if name.size >= 4 {
     prove every word in 0..7 { word_at(name, 4 * word) == word_at(other, 4 * word) }

@@ -38,14 +38,14 @@ spec fn are_written(layout: Layout, bytes: [u8], starts: [Size], entries: [Entry
   }
 }
 
-spec fn Source.is_valid(self) -> Bool {
+spec fn Writer.is_valid(self) -> Bool {
   are_drafts(@words, @all_drafts, @recipes)
     and @recipes.size <= 1 << 32
     and fits(@recipes.size, @layout.position)
     and fits(@words.spelling_count(), @layout.spelling)
 }
 
-spec fn Source.entry_at(self, position: Int) -> Entry {
+spec fn Writer.entry_at(self, position: Int) -> Entry {
   opaque
 
   if 0 <= position < @recipes.size and @all_drafts.get(position / draft_size) is some(draft) {
@@ -59,7 +59,7 @@ spec fn Source.entry_at(self, position: Int) -> Entry {
   }
 }
 
-spec fn Source.are_starts(self, positions: [u32], starts: [Size]) -> Bool {
+spec fn Writer.are_starts(self, positions: [u32], starts: [Size]) -> Bool {
   starts.size == positions.size + 1
     and are_bounds(starts, starts[positions.size])
     and every number, position in positions {
@@ -68,16 +68,16 @@ spec fn Source.are_starts(self, positions: [u32], starts: [Size]) -> Bool {
     }
 }
 
-proof fn entry_is_right(source: Source, position: Int) {
-  require source.is_valid(), 0 <= position < source.recipes.size
+proof fn entry_is_right(writer: Writer, position: Int) {
+  require writer.is_valid(), 0 <= position < writer.recipes.size
 
-  spec entry = source.entry_at(position)
-  claim entry.position == position and entry.is_for(source.words, source.recipes)
-  claim entry.spellings.size == size_at(source.all_drafts, position)
-  claim entry.spellings.size <= source.words.spelling_count()
-  claim every spelling in entry.spellings { spelling < source.words.spelling_count() }
+  spec entry = writer.entry_at(position)
+  claim entry.position == position and entry.is_for(writer.words, writer.recipes)
+  claim entry.spellings.size == size_at(writer.all_drafts, position)
+  claim entry.spellings.size <= writer.words.spelling_count()
+  claim every spelling in entry.spellings { spelling < writer.words.spelling_count() }
 
-  pigeonhole_in_range(entry.spellings, spelling => Int(spelling), 0, source.words.spelling_count())
+  pigeonhole_in_range(entry.spellings, spelling => Int(spelling), 0, writer.words.spelling_count())
 }
 
 proof fn reads_back(layout: Layout, bytes: [u8], start: Int, end: Int, entry: Entry) {

@@ -25,13 +25,13 @@ spec fn are_meanings(
   }
 }
 
-spec fn are_texts(spellings: Names, texts: Str, starts: [Size]) -> Bool {
+spec fn are_stored_texts(spellings: Names, texts: Str, starts: [Size]) -> Bool {
   starts.size == spellings.count() + 1 and every at in 0..spellings.count() {
-    is_text(texts, starts[at], starts[at + 1], spellings.name(at))
+    is_stored_text(texts, starts[at], starts[at + 1], spellings.name(at))
   }
 }
 
-spec fn is_text(texts: Str, start: Int, end: Int, name: Str) -> Bool {
+spec fn is_stored_text(texts: Str, start: Int, end: Int, name: Str) -> Bool {
   0 <= start <= end <= texts.size
     and texts.is_boundary(start)
     and texts.is_boundary(end)
