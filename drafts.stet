@@ -4,10 +4,11 @@ part proofs/drafts
 
 import parallel
 import ./bounds { in_memory }
+import ./keys { key_of }
 import ./leftovers { Recipe }
 import ./names { Names }
-import ./rules { is_named, needs }
-import ./vocabulary { Ingredient, Spelling, Vocabulary, are_spelled, key_of }
+import ./rules { needs }
+import ./vocabulary { Ingredient, Spelling, Vocabulary, are_spelled }
 
 // Each core reads this many recipes at a time.
 pub const draft_size = 1 << 16

@@ -16,6 +16,16 @@ pub fn ingredient_key(name: Str) -> Text {
   stem(folded(name))
 }
 
+// A name's `ingredient_key`, for claims.
+pub spec fn key_of(name: Str) -> [u8] {
+  opaque
+
+  if name.size <= Size.max_items() and known_key(name) is some(key) { key.bytes } else { [] }
+}
+
+// To a proof, this is none if the call doesn't return.
+pub fn known_key(name: Str) -> Text? { ingredient_key(name) }
+
 // Returns what a folded name shares with its singular or plural, as "berri" for "berry" and
 // "berries". It's a guess at English, from the end of the name alone.
 fn stem(take name: Text) -> Text {

@@ -14,7 +14,7 @@ part proofs/leftovers
 
 import ./drafts
 import ./index { Index }
-import ./keys { ingredient_key }
+import ./keys { ingredient_key, key_of }
 import ./kitchen_search
 import ./kitchen_search_spec {
   are_the_best_fits, count_missing, have_lists, is_a_fit, is_allowed, numbers_break_ties, outranks,
@@ -28,7 +28,7 @@ import ./rules {
   does_fit, is_better, is_listed_in, is_named, is_true_of, missing_from, needs, taken_by, used_by,
 }
 import ./suggestions { are_known, is_on_hand, is_written_from, side_of }
-import ./vocabulary { Ingredient, Spelling, Vocabulary, are_spelled, key_of }
+import ./vocabulary { Ingredient, Spelling, Vocabulary, are_spelled }
 
 // The index numbers recipes with u32s.
 pub const max_recipes = 1 << 32

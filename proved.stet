@@ -2,8 +2,8 @@
 
 import ./leftovers { Cookbook, Kitchen }
 import ./queries { Query, are_ingredients_of }
-import ./rules { is_named, needs }
-import ./vocabulary { Ingredient, Vocabulary, key_of, trimmed }
+import ./rules { is_named, needs, trimmed }
+import ./vocabulary { Ingredient, Vocabulary }
 
 // Naming the same leftovers in another order, or some of them twice, gives the same suggestions.
 pub fn order_never_matters(cookbook: Cookbook, a: [Text], b: [Text], limit: Size) -> Bool {

@@ -2,8 +2,9 @@
 // order that they came in.
 
 import ./blocks { is_rising }
+import ./keys { key_of }
 import ./leftovers { Kitchen, is_blank }
-import ./vocabulary { Ingredient, Vocabulary, key_of }
+import ./vocabulary { Ingredient, Vocabulary }
 
 // Each list is in rising order, and leaves out the names that no recipe has.
 pub data Query {

@@ -1,8 +1,10 @@
 // Says what the suggestions should be, in terms of the caller's recipes, leftovers and kitchen
-// alone. The claims of `Cookbook.suggest` are in these terms, and none of this is built.
+// alone. Two names are the same ingredient if keys.stet gives them the same key. The claims of
+// `Cookbook.suggest` are in these terms, and none of this is built.
 
+import unicode
+import ./keys { key_of }
 import ./leftovers { Kitchen, Recipe, Suggestion }
-import ./vocabulary { key_of, trimmed }
 
 // The rule for singulars and plurals, on a name that has been through the other steps.
 pub spec fn stem_of(name: [u8]) -> [u8] { with_y_as_i(without_e(without_s(name))) }
@@ -80,6 +82,16 @@ pub spec fn does_fit(recipe: Recipe, leftovers: [Text], kitchen: Kitchen) -> Boo
       true
     }
 }
+
+// A name without its outer space.
+pub spec fn trimmed(name: Str) -> [u8] {
+  opaque
+
+  if name.size <= Size.max_items() and known_trim(name) is some(text) { text.bytes } else { [] }
+}
+
+// To a proof, this is none if the call doesn't return.
+fn known_trim(name: Str) -> Str? { unicode.trim(name) }
 
 pub spec fn are_trimmed(texts: [Text], names: [Text]) -> Bool {
   texts.size == names.size and every at, name in names { texts[at].bytes == trimmed(name) }

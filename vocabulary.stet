@@ -5,8 +5,9 @@
 part proofs/vocabulary
 
 import unicode
-import ./keys { ingredient_key }
+import ./keys { ingredient_key, key_of, known_key }
 import ./names { Names }
+import ./rules { trimmed }
 
 // Ingredients are numbered from 0, at first in the order in which they were added.
 pub type Ingredient = u32
@@ -30,20 +31,6 @@ pub type Vocabulary {
   claim are_meanings(@spellings, @meanings, @ingredients)
   claim are_stored_texts(@spellings, @texts, @text_starts)
   claim are_numbered(@ingredients) and not @ingredients.has("")
-
-// A name's `ingredient_key`, for claims.
-pub spec fn key_of(name: Str) -> [u8] {
-  opaque
-
-  if name.size <= Size.max_items() and known_key(name) is some(key) { key.bytes } else { [] }
-}
-
-// A name without its outer space.
-pub spec fn trimmed(name: Str) -> [u8] {
-  opaque
-
-  if name.size <= Size.max_items() and known_trim(name) is some(text) { text.bytes } else { [] }
-}
 
 // Whether a spelling is the one for a name, exactly as it's written.
 pub spec fn Vocabulary.spells(self, spelling: Int, name: Str) -> Bool {

@@ -2,11 +2,6 @@
 
 part of vocabulary
 
-// To a proof, these are none if the call doesn't return.
-fn known_key(name: Str) -> Text? { ingredient_key(name) }
-
-fn known_trim(name: Str) -> Str? { unicode.trim(name) }
-
 spec fn look_up(ingredients: Map<Text, Ingredient>, name: Str) -> Ingredient? {
   if name.size <= Size.max_items() and known_key(name) is some(key) {
     ingredients.get(key)
