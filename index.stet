@@ -33,8 +33,8 @@ spec fn is_fully_marked(lists: Lists, rows: [Rows], starts: [Size], all: [u16]) 
     }
 }
 
-// `ingredients_of` is as for `Lists.new`. The search is fastest if the most common ingredients have
-// the lowest numbers.
+// `ingredients_of` is as for `Lists.new`. A search of leftovers alone is fastest if the most common
+// ingredients have the lowest numbers.
 pub fn Index.new(
   recipe_count: Size,
   ingredient_count: Size,

@@ -27,7 +27,7 @@ import ./records { Entry, Records, are_entries }
 import ./rules {
   does_fit, is_better, is_listed_in, is_named, is_true_of, missing_from, needs, taken_by, used_by,
 }
-import ./suggestions { are_known, is_on_hand, is_written_from, side_of }
+import ./suggestions { are_known, is_written_from, spells_one_of, those_among, those_outside }
 import ./vocabulary { Ingredient, Spelling, Vocabulary, are_spelled }
 
 // The index numbers recipes with u32s.

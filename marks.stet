@@ -1,6 +1,7 @@
 // Beside each list of recipes are its marks: rows of bits that say which more common ingredients
 // each recipe may also have. A row has a u16 for each block of the list, with a bit for each lane.
-// A search reads only its own leftovers' rows, and so rules out nearly all of a list unread.
+// A search of leftovers alone reads only their rows, and so passes over nearly all of a list
+// unread. A search with a kitchen doesn't use the marks.
 //
 // Ingredients are numbered from the most common. Each staple has a row to itself, so its marks are
 // exact. The others are divided into bands, and each marks two of its band's rows, as in a Bloom

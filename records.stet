@@ -1,8 +1,10 @@
 // Stores what a suggestion says about each recipe, in one run of bytes for each.
 //
-// A recipe's number is its place here. Recipes with fewer ingredients come first, so of two that
-// use as many leftovers, the one with the lower number never needs more besides. The search relies
-// on that, and never looks at a recipe's size.
+// A recipe's number is its place here, and recipes with fewer ingredients come first. Both searches
+// rely on that. With no cupboard, of two recipes that use as many leftovers, the one with the lower
+// number is never missing more, so a search of leftovers alone needn't look at their sizes. With a
+// cupboard it may be, so a search with a kitchen reads the sizes. It only relies on no later recipe
+// being shorter.
 
 part proofs/records
 

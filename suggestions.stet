@@ -13,18 +13,17 @@ pub spec fn are_known(words: Vocabulary, spellings: [u32]) -> Bool {
   every spelling in spellings { spelling < words.spelling_count() }
 }
 
-pub spec fn is_on_hand(words: Vocabulary, leftovers: [Ingredient], spelling: u32) -> Bool {
-  spelling < words.spelling_count() and leftovers.has(words.ingredient(Spelling(spelling)))
+pub spec fn spells_one_of(words: Vocabulary, ingredients: [Ingredient], spelling: u32) -> Bool {
+  spelling < words.spelling_count() and ingredients.has(words.ingredient(Spelling(spelling)))
 }
 
-// The spellings that are on hand, or else those that aren't.
-pub spec fn side_of(
-  words: Vocabulary,
-  leftovers: [Ingredient],
-  spellings: [u32],
-  on_hand: Bool,
-) -> [u32] {
-  spellings.filter(spelling => is_on_hand(words, leftovers, spelling) == on_hand)
+// These two share out some spellings, by whether each spells one of the ingredients.
+pub spec fn those_among(words: Vocabulary, ingredients: [Ingredient], spellings: [u32]) -> [u32] {
+  spellings.filter(spelling => spells_one_of(words, ingredients, spelling))
+}
+
+pub spec fn those_outside(words: Vocabulary, ingredients: [Ingredient], spellings: [u32]) -> [u32] {
+  spellings.filter(spelling => not spells_one_of(words, ingredients, spelling))
 }
 
 pub spec fn are_texts(words: Vocabulary, texts: [Text], spellings: [u32]) -> Bool {
@@ -43,12 +42,12 @@ pub spec fn is_written_from(
 ) -> Bool {
   opaque
 
-  rest = side_of(words, leftovers, entry.spellings, false)
+  rest = those_outside(words, leftovers, entry.spellings)
   written.position == entry.position
     and written.name.bytes == entry.title
-    and are_texts(words, written.uses, side_of(words, leftovers, entry.spellings, true))
-    and are_texts(words, written.from_cupboard, side_of(words, cupboard, rest, true))
-    and are_texts(words, written.missing, side_of(words, cupboard, rest, false))
+    and are_texts(words, written.uses, those_among(words, leftovers, entry.spellings))
+    and are_texts(words, written.from_cupboard, those_among(words, cupboard, rest))
+    and are_texts(words, written.missing, those_outside(words, cupboard, rest))
 }
 
 internal fn describe(
@@ -67,8 +66,8 @@ internal fn describe(
     is_written_from(words, leftovers, cupboard, records.entries[recipes[at]], each)
   }
 
-  on_hand = OnHand.new(leftovers)
-  var all = List<Suggestion>(), used = List<u32>(), missed = List<u32>()
+  leftover_set = IngredientSet.new(leftovers)
+  var all = List<Suggestion>(), used = List<u32>(), rest = List<u32>()
   all.reserve_exact(recipes.size)
   for at, recipe in recipes {
     invariant all.size == at and every done, each in all {
@@ -80,13 +79,13 @@ internal fn describe(
     }
 
     record = records.get(recipe)
-    if min(used.size, missed.size) < record.count {
+    if min(used.size, rest.size) < record.count {
       used.grow_to(max(record.count, 32), 0)
-      missed.grow_to(used.size, 0)
+      rest.grow_to(used.size, 0)
     }
 
-    used_count = share_out(record, on_hand, words, edit used, edit missed)
-    (from_cupboard, missing) = look_in(cupboard, missed[..record.count - used_count], words)
+    used_count = share_out(record, leftover_set, words, edit used, edit rest)
+    (from_cupboard, missing) = look_in(cupboard, rest[..record.count - used_count], words)
     suggestion = Suggestion {
       position: record.position,
       name: record.name(),
@@ -119,36 +118,37 @@ inline fn prefetch_all(recipes: [u32], records: Records, words: Vocabulary) {
   }
 }
 
-// Writes a record's spellings to the start of `used` or `missed`, and returns how many are used.
+// Writes a record's spellings to the start of `used` if they're leftovers, or else of `rest`, and
+// returns how many are used.
 inline fn share_out(
   record: Record,
-  on_hand: OnHand,
+  leftovers: IngredientSet,
   words: Vocabulary,
   edit used: [u32],
-  edit missed: [u32],
+  edit rest: [u32],
 ) -> Size {
   spec spellings = record.entry.spellings
 
-  require record.count <= used.size, record.count <= missed.size
+  require record.count <= used.size, record.count <= rest.size
   proved require are_known(words, spellings)
   claim never panics
   claim result <= record.count
-  claim used[..result] == side_of(words, on_hand.leftovers, spellings, true)
-  claim missed[..record.count - result] == side_of(words, on_hand.leftovers, spellings, false)
+  claim used[..result] == those_among(words, leftovers.ingredients, spellings)
+  claim rest[..record.count - result] == those_outside(words, leftovers.ingredients, spellings)
 
   // Each spelling is stored on both sides, and is only kept where the count moves past it.
   var count: Size = 0
   for at in 0..record.count {
     invariant count <= at
-    invariant used[..count] == side_of(words, on_hand.leftovers, spellings[..at], true)
-    invariant missed[..at - count] == side_of(words, on_hand.leftovers, spellings[..at], false)
+    invariant used[..count] == those_among(words, leftovers.ingredients, spellings[..at])
+    invariant rest[..at - count] == those_outside(words, leftovers.ingredients, spellings[..at])
 
     spelling = record.spelling(at)
     prove spellings[..at + 1] == spellings[..at] + [u32(spelling)]
     words.prefetch_text(spelling)
     used[count] = u32(spelling)
-    missed[at - count] = u32(spelling)
-    count += Int(on_hand.has(words.ingredient(spelling)))
+    rest[at - count] = u32(spelling)
+    count += Int(leftovers.has(words.ingredient(spelling)))
   }
 
   count
@@ -162,15 +162,15 @@ inline fn look_in(
 ) -> (List<Text>, List<Text>) {
   proved require is_rising(cupboard) and are_known(words, spellings)
   claim never panics
-  claim are_texts(words, result.0, side_of(words, cupboard, spellings, true))
-  claim are_texts(words, result.1, side_of(words, cupboard, spellings, false))
+  claim are_texts(words, result.0, those_among(words, cupboard, spellings))
+  claim are_texts(words, result.1, those_outside(words, cupboard, spellings))
 
   if cupboard.is_empty() { return ([], texts_of(spellings, words)) }
 
   var inside = List<u32>(), outside = List<u32>()
   for at, spelling in spellings {
-    invariant inside == side_of(words, cupboard, spellings[..at], true)
-    invariant outside == side_of(words, cupboard, spellings[..at], false)
+    invariant inside == those_among(words, cupboard, spellings[..at])
+    invariant outside == those_outside(words, cupboard, spellings[..at])
 
     is_inside = is_in_rising(cupboard, words.ingredient(Spelling(spelling)))
     if is_inside { inside.push(spelling) } else { outside.push(spelling) }
@@ -189,25 +189,26 @@ inline fn texts_of(spellings: [u32], words: Vocabulary) -> List<Text> {
 
 const bit_count = 8192
 
-// The leftovers, with a bit for each of the most common ingredients.
-type OnHand { leftovers: [Ingredient], bits: Bits }
-  claim is_rising(@leftovers) and are_bits(@bits, @leftovers)
+// Some ingredients, with a bit for each of the most common.
+type IngredientSet { ingredients: [Ingredient], bits: Bits }
+  claim is_rising(@ingredients) and are_bits(@bits, @ingredients)
 
 type Bits = [u64; bit_count / 64]
 
-spec fn are_bits(bits: Bits, leftovers: [Ingredient]) -> Bool {
+spec fn are_bits(bits: Bits, ingredients: [Ingredient]) -> Bool {
   every ingredient in 0..bit_count {
-    has_bit(bits[ingredient / 64], ingredient % 64) == any each in leftovers { each == ingredient }
+    has_bit(bits[ingredient / 64], ingredient % 64)
+      == any each in ingredients { each == ingredient }
   }
 }
 
-inline fn OnHand.new(leftovers: [Ingredient]) -> OnHand {
-  proved require is_rising(leftovers)
-  claim result.leftovers == leftovers
+inline fn IngredientSet.new(ingredients: [Ingredient]) -> IngredientSet {
+  proved require is_rising(ingredients)
+  claim result.ingredients == ingredients
 
   var bits = [u64(0); bit_count / 64]
-  for at, each in leftovers {
-    invariant are_bits(bits, leftovers[..at])
+  for at, each in ingredients {
+    invariant are_bits(bits, ingredients[..at])
 
     if each < bit_count {
       proof set_bit_if(bits[each / 64], each % 64, true)
@@ -215,15 +216,15 @@ inline fn OnHand.new(leftovers: [Ingredient]) -> OnHand {
     }
   }
 
-  OnHand { leftovers, bits }
+  IngredientSet { ingredients, bits }
 }
 
-inline fn OnHand.has(self, ingredient: Ingredient) -> Bool {
-  claim result == @leftovers.has(ingredient)
+inline fn IngredientSet.has(self, ingredient: Ingredient) -> Bool {
+  claim result == @ingredients.has(ingredient)
 
   if ingredient < bit_count {
     return ((@bits[ingredient / 64] >> (ingredient % 64)) & 1) == 1
   }
 
-  is_in_rising(@leftovers, ingredient)
+  is_in_rising(@ingredients, ingredient)
 }

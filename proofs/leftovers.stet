@@ -41,42 +41,42 @@ proof fn knows_what_is_needed(book: Cookbook, name: Str) {
   }
 }
 
-proof fn on_hand_is_named(
+proof fn spelled_is_named(
   words: Vocabulary,
   ingredients: [Ingredient],
-  leftovers: [Text],
+  given: [Text],
   spelling: u32,
   name: Str,
 ) {
-  require are_ingredients_of(words, ingredients, leftovers), words.spells(spelling, name)
-  claim is_on_hand(words, ingredients, spelling) == is_named(leftovers, name)
+  require are_ingredients_of(words, ingredients, given), words.spells(spelling, name)
+  claim spells_one_of(words, ingredients, spelling) == is_named(given, name)
 }
 
 // Sharing out a recipe's spellings shares out its names.
 proof fn sides_agree(
   words: Vocabulary,
   ingredients: [Ingredient],
-  leftovers: [Text],
+  given: [Text],
   spellings: [u32],
   names: [Text],
 ) {
-  require are_ingredients_of(words, ingredients, leftovers), are_spelled(words, spellings, names)
+  require are_ingredients_of(words, ingredients, given), are_spelled(words, spellings, names)
   decreases names.size
   claim are_spelled(
     words,
-    side_of(words, ingredients, spellings, true),
-    names.filter(name => is_named(leftovers, name)),
+    those_among(words, ingredients, spellings),
+    names.filter(name => is_named(given, name)),
   )
   claim are_spelled(
     words,
-    side_of(words, ingredients, spellings, false),
-    names.filter(name => not is_named(leftovers, name)),
+    those_outside(words, ingredients, spellings),
+    names.filter(name => not is_named(given, name)),
   )
 
   if names.size > 0 {
     spec last = names.size - 1
-    sides_agree(words, ingredients, leftovers, spellings[..last], names[..last])
-    on_hand_is_named(words, ingredients, leftovers, spellings[last], names[last])
+    sides_agree(words, ingredients, given, spellings[..last], names[..last])
+    spelled_is_named(words, ingredients, given, spellings[last], names[last])
   }
 }
 
@@ -101,13 +101,13 @@ proof fn shared_either_way(these: [u32], those: [u32]) {
 }
 
 // The index counts as many of some ingredients as the entry has spellings of.
-proof fn uses_are_spellings(book: Cookbook, ingredients: [Ingredient], number: Int) {
+proof fn listed_are_spellings(book: Cookbook, ingredients: [Ingredient], number: Int) {
   require are_indexed(book.index.lists, ingredients), 0 <= number < book.records.entries.size
 
   spec words = book.vocabulary
   spec entry = book.records.entries[number]
   claim count_listed(book.index.lists, ingredients, number)
-    == side_of(words, ingredients, entry.spellings, true).size
+    == those_among(words, ingredients, entry.spellings).size
 
   spec names = needs(book.recipes[entry.position].ingredients)
   spec own = meanings(words, entry.spellings)
@@ -121,18 +121,18 @@ proof fn uses_are_spellings(book: Cookbook, ingredients: [Ingredient], number: I
 
   prove every each in ingredients { book.index.lists.has(each, number) == own.has(each) }
   shared_either_way(ingredients, own)
-  prove count_shared(own, ingredients) == side_of(words, ingredients, entry.spellings, true).size
+  prove count_shared(own, ingredients) == those_among(words, ingredients, entry.spellings).size
 }
 
 // The search takes the leftovers out of the cupboard, and a suggestion takes them out of the
 // recipe.
 proof fn stock_is_taken(words: Vocabulary, query: Query, spellings: [u32]) {
-  spec rest = side_of(words, query.leftovers, spellings, false)
+  spec rest = those_outside(words, query.leftovers, spellings)
 
   decreases spellings.size
 
-  claim side_of(words, stock_of(query), spellings, true).size
-    == side_of(words, query.cupboard, rest, true).size
+  claim those_among(words, stock_of(query), spellings).size
+    == those_among(words, query.cupboard, rest).size
 
   if spellings.size > 0 {
     stock_is_taken(words, query, spellings[..spellings.size - 1])
@@ -151,20 +151,20 @@ proof fn shares_agree(
   require query.is_for(words, leftovers, kitchen),
     are_spelled(words, spellings, needs(recipe.ingredients))
 
-  spec rest = side_of(words, query.leftovers, spellings, false)
+  spec rest = those_outside(words, query.leftovers, spellings)
   claim are_spelled(
     words,
-    side_of(words, query.leftovers, spellings, true),
+    those_among(words, query.leftovers, spellings),
     used_by(recipe, leftovers, kitchen),
   )
   claim are_spelled(
     words,
-    side_of(words, query.cupboard, rest, true),
+    those_among(words, query.cupboard, rest),
     taken_by(recipe, leftovers, kitchen),
   )
   claim are_spelled(
     words,
-    side_of(words, query.cupboard, rest, false),
+    those_outside(words, query.cupboard, rest),
     missing_from(recipe, leftovers, kitchen),
   )
 
@@ -210,8 +210,8 @@ proof fn counts_agree(
       == missing_from(recipe, leftovers, kitchen).size
 
   spec entry = entries[number]
-  uses_are_spellings(book, query.leftovers, number)
-  uses_are_spellings(book, stock_of(query), number)
+  listed_are_spellings(book, query.leftovers, number)
+  listed_are_spellings(book, stock_of(query), number)
   stock_is_taken(book.vocabulary, query, entry.spellings)
   shares_agree(
     book.vocabulary,
@@ -351,12 +351,12 @@ proof fn written_is_true(
 
   fits_agree(book, leftovers, kitchen, query, number)
   spec recipe = book.recipes[entry.position]
-  spec rest = side_of(words, query.leftovers, entry.spellings, false)
+  spec rest = those_outside(words, query.leftovers, entry.spellings)
   shares_agree(words, leftovers, kitchen, query, entry.spellings, recipe)
   texts_are_trimmed(
     words,
     written.uses,
-    side_of(words, query.leftovers, entry.spellings, true),
+    those_among(words, query.leftovers, entry.spellings),
     used_by(recipe, leftovers, kitchen),
   )
 
@@ -364,7 +364,7 @@ proof fn written_is_true(
   texts_are_trimmed(
     words,
     written.from_cupboard,
-    side_of(words, query.cupboard, rest, true),
+    those_among(words, query.cupboard, rest),
     taken_by(recipe, leftovers, kitchen),
   )
 
@@ -372,7 +372,7 @@ proof fn written_is_true(
   texts_are_trimmed(
     words,
     written.missing,
-    side_of(words, query.cupboard, rest, false),
+    those_outside(words, query.cupboard, rest),
     missing_from(recipe, leftovers, kitchen),
   )
 }
