@@ -5,40 +5,10 @@ import ./queries { Query, are_ingredients_of }
 import ./rules { is_named, needs, trimmed }
 import ./vocabulary { Ingredient, Vocabulary }
 
-// Naming the same leftovers in another order, or some of them twice, gives the same suggestions.
-pub fn order_never_matters(cookbook: Cookbook, a: [Text], b: [Text], limit: Size) -> Bool {
-  require every name in a { b.has(name) }
-  require every name in b { a.has(name) }
-
-  claim never panics
-  claim terminates
-  claim result
-
-  proof queries_agree(cookbook.vocabulary, a, b, Kitchen {}, Kitchen {})
-  cookbook.suggest(a, limit) == cookbook.suggest(b, limit)
-}
-
-// The same goes for each of a kitchen's lists.
-pub fn order_never_matters_in_a_kitchen(
-  cookbook: Cookbook,
-  a: [Text],
-  b: [Text],
-  limit: Size,
-  mine: Kitchen,
-  yours: Kitchen,
-) -> Bool {
-  require have_the_same_names(a, b), are_alike(mine, yours)
-
-  claim never panics
-  claim terminates
-  claim result
-
-  proof queries_agree(cookbook.vocabulary, a, b, mine, yours)
-  cookbook.suggest(a, limit, mine) == cookbook.suggest(b, limit, yours)
-}
-
-// Nor does it matter which of an ingredient's names a list has, such as its singular or its plural.
-pub fn form_never_matters(
+// Naming the leftovers in a different order never changes the ranking, as SPEC.md asks. The same
+// goes for each of a kitchen's lists. Nor does it matter if a list names an ingredient twice, or
+// which of its names it has, such as its singular or its plural.
+pub fn order_and_form_never_matter(
   cookbook: Cookbook,
   a: [Text],
   b: [Text],
@@ -53,6 +23,13 @@ pub fn form_never_matters(
 
   proof queries_agree(cookbook.vocabulary, a, b, mine, yours)
   cookbook.suggest(a, limit, mine) == cookbook.suggest(b, limit, yours)
+}
+
+// Any two lists of the same names mean the same, so the rule above covers every order of them.
+pub proof fn any_order_means_the_same(a: [Text], b: [Text]) {
+  require every name in a { b.has(name) }
+  require every name in b { a.has(name) }
+  claim mean_the_same(a, b)
 }
 
 // Nobody is sent out for what they have, under any of its names.
@@ -80,17 +57,6 @@ spec fn mean_the_same_kitchen(mine: Kitchen, yours: Kitchen) -> Bool {
   mean_the_same(mine.cupboard, yours.cupboard)
     and mean_the_same(mine.ruled_out, yours.ruled_out)
     and mean_the_same(mine.must_use, yours.must_use)
-    and mine.most_to_buy == yours.most_to_buy
-}
-
-fn have_the_same_names(a: [Text], b: [Text]) -> Bool {
-  a.all(name => b.has(name)) and b.all(name => a.has(name))
-}
-
-fn are_alike(mine: Kitchen, yours: Kitchen) -> Bool {
-  have_the_same_names(mine.cupboard, yours.cupboard)
-    and have_the_same_names(mine.ruled_out, yours.ruled_out)
-    and have_the_same_names(mine.must_use, yours.must_use)
     and mine.most_to_buy == yours.most_to_buy
 }
 

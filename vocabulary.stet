@@ -214,17 +214,3 @@ pub fn Vocabulary.find_all(self, names: [Text]) -> List<Ingredient> {
   found.dedup()
   found
 }
-
-// This is why the order of someone's leftovers can't matter: a search only sees `find_all` of them.
-pub proof fn same_names_find_the_same(vocabulary: Vocabulary, a: [Text], b: [Text]) {
-  require every name in a { b.has(name) }
-  require every name in b { a.has(name) }
-
-  claim if vocabulary.find_all(a) returns from_a and vocabulary.find_all(b) returns from_b {
-    from_a == from_b
-  }
-
-  if vocabulary.find_all(a) returns from_a and vocabulary.find_all(b) returns from_b {
-    same_members_sorted(from_a, from_b, (x, y) => x < y)
-  }
-}
