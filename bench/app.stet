@@ -36,7 +36,8 @@ fn add_to_checksum(edit checksum: u64, dinner: Suggestion) {
 
 fn main() {
   var rng = random.new(1), checksum: u64 = 0
-  recipes = List.filled_by(recipe_count, at => made_up.recipe(edit rng, at, made_up.dish(edit rng)))
+  recipes =
+    List.filled_by(recipe_count, at => made_up.recipe(edit rng, at, made_up.usual.dish(edit rng)))
   searches = made_up_searches(edit rng)
 
   start = Clock.monotonic()

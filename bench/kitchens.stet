@@ -3,7 +3,7 @@
 
 import leftovers { Cookbook }
 import random
-import ./made_up { Food, Household, food_count }
+import ./made_up { Food, Household, Shape, food_count, usual }
 
 const recipe_count = 500_000
 
@@ -15,28 +15,12 @@ const rounds = 3
 const searches_per_round = 30
 const searches_checked = 3
 
-// In each of these, food 0 is as common as any.
-table Shape | title: Str {
-  usual     | "3 to 15 of 5000 foods, a few of them far more common"
-  salted    | "the same, and salt in all but one in 10,000"
-  few_foods | "3 to 15 of 100 foods"
-  long      | "30 to 50 of 1000 foods"
-}
-
-fn Shape.foods(self, edit rng: random.Rng, count: Size) -> List<Food> {
-  match self {
-    :usual | :salted => made_up.foods(edit rng, count)
-    :few_foods => made_up.even_foods(edit rng, count, 100)
-    :long => made_up.even_foods(edit rng, count, 1000)
-  }
-}
-
-fn Shape.dish(self, edit rng: random.Rng) -> List<Food> {
-  size = if self is :long { rng.between(30, 50) } else { rng.between(3, 15) }
-  var dish = @foods(edit rng, size)
-  if self is :salted and rng.below(10_000) > 0 { dish.push_unique(0) }
-  dish
-}
+const shapes = [
+  usual,
+  Shape { ..usual, spread: :salted },
+  Shape { fewest: 3, most: 15, spread: :even(100) },
+  Shape { fewest: 30, most: 50, spread: :even(1000) },
+]
 
 table Kind      | title: Str {
   everyday      | "a cupboard of the 15 commonest"
@@ -142,9 +126,9 @@ fn time_the_largest(collection: Collection, edit rng: random.Rng) {
 
 fn main() {
   var rng = random.new(1), too_slow: Size = 0
-  for shape in Shape.all {
+  for shape in shapes {
     collection = Collection.new(shape, edit rng)
-    Console.print("recipes with {shape.title}")
+    Console.print(shape.title())
     for kind in Kind.all {
       searches = List.filled_by(searches_per_round, _ => kind.search(shape, edit rng))
       elapsed = collection.time(searches, edit rng)
@@ -152,7 +136,7 @@ fn main() {
       if elapsed > time_allowed { too_slow += 1 }
     }
 
-    if shape is :usual { time_the_largest(collection, edit rng) }
+    if shape == usual { time_the_largest(collection, edit rng) }
   }
 
   if too_slow > 0 { fail TooSlow { kinds: too_slow } }

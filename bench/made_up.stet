@@ -24,12 +24,46 @@ pub fn foods(edit rng: random.Rng, count: Size) -> List<Food> {
 }
 
 // Returns `count` different foods out of the first `among`, each as likely as any other.
-pub fn even_foods(edit rng: random.Rng, count: Size, among: Size) -> List<Food> {
+fn even_foods(edit rng: random.Rng, count: Size, among: Size) -> List<Food> {
   require count <= among <= food_count
 
   var chosen = List<Food>()
   while chosen.size < count { chosen.push_unique(rng.below(among)) }
   chosen
+}
+
+// How common each food is. Food 0 is always as common as any.
+pub type Spread =
+  | skewed      // As `foods` draws them.
+  | salted      // The same, but food 0 is in nearly every recipe.
+  | even(Size)  // Just this many foods, each as common as any other.
+
+// What a collection is like. Each recipe has from `fewest` to `most` foods.
+pub data Shape { fewest: Size, most: Size, spread: Spread }
+
+pub const usual = Shape { fewest: 3, most: 15, spread: :skewed }
+
+pub fn Shape.title(self) -> Text {
+  choice: Text = match @spread {
+    :skewed => "{food_count} foods, a few of them far more common"
+    :salted => "{food_count} foods, and salt in all but one in 10,000"
+    :even(among) => "{among} foods"
+  }
+
+  "recipes with {@fewest} to {@most} of {choice}"
+}
+
+pub fn Shape.foods(self, edit rng: random.Rng, count: Size) -> List<Food> {
+  match @spread {
+    :skewed | :salted => foods(edit rng, count)
+    :even(among) => even_foods(edit rng, count, among)
+  }
+}
+
+pub fn Shape.dish(self, edit rng: random.Rng) -> List<Food> {
+  var dish = @foods(edit rng, rng.between(@fewest, @most))
+  if @spread is :salted and rng.below(10_000) > 0 { dish.push_unique(0) }
+  dish
 }
 
 const styles: List<Text> = [
@@ -66,8 +100,6 @@ pub fn other_form(name: Str) -> Text {
   if name.strip_suffix("s") is some(singular) { singular } else { "{name}s" }
 }
 
-pub fn dish(edit rng: random.Rng) -> List<Food> { foods(edit rng, rng.between(3, 15)) }
-
 pub fn recipe(edit rng: random.Rng, position: Size, chosen: [Food]) -> Recipe {
   Recipe { name: "Dish {position} with {name_of(chosen[0])}", ingredients: names(edit rng, chosen) }
 }
@@ -89,35 +121,35 @@ pub fn Household.kitchen(self, edit rng: random.Rng) -> Kitchen {
   }
 }
 
-type Source = fridge | cupboard | shop
+type Place = fridge | cupboard | shop
 
 // Returns the best suggestions, found by looking at every dish. Each recipe names its dish's foods.
 pub fn plain_suggest(
   recipes: [Recipe],
   dishes: [List<Food>],
-  on_hand: [Food],
+  fridge: [Food],
   limit: Size,
   home: Household = Household {},
 ) -> List<Suggestion> {
-  var sources = [Source.shop; food_count], is_ruled_out = [false; food_count]
-  for food in home.cupboard { sources[food] = :cupboard }
-  for food in on_hand + home.must_use { sources[food] = :fridge }
+  var places = [Place.shop; food_count], is_ruled_out = [false; food_count]
+  for food in home.cupboard { places[food] = :cupboard }
+  for food in fridge + home.must_use { places[food] = :fridge }
   for food in home.ruled_out { is_ruled_out[food] = true }
 
   var keys = List<(Int, Int, Int)>()
   for position, dish in dishes {
-    uses = dish.count(food => sources[food] == :fridge)
+    uses = dish.count(food => places[food] == :fridge)
     if uses == 0 or dish.any(food => is_ruled_out[food]) { continue }
     if not home.must_use.all(food => dish.has(food)) { continue }
 
-    missing = dish.count(food => sources[food] == :shop)
+    missing = dish.count(food => places[food] == :shop)
     if missing <= (home.most_to_buy else missing) { keys.push((-uses, missing, position)) }
   }
 
   sorted.smallest(keys, limit, (a, b) => a < b).map(((_, _, position)) => {
     var found = Suggestion { position, name: recipes[position].name, uses: [], missing: [] }
     for at, name in recipes[position].ingredients {
-      match sources[dishes[position][at]] {
+      match places[dishes[position][at]] {
         :fridge => found.uses.push(name)
         :cupboard => found.from_cupboard.push(name)
         :shop => found.missing.push(name)

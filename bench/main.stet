@@ -62,7 +62,7 @@ fn time_searches(
 
 fn main() {
   var rng = random.new(1)
-  dishes = List.filled_by(recipe_count, _ => made_up.dish(edit rng))
+  dishes = List.filled_by(recipe_count, _ => made_up.usual.dish(edit rng))
   recipes = List.filled_by(recipe_count, at => made_up.recipe(edit rng, at, dishes[at]))
 
   start = Clock.monotonic()

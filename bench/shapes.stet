@@ -3,7 +3,7 @@
 
 import leftovers { Cookbook }
 import random
-import ./made_up { Food }
+import ./made_up { Food, Shape }
 
 const recipe_count = 500_000
 
@@ -14,15 +14,12 @@ const time_allowed = 5s / 300
 const rounds = 3
 const searches_per_round = 10
 
-// Each recipe has some of the first `food_count` foods, which are all as common as each other.
-data Shape { food_count: Size, fewest: Size, most: Size }
-
 const shapes = [
-  Shape { food_count: 100, fewest: 3, most: 15 },
-  Shape { food_count: 500, fewest: 10, most: 30 },
-  Shape { food_count: 1000, fewest: 30, most: 50 },
-  Shape { food_count: 1000, fewest: 1, most: 80 },
-  Shape { food_count: 5000, fewest: 30, most: 50 },
+  Shape { fewest: 3, most: 15, spread: :even(100) },
+  Shape { fewest: 10, most: 30, spread: :even(500) },
+  Shape { fewest: 30, most: 50, spread: :even(1000) },
+  Shape { fewest: 1, most: 80, spread: :even(1000) },
+  Shape { fewest: 30, most: 50, spread: :even(5000) },
 ]
 
 const leftover_counts = [2, 4, 8, 12, 16, 20, 23, 32, 64]
@@ -33,21 +30,15 @@ data TooSlow { kinds: Size }
 
 // Returns how many kinds of search were too slow.
 fn time_searches(shape: Shape, edit rng: random.Rng) -> Size {
-  dishes = List.filled_by(recipe_count, _ => {
-    made_up.even_foods(edit rng, rng.between(shape.fewest, shape.most), shape.food_count)
-  })
-
+  dishes = List.filled_by(recipe_count, _ => shape.dish(edit rng))
   recipes = List.filled_by(recipe_count, at => made_up.recipe(edit rng, at, dishes[at]))
   cookbook = Cookbook.new(recipes)
-  Console.print("recipes with {shape.fewest} to {shape.most} of {shape.food_count} foods")
+  Console.print(shape.title())
 
   var too_slow: Size = 0
   for count in leftover_counts {
     for limit in limits {
-      fridges = List.filled_by(searches_per_round, _ => {
-        made_up.even_foods(edit rng, count, shape.food_count)
-      })
-
+      fridges = List.filled_by(searches_per_round, _ => shape.foods(edit rng, count))
       searches = fridges.map(fridge => made_up.names(edit rng, fridge))
       expected = made_up.plain_suggest(recipes, dishes, fridges[0], limit)
       var quickest = 1h
