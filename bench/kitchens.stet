@@ -1,19 +1,12 @@
 // Times searches in made-up kitchens, of collections that each have half a million made-up recipes.
 // It fails if a kind of search is too slow, or if one of its first answers is wrong.
 
-import leftovers { Cookbook }
 import random
 import ./made_up { Food, Household, Shape, food_count, usual }
+import ./timing { Collection, Plan, Report, Search, recipe_count }
 
-const recipe_count = 500_000
-
-// A few hundred searches may take seconds.
-const time_allowed = 5s / 300
-
-// Each search is timed by its quickest round, so that a busy machine doesn't fail it.
-const rounds = 3
+const plan = Plan { rounds: 3, searches_checked: 3 }
 const searches_per_round = 30
-const searches_checked = 3
 
 const shapes = [
   usual,
@@ -60,8 +53,6 @@ fn Kind.household(self, shape: Shape, edit rng: random.Rng) -> Household {
   }
 }
 
-data Search { fridge: List<Food>, limit: Size, home: Household }
-
 fn Kind.search(self, shape: Shape, edit rng: random.Rng) -> Search {
   count = if self is :full_fridge { 40 } else { rng.between(1, 8) }
   Search {
@@ -69,45 +60,6 @@ fn Kind.search(self, shape: Shape, edit rng: random.Rng) -> Search {
     limit: if self is :long_list { 200 } else { 10 },
     home: @household(shape, edit rng),
   }
-}
-
-data Collection { dishes: List<List<Food>>, recipes: List<leftovers.Recipe>, cookbook: Cookbook }
-
-fn Collection.new(shape: Shape, edit rng: random.Rng) -> Collection {
-  dishes = List.filled_by(recipe_count, _ => shape.dish(edit rng))
-  recipes = List.filled_by(recipe_count, at => made_up.recipe(edit rng, at, dishes[at]))
-  cookbook = Cookbook.new(recipes)
-  Collection { dishes, recipes, cookbook }
-}
-
-data WrongAnswer { search: Search }
-data TooSlow { kinds: Size }
-
-// Returns the time that each search takes.
-fn Collection.time(self, searches: [Search], edit rng: random.Rng) -> Duration {
-  require searches.size > 0
-
-  named = searches.map(each => {
-    (made_up.names(edit rng, each.fridge), each.limit, each.home.kitchen(edit rng))
-  })
-
-  expected = searches.first_items(searches_checked).map(each => {
-    made_up.plain_suggest(@recipes, @dishes, each.fridge, each.limit, each.home)
-  })
-
-  var quickest = List.filled(searches.size, 1h)
-  for _ in 0..rounds {
-    for at, (names, limit, kitchen) in named {
-      start = Clock.monotonic()
-      answer = @cookbook.suggest(names, limit, kitchen)
-      quickest[at] = min(quickest[at], Clock.monotonic() - start)
-      if at < expected.size and answer != expected[at] { fail WrongAnswer { search: searches[at] } }
-    }
-  }
-
-  var total = 0s
-  for each in quickest { total += each }
-  total / searches.size
 }
 
 // Nobody makes hundreds of these, so only a wrong answer fails them.
@@ -119,25 +71,25 @@ fn time_the_largest(collection: Collection, edit rng: random.Rng) {
     ("the other half ruled out", Household { ruled_out: rare }),
     ("every food must be used", Household { must_use: all }),
   ] {
-    elapsed = collection.time([Search { fridge: copy common, limit: recipe_count, home }], edit rng)
+    search = Search { fridge: copy common, limit: recipe_count, home }
+    elapsed = collection.time([search], plan, edit rng).each_at_its_quickest()
     Console.print("  all that fit, with half of the foods left over and {title}: {elapsed}")
   }
 }
 
 fn main() {
-  var rng = random.new(1), too_slow: Size = 0
+  var rng = random.new(1), report = Report.new()
   for shape in shapes {
     collection = Collection.new(shape, edit rng)
     Console.print(shape.title())
     for kind in Kind.all {
       searches = List.filled_by(searches_per_round, _ => kind.search(shape, edit rng))
-      elapsed = collection.time(searches, edit rng)
-      Console.print("  {kind.title}: {elapsed} each")
-      if elapsed > time_allowed { too_slow += 1 }
+      elapsed = collection.time(searches, plan, edit rng).each_at_its_quickest()
+      report.add_average(kind.title, elapsed / searches_per_round)
     }
 
     if shape == usual { time_the_largest(collection, edit rng) }
   }
 
-  if too_slow > 0 { fail TooSlow { kinds: too_slow } }
+  report.finish()
 }

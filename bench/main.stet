@@ -2,14 +2,9 @@
 // version, with the leftovers in both the singular and the plural, and fails if one differs or if
 // the searches are too slow.
 
-import leftovers { Cookbook, Recipe }
 import random
-import ./made_up { Food }
-
-const recipe_count = 500_000
-
-// SPEC.md allows seconds for a few hundred searches. Each load takes a small part of this.
-const time_allowed = 5s
+import ./made_up { usual }
+import ./timing { Collection, Plan, Report, Search, recipe_count }
 
 // A kind of search, and how many of them to time.
 data Load { searches: Size, fewest_leftovers: Size, most_leftovers: Size, limit: Size }
@@ -28,46 +23,26 @@ const loads = [
   Load { searches: 1, fewest_leftovers: 5000, most_leftovers: 5000, limit: recipe_count },
 ]
 
-data WrongAnswer { leftovers: List<Food> }
-data TooSlow { load: Load }
+fn Load.title(self) -> Text {
+  kind = "best {@limit} for up to {@most_leftovers} leftovers"
+  "{@searches.with_noun("search", "searches")}, {kind}"
+}
 
-fn time_searches(
-  cookbook: Cookbook,
-  recipes: [Recipe],
-  dishes: [List<Food>],
-  load: Load,
-  edit rng: random.Rng,
-) {
-  fridges = List.filled_by(load.searches, _ => {
-    made_up.foods(edit rng, rng.between(load.fewest_leftovers, load.most_leftovers))
-  })
-
-  searches = fridges.map(fridge => made_up.names(edit rng, fridge))
-  start = Clock.monotonic()
-  answers = searches.map(names => cookbook.suggest(names, load.limit))
-  elapsed = Clock.monotonic() - start
-
-  for at, fridge in fridges {
-    expected = made_up.plain_suggest(recipes, dishes, fridge, load.limit)
-    other_forms = searches[at].map(name => made_up.other_form(name))
-    if answers[at] != expected or cookbook.suggest(other_forms, load.limit) != expected {
-      fail WrongAnswer { leftovers: fridge }
-    }
-  }
-
-  kind = "best {load.limit} for up to {load.most_leftovers} leftovers"
-  Console.print("{load.searches.with_noun("search", "searches")}, {kind}: {elapsed}")
-  if elapsed > time_allowed { fail TooSlow { load } }
+fn Load.search(self, edit rng: random.Rng) -> Search {
+  count = rng.between(@fewest_leftovers, @most_leftovers)
+  Search { fridge: usual.foods(edit rng, count), limit: @limit }
 }
 
 fn main() {
-  var rng = random.new(1)
-  dishes = List.filled_by(recipe_count, _ => made_up.usual.dish(edit rng))
-  recipes = List.filled_by(recipe_count, at => made_up.recipe(edit rng, at, dishes[at]))
+  var rng = random.new(1), report = Report.new()
+  collection = Collection.new(usual, edit rng)
+  Console.print("indexing {recipe_count} recipes: {collection.time_to_index}")
 
-  start = Clock.monotonic()
-  cookbook = Cookbook.new(recipes)
-  Console.print("indexing {recipe_count} recipes: {Clock.monotonic() - start}")
+  for load in loads {
+    searches = List.filled_by(load.searches, _ => load.search(edit rng))
+    plan = Plan { rounds: 1, searches_checked: searches.size, checks_other_forms: true }
+    report.add_total(load.title(), collection.time(searches, plan, edit rng).quickest_round())
+  }
 
-  for load in loads { time_searches(cookbook, recipes, dishes, load, edit rng) }
+  report.finish()
 }
