@@ -32,7 +32,7 @@ const usage: LogLine =
 // Leftovers come before the first option, or after `--`. A name anywhere else is refused.
 // To give an option several names, join them by commas.
 data Arguments {
-  on_hand: List<Text>,
+  leftovers: List<Text>,
   cupboard: List<Text>,   // what you have, but needn't use up
   ruled_out: List<Text>,  // what you can't eat, by its whole name
   must_use: List<Text>,   // what has to go today
@@ -40,23 +40,17 @@ data Arguments {
 }
 
 Arguments is cli.Cli {
-  on_hand as "LEFTOVER",
+  leftovers as "LEFTOVER",
   cupboard as "--cupboard A,B",
   ruled_out as "--ruled-out A,B",
   must_use as "--must-use A,B",
   most_to_buy as "--most-to-buy N"
 }
 
-// A name that follows an option may have been meant for it, as in `--ruled-out milk, cheese`. So
-// it's refused, and not taken for a leftover.
+// A command line has leftovers, then options, and then perhaps `--` and more leftovers.
 fn parse_arguments(words: [Str]) -> Arguments {
   arguments = cli.parse<Arguments>("demo", words)
-
-  // `cli.parse` has refused any value or name that starts with two dashes, unless it follows `--`.
-  before_options = words.find_where(word => word.starts_with("--")) else words.size
-  after_dashes = if words.find("--") is some(at) { words.size - at - 1 } else { 0 }
-  among_options = arguments.on_hand[before_options..arguments.on_hand.size - after_dashes]
-  if among_options.first_where(name => not is_blank(name)) is some(stray) {
+  if first_stray(options_in(words)) is some(stray) {
     fail cli.invalid(
       "demo",
       "{stray} follows an option. Leftovers come first, and an option's names are joined by commas",
@@ -64,6 +58,20 @@ fn parse_arguments(words: [Str]) -> Arguments {
   }
 
   arguments
+}
+
+// Returns the words from the first option up to any `--`.
+fn options_in(words: [Str]) -> [Str] {
+  end = words.find("--") else words.size
+  start = words[..end].find_where(word => word.starts_with("--")) else end
+  words[start..end]
+}
+
+// Read by themselves, the options should give no leftover. A name among them may have been meant
+// for one, as in `--ruled-out milk, cheese`, so it mustn't be taken for something to use up.
+fn first_stray(options: [Str]) -> Text? {
+  strays = cli.parse<Arguments>("demo", options).leftovers
+  strays.first_where(name => not is_blank(name))
 }
 
 fn Arguments.kitchen(self) -> Kitchen {
@@ -92,9 +100,9 @@ fn line_for(dinner: Suggestion) -> Text {
   "{line}; needs {missing}"
 }
 
-fn print_suggestions(on_hand: [Text], kitchen: Kitchen) {
+fn print_suggestions(leftovers: [Text], kitchen: Kitchen) {
   cookbook = Cookbook.new(collection.lines().map(line => parse_recipe(line)))
-  for name in without_repeats(on_hand + kitchen.must_use) {
+  for name in without_repeats(leftovers + kitchen.must_use) {
     if not cookbook.has_ingredient(name) { Console.print("No recipe uses {name}.") }
   }
 
@@ -104,7 +112,7 @@ fn print_suggestions(on_hand: [Text], kitchen: Kitchen) {
     }
   }
 
-  dinners = cookbook.suggest(on_hand, 5, kitchen)
+  dinners = cookbook.suggest(leftovers, 5, kitchen)
   for dinner in dinners { Console.print(line_for(dinner)) }
   if dinners.is_empty() and kitchen != Kitchen {} { Console.print("No recipe fits your kitchen.") }
 }
@@ -118,7 +126,7 @@ fn main() -> u8 {
   }
 
   kitchen = arguments.kitchen()
-  named = arguments.on_hand.filter(name => not is_blank(name))
+  named = arguments.leftovers.filter(name => not is_blank(name))
   has_leftovers = not named.is_empty() or not kitchen.must_use.is_empty()
   print_suggestions(if has_leftovers { named } else { ["cabbage", "egg", "rice"] }, kitchen)
   0
