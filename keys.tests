@@ -74,6 +74,7 @@ test "a singular and its plural find each other, however they're spelled" (seed:
 test "the rule takes each step once, and no accented letter for a plain one" {
   (listed, typed) = each(
     ("leaf", "leaves"),
+    ("octopus", "octopuses"),
     ("bas", "bass"),
     ("pat", "pates"),
     ("bath", "bathe"),

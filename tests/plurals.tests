@@ -79,6 +79,13 @@ test "both forms count once, in a recipe or among my leftovers" {
   expect names(cookbook.suggest(["rice"], kitchen: Kitchen { ruled_out: ["pepper"] })) == ["Pilaf"]
 }
 
+// README.md gives this as a limit.
+test "with pepper in my cupboard, a recipe's peppers aren't missing" {
+  cookbook = Cookbook.new([recipe("Stuffed peppers", ["peppers", "rice"])])
+  found = cookbook.suggest(["rice"], kitchen: Kitchen { cupboard: ["pepper"], most_to_buy: 0 })
+  expect summaries(found) == ["Stuffed peppers: rice | peppers | "]
+}
+
 fn random_foods(edit rng: random.Rng, most: Size) -> List<Size> {
   List.filled_by(rng.below(most + 1), _ => rng.below(pairs.size))
 }
